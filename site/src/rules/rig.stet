@@ -1,0 +1,99 @@
+// The gear that's tied to the duck before it's launched.
+
+pub const most_parts = 6
+pub const longest_tie = 60
+
+// How many wet days a tie lasts.
+pub type Days = Int where 1 <= it <= longest_tie, "A tie lasts from 1 to 60 whole days."
+
+pub table Kind | title: Str {
+  sail         | "Sail"
+  anchor       | "Anchor"
+  weight       | "Weight"
+}
+
+pub data Part {
+  kind: Kind,
+  // The tie that keeps the part folded. Without one, the part is open from the launch.
+  fold: Days? = none,
+  // The tie that holds the part on, which is tucked inside the fold. Without one, it stays for
+  // good.
+  hold: Days? = none,
+  // The position of the part that covers this one's ties, and keeps them dry until it drops.
+  cover: Int? = none,
+}
+
+pub data Rig { parts: List<Part> = [] } where is_sound(parts)
+
+// The parts fit on the duck, and each cover is another of them.
+pub fn is_sound(parts: [Part]) -> Bool {
+  parts.size <= most_parts and every at, part in parts {
+    part.cover is not some(cover) or (0 <= cover < parts.size and cover != at)
+  }
+}
+
+// A name such as "Sail B", which tells a part from others of its kind.
+pub fn Rig.name_of(self, at: Int) -> Text { "{@parts[at].kind.title} {letter(at)}" }
+
+pub fn letter(at: Int) -> Char { Char(u8('A') + u8(at)) }
+
+pub fn Rig.with_part(self, part: Part) -> Rig {
+  require @parts.size < most_parts and part.cover is none
+  claim result.parts == @parts + [part]
+
+  Rig { parts: @parts + [part] }
+}
+
+// Returns the rig as it was if the new part's cover isn't another of its parts.
+pub fn Rig.with_replaced(self, at: Int, part: Part) -> Rig {
+  var parts = @parts
+  parts[at] = part
+  if is_sound(parts) { Rig { parts } } else { self }
+}
+
+// The parts that the removed one covered are left bare, and every other keeps the cover that it
+// had.
+pub fn Rig.without(self, removed: Int) -> Rig {
+  require 0 <= removed < @parts.size
+  claim result.parts.size == @parts.size - 1
+  claim every at, part in result.parts {
+    was = @parts[position_before(at, removed)]
+    part.kind == was.kind and part.fold == was.fold and part.hold == was.hold and match part.cover {
+      some(cover) => was.cover == position_before(cover, removed)
+      none => was.cover is none or was.cover == removed
+    }
+  }
+
+  var parts = @parts
+  parts.remove(removed)
+  Rig { parts: parts.map(part => Part { ..part, cover: cover_after(part.cover, removed) }) }
+}
+
+spec fn position_before(at: Int, removed: Int) -> Int {
+  if at < removed { at } else { at + 1 }
+}
+
+fn cover_after(cover: Int?, removed: Int) -> Int? {
+  at = try cover
+  if at == removed { none } else if at > removed { at - 1 } else { at }
+}
+
+// The parts that could cover this one. Those under it are left out, since neither would get wet.
+pub fn Rig.possible_covers(self, at: Int) -> List<Int> {
+  var covers = List<Int>()
+  for other in 0..@parts.size {
+    if other != at and not @is_under(other, at) { covers.push(other) }
+  }
+
+  covers
+}
+
+fn Rig.is_under(self, inner: Int, outer: Int) -> Bool {
+  var at = inner
+  for _ in 0..@parts.size {
+    at = @parts[at].cover else return false
+    if at == outer { return true }
+  }
+
+  false
+}
