@@ -1,0 +1,23 @@
+// This ocean's year has four seasons of 90 days. A date counts days from the start of a spring.
+
+pub const season_days = 90
+pub const year_days = 4 * season_days
+
+pub table Season | title: Str {
+  spring         | "Spring"
+  summer         | "Summer"
+  autumn         | "Autumn"
+  winter         | "Winter"
+}
+
+pub fn Season.first_date(self) -> Int { Int(self) * season_days }
+
+pub fn season_on(date: Int) -> Season { Season.all[date.floor_mod(year_days) / season_days] }
+
+// Such as "Summer 12".
+pub fn date_name(date: Int) -> Text { "{season_on(date).title} {date.floor_mod(season_days) + 1}" }
+
+expect date_name(0) == "Spring 1"
+expect date_name(89) == "Spring 90"
+expect date_name(Season.summer.first_date()) == "Summer 1"
+expect date_name(Season.winter.first_date() + 95) == "Spring 6"

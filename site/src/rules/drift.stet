@@ -1,0 +1,92 @@
+// How the gear that's open decides which way the duck goes.
+import ./geometry { Point }
+import ./ocean { Layer, flow }
+import ./rig { Kind, Part }
+import ./ties { Stage }
+
+// The parts that are open at one moment.
+pub data Deployed { sails: Size = 0, anchors: Size = 0, weights: Size = 0 }
+
+pub fn deployed(parts: [Part], stages: [Stage]) -> Deployed {
+  require stages.size == parts.size
+  claim result.sails == open_count(parts, stages, :sail)
+  claim result.anchors == open_count(parts, stages, :anchor)
+  claim result.weights == open_count(parts, stages, :weight)
+
+  var gear = Deployed {}
+  for at, part in parts {
+    if stages[at] != :open { continue }
+    match part.kind {
+      :sail => gear.sails += 1
+      :anchor => gear.anchors += 1
+      :weight => gear.weights += 1
+    }
+  }
+
+  gear
+}
+
+spec fn open_count(parts: [Part], stages: [Stage], kind: Kind) -> Int {
+  range_list(0, parts.size).count(at => parts[at].kind == kind and stages[at] == :open)
+}
+
+// Each weight drags one anchor down into the deep water.
+pub fn Deployed.sunk_anchors(self) -> Size { min(@anchors, @weights) }
+
+// A weight that has no anchor to sink holds the duck low in the water, out of the wind.
+pub fn Deployed.is_ballasted(self) -> Bool { @weights > @anchors }
+
+// How strongly each layer has hold of the duck.
+pub data Grip { wind: Int, surface: Int, deep: Int }
+
+const sail_grip = 20
+const anchor_grip = 35
+
+pub fn Deployed.grip(self) -> Grip {
+  // Something always carries the duck, and no layer pushes it backward.
+  claim result.wind >= 0 and result.surface > 0 and result.deep >= 0
+
+  // The deep water has no hold unless an anchor and a weight are both open.
+  claim (result.deep > 0) == (@anchors > 0 and @weights > 0)
+
+  // A sail puts the wind in charge, unless an anchor is out. Without one, the water is.
+  claim if @sails > 0 and @anchors == 0 { result.wind > result.surface }
+  claim if @sails == 0 { result.wind < result.surface + result.deep }
+
+  hull_in_wind = if @is_ballasted() { 0 } else { 2 }
+  Grip {
+    wind: hull_in_wind + sail_grip * @sails,
+    surface: 5 - hull_in_wind + anchor_grip * (@anchors - @sunk_anchors()),
+    deep: anchor_grip * @sunk_anchors(),
+  }
+}
+
+pub fn Grip.of(self, layer: Layer) -> Int {
+  match layer {
+    :wind => @wind
+    :surface => @surface
+    :deep => @deep
+  }
+}
+
+// A layer's part of the whole grip, from 0 to 1.
+pub fn Grip.share(self, layer: Layer) -> F64 { F64(@of(layer)) / F64(@wind + @surface + @deep) }
+
+pub fn Grip.strongest(self) -> Layer {
+  claim every layer: Layer { @of(result) >= @of(layer) }
+
+  if @wind > max(@surface, @deep) { :wind } else if @deep > @surface { :deep } else { :surface }
+}
+
+// The duck moves with the average of the three layers, each counted by its share of the grip.
+pub fn Grip.velocity(self, at: Point, date: F64) -> Point {
+  flow(:wind, at, date) * @share(:wind)
+    + flow(:surface, at, date) * @share(:surface)
+    + flow(:deep, at, date) * @share(:deep)
+}
+
+// Where a day's drift ends, if no land is in the way. It goes by the velocity at noon.
+pub fn Grip.after_a_day(self, from: Point, date: Int) -> Point {
+  at_noon = from + @velocity(from, F64(date)) * 0.5
+  from + @velocity(at_noon, F64(date) + 0.5)
+}

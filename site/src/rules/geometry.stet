@@ -1,0 +1,28 @@
+// Positions and velocities on the chart, in leagues and in leagues a day. North is up, so y grows
+// toward the south.
+import math { tau }
+import vectors { Vec2 }
+
+pub type Point = Vec2<F64>
+
+pub fn point(x: F64, y: F64) -> Point { Vec2 { x, y } }
+
+// A vector one league long. An angle of 0 points east, and a larger one turns clockwise.
+pub fn heading(angle: F64) -> Point { point(angle.cos(), angle.sin()) }
+
+pub fn distance(from: Point, to: Point) -> F64 { (to - from).length() }
+
+const compass: List<Text> = [
+  "east", "southeast", "south", "southwest", "west", "northwest", "north", "northeast",
+]
+
+// The nearest of the compass's eight points to the way that something is moving.
+pub fn compass_point(velocity: Point) -> Str {
+  eighths = (velocity.y.atan2(velocity.x) / tau * 8.0).round().to_int_clamped(-4, 4)
+  compass[eighths.floor_mod(8)]
+}
+
+expect compass_point(point(5.0, 1.0)) == "east"
+expect compass_point(point(0.0, -2.0)) == "north"
+expect compass_point(point(-3.0, 3.0)) == "southwest"
+expect compass_point(point(-3.0, -0.1)) == "west"
