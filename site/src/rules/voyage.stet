@@ -1,0 +1,85 @@
+// A whole crossing, which follows from the rig, the buoy and the season, and from nothing else.
+import ./calendar { Season, year_days }
+import ./coast { first_landfall }
+import ./drift { Deployed, deployed }
+import ./geometry { Point, distance }
+import ./places { Beach, Buoy }
+import ./rig { Rig }
+import ./ties { Stage, keeps_the_rules, never_goes_back, timetable }
+
+// The chart stops following a duck after three years. Any tie that can dissolve has by then.
+pub const longest_voyage = 3 * year_days
+
+pub data Start { buoy: Buoy, season: Season }
+
+pub type Voyage {
+  pub readonly rig: Rig,
+  pub readonly start: Start,
+  // Each part's stage on each day, for as long as any voyage could last.
+  pub readonly stages: List<List<Stage>>,
+  // Where the duck is at the start of each day. The last point is where the voyage ends.
+  pub readonly track: List<Point>,
+  pub readonly beach: Beach?,
+}
+  claim 2 <= @track.size <= @stages.size == longest_voyage + 1
+  claim every day, today in @stages { keeps_the_rules(@rig.parts, @stages[..day], today) }
+  claim every later in 0..@stages.size {
+    every earlier in 0..later { never_goes_back(@stages[earlier], @stages[later]) }
+  }
+  // Each day's run is made with the gear that's open on that day, and the first land ends it all.
+  claim every day in 0..@track.size - 1 {
+    run = days_run(
+      deployed(@rig.parts, @stages[day]),
+      @track[day],
+      @start.season.first_date() + day,
+    )
+    identical(@track[day + 1], run.to)
+      and run.beach == (if day + 2 == @track.size { @beach } else { none })
+  }
+  claim identical(@track[0], @start.buoy.at)
+  claim @beach is not none or @track.size == longest_voyage + 1
+
+pub fn Voyage.new(rig: Rig, start: Start) -> Voyage {
+  claim result.rig == rig and result.start == start
+
+  stages = timetable(rig, longest_voyage)
+  var track: List<Point> = [start.buoy.at], beach: Beach? = none
+  while beach is none and track.size <= longest_voyage {
+    day = track.size - 1
+    run = days_run(deployed(rig.parts, stages[day]), track[day], start.season.first_date() + day)
+    track.push(run.to)
+    beach = run.beach
+  }
+
+  Voyage { rig, start, stages, track, beach }
+}
+
+data Run { to: Point, beach: Beach? }
+
+fn days_run(gear: Deployed, from: Point, date: Int) -> Run {
+  to = gear.grip().after_a_day(from, date)
+  landfall = first_landfall(from, to) else return Run { to, beach: none }
+  Run { to: landfall.at, beach: landfall.beach }
+}
+
+// The day that the duck is found on a beach, or that the chart gives it up.
+pub fn Voyage.last_day(self) -> Int { @track.size - 1 }
+
+pub fn Voyage.date_on(self, day: Int) -> Int { @start.season.first_date() + day }
+
+// Ties don't dissolve ashore, so the duck is found with the gear of its last day at sea.
+pub fn Voyage.stages_on(self, day: Int) -> [Stage] { @stages[min(day, @last_day() - 1)] }
+
+pub fn Voyage.gear_on(self, day: Int) -> Deployed { deployed(@rig.parts, @stages_on(day)) }
+
+// Where the duck is at a time between two days.
+pub fn Voyage.position_at(self, time: F64) -> Point {
+  day = time.floor().to_int_clamped(0, @last_day() - 1)
+  @track[day].mix(@track[day + 1], (time - F64(day)).clamp(0.0, 1.0))
+}
+
+pub fn Voyage.leagues_by(self, day: Int) -> Int {
+  var leagues = 0.0
+  for i in 0..day { leagues += distance(@track[i], @track[i + 1]) }
+  leagues.round().to_int_clamped()
+}
