@@ -1,0 +1,44 @@
+import ./rig { Part, Rig }
+import ./voyage { Start }
+
+fn sailed(parts: [Part]) -> Voyage {
+  Voyage(Rig { parts }, Start { buoy: :west, season: :spring })
+}
+
+fn transformation_days(voyage: Voyage) -> List<Int> {
+  journal(voyage).filter(entry => entry.event == :transformation).map(entry => entry.day)
+}
+
+test "ties that go on the same day make one transformation, with a change for each" {
+  voyage = sailed([Part { kind: :sail, hold: 8 }, Part { kind: :anchor, fold: 8, hold: 3 }])
+  expect transformation_days(voyage) == [8, 11]
+  expect changes_on(voyage, 8)
+    == [Change { part: 0, stage: :dropped }, Change { part: 1, stage: :open }]
+  expect changes_on(voyage, 11) == [Change { part: 1, stage: :dropped }]
+}
+
+test "a tie that's due after the landing never goes" {
+  voyage =
+    Voyage(Rig { parts: [Part { kind: :sail, hold: 60 }] }, Start { buoy: :west, season: :autumn })
+  expect journal(voyage).map(entry => entry.event) == [:launch, :landfall(:tap_point)]
+  expect day_reaching(voyage, 0, :dropped) == 60
+}
+
+test "a sight is noted once, however long the duck stays by it" {
+  voyage = sailed([Part { kind: :anchor }, Part { kind: :weight }])
+  expect journal(voyage).count(entry => entry.event == :sighting(:plughole)) == 1
+  expect journal(voyage).last() == Entry { day: 1080, event: :given_up }
+  day = first_sighting(voyage, :plughole) else panic("it wasn't seen")
+  expect distance(voyage.track[day], Sight.plughole.at) <= 36.0
+  expect distance(voyage.track[day - 1], Sight.plughole.at) > 36.0
+}
+
+test "a journal begins with the launch, and has one entry for each transformation" (
+  rig: Rig,
+  start: Start,
+) {
+  voyage = Voyage(rig, start)
+  expect journal(voyage)[0] == Entry { day: 0, event: :launch }
+  days = transformation_days(voyage)
+  expect Set.of(days).size == days.size
+}
