@@ -4,7 +4,8 @@ import browser
 import math { tau }
 import ../rules/coast { islands, mainland }
 import ../rules/geometry { Point, heading, point }
-import ../rules/places { Beach }
+import ../rules/places { Beach, Sight }
+import ./sights { paint_sight }
 import ./strokes {
   Pen, circle, fill, ink, label, line, paper, placed, red_ink, shape, stroke, trace_line,
 }
@@ -30,6 +31,11 @@ pub fn paint_land(pen: Pen) {
   }
 
   for beach in Beach.all { paint_name(pen, beach) }
+  for sight in Sight.all {
+    placed(pen, sight.at, () => paint_sight(pen, sight))
+    label(pen, sight.title, sight.at + point(0.0, 25.0), "italic 16px")
+  }
+
   placed(pen, point(1146.0, 72.0), () => paint_compass(pen))
   placed(pen, point(148.0, 672.0), () => paint_title(pen))
 }

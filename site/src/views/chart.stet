@@ -1,6 +1,8 @@
 // The chart, which is a stack of canvases, so that each is repainted only when it has to be.
 import browser
 import extra/zoomable { Zoom, Zoomable }
+import ../paint/course { paint_course, paint_goal }
+import ../state/plan
 import ../paint/land { chart_height, chart_width, paint_land }
 import ./easel { Easel }
 
@@ -17,6 +19,17 @@ pub view Chart() {
         height={chart_height}
         magnified={@magnified}
         on.paint={paint_land(value)}
+      />
+      <Easel
+        id="course"
+        subject={plan.voyage}
+        width={chart_width}
+        height={chart_height}
+        magnified={@magnified}
+        on.paint={
+          if plan.goal is some(goal) { paint_goal(value, goal) }
+          paint_course(value, plan.voyage, plan.entries, 0.0, shows_ahead: true)
+        }
       />
     </div>
   </Zoomable>

@@ -1,0 +1,14 @@
+// What the page tests share.
+import test_tabs { BrowserTab, TestColor, css }
+import ./rules/geometry { Point }
+
+pub const wind_orange = TestColor { r: 210, g: 96, b: 26, a: 255 }
+pub const surface_teal = TestColor { r: 8, g: 127, b: 140, a: 255 }
+pub const deep_violet = TestColor { r: 91, g: 63, b: 176, a: 255 }
+pub const white = TestColor { r: 255, g: 255, b: 255, a: 255 }
+
+// The color of one of the chart's canvases, at a position in leagues.
+pub fn chart_color(tab: BrowserTab, sheet: Str, at: Point) -> TestColor {
+  scale = tab.bounding_box(css(sheet)).width / 1200.0
+  tab.color_at(css(sheet), at.x * scale, at.y * scale)
+}

@@ -1,0 +1,136 @@
+// The top sheet of the chart: the goal, the duck's course, a mark for each transformation, and the
+// duck.
+import browser
+import math { tau }
+import ../rules/coast { islands, mainland }
+import ../rules/errands { Goal }
+import ../rules/geometry { Point, distance, heading, point }
+import ../rules/journal { Entry }
+import ../rules/places { Beach, Sight, sight_range }
+import ../rules/voyage { Voyage }
+import ./duck { paint_rigged_duck }
+import ./strokes {
+  Pen, circle, fill, ink, label, layer_color, line, paper, placed, red_ink, shape, stroke,
+}
+
+pub fn paint_goal(pen: Pen, goal: Goal) {
+  shores = (mainland + islands).filter(shore => shore.beach == goal.beach)
+  for shore in shores {
+    line(pen, shore.points, "#ffd23ecc", 13.0)
+    line(pen, shore.points, red_ink, 3.5)
+  }
+
+  pen.set_line_dash([3.0, 7.0])
+  for sight in goal.sights {
+    circle(pen, sight.at, sight_range)
+    fill(pen, "#ffd23e55")
+    stroke(pen, red_ink, 2.5)
+  }
+
+  pen.set_line_dash(List<F64>())
+
+  placed(pen, shores[0].points[shores[0].points.size / 2], () => {
+    shape(pen, "M0-44L30-35 0-25Z", fill: red_ink, edge: ink)
+    shape(pen, "M0 0V-45", edge: ink, width: 2.5)
+  })
+}
+
+// The course is inked as far as `time`. What lies ahead is dotted, while the voyage is only a plan.
+pub fn paint_course(pen: Pen, voyage: Voyage, entries: [Entry], time: F64, shows_ahead: Bool) {
+  if shows_ahead {
+    pen.set_line_dash([0.1, 7.5])
+    paint_track(pen, voyage, F64(voyage.last_day()), 4.6)
+    pen.set_line_dash(List<F64>())
+  }
+
+  paint_track(pen, voyage, time, 4.6)
+  paint_marks(pen, voyage, entries.filter(entry => shows_ahead or F64(entry.day) <= time))
+  paint_duck(pen, voyage, time)
+}
+
+// Each leg takes the color of the layer that has the strongest grip on the duck.
+fn paint_track(pen: Pen, voyage: Voyage, until: F64, width: F64) {
+  var leg: List<Point> = [voyage.track[0]]
+  days = until.ceil().to_int_clamped(0, voyage.last_day())
+  for day in 0..days {
+    leg.push(voyage.position_at(min(F64(day + 1), until)))
+    if day + 1 == days or voyage.stages[day + 1] != voyage.stages[day] {
+      line(pen, leg, layer_color(voyage.gear_on(day).grip().strongest()), width)
+      leg = [voyage.track[day + 1]]
+    }
+  }
+}
+
+fn paint_marks(pen: Pen, voyage: Voyage, entries: [Entry]) {
+  var taken: List<Point> = [voyage.track[0] + point(0.0, -14.0)], knots = List<Point>()
+  for entry in entries {
+    at = voyage.track[entry.day]
+    if entry.event is :launch | :sighting(_) { continue }
+    tag = free_spot(at, voyage.track[entry.day] - voyage.track[entry.day - 1], taken)
+    taken.push(tag)
+    line(pen, [at, tag], ink, 1.3)
+    if entry.event == :transformation { knots.push(at) } else { paint_cross(pen, at) }
+    placed(
+      pen,
+      tag,
+      () => paint_tag(pen, "Day {entry.day}", is_last: entry.event != :transformation),
+    )
+  }
+
+  paint_knots(pen, knots)
+}
+
+// A place for a tag beside the course, as near as it can be without covering an earlier one.
+fn free_spot(at: Point, direction: Point, taken: [Point]) -> Point {
+  sideways = direction.y.atan2(direction.x) - tau / 4.0
+  for reach in [32.0, 58.0, 84.0] {
+    for turn in [0.0, 0.5, 0.125, 0.625, 0.875, 0.375] {
+      way = heading(sideways + turn * tau)
+      spot = at + point(way.x * 1.6, way.y) * reach
+      is_on_chart = 45.0 < spot.x < 1155.0 and 15.0 < spot.y < 745.0
+      if is_on_chart
+          and taken.all(
+            other => (other.x - spot.x).abs() > 76.0 or (other.y - spot.y).abs() > 27.0
+          ) {
+        return spot
+      }
+    }
+  }
+
+  at + point(0.0, 30.0)
+}
+
+// All the rims go down first, so that one knot can't hide another that's close by.
+fn paint_knots(pen: Pen, knots: [Point]) {
+  for (radius, color) in [(8.0, ink), (5.5, "white")] {
+    for at in knots {
+      circle(pen, at, radius)
+      fill(pen, color)
+    }
+  }
+}
+
+fn paint_cross(pen: Pen, at: Point) {
+  placed(pen, at, () => {
+    shape(pen, "M-8-8L8 8M8-8L-8 8", edge: "white", width: 9.0)
+    shape(pen, "M-8-8L8 8M8-8L-8 8", edge: ink, width: 4.5)
+  })
+}
+
+fn paint_tag(pen: Pen, words: Str, is_last: Bool) {
+  shape(
+    pen,
+    "M-25-12H25A12 12 0 0 1 25 12H-25A12 12 0 0 1-25-12Z",
+    fill: if is_last { ink } else { paper },
+    edge: ink,
+  )
+  label(pen, words, point(0.0, 1.0), "700 15px", color: if is_last { paper } else { ink })
+}
+
+fn paint_duck(pen: Pen, voyage: Voyage, time: F64) {
+  day = time.floor().to_int_clamped(0, voyage.last_day() - 1)
+  placed(pen, voyage.position_at(time), () => {
+    if voyage.track[day + 1].x < voyage.track[day].x { pen.scale(-1, 1) }
+    paint_rigged_duck(pen, voyage.rig.parts, voyage.stages_on(day), line_scale: 0.62)
+  }, scale: 0.52)
+}
