@@ -31,3 +31,9 @@ canvas { display: block; width: 100% }
 .chart { container-type: inline-size }
 .sheets { display: grid; width: 100cqw; background: #c5e2e0 }
 .sheets canvas { grid-area: 1 / 1 }
+
+main { display: grid; grid-template-columns: minmax(0, 1fr) 380px; gap: 14px; align-items: start }
+
+/* The cabin stays in sight, and scrolls by itself, so that a tie and the course can be seen together. */
+.cabin { position: sticky; top: 14px; display: flex; flex-direction: column; height: calc(100dvh - 68px); background: var(--paper); border-radius: 10px; overflow: hidden }
+.cabin .scroll { flex: 1; min-height: 0; overflow-y: auto; padding: 10px 12px }

@@ -125,3 +125,14 @@ fn paint_bundle(pen: Pen, kind: Kind) {
   shape(pen, "M-6-5H6A5 5 0 0 1 6 5H-6A5 5 0 0 1-6-5Z", fill: cloth, edge: ink, width: 1.3)
   shape(pen, "M0 5V-5L-3-9M0-5L4-8", edge: red_ink, width: 2.0)
 }
+
+// One part by itself, fitted into a square of 40 units.
+pub fn paint_emblem(pen: Pen, kind: Kind) {
+  (at, scale) = match kind {
+    :sail => (point(26.0, 41.0), 0.47)
+    :anchor => (point(39.0, 20.0), 0.9)
+    :weight => (point(20.0, 8.0), 1.6)
+  }
+
+  placed(pen, at, () => paint_part(pen, kind), scale: scale)
+}

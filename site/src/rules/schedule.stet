@@ -1,0 +1,43 @@
+// When each part opens and drops, as figures and in words.
+import ./journal { day_reaching }
+import ./voyage { Voyage }
+
+// A day is none if the tie never dissolves, however long the duck stays at sea.
+pub data Schedule { exposed: Int?, opens: Int?, drops: Int? }
+
+pub fn schedule(voyage: Voyage, part: Int) -> Schedule {
+  Schedule {
+    exposed: if voyage.rig.parts[part].cover is some(cover) {
+      day_reaching(voyage, cover, :dropped)
+    } else {
+      0
+    },
+    opens: day_reaching(voyage, part, :open),
+    drops: day_reaching(voyage, part, :dropped),
+  }
+}
+
+// Such as "Opens on day 34, and stays on."
+pub fn schedule_in_words(voyage: Voyage, part: Int) -> Text {
+  days = schedule(voyage, part)
+  opens = days.opens else return "Never opens."
+  opening = if opens == 0 { "Open at launch" } else { "Opens on day {opens}" }
+  if days.drops is some(drops) {
+    "{opening}, drops on day {drops}."
+  } else {
+    "{opening}, and stays on."
+  }
+}
+
+// Why one of a part's ties will never dissolve on this voyage, if that's so.
+pub fn warning(voyage: Voyage, part: Int) -> Text? {
+  (fitted, days) = (voyage.rig.parts[part], schedule(voyage, part))
+  if fitted.fold is none and fitted.hold is none { return none }
+  if fitted.cover is some(cover) and days.exposed is none {
+    return "Its ties stay dry, because {voyage.rig.name_of(cover)} never drops."
+  }
+
+  if (try days.opens) >= voyage.last_day() { return "The duck is ashore before it opens." }
+  if (try days.drops) >= voyage.last_day() { return "The duck is ashore before it drops." }
+  none
+}

@@ -1,0 +1,33 @@
+import ./rig { Part, Rig }
+import ./voyage { Start }
+
+fn sailed(parts: [Part]) -> Voyage {
+  Voyage(Rig { parts }, Start { buoy: :west, season: :spring })
+}
+
+test "a part's days are counted from the launch" {
+  voyage =
+    sailed([Part { kind: :sail, hold: 12 }, Part { kind: :anchor, fold: 5, hold: 7, cover: 0 }])
+  expect schedule(voyage, 1) == Schedule { exposed: 12, opens: 17, drops: 24 }
+  expect schedule_in_words(voyage, 0) == "Open at launch, drops on day 12."
+  expect schedule_in_words(voyage, 1) == "Opens on day 17, drops on day 24."
+  expect warning(voyage, 0) is none and warning(voyage, 1) is none
+}
+
+test "a tie under a part that stays on gets a warning" {
+  voyage = sailed([Part { kind: :sail }, Part { kind: :anchor, fold: 5, cover: 0 }])
+  expect schedule_in_words(voyage, 0) == "Open at launch, and stays on."
+  expect schedule_in_words(voyage, 1) == "Never opens."
+  expect warning(voyage, 1) == "Its ties stay dry, because Sail A never drops."
+}
+
+// Until its tie goes, this sail blows the duck straight back onto Tap Point.
+fn blown_back(hold: Int) -> Voyage {
+  Voyage(Rig { parts: [Part { kind: :sail, hold }] }, Start { buoy: :west, season: :autumn })
+}
+
+test "a tie that's due on the day of the landing is too late, and the day before isn't" {
+  landing = blown_back(60).last_day()
+  expect warning(blown_back(landing), 0) == "The duck is ashore before it drops."
+  expect warning(blown_back(landing - 1), 0) is none
+}
