@@ -1,11 +1,12 @@
 import ./views/chart { Chart }
+import ./views/instruments { Instruments }
 import ./views/workbench { Workbench }
 
 view Page() {
   <div class="desk light">
     <header class="masthead"><h1>"The Bath Duck's Voyage"</h1></header>
     <main>
-      <section class="chart-table" aria-label="Chart"><Chart/></section>
+      <section class="chart-table" aria-label="Chart"><Chart/><Instruments/></section>
       <aside class="cabin"><div class="scroll"><Workbench/></div></aside>
     </main>
   </div>

@@ -3,6 +3,7 @@ import browser
 import extra/zoomable { Zoom, Zoomable }
 import ../paint/course { paint_course, paint_goal }
 import ../state/plan
+import ../state/playback
 import ../paint/land { chart_height, chart_width, paint_land }
 import ./easel { Easel }
 
@@ -22,13 +23,13 @@ pub view Chart() {
       />
       <Easel
         id="course"
-        subject={plan.voyage}
+        subject={(plan.rig, plan.start, plan.goal, playback.time)}
         width={chart_width}
         height={chart_height}
         magnified={@magnified}
         on.paint={
           if plan.goal is some(goal) { paint_goal(value, goal) }
-          paint_course(value, plan.voyage, plan.entries, 0.0, shows_ahead: true)
+          paint_course(value, plan.voyage, plan.entries, playback.time, shows_ahead: true)
         }
       />
     </div>

@@ -1,5 +1,5 @@
 import test_tabs { open_tab }
-import ../browsing { chart_color, white }
+import ../browsing { chart_color, surface_teal, white, wind_orange }
 import ../rules/geometry { point }
 import ../rules/rig { Part, Rig }
 import ../rules/voyage { Start, Voyage }
@@ -26,4 +26,23 @@ test "each transformation and the landing are marked where they happen" {
   expect chart_color(tab, "#course", voyage.track[34]) == white
   expect chart_color(tab, "#course", voyage.track[100]) != white
   expect chart_color(tab, "#course", voyage.track[voyage.last_day()]).r == 0x22
+}
+
+test "the course is inked as far as the chosen day, in the color of what carries the duck" {
+  tab = open_tab("/")
+  voyage = first_voyage()
+  tab.type("Day of the voyage", "150")
+  for day in 8..16 {
+    expect chart_color(tab, "#course", voyage.track[day]) == wind_orange
+  }
+
+  for day in 110..118 {
+    expect chart_color(tab, "#course", voyage.track[day]) == surface_teal
+  }
+
+  expect [200, 201, 202, 203, 204].any(day => chart_color(tab, "#course", voyage.track[day]).a == 0)
+
+  // The duck's yellow body is over its position.
+  body = chart_color(tab, "#course", voyage.track[150] + point(11.0, -4.0))
+  expect (body.r, body.g, body.b) == (0xff, 0xd2, 0x3e)
 }

@@ -1,0 +1,22 @@
+// The strip under the chart, which says what day it is and what the duck is doing then.
+import ../rules/calendar { date_name }
+import ../state/plan
+import ../state/playback
+import ./timeline { Timeline, TimelineKey }
+
+pub view Instruments() {
+  <div class="instruments">
+    <div class="logline">
+      <header>
+        <p class="today">
+          <b>"Day {playback.day}"</b>
+          <span>
+            "{date_name(playback.date)} · {plan.voyage.leagues_by(playback.day).with_noun("league", "leagues")}"
+          </span>
+        </p>
+      </header>
+      <Timeline/>
+      <TimelineKey/>
+    </div>
+  </div>
+}

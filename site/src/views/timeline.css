@@ -1,0 +1,31 @@
+.timeline { display: grid; grid-template-columns: 56px 1fr; flex: 1; min-height: 72px }
+.names, .bars { display: flex; flex-direction: column; gap: 2px }
+.names { padding-top: 24px; font-size: 11.5px; line-height: 1 }
+.names span { display: flex; align-items: center }
+.names span, .bar { flex: 1; min-height: 12px; max-height: 22px }
+.bars { position: relative; min-width: 0; border-radius: 4px; background: #22384a0b }
+.bars:has(:focus-visible) { outline: 2px solid var(--ring); outline-offset: 3px }
+
+.seasons, .bar { display: flex }
+.seasons span, .bar span { flex-basis: 0; min-width: 0; overflow: hidden }
+.seasons { height: 20px; margin-bottom: 2px; border-radius: 4px; overflow: hidden; font-size: 11.5px; line-height: 20px; text-align: center }
+.spring { background: #cfe5b4 }
+.summer { background: #fbe391 }
+.autumn { background: #f2c49b }
+.winter { background: #d3e0ee }
+
+.sail { --cloth: var(--wind) }
+.anchor { --cloth: var(--surface) }
+.weight, .key { --cloth: #56606e }
+.open { background: var(--cloth); border-radius: 3px }
+.soaking { background: repeating-linear-gradient(120deg, var(--cloth) 0 2px, transparent 2px 5px); opacity: 0.75 }
+.dry { background: linear-gradient(var(--cloth), var(--cloth)) center / 100% 2px no-repeat; opacity: 0.6 }
+
+.cursor { position: absolute; inset-block: 0; width: 2px; margin-left: -1px; background: var(--ink) }
+.cursor::before { content: ""; position: absolute; top: 1px; left: -8px; width: 18px; height: 18px; box-sizing: border-box; border: 2px solid var(--ink); border-radius: 50%; background: var(--duck) }
+
+/* The real slider lies unseen over all the bars, and reaches half a thumb past each end. */
+input { position: absolute; top: 0; left: -9px; width: calc(100% + 18px); max-width: none; height: 100%; margin: 0; opacity: 0; cursor: ew-resize; touch-action: pan-y }
+
+.key { display: flex; flex-wrap: wrap; align-items: center; gap: 0 5px; margin: 0 0 0 46px; font-size: 11.5px; color: var(--faint-ink) }
+.key span { width: 18px; height: 9px; margin-left: 10px }

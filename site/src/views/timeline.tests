@@ -1,0 +1,30 @@
+import test_tabs { css, open_tab, role }
+
+with test_tabs
+
+test "each bar is as long as the days that it stands for" {
+  tab = open_tab("/")
+  whole = tab.bounding_box(css(".bars"))
+  for (name, from, to) in [
+    ("Sail A: open", 0, 24),
+    ("Sail A: dropped", 24, 304),
+    ("Anchor B: folded, tie dry", 0, 24),
+    ("Anchor B: folded, tie dissolving", 24, 34),
+    ("Anchor B: open", 34, 304),
+  ] {
+    bar = tab.bounding_box(role(:img, "{name}, days {from} to {to}"))
+    expect (bar.x - whole.x).is_near(whole.width * F64(from) / 304.0, 1.0)
+    expect bar.width.is_near(whole.width * F64(to - from) / 304.0, 1.0)
+  }
+
+  expect tab.texts(css(".seasons span")) == ["Spring", "Summer", "Autumn", "Winter"]
+}
+
+test "the chosen day is dated, and stays within a voyage that's been cut short" {
+  tab = open_tab("/")
+  expect tab.texts(css(".today > *")) == ["Day 0", "Spring 1 · 0 leagues"]
+  tab.type("Day of the voyage", "280")
+  expect tab.texts(css(".today > *")) == ["Day 280", "Winter 11 · 1,504 leagues"]
+  tab.type("Sail A: slide days held", "43")
+  expect tab.texts(css(".today b")) == ["Day 224"] and tab.has_text(css(".today"), "Autumn 45")
+}
