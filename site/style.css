@@ -37,3 +37,10 @@ main { display: grid; grid-template-columns: minmax(0, 1fr) 380px; gap: 14px; al
 /* The cabin stays in sight, and scrolls by itself, so that a tie and the course can be seen together. */
 .cabin { position: sticky; top: 14px; display: flex; flex-direction: column; height: calc(100dvh - 68px); background: var(--paper); border-radius: 10px; overflow: hidden }
 .cabin .scroll { flex: 1; min-height: 0; overflow-y: auto; padding: 10px 12px }
+
+.tint-wind { --tint: var(--wind) }
+.tint-surface { --tint: var(--surface) }
+.tint-deep { --tint: var(--deep) }
+.layers { background: #eadfbf }
+.layers button { height: 26px; min-height: 0; padding: 0 9px; gap: 5px; font-size: 12.5px }
+.layers button[class]::before { content: ""; width: 9px; height: 9px; border-radius: 50%; background: var(--tint) }

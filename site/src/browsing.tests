@@ -1,5 +1,5 @@
 // What the page tests share.
-import test_tabs { BrowserTab, TestColor, css }
+import test_tabs { BrowserTab, TestColor, css, open_blank_tab }
 import ./rules/geometry { Point }
 
 pub const wind_orange = TestColor { r: 210, g: 96, b: 26, a: 255 }
@@ -11,4 +11,14 @@ pub const white = TestColor { r: 255, g: 255, b: 255, a: 255 }
 pub fn chart_color(tab: BrowserTab, sheet: Str, at: Point) -> TestColor {
   scale = tab.bounding_box(css(sheet)).width / 1200.0
   tab.color_at(css(sheet), at.x * scale, at.y * scale)
+}
+
+// Opens the page with its waves stilled and few frames a second, since a test has to paint them
+// all.
+pub fn open_page(address: Str = "/") -> BrowserTab {
+  tab = open_blank_tab()
+  tab.set_reduced_motion(true)
+  tab.set_frame_rate(4)
+  tab.visit(address)
+  tab
 }

@@ -2,31 +2,37 @@
 import browser
 import extra/zoomable { Zoom, Zoomable }
 import ../paint/course { paint_course, paint_goal }
+import ../paint/currents { darts, paint_currents }
+import ../paint/land { chart_height, chart_width, paint_land }
+import ../paint/strokes { Pen }
+import ../rules/ocean { Layer }
+import ../state/ambience
 import ../state/plan
 import ../state/playback
-import ../paint/land { chart_height, chart_width, paint_land }
 import ./easel { Easel }
 
-pub view Chart() {
-  var zoom = Zoom.new()
-  live magnified = @zoom.scale.ceil()
+var zoom = Zoom.new()
 
+// The layer whose flow the chart shows by itself, or none for all three.
+var only_layer: Layer? = none
+
+live shown_darts =
+  darts(if @only_layer is some(layer) { [layer] } else { Layer.all }, playback.date)
+
+live emphasis = if @only_layer is none { some(playback.grip) } else { none }
+
+pub view Chart() {
   <Zoomable class="chart" label="Chart of the Great Basin" zoom={edit @zoom} most={4.0}>
     <div class="sheets">
-      <Easel
-        id="land"
-        subject={true}
-        width={chart_width}
-        height={chart_height}
-        magnified={@magnified}
-        on.paint={paint_land(value)}
+      <Sheet
+        id="currents"
+        subject={(@only_layer, playback.date, @emphasis, ambience.seconds)}
+        on.paint={paint_currents(value, @shown_darts, ambience.seconds, @emphasis)}
       />
-      <Easel
+      <Sheet id="land" subject={true} on.paint={paint_land(value)}/>
+      <Sheet
         id="course"
         subject={(plan.rig, plan.start, plan.goal, playback.time)}
-        width={chart_width}
-        height={chart_height}
-        magnified={@magnified}
         on.paint={
           if plan.goal is some(goal) { paint_goal(value, goal) }
           paint_course(value, plan.voyage, plan.entries, playback.time, shows_ahead: true)
@@ -34,4 +40,30 @@ pub view Chart() {
       />
     </div>
   </Zoomable>
+}
+
+view Sheet<T: Equal + Copy + Owned>(id: HtmlName, subject: T, on.paint: Pen) {
+  <Easel
+    id={id}
+    subject={subject}
+    width={chart_width}
+    height={chart_height}
+    magnified={@zoom.scale.ceil()}
+    on.paint={on.paint(value)}
+  />
+}
+
+pub view LayerPicker() {
+  <div class="segmented layers" role="group" aria-label="Flow shown on the chart">
+    <button aria-pressed={@only_layer is none} on.click={@only_layer = none}>"All"</button>
+    for layer in Layer.all {
+      <button
+        class="tint-{layer.name}"
+        aria-pressed={@only_layer == layer}
+        on.click={@only_layer = layer}
+      >
+        {layer.title}
+      </button>
+    }
+  </div>
 }

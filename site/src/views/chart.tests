@@ -1,6 +1,6 @@
-import test_tabs { open_tab }
-import ../browsing { chart_color, surface_teal, white, wind_orange }
-import ../rules/geometry { point }
+import test_tabs { BrowserTab, open_tab, wait }
+import ../browsing { chart_color, open_page, surface_teal, white, wind_orange }
+import ../rules/geometry { Point, point }
 import ../rules/rig { Part, Rig }
 import ../rules/voyage { Start, Voyage }
 
@@ -13,14 +13,14 @@ fn first_voyage() -> Voyage {
 }
 
 test "the chart has land at its edge and on an island, and sea between" {
-  tab = open_tab("/")
+  tab = open_page()
   expect chart_color(tab, "#land", point(20.0, 420.0)).a == 255
   expect chart_color(tab, "#land", point(850.0, 280.0)).a == 255
   expect chart_color(tab, "#land", point(550.0, 350.0)).a == 0
 }
 
 test "each transformation and the landing are marked where they happen" {
-  tab = open_tab("/")
+  tab = open_page()
   voyage = first_voyage()
   expect chart_color(tab, "#course", voyage.track[24]) == white
   expect chart_color(tab, "#course", voyage.track[34]) == white
@@ -29,7 +29,7 @@ test "each transformation and the landing are marked where they happen" {
 }
 
 test "the course is inked as far as the chosen day, in the color of what carries the duck" {
-  tab = open_tab("/")
+  tab = open_page()
   voyage = first_voyage()
   tab.type("Day of the voyage", "150")
   for day in 8..16 {
@@ -45,4 +45,36 @@ test "the course is inked as far as the chosen day, in the color of what carries
   // The duck's yellow body is over its position.
   body = chart_color(tab, "#course", voyage.track[150] + point(11.0, -4.0))
   expect (body.r, body.g, body.b) == (0xff, 0xd2, 0x3e)
+}
+
+// The middles of some of a layer's darts, as they lie while the waves are still.
+fn dart_middles(layer: Layer, date: Int) -> List<Point> {
+  darts([layer], date).filter(dart => 0.4 < dart.head_start < 0.6)[20..26].map(dart => dart.path[7])
+}
+
+fn shows_darts(tab: BrowserTab, layer: Layer, date: Int) -> Bool {
+  dart_middles(layer, date).all(at => chart_color(tab, "#currents", at).a > 0)
+}
+
+test "the chart shows the chosen layer, as it flows on the chosen day" {
+  tab = open_page()
+  tab.click("Deep")
+  expect shows_darts(tab, :deep, 0) and not shows_darts(tab, :wind, 0)
+  tab.click("Wind")
+  expect shows_darts(tab, :wind, 0) and not shows_darts(tab, :wind, 100)
+  tab.type("Day of the voyage", "100")
+  expect shows_darts(tab, :wind, 100) and not shows_darts(tab, :wind, 0)
+}
+
+test "the darts move, unless the device asks for less motion" {
+  still = open_page()
+  still.click("Wind")
+  wait(2s)
+  expect shows_darts(still, :wind, 0)
+
+  moving = open_tab("/", browser: "another")
+  moving.set_frame_rate(4)
+  moving.click("Wind")
+  wait(1.5s)
+  expect not shows_darts(moving, :wind, 0)
 }

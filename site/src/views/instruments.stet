@@ -2,6 +2,7 @@
 import ../rules/calendar { date_name }
 import ../state/plan
 import ../state/playback
+import ./chart { LayerPicker }
 import ./timeline { Timeline, TimelineKey }
 
 pub view Instruments() {
@@ -14,6 +15,7 @@ pub view Instruments() {
             "{date_name(playback.date)} · {plan.voyage.leagues_by(playback.day).with_noun("league", "leagues")}"
           </span>
         </p>
+        <LayerPicker/>
       </header>
       <Timeline/>
       <TimelineKey/>

@@ -1,9 +1,10 @@
-import test_tabs { css, open_tab, role }
+import test_tabs { css, role }
+import ../browsing { open_page }
 
 with test_tabs
 
 test "each bar is as long as the days that it stands for" {
-  tab = open_tab("/")
+  tab = open_page()
   whole = tab.bounding_box(css(".bars"))
   for (name, from, to) in [
     ("Sail A: open", 0, 24),
@@ -21,7 +22,7 @@ test "each bar is as long as the days that it stands for" {
 }
 
 test "the chosen day is dated, and stays within a voyage that's been cut short" {
-  tab = open_tab("/")
+  tab = open_page()
   expect tab.texts(css(".today > *")) == ["Day 0", "Spring 1 · 0 leagues"]
   tab.type("Day of the voyage", "280")
   expect tab.texts(css(".today > *")) == ["Day 280", "Winter 11 · 1,504 leagues"]
