@@ -5,6 +5,7 @@ import math { tau }
 import ../rules/coast { islands, mainland }
 import ../rules/geometry { Point, heading, point }
 import ../rules/places { Beach, Sight }
+import ./scenery { Scenery, paint_scenery }
 import ./sights { paint_sight }
 import ./strokes {
   Pen, circle, fill, ink, label, line, paper, placed, red_ink, shape, stroke, trace_line,
@@ -22,11 +23,7 @@ pub fn paint_land(pen: Pen) {
   paint_coasts(pen)
   for (scenery, spots) in landscape {
     for (x, y) in spots {
-      placed(
-        pen,
-        point(F64(x), F64(y)),
-        () => shape(pen, scenery.outline, fill: scenery.color, edge: brown_ink),
-      )
+      placed(pen, point(F64(x), F64(y)), () => paint_scenery(pen, scenery))
     }
   }
 
@@ -92,14 +89,6 @@ fn paint_name(pen: Pen, beach: Beach) {
     () => label(pen, beach.title, point(0.0, 0.0), font),
     angle: degrees.to_radians(),
   )
-}
-
-table Scenery | outline: Str                                         | color: Str {
-  peak        | "M-15 8L-2-13 4-4 8-8 17 8M-2-13L0-2-3 8"            | "#e2cc96"
-  ice         | "M-13 7A6 6 0 0 1-8-3 8 8 0 0 1 7-3 6 6 0 0 1 13 7Z" | "#ffffff"
-  pine        | "M0 9V5H-6L-2-1H-5L0-11 5-1H2L6 5H0"                 | "#a9b986"
-  palm        | "M0 10Q2 2 1-5Q-5-7-10-1Q-7-11 1-7Q4-14 10-11Q5-9 3-6Q10-6 11 1Q6-4 2-4Q3 3 0 10" | "#a9b986"
-  dune        | "M-16 4Q-5-9 3-1Q9-5 17 4"                           | "#e8d19a"
 }
 
 const landscape: List<(Scenery, List<(Int, Int)>)> = [

@@ -72,6 +72,12 @@ pub fn Grip.of(self, layer: Layer) -> Int {
 // A layer's part of the whole grip, from 0 to 1.
 pub fn Grip.share(self, layer: Layer) -> F64 { F64(@of(layer)) / F64(@wind + @surface + @deep) }
 
+// The shares as whole percents. The surface's is what's left, so that they add up to 100.
+pub fn Grip.percent(self, layer: Layer) -> Int {
+  if layer == :surface { return 100 - @percent(:wind) - @percent(:deep) }
+  (100.0 * @share(layer)).round().to_int_clamped()
+}
+
 pub fn Grip.strongest(self) -> Layer {
   claim every layer: Layer { @of(result) >= @of(layer) }
 

@@ -3,10 +3,12 @@ import ../rules/calendar { date_name }
 import ../state/plan
 import ../state/playback
 import ./chart { LayerPicker }
+import ./porthole { Porthole }
 import ./timeline { Timeline, TimelineKey }
 
 pub view Instruments() {
   <div class="instruments">
+    <Porthole/>
     <div class="logline">
       <header>
         <p class="today">

@@ -1,0 +1,46 @@
+// What someone floating beside the duck would see at one moment.
+import ./calendar { Season, season_on }
+import ./geometry { distance }
+import ./journal { day_reaching }
+import ./places { Beach, Sight, sight_range }
+import ./rig { Kind, Part }
+import ./ties { Stage }
+import ./voyage { Voyage }
+
+// A dropped part stays in view for this long, as it drifts away.
+const days_in_view = 5.0
+
+// `progress` runs from 0, as the part comes off, to 1, when it's out of view.
+pub data Castoff { kind: Kind, progress: F64 }
+
+pub data Scene {
+  parts: List<Part>,
+  stages: List<Stage>,
+  castoffs: List<Castoff>,
+  season: Season,
+  sight: Sight?,
+  beach: Beach?,
+}
+
+pub fn scene_at(voyage: Voyage, time: F64) -> Scene {
+  day = time.floor().to_int_clamped(0, voyage.last_day())
+  Scene {
+    parts: voyage.rig.parts,
+    stages: voyage.stages_on(day),
+    castoffs: castoffs(voyage, time),
+    season: season_on(voyage.date_on(day)),
+    sight: Sight.all.first_where(sight => distance(sight.at, voyage.track[day]) <= sight_range),
+    beach: if day == voyage.last_day() { voyage.beach } else { none },
+  }
+}
+
+fn castoffs(voyage: Voyage, time: F64) -> List<Castoff> {
+  var found = List<Castoff>()
+  for at, part in voyage.rig.parts {
+    dropped = day_reaching(voyage, at, :dropped) else continue
+    progress = (time - F64(dropped)) / days_in_view
+    if 0.0 <= progress < 1.0 { found.push(Castoff { kind: part.kind, progress }) }
+  }
+
+  found
+}

@@ -1,0 +1,39 @@
+import test_tabs { BrowserTab, css }
+import ../browsing { open_page }
+
+with test_tabs
+
+fn readings(tab: BrowserTab) -> List<Text> { tab.texts(css(".reading")) }
+
+// The sail's orange stripe, at its place in the picture.
+fn shows_sail(tab: BrowserTab) -> Bool {
+  scale = tab.bounding_box(css("#porthole")).width / 300.0
+  color = tab.color_at(css("#porthole"), 88.0 * scale, 42.0 * scale)
+  (color.r, color.g, color.b) == (210, 96, 26)
+}
+
+test "the picture and the gauges follow the gear that's open on the day" {
+  tab = open_page()
+  tab.type("Day of the voyage", "23")
+  expect shows_sail(tab) and readings(tab) == ["Wind 88%", "Surface 12%", "Deep 0%"]
+  tab.type("Day of the voyage", "24")
+  expect not shows_sail(tab) and readings(tab) == ["Wind 40%", "Surface 60%", "Deep 0%"]
+  tab.type("Day of the voyage", "34")
+  expect not shows_sail(tab) and readings(tab) == ["Wind 5%", "Surface 95%", "Deep 0%"]
+  tab.click("Add weight")
+  expect readings(tab) == ["Wind 5%", "Surface 7%", "Deep 88%"]
+  expect tab.texts(css(".strongest")) == ["Deep 88%"]
+}
+
+fn needles(tab: BrowserTab) -> List<Text> {
+  ["wind", "surface", "deep"].map(layer => tab.name_of(css(".gauge.{layer} .needle")))
+}
+
+test "the needles show how each layer moves at the duck's place and date" {
+  tab = open_page()
+  expect needles(tab) == ["Moving southeast", "Moving northwest", "Moving southeast"]
+
+  // By late summer, the duck is due north of the Plughole.
+  tab.type("Day of the voyage", "170")
+  expect needles(tab) == ["Moving north", "Moving east", "Moving west"]
+}
