@@ -1,5 +1,9 @@
-// Which moment of the voyage is being shown.
+// Which moment of the voyage is being shown, and whether the duck has been launched.
 import ./plan
+
+// Until the launch, the voyage is only a pencilled plan. After it, the rig is out of reach.
+pub var is_launched = false
+pub var is_playing = false
 
 // In days since the launch. A change of plan may have ended the voyage sooner than this.
 var chosen_time = 0.0
@@ -7,5 +11,44 @@ pub live time = min(@chosen_time, F64(plan.voyage.last_day()))
 pub live day = @time.floor().to_int_clamped()
 pub live date = plan.voyage.date_on(@day)
 pub live grip = plan.voyage.gear_on(@day).grip()
+pub live has_arrived = @is_launched and @day == plan.voyage.last_day()
 
-pub fn go_to(day: Int) { @chosen_time = F64(day) }
+pub fn launch() {
+  @is_launched = true
+  @chosen_time = 0.0
+  @is_playing = true
+}
+
+pub fn back_to_planning() {
+  @is_launched = false
+  @chosen_time = 0.0
+  @is_playing = false
+}
+
+pub fn pause_or_resume() { @is_playing = not @is_playing }
+
+pub fn go_to(day: Int) {
+  @chosen_time = F64(day)
+  @is_playing = false
+}
+
+task play {
+  run while @is_playing
+
+  var last_frame = await Window.next_frame()
+  while not @has_arrived {
+    now = await Window.next_frame()
+
+    // A hidden tab gets no frames, so a long gap counts as a short one.
+    @chosen_time = @time + days_a_second() * min(now - last_frame, 250.0) / 1000.0
+    last_frame = now
+  }
+
+  @is_playing = false
+}
+
+// Time slows after each postcard, so that it can be read. A long voyage hurries between them.
+fn days_a_second() -> F64 {
+  is_fresh = plan.entries.any(entry => 0 <= @day - entry.day < 5)
+  if is_fresh { 2.5 } else { max(16.0, F64(plan.voyage.last_day()) / 15.0) }
+}

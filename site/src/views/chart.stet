@@ -32,10 +32,16 @@ pub view Chart() {
       <Sheet id="land" subject={true} on.paint={paint_land(value)}/>
       <Sheet
         id="course"
-        subject={(plan.rig, plan.start, plan.goal, playback.time)}
+        subject={(plan.rig, plan.start, plan.goal, playback.time, playback.is_launched)}
         on.paint={
           if plan.goal is some(goal) { paint_goal(value, goal) }
-          paint_course(value, plan.voyage, plan.entries, playback.time, shows_ahead: true)
+          paint_course(
+            value,
+            plan.voyage,
+            plan.entries,
+            playback.time,
+            shows_ahead: not playback.is_launched,
+          )
         }
       />
     </div>

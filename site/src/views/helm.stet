@@ -1,0 +1,59 @@
+// Where the voyage is expected to end, and the buttons that launch and follow it.
+import icons { Icon }
+import ../state/plan
+import ../state/playback
+
+pub view Helm() {
+  <footer class="helm">
+    <p class="forecast" role="status">{status()}</p>
+    <div class="buttons">
+      if playback.is_launched {
+        <Press on.press={playback.back_to_planning()}><Icon name={icons.wrench}/>"Refit"</Press>
+        if not playback.has_arrived {
+          <Press on.press={playback.go_to(plan.voyage.last_day())}>"Skip to the end"</Press>
+        }
+      }
+      // This is one button throughout, so that it keeps the keyboard's focus.
+      <Press class="lead" on.press={take_step(@next_step)}>{@next_step.label}</Press>
+    </div>
+  </footer>
+}
+
+table Step | label: Str {
+  launch   | "Launch the duck"
+  pause    | "Pause"
+  resume   | "Sail on"
+  replay   | "Watch again"
+}
+
+live next_step: Step = match (playback.is_launched, playback.has_arrived, playback.is_playing) {
+  (false, _, _) => :launch
+  (true, true, _) => :replay
+  (true, false, true) => :pause
+  (true, false, false) => :resume
+}
+
+fn take_step(step: Step) {
+  match step {
+    :launch | :replay => playback.launch()
+    :pause | :resume => playback.pause_or_resume()
+  }
+}
+
+fn status() -> Text {
+  if playback.is_launched and not playback.has_arrived { return "The duck is at sea." }
+  day = plan.voyage.last_day()
+  match (plan.voyage.beach, playback.has_arrived) {
+    (some(beach), true) => "Washed up at {beach.title} on day {day}."
+    (some(beach), false) => "On course for {beach.title}, day {day}."
+    (none, true) => "Still at sea after three years."
+    (none, false) => "This course finds no beach in three years."
+  }
+}
+
+// These buttons change under the pointer, so the second half of a double click is ignored.
+view Press(on.press, children: view(), ...button) {
+  <button on.click={if event.click_count < 2 { on.press() }} ...>
+    children()
+  </button>
+}

@@ -1,0 +1,72 @@
+import test_tabs { BrowserTab, becomes_true, css, wait }
+import ../browsing { open_page }
+
+with test_tabs
+
+fn titles(tab: BrowserTab) -> List<Text> { tab.texts(css(".postcard h3")) }
+
+fn today(tab: BrowserTab) -> Text { tab.texts(css(".today b"))[0] }
+
+test "postcards arrive as the duck sails, and the last is from the beach that was forecast" {
+  set_time_limit(2m)
+  tab = open_page()
+  tab.type("Sail A: slide days held", "43")
+  expect tab.is_visible("On course for Soap Dish Island, day 224.")
+  tab.click("Launch the duck")
+  expect titles(tab) == ["Off from Tap Point"] and tab.is_visible("The duck is at sea.")
+  expect becomes_true(6s, () => titles(tab) == ["Sail away!", "Off from Tap Point"])
+  wait(25s)
+  expect tab.is_visible("Washed up at Soap Dish Island on day 224.")
+  expect titles(tab) == [
+    "Greetings from Soap Dish Island",
+    "Passing the Whale Road",
+    "Anchor out!",
+    "Sail away!",
+    "Off from Tap Point",
+  ]
+  expect tab.texts(css(".postmark b"))[2..] == ["Day 53", "Day 43", "Day 0"]
+  expect tab.texts(css(".postmark span"))[0] == "Autumn 45"
+}
+
+test "the rig is out of reach at sea, and a refit starts again from the buoy" {
+  tab = open_page()
+  expect tab.count(css(".part")) == 2
+  tab.click("Launch the duck")
+  expect tab.count(css(".part")) == 0
+  wait(1s)
+  tab.click("Refit")
+  wait(1s)
+  expect today(tab) == "Day 0" and titles(tab).is_empty() and tab.count(css(".part")) == 2
+}
+
+test "a pause holds the duck still, and so does dragging the day" {
+  tab = open_page()
+  tab.click("Launch the duck")
+  wait(1s)
+  tab.click("Pause")
+  paused_on = today(tab)
+  wait(2s)
+  expect today(tab) == paused_on and paused_on != "Day 0"
+  tab.click("Sail on")
+  wait(1s)
+  expect today(tab) != paused_on
+  tab.type("Day of the voyage", "24")
+  wait(1s)
+  expect today(tab) == "Day 24" and titles(tab) == ["Sail away!", "Off from Tap Point"]
+}
+
+test "a double click launches once, from day 0, and doesn't pause" {
+  tab = open_page()
+  tab.type("Day of the voyage", "200")
+  tab.double_click("Launch the duck")
+  expect tab.is_visible("Pause") and titles(tab) == ["Off from Tap Point"]
+}
+
+test "a duck that finds no beach says so" {
+  tab = open_page()
+  tab.click("Add weight")
+  expect tab.is_visible("This course finds no beach in three years.")
+  tab.click("Launch the duck")
+  tab.click("Skip to the end")
+  expect tab.is_visible("Still at sea after three years.") and titles(tab)[0] == "Still at sea"
+}
