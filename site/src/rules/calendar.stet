@@ -1,4 +1,5 @@
 // This ocean's year has four seasons of 90 days. A date counts days from the start of a spring.
+import json { Json }
 
 pub const season_days = 90
 pub const year_days = 4 * season_days
@@ -9,6 +10,8 @@ pub table Season | title: Str {
   autumn         | "Autumn"
   winter         | "Winter"
 }
+
+Season is Json
 
 pub fn Season.first_date(self) -> Int { Int(self) * season_days }
 

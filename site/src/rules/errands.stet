@@ -1,4 +1,5 @@
 // The puzzles. Each fixes the start, and asks for a beach and perhaps some sights on the way.
+import json { Json }
 import ./journal { first_sighting }
 import ./places { Beach, Sight }
 import ./rig { Part, Rig }
@@ -14,6 +15,8 @@ pub table Errand | title: Str {
   tour           | "The grand tour"
   open_sea       | "The open sea"
 }
+
+Errand is Json
 
 pub data Goal { beach: Beach, sights: List<Sight> = [] }
 

@@ -1,4 +1,5 @@
 // The named places of the Great Basin.
+import json { Json }
 import ./geometry { Point, point }
 import ./ocean
 
@@ -19,6 +20,8 @@ pub table Beach | title: Str {
   knees         | "The Knees"
 }
 
+Beach is Json
+
 // The buoys that a duck can be launched from. Each lies a little way off its beach.
 pub table Buoy | beach: Beach | at: Point {
   west         | :tap_point   | point(205.0, 400.0)
@@ -26,6 +29,8 @@ pub table Buoy | beach: Beach | at: Point {
   east         | :towel       | point(1040.0, 215.0)
   south        | :bathmat     | point(480.0, 635.0)
 }
+
+Buoy is Json
 
 // A duck sees a sight if it's this many leagues from it, or fewer, at the start of a day.
 pub const sight_range = 36.0

@@ -1,4 +1,5 @@
 // The gear that's tied to the duck before it's launched.
+import json { Json }
 
 pub const most_parts = 6
 pub const longest_tie = 60
@@ -12,6 +13,8 @@ pub table Kind | title: Str {
   weight       | "Weight"
 }
 
+Kind is Json
+
 pub data Part {
   kind: Kind,
   // The tie that keeps the part folded. Without one, the part is open from the launch.
@@ -23,7 +26,10 @@ pub data Part {
   cover: Int? = none,
 }
 
+Part is Json
+
 pub data Rig { parts: List<Part> = [] } where is_sound(parts)
+Rig is Json
 
 // The parts fit on the duck, and each cover is another of them.
 pub fn is_sound(parts: [Part]) -> Bool {

@@ -1,4 +1,5 @@
 // A whole crossing, which follows from the rig, the buoy and the season, and from nothing else.
+import json { Json }
 import ./calendar { Season, year_days }
 import ./coast { first_landfall }
 import ./drift { Deployed, deployed }
@@ -11,6 +12,7 @@ import ./ties { Stage, keeps_the_rules, never_goes_back, timetable }
 pub const longest_voyage = 3 * year_days
 
 pub data Start { buoy: Buoy, season: Season }
+Start is Json
 
 pub type Voyage {
   pub readonly rig: Rig,

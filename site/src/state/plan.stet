@@ -1,23 +1,53 @@
-// The voyage that's on the desk.
+// The voyage that's on the desk, and the logbook that it's saved in.
+import storage
 import ../rules/errands { Errand }
 import ../rules/journal { journal }
+import ../rules/logbook { Logbook, Plan }
 import ../rules/rig { Kind, Part, Rig, most_parts }
 import ../rules/voyage { Start, Voyage }
 
-pub var errand = Errand.soap
-pub live puzzle = @errand.puzzle()
-pub live goal = @puzzle?.goal
-pub live start = @puzzle?.start else Start { buoy: :west, season: :spring }
-pub var rig = Errand.soap.puzzle()?.first_rig else Rig {}
+live saved = storage.slot("logbook", Logbook {})
+pub live logbook = @saved.value
+
+// These belong to this tab, so that another tab can't change the rig of a duck that's at sea.
+pub var errand = @logbook.last_errand
+pub var draft = @logbook.draft_for(@errand)
+
+pub live rig = @draft.rig
+pub live start = @draft.start
 pub live voyage = Voyage(@rig, @start)
 pub live entries = journal(@voyage)
-
 pub live has_room = @rig.parts.size < most_parts
 
-pub fn add_part(kind: Kind) {
-  if @has_room { @rig = @rig.with_part(Part { kind }) }
+pub live puzzle = @errand.puzzle()
+pub live goal = @puzzle?.goal
+pub live meets_goal = @goal is some(wanted) and wanted.is_met_by(@voyage)
+
+pub fn turn_to(chosen: Errand) {
+  @errand = chosen
+  @draft = @logbook.draft_for(chosen)
+  @saved.change(book => book.last_errand = chosen)
 }
 
-pub fn remove_part(at: Int) { @rig = @rig.without(at) }
+pub fn add_part(kind: Kind) {
+  if @has_room { refit(@rig.with_part(Part { kind })) }
+}
 
-pub fn replace_part(at: Int, part: Part) { @rig = @rig.with_replaced(at, part) }
+pub fn remove_part(at: Int) { refit(@rig.without(at)) }
+
+pub fn replace_part(at: Int, part: Part) { refit(@rig.with_replaced(at, part)) }
+
+pub fn refit(new_rig: Rig) { redraft(Plan { start: @start, rig: new_rig }) }
+
+pub fn start_from(new_start: Start) { redraft(Plan { start: new_start, rig: @rig }) }
+
+fn redraft(plan: Plan) {
+  @draft = plan
+  current = @errand
+  @saved.change(book => book.drafts[current] = plan)
+}
+
+pub fn log_arrival() {
+  (current, plan, beach, met_goal) = (@errand, @draft, @voyage.beach, @meets_goal)
+  @saved.change(book => book.log_arrival(current, plan, beach, met_goal))
+}

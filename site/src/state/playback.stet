@@ -1,4 +1,5 @@
 // Which moment of the voyage is being shown, and whether the duck has been launched.
+import ../rules/errands { Errand }
 import ./plan
 
 // Until the launch, the voyage is only a pencilled plan. After it, the rig is out of reach.
@@ -25,6 +26,11 @@ pub fn back_to_planning() {
   @is_playing = false
 }
 
+pub fn turn_to(errand: Errand) {
+  back_to_planning()
+  plan.turn_to(errand)
+}
+
 pub fn pause_or_resume() { @is_playing = not @is_playing }
 
 pub fn go_to(day: Int) {
@@ -45,6 +51,12 @@ task play {
   }
 
   @is_playing = false
+}
+
+task log_arrival {
+  run while @has_arrived
+
+  plan.log_arrival()
 }
 
 // Time slows after each postcard, so that it can be read. A long voyage hurries between them.

@@ -23,11 +23,13 @@ table Step | label: Str {
   launch   | "Launch the duck"
   pause    | "Pause"
   resume   | "Sail on"
+  onward   | "Next errand"
   replay   | "Watch again"
 }
 
 live next_step: Step = match (playback.is_launched, playback.has_arrived, playback.is_playing) {
   (false, _, _) => :launch
+  (true, true, _) if plan.meets_goal => :onward
   (true, true, _) => :replay
   (true, false, true) => :pause
   (true, false, false) => :resume
@@ -36,6 +38,7 @@ live next_step: Step = match (playback.is_launched, playback.has_arrived, playba
 fn take_step(step: Step) {
   match step {
     :launch | :replay => playback.launch()
+    :onward => playback.turn_to(plan.errand.next())
     :pause | :resume => playback.pause_or_resume()
   }
 }

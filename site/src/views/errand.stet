@@ -1,0 +1,111 @@
+// Choosing an errand, and what it asks for.
+import icons { Icon }
+import ../rules/calendar { Season }
+import ../rules/errands { Errand, Goal }
+import ../rules/journal { first_sighting }
+import ../rules/places { Buoy }
+import ../rules/voyage { Start }
+import ../state/plan
+import ../state/playback
+
+pub view ErrandPicker() {
+  <nav aria-label="Errands">
+    for errand in Errand.all {
+      is_done = plan.logbook.done.has(errand)
+      <button
+        class="plain"
+        class.done={is_done}
+        aria-label="{errand.title}{if is_done { ", done" } else { "" }}"
+        aria-current={errand == plan.errand}
+        data-tip={errand.title}
+        on.click={if errand != plan.errand { playback.turn_to(errand) }}
+      >
+        if errand == :open_sea { "Open sea" } else { "{Int(errand) + 1}" }
+      </button>
+    }
+  </nav>
+}
+
+pub view Brief() {
+  <section class="brief" aria-label="Errand">
+    <header>
+      <h2>{plan.errand.title}</h2>
+      if playback.has_arrived and plan.goal is not none {
+        <strong class="stamp" class.missed={not plan.meets_goal}>
+          if plan.meets_goal { "Errand done" } else { "Not this time" }
+        </strong>
+      }
+    </header>
+    if plan.goal is none and not playback.is_launched {
+      <StartPicker/>
+    } else {
+      <p class="start">
+        "From {plan.start.buoy.beach.title}, on the first day of {plan.start.season.name}"
+      </p>
+    }
+    if plan.goal is some(goal) { <Checklist goal={goal}/> }
+  </section>
+}
+
+// A plan is ticked off by its whole pencilled course, and a launched duck by what it has done so
+// far.
+view Checklist(goal: Goal) {
+  live through = if playback.is_launched { playback.day } else { plan.voyage.last_day() }
+
+  <ul>
+    for sight in goal.sights {
+      <Check is_met={first_sighting(plan.voyage, sight) is some(day) and day <= @through}>
+        "Pass {sight.title}"
+      </Check>
+    }
+    <Check is_met={plan.voyage.beach == goal.beach and @through == plan.voyage.last_day()}>
+      "Land at {goal.beach.title}"
+    </Check>
+  </ul>
+}
+
+view Check(is_met: Bool, children: view()) {
+  <li class.met={is_met}>
+    <span role="img" aria-label={if is_met { "Yes:" } else { "Not yet:" }}>
+      <Icon name={if is_met { icons.circle_check } else { icons.circle_dashed }}/>
+    </span>
+    children()
+  </li>
+}
+
+view StartPicker() {
+  <div class="start-picker">
+    <label>
+      "Launch from"
+      <select
+        value={plan.start.buoy}
+        on.change={plan.start_from(Start { ..plan.start, buoy: value })}
+      >
+        for buoy in Buoy.all { <option value={buoy.name}>{buoy.beach.title}</option> }
+      </select>
+    </label>
+    <label>
+      "At the start of"
+      <select
+        value={plan.start.season}
+        on.change={plan.start_from(Start { ..plan.start, season: value })}
+      >
+        for season in Season.all { <option value={season.name}>{season.title}</option> }
+      </select>
+    </label>
+  </div>
+}
+
+pub view Advice() {
+  <p class="advice">
+    if plan.puzzle is not some(puzzle) {
+      "No errand today. Choose any start, and try for a beach that your album lacks."
+    } else if plan.meets_goal {
+      "That's the course! Launch the duck, and wait for the post."
+    } else {
+      {puzzle.advice}
+      " "
+      <button class="link" on.click={plan.refit(puzzle.answer)}>"Show me a rig that works"</button>
+    }
+  </p>
+}
