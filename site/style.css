@@ -44,3 +44,12 @@ main { display: grid; grid-template-columns: minmax(0, 1fr) 380px; gap: 14px; al
 .layers { background: #eadfbf }
 .layers button { height: 26px; min-height: 0; padding: 0 9px; gap: 5px; font-size: 12.5px }
 .layers button[class]::before { content: ""; width: 9px; height: 9px; border-radius: 50%; background: var(--tint) }
+
+.tools { display: flex; gap: 2px }
+.tool { border-color: transparent; background: none; box-shadow: none; color: var(--paper) }
+.tool:hover { background: #ffffff22 }
+
+.leaflet { width: min(660px, 94vw); max-width: none; background: var(--paper); color: var(--ink) }
+.leaflet.broad { width: min(1140px, 94vw) }
+.leaflet > header { display: flex; flex-direction: row; align-items: center; justify-content: space-between }
+.leaflet h2 { margin: 0; font: 700 24px/1.2 var(--font-heading) }

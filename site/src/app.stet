@@ -1,18 +1,21 @@
 import widgets/tooltips
+import ./state/keys
 import ./state/plan
 import ./state/playback
 import ./views/errand { Advice, Brief, ErrandPicker }
 import ./views/helm { Helm }
-import ./views/postcard { Rack }
+import ./views/rack { Rack }
+import ./views/album { Album }
 import ./views/chart { Chart }
 import ./views/instruments { Instruments }
 import ./views/workbench { Workbench }
 
 view Page() {
-  <div class="desk light">
+  <div class="desk light" on.keydown={keys.press(event)}>
     <header class="masthead">
       <h1>"The Bath Duck's Voyage"</h1>
       <ErrandPicker/>
+      <div class="tools"><Album/></div>
     </header>
     <main>
       <section class="chart-table" aria-label="Chart"><Chart/><Instruments/></section>

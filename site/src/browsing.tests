@@ -22,3 +22,8 @@ pub fn open_page(address: Str = "/") -> BrowserTab {
   tab.visit(address)
   tab
 }
+
+pub fn sail_to_the_end(tab: BrowserTab) {
+  tab.click("Launch the duck")
+  tab.click("Skip to the end")
+}

@@ -1,7 +1,7 @@
 import ./coast { is_at_sea }
 import ./geometry { compass_point }
 import ./ocean { Layer, flow, plughole }
-import ./rig { Part }
+import ./rig { Kind, Part }
 
 const from_the_west = Start { buoy: :west, season: :spring }
 
@@ -50,6 +50,24 @@ test "a duck that never leaves the deep circles the Plughole until it's given up
 
 test "a bare duck reaches a beach from every start" (start: Start) {
   expect Voyage(Rig {}, start).beach is not none
+}
+
+test "every beach can be reached, so the album can be filled" {
+  var reached = Set<Beach>()
+  for buoy in Buoy.all {
+    for season in Season.all {
+      for days in 1..=60 by 6 {
+        for (first, second) in [(Kind.anchor, Kind.sail), (Kind.sail, Kind.anchor)] {
+          parts = [Part { kind: first, hold: days }, Part { kind: second, fold: 20, cover: 0 }]
+          if Voyage(Rig { parts }, Start { buoy, season }).beach is some(beach) {
+            reached.add(beach)
+          }
+        }
+      }
+    }
+  }
+
+  expect Beach.all.filter(beach => not reached.has(beach)) == []
 }
 
 test "a duck never crosses land" (rig: Rig, start: Start) {

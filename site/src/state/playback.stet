@@ -1,5 +1,6 @@
 // Which moment of the voyage is being shown, and whether the duck has been launched.
 import ../rules/errands { Errand }
+import ../rules/logbook { Plan }
 import ./plan
 
 // Until the launch, the voyage is only a pencilled plan. After it, the rig is out of reach.
@@ -29,6 +30,11 @@ pub fn back_to_planning() {
 pub fn turn_to(errand: Errand) {
   back_to_planning()
   plan.turn_to(errand)
+}
+
+pub fn take_to_open_sea(crossing: Plan) {
+  turn_to(:open_sea)
+  plan.redraft(crossing)
 }
 
 pub fn pause_or_resume() { @is_playing = not @is_playing }

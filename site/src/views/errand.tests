@@ -1,15 +1,10 @@
 import test_tabs { BrowserTab, css }
-import ../browsing { chart_color, open_page }
+import ../browsing { chart_color, open_page, sail_to_the_end }
 import ../rules/geometry { point }
 
 with test_tabs
 
 fn ticked(tab: BrowserTab) -> List<Text> { tab.texts(css("li.met")) }
-
-fn sail_to_the_end(tab: BrowserTab) {
-  tab.click("Launch the duck")
-  tab.click("Skip to the end")
-}
 
 test "an errand is done by sailing it, and not by planning it or by missing" {
   tab = open_page()

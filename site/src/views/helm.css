@@ -4,3 +4,4 @@
 button { height: 40px }
 .lead { flex: 1; border-color: #c99a0a; background: var(--duck); color: var(--ink); font-size: 15px; font-weight: 700 }
 .lead:hover { background: #ffdd66 }
+.icon { width: 40px }

@@ -12,6 +12,25 @@ pub view Helm() {
         if not playback.has_arrived {
           <Press on.press={playback.go_to(plan.voyage.last_day())}>"Skip to the end"</Press>
         }
+      } else {
+        <button
+          class="icon"
+          aria-label="Undo"
+          data-tip="Undo"
+          disabled={not plan.can_undo}
+          on.click={plan.undo_change()}
+        >
+          <Icon name={icons.undo_2}/>
+        </button>
+        <button
+          class="icon"
+          aria-label="Redo"
+          data-tip="Redo"
+          disabled={not plan.can_redo}
+          on.click={plan.redo_change()}
+        >
+          <Icon name={icons.redo_2}/>
+        </button>
       }
       // This is one button throughout, so that it keeps the keyboard's focus.
       <Press class="lead" on.press={take_step(@next_step)}>{@next_step.label}</Press>

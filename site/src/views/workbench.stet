@@ -72,6 +72,7 @@ view PartCard(at: Int, part: Part) {
       days={part.fold}
       without="No tie: open at launch"
       on.choose={plan.replace_part(at, Part { ..plan.rig.parts[at], fold: value })}
+      on.slide={plan.slide_part(at, Part { ..plan.rig.parts[at], fold: value })}
     />
     <Tie
       name={@name}
@@ -79,6 +80,7 @@ view PartCard(at: Int, part: Part) {
       days={part.hold}
       without="No tie: never drops"
       on.choose={plan.replace_part(at, Part { ..plan.rig.parts[at], hold: value })}
+      on.slide={plan.slide_part(at, Part { ..plan.rig.parts[at], hold: value })}
     />
     if not @covers.is_empty() {
       <label class="cover">
@@ -97,7 +99,7 @@ view PartCard(at: Int, part: Part) {
   </article>
 }
 
-view Tie(name: Str, job: Str, days: Days?, without: Str, on.choose: Days?) {
+view Tie(name: Str, job: Str, days: Days?, without: Str, on.choose: Days?, on.slide: Days) {
   <div class="tie">
     <label>
       <input
@@ -115,7 +117,9 @@ view Tie(name: Str, job: Str, days: Days?, without: Str, on.choose: Days?) {
         min="1"
         max={longest_tie}
         value={length}
-        on.input={on.choose(value)}
+        on.input={on.slide(value)}
+        on.change={plan.finish_sliding()}
+        on.pointerdown={plan.finish_sliding()}
       />
       <input
         inputmode="numeric"

@@ -1,5 +1,5 @@
 import test_tabs { BrowserTab, css }
-import ../browsing { open_page }
+import ../browsing { open_page, sail_to_the_end }
 
 with test_tabs
 
@@ -51,4 +51,49 @@ test "the duck carries six parts at most" {
   expect tab.texts(css(".part h3"))
     == ["Sail A", "Anchor B", "Weight C", "Sail D", "Anchor E", "Weight F"]
   expect tab.is_disabled("Add sail") and tab.is_visible("The duck can carry only 6 parts.")
+}
+
+fn drag_slider(tab: BrowserTab, slider: Str, stops: [F64]) {
+  box = tab.bounding_box(slider)
+  for i, stop in stops {
+    tab.point_at(slider, box.width * stop, box.height / 2.0)
+    if i == 0 { tab.pointer_down() }
+  }
+
+  tab.pointer_up()
+}
+
+test "Undo takes back a whole drag, and then a removal, and Redo repeats them" {
+  tab = open_page()
+  expect tab.is_disabled("Undo")
+  tab.click("Remove Anchor B")
+  drag_slider(tab, "Sail A: slide days held", [0.5, 0.7, 0.99])
+  drag_slider(tab, "Sail A: slide days held", [0.6, 0.3, 0.01])
+  expect tab.value("Sail A: days held") == "1"
+  tab.click("Undo")
+  expect tab.value("Sail A: days held") == "60"
+  tab.press("ctrl+z")
+  expect schedules(tab) == ["Open at launch, drops on day 24."]
+  tab.click("Undo")
+  expect schedules(tab) == ["Open at launch, drops on day 24.", "Opens on day 34, and stays on."]
+  tab.click("Redo")
+  tab.reload()
+  expect schedules(tab) == ["Open at launch, drops on day 24."]
+}
+
+test "Undo reaches neither a duck at sea nor another errand's rig" {
+  tab = open_page()
+  tab.click("Remove Sail A")
+  tab.click("Launch the duck")
+  tab.press("ctrl+z")
+  expect tab.texts(css(".names span")) == ["Anchor A"]
+  tab.click("Wake the serpent")
+  expect tab.is_disabled("Undo")
+}
+
+test "days that are typed but not yet entered are used by the launch" {
+  tab = open_page()
+  tab.type("Sail A: days held", "43")
+  sail_to_the_end(tab)
+  expect tab.is_visible("Washed up at Soap Dish Island on day 224.")
 }

@@ -1,0 +1,23 @@
+// The keyboard's shortcuts.
+import widgets/shortcuts { Command, Listener }
+import ./plan
+import ./playback
+
+type Order = undo | redo
+
+const planning_commands: List<Command<Order>> = [
+  Command { id: :undo, label: "Undo", keys: "mod+z" },
+  Command { id: :redo, label: "Redo", keys: "mod+shift+z" },
+]
+
+var listener = Listener()
+
+pub fn press(event: KeyEvent) {
+  // Undo would change the rig of a duck that's at sea.
+  if playback.is_launched { return }
+  order = @listener.press(event, planning_commands) else return
+  match order {
+    :undo => plan.undo_change()
+    :redo => plan.redo_change()
+  }
+}

@@ -1,0 +1,5 @@
+ul { display: grid; grid-template-columns: repeat(auto-fill, minmax(240px, 1fr)); gap: 18px; margin: 0; padding: 0; list-style: none }
+li { display: grid; grid-template-rows: 1fr; gap: 6px; margin: 0 }
+li button { justify-self: center }
+.gap { display: grid; place-content: center; gap: 2px; min-height: 130px; border: 2px dashed var(--rule); border-radius: 5px; color: var(--faint-ink); font-size: 13px; text-align: center }
+.gap b { font: 700 19px var(--font-heading) }

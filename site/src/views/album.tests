@@ -1,0 +1,38 @@
+import test_tabs { css }
+import ../browsing { open_page, sail_to_the_end }
+
+with test_tabs
+
+test "the album keeps one card for each beach, and can rig its duck again" {
+  set_time_limit(2m)
+  tab = open_page()
+  tab.click("Album, 0 of 14")
+  expect tab.count(css(".gap")) == 14
+  tab.click("Close")
+
+  sail_to_the_end(tab)
+  tab.click("Watch again")
+  tab.click("Skip to the end")
+  tab.click("Refit")
+  tab.type("Sail A: slide days held", "43")
+  sail_to_the_end(tab)
+  tab.reload()
+  tab.click("Album, 2 of 14")
+  expect tab.texts(css("dialog h3"))
+    == ["Greetings from Soap Dish Island", "Greetings from Sponge Atoll"]
+  expect tab.count(css(".gap")) == 12
+
+  tab.click("Rig the duck for Sponge Atoll again")
+  expect tab.texts(css("h2")) == ["The open sea"]
+    and tab.is_visible("On course for Sponge Atoll, day 304.")
+}
+
+test "a duck that's called back, or never lands, leaves the album empty" {
+  tab = open_page()
+  tab.click("Launch the duck")
+  tab.type("Day of the voyage", "303")
+  tab.click("Refit")
+  tab.click("Add weight")
+  sail_to_the_end(tab)
+  expect tab.is_visible("Album, 0 of 14")
+}
