@@ -53,3 +53,6 @@ main { display: grid; grid-template-columns: minmax(0, 1fr) 380px; gap: 14px; al
 .leaflet.broad { width: min(1140px, 94vw) }
 .leaflet > header { display: flex; flex-direction: row; align-items: center; justify-content: space-between }
 .leaflet h2 { margin: 0; font: 700 24px/1.2 var(--font-heading) }
+
+/* Toasts keep clear of the launch button. */
+.toasts { --toasts-inset: 66px auto auto 26px }

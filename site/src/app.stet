@@ -8,14 +8,16 @@ import ./views/rack { Rack }
 import ./views/album { Album }
 import ./views/chart { Chart }
 import ./views/instruments { Instruments }
+import ./views/sharing { ShareButton }
 import ./views/workbench { Workbench }
+import widgets/toasts
 
 view Page() {
   <div class="desk light" on.keydown={keys.press(event)}>
     <header class="masthead">
       <h1>"The Bath Duck's Voyage"</h1>
       <ErrandPicker/>
-      <div class="tools"><Album/></div>
+      <div class="tools"><Album/><ShareButton/></div>
     </header>
     <main>
       <section class="chart-table" aria-label="Chart"><Chart/><Instruments/></section>
@@ -33,5 +35,6 @@ view Page() {
       </aside>
     </main>
     <tooltips.Tooltips/>
+    <toasts.ToastList/>
   </div>
 }

@@ -85,10 +85,13 @@ fn cover_after(cover: Int?, removed: Int) -> Int? {
 }
 
 // The parts that could cover this one. Those under it are left out, since neither would get wet.
+// Its present cover is always listed, because a rig from a link may hold such a loop already.
 pub fn Rig.possible_covers(self, at: Int) -> List<Int> {
   var covers = List<Int>()
   for other in 0..@parts.size {
-    if other != at and not @is_under(other, at) { covers.push(other) }
+    if @parts[at].cover == other or (other != at and not @is_under(other, at)) {
+      covers.push(other)
+    }
   }
 
   covers

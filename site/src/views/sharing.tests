@@ -1,0 +1,45 @@
+import test_tabs { css, open_tab }
+import ../browsing { open_page }
+
+with test_tabs
+
+test "a link gives a friend the same voyage, and a reload then keeps their changes" {
+  set_time_limit(2m)
+  tab = open_page()
+  tab.type("Sail A: slide days held", "43")
+  tab.click("Share")
+  link = tab.copied() else panic("nothing was copied")
+
+  friend = open_tab("/?{link.cut('?').1 else ""}", browser: "friend")
+  expect friend.texts(css("h2")) == ["The open sea"]
+  expect friend.is_visible("On course for Soap Dish Island, day 224.")
+  friend.click("Remove Anchor B")
+  friend.reload()
+  expect friend.texts(css(".part h3")) == ["Sail A"]
+}
+
+fn link_to(parts: Str) -> Text {
+  plan = `{"start":{"buoy":"west","season":"spring"},"rig":{"parts":[` + parts + `]}}`
+  "/?voyage={plan.percent_encode()}"
+}
+
+test "a link that breaks a rule of the rig is turned down" {
+  set_time_limit(2m)
+  tab = open_page()
+  seven_sails = List.filled(7, Text(`{"kind":"sail"}`)).join(",")
+  for parts in [`{"kind":"sail","hold":0}`, `{"kind":"sail","cover":1}`, seven_sails[..]] {
+    tab.visit(link_to(parts))
+    expect tab.is_visible("That link doesn't hold a voyage that can be sailed.")
+    expect tab.texts(css("h2")) == ["Fetch the soap"]
+  }
+}
+
+test "two parts that cover each other, as only a link can make them, can be freed" {
+  tab = open_page(
+    link_to(`{"kind":"sail","fold":5,"cover":1},{"kind":"anchor","hold":5,"cover":0}`)
+  )
+  expect tab.texts(css(".schedule")) == ["Never opens.", "Open at launch, and stays on."]
+  expect tab.value("Anchor B: ties covered by") == "0"
+  tab.type("Anchor B: ties covered by", "nothing")
+  expect tab.texts(css(".schedule"))[0] == "Opens on day 10, and stays on."
+}
