@@ -1,23 +1,24 @@
+import widgets/toasts
 import widgets/tooltips
 import ./state/keys
 import ./state/plan
 import ./state/playback
-import ./views/errand { Advice, Brief, ErrandPicker }
-import ./views/helm { Helm }
-import ./views/rack { Rack }
 import ./views/album { Album }
 import ./views/chart { Chart }
+import ./views/errand { Advice, Brief, ErrandPicker }
+import ./views/guide { Guide }
+import ./views/helm { Helm }
 import ./views/instruments { Instruments }
+import ./views/rack { Rack }
 import ./views/sharing { ShareButton }
 import ./views/workbench { Workbench }
-import widgets/toasts
 
 view Page() {
   <div class="desk light" on.keydown={keys.press(event)}>
     <header class="masthead">
       <h1>"The Bath Duck's Voyage"</h1>
       <ErrandPicker/>
-      <div class="tools"><Album/><ShareButton/></div>
+      <div class="tools"><Album/><ShareButton/><Guide/></div>
     </header>
     <main>
       <section class="chart-table" aria-label="Chart"><Chart/><Instruments/></section>

@@ -21,7 +21,7 @@ Logbook is Json
 
 // The plan that an errand was left with. A puzzle's start is its own, whatever was saved.
 pub fn Logbook.draft_for(self, errand: Errand) -> Plan {
-  saved = @drafts.get(errand)
+  saved: read Plan? = @drafts.get(errand)
   puzzle = errand.puzzle()
     else return saved else Plan { start: Start { buoy: :west, season: :spring }, rig: Rig {} }
   Plan { start: puzzle.start, rig: saved?.rig else puzzle.first_rig }

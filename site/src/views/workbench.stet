@@ -40,7 +40,7 @@ pub view Workbench() {
   </section>
 }
 
-view Emblem(kind: Kind) {
+pub view Emblem(kind: Kind) {
   <Easel
     class="emblem"
     aria-hidden="true"

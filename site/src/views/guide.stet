@@ -1,0 +1,47 @@
+// How to play, in a page.
+import ../rules/rig { Kind, longest_tie }
+import ./leaflet { Leaflet }
+import ./workbench { Emblem }
+import icons { Icon }
+
+pub view Guide() {
+  var is_open = false
+
+  <button class="tool" on.click={@is_open = true}><Icon name={icons.life_buoy}/>"Help"</button>
+  if @is_open {
+    <Leaflet title="Notes for the armchair navigator" on.close={@is_open = false}>
+      <p>
+        "A duck can't steer. But the wind, the surface and the deep all go different ways, so choose which of them "
+        "carries it, and when that changes. The dotted line on the chart is the course that your rig will take."
+      </p>
+      <h3>"Three ways to travel"</h3>
+      <dl>
+        <Note kind={:sail} title="The wind" class="tint-wind">
+          "An open sail catches it. It blows east in mid-spring, north in summer, west in autumn and south in winter."
+        </Note>
+        <Note kind={:anchor} title="The surface" class="tint-surface">
+          "An open anchor grips it. It wheels clockwise, and slowly out toward the shores."
+        </Note>
+        <Note kind={:weight} title="The deep" class="tint-deep">
+          "Each weight sinks one anchor down to it. It winds the other way, in toward the Plughole. "
+          "A weight with no anchor just holds the duck low, out of the wind."
+        </Note>
+      </dl>
+      <h3>"Ties"</h3>
+      <ul>
+        <li>"A tie dissolves after the number of wet days that you choose, up to {longest_tie}."</li>
+        <li>"A " <b>"folded"</b> " part does nothing until its tie goes, and then it opens."</li>
+        <li>"A " <b>"held"</b> " part drops when its tie goes, and never returns. That tie is inside the fold, so it starts counting when the part opens."</li>
+        <li>"Ties that are " <b>"covered"</b> " by another part stay dry until that part drops."</li>
+      </ul>
+      <p>"Drag along the timeline to see the duck and the weather on any day."</p>
+    </Leaflet>
+  }
+}
+
+view Note(kind: Kind, title: Str, children: view(), ...div) {
+  <div ...>
+    <dt><Emblem kind={kind}/>{title}</dt>
+    <dd>children()</dd>
+  </div>
+}
