@@ -23,9 +23,12 @@
 html, body { background: var(--night) }
 canvas { display: block; width: 100% }
 
-.desk { max-width: 1800px; margin: 0 auto; padding: 0 14px 14px; color: var(--ink); background: none }
+/* The desk is only as wide as lets the chart and its instruments fit the window's height. */
+.desk { max-width: max(1130px, (100dvh - 68px) / 0.847 + 422px); margin: 0 auto; padding: 0 14px 14px; color: var(--ink); background: none }
 .masthead { display: flex; align-items: center; gap: 8px 14px; min-height: 54px; color: var(--paper) }
-.masthead h1 { margin: 0; font-size: 24px; color: inherit }
+.masthead hgroup { display: block; padding-left: 48px; background: url(/duck.svg) left center / 40px no-repeat }
+.masthead h1 { margin: 0; font-size: 22px; line-height: 1.1; color: inherit; white-space: nowrap }
+.masthead hgroup p { margin: 0; font: italic 14px/1.1 var(--font-heading); color: #b9cbd6 }
 
 .chart-table { background: var(--paper); border-radius: 10px; overflow: hidden }
 .chart { container-type: inline-size }
@@ -56,3 +59,24 @@ main { display: grid; grid-template-columns: minmax(0, 1fr) 380px; gap: 14px; al
 
 /* Toasts keep clear of the launch button. */
 .toasts { --toasts-inset: 66px auto auto 26px }
+
+/* In one column, the chart stays at the top and the helm at the bottom, and the rest scrolls between. */
+@media (max-width: 900px) {
+  .desk { max-width: 680px; padding: 0 }
+  .masthead { flex-wrap: wrap; justify-content: space-between; gap: 8px 4px; padding: 8px 10px 2px }
+  .tool { padding-inline: 8px }
+  main { display: flex; flex-direction: column; align-items: stretch; gap: 0; background: var(--paper) }
+  .chart-table, .cabin { display: contents }
+  .cabin .scroll { flex: none; overflow: visible }
+  .instruments { order: 1 }
+  .helm { order: 2; position: sticky; bottom: 0; z-index: 2 }
+}
+@media (max-width: 900px) and (min-height: 150vw) {
+  .chart { position: sticky; top: 0; z-index: 2 }
+}
+@media (max-width: 600px) {
+  .masthead h1 { font-size: 18px }
+  .masthead hgroup { padding-left: 38px; background-size: 32px }
+  .tool { gap: 0; font-size: 0 }
+  .tool svg { width: 19px; height: 19px }
+}

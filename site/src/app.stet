@@ -16,7 +16,10 @@ import ./views/workbench { Workbench }
 view Page() {
   <div class="desk light" on.keydown={keys.press(event)}>
     <header class="masthead">
-      <h1>"The Bath Duck's Voyage"</h1>
+      <hgroup>
+        <h1>"The Bath Duck's Voyage"</h1>
+        <p>"It can't steer, but its ties dissolve."</p>
+      </hgroup>
       <ErrandPicker/>
       <div class="tools"><Album/><ShareButton/><Guide/></div>
     </header>

@@ -13,6 +13,8 @@ import ./strokes {
   Pen, circle, fill, ink, label, layer_color, line, paper, placed, red_ink, shape, stroke,
 }
 
+const buoy = "M-7 3L-3-11H3L7 3Q0 8-7 3ZM0-11V-17"
+
 pub fn paint_goal(pen: Pen, goal: Goal) {
   shores = (mainland + islands).filter(shore => shore.beach == goal.beach)
   for shore in shores {
@@ -23,7 +25,7 @@ pub fn paint_goal(pen: Pen, goal: Goal) {
   pen.set_line_dash([3.0, 7.0])
   for sight in goal.sights {
     circle(pen, sight.at, sight_range)
-    fill(pen, "#ffd23e55")
+    fill(pen, "#ffd23e38")
     stroke(pen, red_ink, 2.5)
   }
 
@@ -39,30 +41,33 @@ pub fn paint_goal(pen: Pen, goal: Goal) {
 pub fn paint_course(pen: Pen, voyage: Voyage, entries: [Entry], time: F64, shows_ahead: Bool) {
   if shows_ahead {
     pen.set_line_dash([0.1, 7.5])
-    paint_track(pen, voyage, F64(voyage.last_day()), 4.6)
+    paint_track(pen, voyage, F64(voyage.last_day()))
     pen.set_line_dash(List<F64>())
   }
 
-  paint_track(pen, voyage, time, 4.6)
+  paint_track(pen, voyage, time)
+  placed(pen, voyage.track[0], () => shape(pen, buoy, fill: red_ink, edge: ink))
   paint_marks(pen, voyage, entries.filter(entry => shows_ahead or F64(entry.day) <= time))
   paint_duck(pen, voyage, time)
 }
 
 // Each leg takes the color of the layer that has the strongest grip on the duck.
-fn paint_track(pen: Pen, voyage: Voyage, until: F64, width: F64) {
+fn paint_track(pen: Pen, voyage: Voyage, until: F64) {
   var leg: List<Point> = [voyage.track[0]]
   days = until.ceil().to_int_clamped(0, voyage.last_day())
   for day in 0..days {
     leg.push(voyage.position_at(min(F64(day + 1), until)))
     if day + 1 == days or voyage.stages[day + 1] != voyage.stages[day] {
-      line(pen, leg, layer_color(voyage.gear_on(day).grip().strongest()), width)
+      line(pen, leg, layer_color(voyage.gear_on(day).grip().strongest()), 4.6)
       leg = [voyage.track[day + 1]]
     }
   }
 }
 
 fn paint_marks(pen: Pen, voyage: Voyage, entries: [Entry]) {
-  var taken: List<Point> = [voyage.track[0] + point(0.0, -14.0)], knots = List<Point>()
+  // The tags keep clear of where the duck sits before its launch and after its landing.
+  var taken: List<Point> = [0, voyage.last_day()].map(day => voyage.track[day] + point(0.0, -10.0))
+  var knots = List<Point>()
   for entry in entries {
     at = voyage.track[entry.day]
     if entry.event is :launch | :sighting(_) { continue }

@@ -21,6 +21,7 @@ const brown_ink = "#8a7147"
 pub fn paint_land(pen: Pen) {
   paint_graticule(pen)
   paint_coasts(pen)
+  paint_borders(pen)
   for (scenery, spots) in landscape {
     for (x, y) in spots {
       placed(pen, point(F64(x), F64(y)), () => paint_scenery(pen, scenery))
@@ -62,6 +63,18 @@ fn paint_coasts(pen: Pen) {
   stroke(pen, ink, 1.5)
 }
 
+// A short dashed line runs inland where one beach gives way to the next.
+fn paint_borders(pen: Pen) {
+  middle = point(chart_width, chart_height) / 2.0
+  pen.set_line_dash([4.0, 5.0])
+  for shore in mainland {
+    corner = shore.points[0]
+    line(pen, [corner, corner + (corner - middle).normalize_or_zero() * 34.0], brown_ink, 1.6)
+  }
+
+  pen.set_line_dash(List<F64>())
+}
+
 // Where a beach's name is written, and how many degrees it's turned.
 table name_place(beach: Beach) -> (F64, F64, F64) {
   :tap_point => (86.0, 386.0, 0.0)
@@ -69,7 +82,7 @@ table name_place(beach: Beach) -> (F64, F64, F64) {
   :suds      => (518.0, 52.0, 0.0)
   :flannel   => (832.0, 44.0, 0.0)
   :towel     => (1138.0, 222.0, 90.0)
-  :slipper   => (1136.0, 430.0, 90.0)
+  :slipper   => (1156.0, 434.0, 90.0)
   :talcum    => (1008.0, 684.0, -30.0)
   :loofah    => (742.0, 716.0, 0.0)
   :bathmat   => (470.0, 718.0, 0.0)

@@ -31,6 +31,7 @@ fn paint_at_sea(pen: Pen, scene: Scene, seconds: F64) {
   paint_water(pen, waterline - 3.0, 1.3 * seconds + 2.0, "#6fc3c6")
   paint_water(pen, deep_line - 5.0, 0.5 * seconds, "#5d93c2")
   paint_water(pen, deep_line + 3.0, 0.4 * seconds + 1.0, "#6562b4")
+  paint_fish(pen, seconds)
   if scene.sight is some(sight) {
     placed(pen, point(222.0, waterline - 2.0), () => paint_sight(pen, sight), scale: 2.1)
   }
@@ -52,6 +53,21 @@ fn paint_water(pen: Pen, level: F64, phase: F64, color: Str) {
   pen.begin_path()
   trace_line(pen, crest + [point(view_width, view_height), point(0.0, view_height)])
   fill(pen, color)
+}
+
+fn paint_fish(pen: Pen, seconds: F64) {
+  for (x, y, scale) in [
+    (190.0, 116.0, 0.7), (208.0, 124.0, 0.6), (212.0, 110.0, 0.5), (60.0, 176.0, 1.3),
+    (250.0, 166.0, 0.9),
+  ] {
+    at = point((x - 9.0 * seconds * scale).floor_mod(view_width + 40.0) - 20.0, y)
+    placed(
+      pen,
+      at,
+      () => shape(pen, "M-9 0Q-2-7 6-1L11-5V5L6 1Q-2 7-9 0Z", fill: "#ffffff42"),
+      scale: scale,
+    )
+  }
 }
 
 // A sail blows away, and the other gear sinks.
@@ -95,6 +111,8 @@ table landscape(beach: Beach) -> (Scenery, Scenery, Str) {
 fn paint_ashore(pen: Pen, scene: Scene, beach: Beach, seconds: F64) {
   (near, far, sand) = landscape(beach)
   paint_water(pen, waterline + 8.0, seconds, "#6fc3c6")
+  shore = "M-5 205Q10 140 110 120Q200 92 305 88V205Z"
+  shape(pen, shore, edge: "#ffffffc0", width: 15.0 + 5.0 * seconds.sin())
   for (scenery, at, scale) in [
     (far, point(272.0, 72.0), 3.4),
     (far, point(172.0, 98.0), 2.2),
@@ -103,8 +121,6 @@ fn paint_ashore(pen: Pen, scene: Scene, beach: Beach, seconds: F64) {
     placed(pen, at, () => paint_scenery(pen, scenery, edge_width: 1.3 / scale), scale: scale)
   }
 
-  shore = "M-5 205Q10 140 110 120Q200 92 305 88V205Z"
-  shape(pen, shore, edge: "#ffffffc0", width: 15.0 + 5.0 * seconds.sin())
   shape(pen, shore, fill: sand, edge: "#8a7147")
   shape(pen, "M232 168l5-9 2 10 10 2-9 5 1 10-7-7-9 4 4-9-7-7Z", fill: "#ef8a62", edge: "#8a7147")
   shape(

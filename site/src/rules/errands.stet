@@ -35,7 +35,7 @@ pub fn Errand.puzzle(self) -> Puzzle? {
     :soap => Puzzle {
       start: Start { buoy: :west, season: :spring },
       goal: Goal { beach: :soap_dish },
-      advice: "The sail drops too soon. Slide its tie to a longer time, and watch the pencilled course swing.",
+      advice: "The wind carries the duck until its sail drops, and then the water takes over. Slide the sail's tie, and watch the dotted course swing toward the flag.",
       first_rig: Rig {
         parts: [Part { kind: :sail, hold: 24 }, Part { kind: :anchor, fold: 10, cover: 0 }],
       },

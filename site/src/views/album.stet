@@ -25,7 +25,7 @@ pub view Album() {
   if @is_open {
     <Leaflet title="Postcards from {@tally} beaches" is_broad={true} on.close={@is_open = false}>
       <ul>
-        for beach in Beach.all {
+        for beach in Beach.all.sorted_by(it => not plan.logbook.album.has(it)) {
           <li>
             if plan.logbook.album.get(beach) is some(crossing) {
               <Keepsake crossing={crossing}/>

@@ -1,5 +1,6 @@
-nav { display: flex; gap: 5px; margin-left: auto }
-nav button { display: grid; place-items: center; width: auto; min-width: 32px; height: 32px; padding: 0 10px; border: 1.5px solid #7f9aa9; border-radius: 16px; color: var(--paper); font: 700 15px var(--font-heading); white-space: nowrap }
+nav { display: flex; align-items: center; gap: 7px; margin-left: auto }
+.caption { margin-right: 2px; color: #b9cbd6 }
+nav button { display: grid; place-items: center; width: auto; min-width: 30px; height: 30px; padding: 0 9px; border: 1.5px solid #7f9aa9; border-radius: 16px; color: var(--paper); font: 700 15px var(--font-heading); white-space: nowrap }
 nav button:hover { background: #ffffff22 }
 nav .done, nav .done:hover { border-color: var(--duck); background: var(--duck); color: var(--ink) }
 nav [aria-current=true] { box-shadow: 0 0 0 2px var(--night), 0 0 0 4px var(--paper) }
@@ -19,6 +20,15 @@ li span { display: flex; font-size: 16px; color: var(--red-ink) }
 .start-picker { display: grid; grid-template-columns: 1fr 1fr; gap: 8px; margin-top: 4px }
 .start-picker label { gap: 2px; font-size: 12px }
 
-/* Its height doesn't follow its words, or a slider below it would move in the middle of a drag. */
-.advice { min-height: 4.2em; margin: 0 4px 6px; font-size: 13.5px; line-height: 1.4 }
+/* The hint and the praise share one space, or the sliders below would jump in the middle of a drag. */
+.advice { display: grid; margin: 0 0 10px; font-size: 13.5px; line-height: 1.4 }
+.advice p { grid-area: 1 / 1; margin: 0; padding: 0 4px }
 .advice button { font-size: inherit }
+.advice .praise { display: grid; place-items: center; border-radius: 9px; background: #dcedc8; color: #1c5c33; font-weight: 600; text-align: center }
+.solved .hint, :not(.solved) > .praise { visibility: hidden }
+
+@media (max-width: 1180px) { .caption { display: none } }
+@media (max-width: 900px) {
+  nav { order: 3; width: 100%; justify-content: space-between; gap: 4px; margin: 0 0 8px }
+  nav button { padding: 0 8px }
+}

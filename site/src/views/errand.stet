@@ -10,6 +10,7 @@ import ../state/playback
 
 pub view ErrandPicker() {
   <nav aria-label="Errands">
+    <span class="caption" aria-hidden="true">"Errands"</span>
     for errand in Errand.all {
       is_done = plan.logbook.done.has(errand)
       <button
@@ -97,15 +98,17 @@ view StartPicker() {
 }
 
 pub view Advice() {
-  <p class="advice">
-    if plan.puzzle is not some(puzzle) {
-      "No errand today. Choose any start, and try for a beach that your album lacks."
-    } else if plan.meets_goal {
-      "That's the course! Launch the duck, and wait for the post."
+  <div class="advice" class.solved={plan.meets_goal}>
+    if plan.puzzle is some(puzzle) {
+      <p class="hint">
+        "{puzzle.advice} "
+        <button class="link" on.click={plan.refit(puzzle.answer)}>
+          "Show me a rig that works"
+        </button>
+      </p>
+      <p class="praise">"That's the course! Launch the duck, and wait for the post."</p>
     } else {
-      {puzzle.advice}
-      " "
-      <button class="link" on.click={plan.refit(puzzle.answer)}>"Show me a rig that works"</button>
+      <p>"No errand today. Choose any start, and try for a beach that your album lacks."</p>
     }
-  </p>
+  </div>
 }

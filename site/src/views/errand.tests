@@ -4,6 +4,8 @@ import ../rules/geometry { point }
 
 with test_tabs
 
+const praise = "That's the course! Launch the duck, and wait for the post."
+
 fn ticked(tab: BrowserTab) -> List<Text> { tab.texts(css("li.met")) }
 
 test "an errand is done by sailing it, and not by planning it or by missing" {
@@ -11,7 +13,9 @@ test "an errand is done by sailing it, and not by planning it or by missing" {
   sail_to_the_end(tab)
   expect tab.texts(css(".stamp")) == ["Not this time"] and tab.is_visible("Watch again")
   tab.click("Refit")
+  expect not tab.is_visible(praise)
   tab.type("Sail A: slide days held", "43")
+  expect tab.is_visible(praise)
   expect ticked(tab) == ["Land at Soap Dish Island"]
   tab.type("Day of the voyage", "224")
   expect tab.count(css("nav .done")) == 0

@@ -1,8 +1,8 @@
 // How to play, in a page.
+import icons { Icon }
 import ../rules/rig { Kind, longest_tie }
 import ./leaflet { Leaflet }
 import ./workbench { Emblem }
-import icons { Icon }
 
 pub view Guide() {
   var is_open = false
@@ -29,10 +29,18 @@ pub view Guide() {
       </dl>
       <h3>"Ties"</h3>
       <ul>
-        <li>"A tie dissolves after the number of wet days that you choose, up to {longest_tie}."</li>
+        <li>
+          "A tie dissolves after the number of wet days that you choose, up to {longest_tie}."
+        </li>
         <li>"A " <b>"folded"</b> " part does nothing until its tie goes, and then it opens."</li>
-        <li>"A " <b>"held"</b> " part drops when its tie goes, and never returns. That tie is inside the fold, so it starts counting when the part opens."</li>
-        <li>"Ties that are " <b>"covered"</b> " by another part stay dry until that part drops."</li>
+        <li>
+          "A "
+          <b>"held"</b>
+          " part drops when its tie goes, and never returns. That tie is inside the fold, so it starts counting when the part opens."
+        </li>
+        <li>
+          "Ties that are " <b>"covered"</b> " by another part stay dry until that part drops."
+        </li>
       </ul>
       <p>"Drag along the timeline to see the duck and the weather on any day."</p>
     </Leaflet>

@@ -3,3 +3,5 @@
 header { display: flex; flex-wrap: wrap; align-items: center; gap: 6px 8px }
 .today { flex: 1; margin: 0; font-size: 12.5px; line-height: 1.15; color: var(--faint-ink); white-space: nowrap; font-variant-numeric: tabular-nums }
 .today b { display: block; font: 700 20px/1.1 var(--font-heading); color: var(--ink) }
+
+@media (max-width: 600px) { .instruments { flex-direction: column-reverse } }

@@ -6,3 +6,5 @@
 .needle { display: flex; color: var(--tint); font-size: 15px }
 .strongest { color: white; background: color-mix(in srgb, var(--tint) 88%, black) }
 .strongest .needle { color: white }
+
+@media (max-width: 600px) { .porthole { width: 100% } }

@@ -27,5 +27,5 @@
 /* The real slider lies unseen over all the bars, and reaches half a thumb past each end. */
 input { position: absolute; top: 0; left: -9px; width: calc(100% + 18px); max-width: none; height: 100%; margin: 0; opacity: 0; cursor: ew-resize; touch-action: pan-y }
 
-.key { display: flex; flex-wrap: wrap; align-items: center; gap: 0 5px; margin: 0 0 0 46px; font-size: 11.5px; color: var(--faint-ink) }
+.key { display: flex; flex-wrap: wrap; align-items: center; gap: 0 5px; justify-content: end; margin: 0; font-size: 11.5px; color: var(--faint-ink) }
 .key span { width: 18px; height: 9px; margin-left: 10px }
