@@ -1,6 +1,7 @@
 // The bars of the timeline. Each covers the days from `from` up to, but not including, `to`.
 import ./calendar { Season, season_on }
-import ./ties { is_exposed }
+import ./rig { Part }
+import ./ties { Stage, is_exposed }
 import ./voyage { Voyage }
 
 pub data Span<T> { from: Int, to: Int, state: T }
@@ -8,6 +9,7 @@ pub data Span<T> { from: Int, to: Int, state: T }
 pub table Condition | title: Str {
   dry               | "folded, tie dry"
   soaking           | "folded, tie dissolving"
+  sheltered | "open, tie dry"
   open              | "open"
   gone              | "dropped"
 }
@@ -16,13 +18,18 @@ pub fn season_spans(voyage: Voyage) -> List<Span<Season>> {
   spans(voyage.last_day(), day => season_on(voyage.date_on(day)))
 }
 
-pub fn part_spans(voyage: Voyage, part: Int) -> List<Span<Condition>> {
-  spans(voyage.last_day(), day => match voyage.stages[day][part] {
-    :folded if is_exposed(voyage.rig.parts[part], voyage.stages[day]) => Condition.soaking
-    :folded => Condition.dry
-    :open => Condition.open
-    :dropped => Condition.gone
-  })
+pub fn part_spans(voyage: Voyage, at: Int) -> List<Span<Condition>> {
+  spans(voyage.last_day(), day => condition(voyage.rig.parts[at], at, voyage.stages[day]))
+}
+
+fn condition(part: Part, at: Int, stages: [Stage]) -> Condition {
+  match (stages[at], is_exposed(part, stages)) {
+    (:folded, false) => :dry
+    (:folded, true) => :soaking
+    (:open, false) if part.hold is not none => :sheltered
+    (:open, _) => :open
+    (:dropped, _) => :gone
+  }
 }
 
 fn spans<T: Equal + Copy>(days: Int, state_on: fn(Int) -> T) -> List<Span<T>> {

@@ -18,6 +18,7 @@
 .anchor { --cloth: var(--surface) }
 .weight, .key { --cloth: #56606e }
 .open { background: var(--cloth); border-radius: 3px }
+.sheltered { background: linear-gradient(white, white) center / 100% 2px no-repeat var(--cloth) }
 .soaking { background: repeating-linear-gradient(120deg, var(--cloth) 0 2px, transparent 2px 5px); opacity: 0.75 }
 .dry { background: linear-gradient(var(--cloth), var(--cloth)) center / 100% 2px no-repeat; opacity: 0.6 }
 

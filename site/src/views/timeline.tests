@@ -29,3 +29,11 @@ test "the chosen day is dated, and stays within a voyage that's been cut short" 
   tab.type("Sail A: slide days held", "43")
   expect tab.texts(css(".today b")) == ["Day 224"] and tab.has_text(css(".today"), "Autumn 45")
 }
+
+test "an open part's tie is shown as dry for as long as it's covered" {
+  tab = open_page()
+  tab.click("A slow delivery")
+  tab.click("Show me a rig that works")
+  expect tab.count(role(:img, "Anchor B: open, tie dry, days 0 to 49")) == 1
+  expect tab.count(role(:img, "Anchor B: open, days 49 to 103")) == 1
+}
