@@ -9,7 +9,7 @@ pub data Span<T> { from: Int, to: Int, state: T }
 pub table Condition | title: Str {
   dry               | "folded, tie dry"
   soaking           | "folded, tie dissolving"
-  sheltered | "open, tie dry"
+  sheltered         | "open, tie dry"
   open              | "open"
   gone              | "dropped"
 }
