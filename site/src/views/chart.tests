@@ -78,3 +78,24 @@ test "the darts move, unless the device asks for less motion" {
   wait(1.5s)
   expect not shows_darts(moving, :wind, 0)
 }
+
+test "a launched duck's chart shows only what has happened so far" {
+  tab = open_page()
+  voyage = first_voyage()
+  tab.click("Launch the duck")
+  tab.type("Day of the voyage", "150")
+  expect chart_color(tab, "#course", voyage.track[34]) == white
+  for day in 200..205 { expect chart_color(tab, "#course", voyage.track[day]).a == 0 }
+  tab.type("Day of the voyage", "5")
+  expect chart_color(tab, "#course", voyage.track[34]).a == 0
+}
+
+test "the errand's beach is outlined in red, and no other" {
+  tab = open_page()
+  (soap_dish, slipper_cove) = (point(828.0, 245.0), point(1088.0, 480.0))
+  expect chart_color(tab, "#course", soap_dish).r > 180
+    and chart_color(tab, "#course", slipper_cove).a == 0
+  tab.click("A slow delivery")
+  expect chart_color(tab, "#course", slipper_cove).r > 180
+    and chart_color(tab, "#course", soap_dish).a == 0
+}

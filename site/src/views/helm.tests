@@ -1,5 +1,5 @@
 import test_tabs { BrowserTab, becomes_true, css, wait }
-import ../browsing { open_page }
+import ../browsing { open_page, sail_to_the_end }
 
 with test_tabs
 
@@ -69,4 +69,16 @@ test "a duck that finds no beach says so" {
   tab.click("Launch the duck")
   tab.click("Skip to the end")
   expect tab.is_visible("Still at sea after three years.") and titles(tab)[0] == "Still at sea"
+}
+
+test "the last card gives the length of the voyage, and pictures the beach" {
+  tab = open_page()
+  tab.type("Sail A: slide days held", "43")
+  sail_to_the_end(tab)
+  expect tab.has_text(css(".today"), "1,383 leagues")
+  expect tab.texts(css(".message"))[0].starts_with("Ashore after 224 days and 1,383 leagues.")
+
+  // Soap Dish Island's sand is pink.
+  sand = tab.color_at(css(".postcard:first-child canvas"), 140.0, 200.0)
+  expect (sand.r, sand.g, sand.b) == (0xf8, 0xdd, 0xe0)
 }

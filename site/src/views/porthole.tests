@@ -37,3 +37,26 @@ test "the needles show how each layer moves at the duck's place and date" {
   tab.type("Day of the voyage", "170")
   expect needles(tab) == ["Moving north", "Moving east", "Moving west"]
 }
+
+test "a needle points the way that it says" {
+  tab = open_page()
+  style = tab.attribute(css(".gauge.surface .needle"), "style") else ""
+  radians = (style.cut(':').1 else "").cut('r').0.trim().to_float() else panic("it isn't turned")
+
+  // Northwest is three eighths of a turn back from east.
+  expect radians.to_degrees().is_near(-135.0, 22.5)
+}
+
+// Whether an anchor's pale cloth is at this height in the picture.
+fn shows_anchor(tab: BrowserTab, y: F64) -> Bool {
+  scale = tab.bounding_box(css("#porthole")).width / 300.0
+  tab.color_at(css("#porthole"), 49.5 * scale, y * scale).r > 190
+}
+
+test "a weight takes the anchor in the picture down to the deep" {
+  tab = open_page()
+  tab.type("Day of the voyage", "50")
+  expect shows_anchor(tab, 117.0) and not shows_anchor(tab, 166.0)
+  tab.click("Add weight")
+  expect shows_anchor(tab, 166.0) and not shows_anchor(tab, 117.0)
+}

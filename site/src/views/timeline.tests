@@ -37,3 +37,14 @@ test "an open part's tie is shown as dry for as long as it's covered" {
   expect tab.count(role(:img, "Anchor B: open, tie dry, days 0 to 49")) == 1
   expect tab.count(role(:img, "Anchor B: open, days 49 to 103")) == 1
 }
+
+test "a click on the timeline puts the cursor there, on the day that lies under it" {
+  tab = open_page()
+  slider = tab.bounding_box("Day of the voyage")
+  bars = tab.bounding_box(css(".bars"))
+  tab.point_at("Day of the voyage", bars.x - slider.x + 0.75 * bars.width, 40.0)
+  tab.pointer_down()
+  tab.pointer_up()
+  expect tab.texts(css(".today b")) == ["Day 228"]
+  expect (tab.bounding_box(css(".cursor")).x + 1.0 - bars.x).is_near(0.75 * bars.width, 1.0)
+}
