@@ -40,11 +40,12 @@ test "the needles show how each layer moves at the duck's place and date" {
 
 test "a needle points the way that it says" {
   tab = open_page()
-  style = tab.attribute(css(".gauge.surface .needle"), "style") else ""
+  tab.type("Day of the voyage", "170")
+  style = tab.attribute(css(".gauge.wind .needle"), "style") else ""
   radians = (style.cut(':').1 else "").cut('r').0.trim().to_float() else panic("it isn't turned")
 
-  // Northwest is three eighths of a turn back from east.
-  expect radians.to_degrees().is_near(-135.0, 22.5)
+  // North is a quarter of a turn back from east.
+  expect radians.to_degrees().is_near(-90.0, 22.5)
 }
 
 // Whether an anchor's pale cloth is at this height in the picture.
