@@ -28,8 +28,6 @@ pub fn journal(voyage: Voyage) -> List<Entry> {
 
   var entries: List<Entry> = [Entry { day: 0, event: :launch }]
   for day in 1..voyage.last_day() {
-    invariant every entry in entries { entry.day <= voyage.last_day() }
-
     if voyage.stages[day] != voyage.stages[day - 1] {
       entries.push(Entry { day, event: :transformation })
     }

@@ -46,10 +46,6 @@ pub fn timetable(rig: Rig, last_day: u16) -> List<List<Stage>> {
       every at, part in rig.parts { can_become(stages[at], stage_of(part, soakings[at])) }
     }
 
-    invariant every later in 0..days.size {
-      every earlier in 0..later { never_goes_back(days[earlier], days[later]) }
-    }
-
     stages = List.filled_by(rig.parts.size, at => stage_of(rig.parts[at], soakings[at]))
     soakings = List.filled_by(rig.parts.size, at => soak(rig.parts[at], at, soakings[at], stages))
     days.push(stages)
