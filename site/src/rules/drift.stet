@@ -1,7 +1,7 @@
 // How the gear that's open decides which way the duck goes.
 import ./geometry { Point }
 import ./ocean { Layer, flow }
-import ./rig { Kind, Part }
+import ./rig { Kind, Part, most_parts }
 import ./ties { Stage }
 
 // The parts that are open at one moment.
@@ -42,7 +42,22 @@ pub data Grip { wind: Int, surface: Int, deep: Int }
 const sail_grip = 20
 const anchor_grip = 35
 
+// The weights that README.md gives. This shares no constant or helper with the code, so that a slip
+// in one of those can't change both.
+pub spec fn has_stated_weights(grip: Grip, gear: Deployed) -> Bool {
+  if gear.weights > gear.anchors {
+    // Every anchor is sunk, and the spare weight ballasts the hull.
+    grip.wind == 20 * gear.sails and grip.surface == 5 and grip.deep == 35 * gear.anchors
+  } else {
+    grip.wind == 2 + 20 * gear.sails
+      and grip.surface == 3 + 35 * (gear.anchors - gear.weights)
+      and grip.deep == 35 * gear.weights
+  }
+}
+
 pub fn Deployed.grip(self) -> Grip {
+  claim has_stated_weights(result, self)
+
   // Something always carries the duck, and no layer pushes it backward.
   claim result.wind >= 0 and result.surface > 0 and result.deep >= 0
 
@@ -59,6 +74,23 @@ pub fn Deployed.grip(self) -> Grip {
     surface: 5 - hull_in_wind + anchor_grip * (@anchors - @sunk_anchors()),
     deep: anchor_grip * @sunk_anchors(),
   }
+}
+
+// A navigator who ties on one more part never finds that it does nothing, or that it helps the
+// wrong layer. Only a weight beyond the hull's ballast is idle.
+pub proof fn another_part_counts(gear: Deployed) {
+  require gear.sails < most_parts, gear.anchors < most_parts, gear.weights < most_parts
+
+  spec grip = gear.grip()
+  spec with_sail = Deployed { ..gear, sails: gear.sails + 1 }.grip()
+  spec with_anchor = Deployed { ..gear, anchors: gear.anchors + 1 }.grip()
+  spec with_weight = Deployed { ..gear, weights: gear.weights + 1 }.grip()
+  claim with_sail.wind > grip.wind
+    and with_sail.surface == grip.surface
+    and with_sail.deep == grip.deep
+  claim with_anchor.surface + with_anchor.deep > grip.surface + grip.deep
+  claim (with_weight.deep > grip.deep) == (gear.weights < gear.anchors)
+  claim (with_weight.wind < grip.wind) == (gear.weights == gear.anchors)
 }
 
 pub fn Grip.of(self, layer: Layer) -> Int {

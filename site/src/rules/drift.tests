@@ -19,6 +19,26 @@ test "each kind of gear gives its layer the grip" {
   expect Deployed { anchors: 2, weights: 1 }.grip() == Grip { wind: 2, surface: 38, deep: 35 }
 }
 
+test "every sail counts, every weight sinks an anchor, and a spare one ballasts the hull" {
+  expect Deployed { sails: 3 }.grip() == Grip { wind: 62, surface: 3, deep: 0 }
+  expect Deployed { anchors: 3, weights: 2 }.grip() == Grip { wind: 2, surface: 38, deep: 70 }
+  expect Deployed { anchors: 1, weights: 2 }.grip() == Grip { wind: 0, surface: 5, deep: 35 }
+  expect Deployed { sails: 2, weights: 4 }.grip() == Grip { wind: 40, surface: 5, deep: 0 }
+}
+
+test "for any gear, the gauges add up to 100, and each is within a point of its layer's share" {
+  grip = Deployed { sails: each(0..=6), anchors: each(0..=6), weights: each(0..=6) }.grip()
+  whole = grip.wind + grip.surface + grip.deep
+  expect Layer.all.sum(layer => grip.percent(layer)) == 100
+  for (layer, part) in [
+    (Layer.wind, grip.wind),
+    (Layer.surface, grip.surface),
+    (Layer.deep, grip.deep),
+  ] {
+    expect (grip.percent(layer) * whole - 100 * part).abs() <= whole
+  }
+}
+
 const spot = point(400.0, 250.0)
 
 test "the duck's velocity is the layers' weighted average" {
