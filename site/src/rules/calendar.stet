@@ -13,9 +13,22 @@ pub table Season | title: Str {
 
 Season is Json
 
-pub fn Season.first_date(self) -> Int { Int(self) * season_days }
+pub fn Season.first_date(self) -> Int {
+  claim result == match self {
+    :spring => 0
+    :summer => 90
+    :autumn => 180
+    :winter => 270
+  }
 
-pub fn season_on(date: Int) -> Season { Season.all[date.floor_mod(year_days) / season_days] }
+  Int(self) * season_days
+}
+
+pub fn season_on(date: Int) -> Season {
+  claim result.first_date() <= date.floor_mod(360) < result.first_date() + 90
+
+  Season.all[date.floor_mod(year_days) / season_days]
+}
 
 // Such as "Summer 12".
 pub fn date_name(date: Int) -> Text { "{season_on(date).title} {date.floor_mod(season_days) + 1}" }

@@ -42,21 +42,19 @@ pub data Grip { wind: Int, surface: Int, deep: Int }
 const sail_grip = 20
 const anchor_grip = 35
 
-// The weights that README.md gives. This shares no constant or helper with the code, so that a slip
-// in one of those can't change both.
-pub spec fn has_stated_weights(grip: Grip, gear: Deployed) -> Bool {
-  if gear.weights > gear.anchors {
+// The weights that README.md gives the wind, the surface and the deep. This shares no constant or
+// helper with the code, so that a slip in one of those can't change both.
+spec fn stated_weights(sails: Int, anchors: Int, weights: Int) -> (Int, Int, Int) {
+  if weights > anchors {
     // Every anchor is sunk, and the spare weight ballasts the hull.
-    grip.wind == 20 * gear.sails and grip.surface == 5 and grip.deep == 35 * gear.anchors
+    (20 * sails, 5, 35 * anchors)
   } else {
-    grip.wind == 2 + 20 * gear.sails
-      and grip.surface == 3 + 35 * (gear.anchors - gear.weights)
-      and grip.deep == 35 * gear.weights
+    (2 + 20 * sails, 3 + 35 * (anchors - weights), 35 * weights)
   }
 }
 
 pub fn Deployed.grip(self) -> Grip {
-  claim has_stated_weights(result, self)
+  claim (result.wind, result.surface, result.deep) == stated_weights(@sails, @anchors, @weights)
 
   // Something always carries the duck, and no layer pushes it backward.
   claim result.wind >= 0 and result.surface > 0 and result.deep >= 0
@@ -127,4 +125,23 @@ pub fn Grip.velocity(self, at: Point, date: F64) -> Point {
 pub fn Grip.after_a_day(self, from: Point, date: Int) -> Point {
   at_noon = from + @velocity(from, F64(date)) * 0.5
   from + @velocity(at_noon, F64(date) + 0.5)
+}
+
+// Rule 4, for one day. Of the code, it relies only on the three flows.
+pub spec fn stated_drift(parts: [Part], stages: [Stage], from: Point, date: Int) -> Point {
+  weights = stated_weights(
+    open_count(parts, stages, :sail),
+    open_count(parts, stages, :anchor),
+    open_count(parts, stages, :weight),
+  )
+  at_noon = from + weighted_average(weights, from, F64(date)) * 0.5
+  from + weighted_average(weights, at_noon, F64(date) + 0.5)
+}
+
+spec fn weighted_average(weights: (Int, Int, Int), at: Point, date: F64) -> Point {
+  (wind, surface, deep) = weights
+  whole = F64(wind + surface + deep)
+  flow(:wind, at, date) * (F64(wind) / whole)
+    + flow(:surface, at, date) * (F64(surface) / whole)
+    + flow(:deep, at, date) * (F64(deep) / whole)
 }

@@ -2,10 +2,10 @@
 import json { Json }
 import ./calendar { Season, year_days }
 import ./coast { first_landfall }
-import ./drift { Deployed, deployed }
+import ./drift { Deployed, deployed, stated_drift }
 import ./geometry { Point, distance }
 import ./places { Beach, Buoy }
-import ./rig { Rig }
+import ./rig { Part, Rig }
 import ./ties { Stage, keeps_the_rules, never_goes_back, timetable }
 
 // The chart stops following a duck after three years. Any tie that can dissolve has by then.
@@ -23,23 +23,41 @@ pub type Voyage {
   pub readonly track: List<Point>,
   pub readonly beach: Beach?,
 }
-  claim 2 <= @track.size <= @stages.size == longest_voyage + 1
+  // Three years, from day 0 to day 1,080.
+  claim 2 <= @track.size <= @stages.size == 1081
   claim every day, today in @stages { keeps_the_rules(@rig.parts, @stages[..day], today) }
   claim every later in 0..@stages.size {
     every earlier in 0..later { never_goes_back(@stages[earlier], @stages[later]) }
   }
   // Each day's run is made with the gear that's open on that day, and the first land ends it all.
   claim every day in 0..@track.size - 1 {
-    run = days_run(
-      deployed(@rig.parts, @stages[day]),
+    is_stated_run(
+      @rig.parts,
+      @stages[day],
       @track[day],
       @start.season.first_date() + day,
+      @track[day + 1],
+      if day + 2 == @track.size { @beach } else { none },
     )
-    identical(@track[day + 1], run.to)
-      and run.beach == (if day + 2 == @track.size { @beach } else { none })
   }
   claim identical(@track[0], @start.buoy.at)
-  claim @beach is not none or @track.size == longest_voyage + 1
+  claim @beach is not none or @track.size == @stages.size
+
+// A day's run ends where its drift does, or else on the first land that's in the way.
+spec fn is_stated_run(
+  parts: [Part],
+  stages: [Stage],
+  from: Point,
+  date: Int,
+  to: Point,
+  beach: Beach?,
+) -> Bool {
+  drifted = stated_drift(parts, stages, from, date)
+  match first_landfall(from, drifted) {
+    some(landfall) => identical(to, landfall.at) and beach == landfall.beach
+    none => identical(to, drifted) and beach is none
+  }
+}
 
 pub fn Voyage.new(rig: Rig, start: Start) -> Voyage {
   claim result.rig == rig and result.start == start
