@@ -15,6 +15,19 @@ pub fn is_at_sea(spot: Point) -> Bool {
   edges % 2 == 1
 }
 
+pub fn distance_to_beach(spot: Point, beach: Beach) -> F64 {
+  var nearest = F64.infinity()
+  for shore in (mainland + islands).filter(it => it.beach == beach) {
+    for i in 1..shore.points.size {
+      (a, b) = (shore.points[i - 1], shore.points[i])
+      along = ((spot - a).dot(b - a) / (b - a).length_squared()).clamp(0.0, 1.0)
+      nearest = min(nearest, distance(spot, a.mix(b, along)))
+    }
+  }
+
+  nearest
+}
+
 test "the coast has no gaps, and every beach is on it" {
   for i, shore in mainland {
     expect shore.points.last() == mainland[(i + 1) % mainland.size].points.first()
@@ -53,4 +66,19 @@ test "a run in any direction is at sea until its landfall" (buoy: Buoy, angle: u
     shore.beach == landfall.beach
       and shore.points.any(corner => distance(corner, landfall.at) < 8.0)
   })
+}
+
+test "a short run finds any edge of the coast that it crosses, and none that it stops short of" {
+  for shore in mainland + islands {
+    for i in 1..shore.points.size {
+      middle = shore.points[i - 1].mix(shore.points[i], 0.5)
+      across = (shore.points[i] - shore.points[i - 1]).perpendicular() * 0.01
+      for step in [across, across * -1.0] {
+        landfall = first_landfall(middle - step, middle + step) else panic("it slipped through")
+        expect landfall.beach == shore.beach and distance(landfall.at, middle) < 1e-6
+        expect first_landfall(middle - step, middle - step * 0.01) is none
+        expect first_landfall(middle + step * 0.01, middle + step) is none
+      }
+    }
+  }
 }

@@ -23,3 +23,16 @@ test "as the advice says, an open sail in the second errand runs into the Knees"
   puzzle = Errand.serpent.puzzle() else panic("it has no puzzle")
   expect Voyage(Rig { parts: [Part { kind: :sail }] }, puzzle.start).beach == Beach.knees
 }
+
+// The album and shared links hold only plans, so a change to the flows or the coast would send
+// people's saved ducks somewhere else.
+test "each errand's answer takes the voyage that it always has" {
+  lengths = Errand.all.filter_map(errand => {
+    puzzle = try errand.puzzle()
+    voyage = Voyage(puzzle.answer, puzzle.start)
+    (voyage.last_day(), voyage.leagues_by(voyage.last_day()))
+  })
+
+  expect lengths
+    == [(223, 1382), (99, 613), (111, 403), (121, 832), (165, 615), (114, 664), (257, 1336)]
+}

@@ -26,3 +26,12 @@ test "the surface turns clockwise and the deep turns against it, all year" (date
 test "every layer repeats from one year to the next" (layer: Layer, date: u8) {
   expect (flow(layer, middle, F64(date)) - flow(layer, middle, F64(date) + 360.0)).length() < 1e-9
 }
+
+// A duck that's launched in winter can still be at sea on date 1,350.
+test "every layer moves on each day, and is as it was in the first year" (layer: Layer) {
+  for date in 0..=1350 {
+    today = flow(layer, middle, F64(date))
+    expect (today - flow(layer, middle, F64(date % 360))).length() < 1e-9
+    expect 0.0 < (today - flow(layer, middle, F64(date) + 0.5)).length() < 0.2
+  }
+}
