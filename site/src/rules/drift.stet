@@ -26,7 +26,7 @@ pub fn deployed(parts: [Part], stages: [Stage]) -> Deployed {
   gear
 }
 
-spec fn open_count(parts: [Part], stages: [Stage], kind: Kind) -> Int {
+pub spec fn open_count(parts: [Part], stages: [Stage], kind: Kind) -> Int {
   range_list(0, parts.size).count(at => parts[at].kind == kind and stages[at] == :open)
 }
 

@@ -73,5 +73,15 @@ pub fn changes_on(voyage: Voyage, day: Int) -> List<Change> {
 
 // The first day that a part is at a stage or past it, if the duck stayed at sea for long enough.
 pub fn day_reaching(voyage: Voyage, part: Int, stage: Stage) -> Int? {
+  require 0 <= part < voyage.rig.parts.size
+  claim if result is some(day) { 0 <= day < voyage.stages.size }
+  claim every day, stages in voyage.stages {
+    (result is some(first) and first <= day) == match stage {
+      :folded => true
+      :open => stages[part] != :folded
+      :dropped => stages[part] == :dropped
+    }
+  }
+
   Int(try voyage.stages.find_where(stages => Int(stages[part]) >= Int(stage)))
 }

@@ -23,20 +23,33 @@ pub data Scene {
 }
 
 pub fn scene_at(voyage: Voyage, time: F64) -> Scene {
+  spec today = time.floor().to_int_clamped(0, voyage.last_day())
+  claim result.parts == voyage.rig.parts and result.stages == voyage.stages_on(today)
+  claim result.season == season_on(voyage.start.season.first_date() + today)
+  claim result.beach == (if today == voyage.last_day() { voyage.beach } else { none })
+
+  // Only a part that has come off can be drifting away.
+  claim every castoff in result.castoffs { has_dropped(result.parts, result.stages, castoff.kind) }
+
   day = time.floor().to_int_clamped(0, voyage.last_day())
   Scene {
     parts: voyage.rig.parts,
     stages: voyage.stages_on(day),
-    castoffs: castoffs(voyage, time),
+    castoffs: castoffs(voyage, day, time),
     season: season_on(voyage.date_on(day)),
     sight: Sight.all.first_where(sight => distance(sight.at, voyage.track[day]) <= sight_range),
     beach: if day == voyage.last_day() { voyage.beach } else { none },
   }
 }
 
-fn castoffs(voyage: Voyage, time: F64) -> List<Castoff> {
+spec fn has_dropped(parts: [Part], stages: [Stage], kind: Kind) -> Bool {
+  any at, part in parts { part.kind == kind and stages.get(at) == Stage.dropped }
+}
+
+fn castoffs(voyage: Voyage, day: Int, time: F64) -> List<Castoff> {
   var found = List<Castoff>()
   for at, part in voyage.rig.parts {
+    if voyage.stages_on(day)[at] != :dropped { continue }
     dropped = day_reaching(voyage, at, :dropped) else continue
     progress = (time - F64(dropped)) / days_in_view
     if 0.0 <= progress < 1.0 { found.push(Castoff { kind: part.kind, progress }) }

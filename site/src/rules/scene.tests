@@ -21,3 +21,12 @@ test "the beach is in the scene only at the end" {
   expect scene_at(voyage, 224.0).beach == Beach.soap_dish
   expect scene_at(voyage, 224.0).season == Season.autumn
 }
+
+test "a part that's due to drop on the day of the landing is still on the duck, and nowhere else" {
+  start = Start { buoy: :west, season: :autumn }
+  landing = Voyage(Rig { parts: [Part { kind: :sail }] }, start).last_day()
+  parts = [Part { kind: :sail, hold: landing }, Part { kind: :anchor, fold: landing }]
+  ashore = scene_at(Voyage(Rig { parts }, start), F64(landing))
+  expect ashore.beach == Beach.tap_point and ashore.stages == [:open, :folded]
+  expect ashore.castoffs.is_empty()
+}

@@ -2,7 +2,7 @@
 import json { Json }
 import ./calendar { Season, year_days }
 import ./coast { first_landfall }
-import ./drift { Deployed, deployed, stated_drift }
+import ./drift { Deployed, deployed, open_count, stated_drift }
 import ./geometry { Point, distance }
 import ./places { Beach, Buoy }
 import ./rig { Part, Rig }
@@ -83,14 +83,35 @@ fn days_run(gear: Deployed, from: Point, date: Int) -> Run {
 }
 
 // The day that the duck is found on a beach, or that the chart gives it up.
-pub fn Voyage.last_day(self) -> Int { @track.size - 1 }
+pub fn Voyage.last_day(self) -> Int {
+  claim result + 1 == @track.size
+
+  @track.size - 1
+}
 
 pub fn Voyage.date_on(self, day: Int) -> Int { @start.season.first_date() + day }
 
 // Ties don't dissolve ashore, so the duck is found with the gear of its last day at sea.
-pub fn Voyage.stages_on(self, day: Int) -> [Stage] { @stages[min(day, @last_day() - 1)] }
+pub fn Voyage.stages_on(self, day: Int) -> [Stage] {
+  claim if day < @last_day() { result == @stages[day] }
+  claim if day >= @last_day() { result == @stages[@last_day() - 1] }
 
-pub fn Voyage.gear_on(self, day: Int) -> Deployed { deployed(@rig.parts, @stages_on(day)) }
+  @stages[min(day, @last_day() - 1)]
+}
+
+pub fn Voyage.gear_on(self, day: Int) -> Deployed {
+  claim result.sails == open_count(@rig.parts, @stages_on(day), :sail)
+  claim result.anchors == open_count(@rig.parts, @stages_on(day), :anchor)
+  claim result.weights == open_count(@rig.parts, @stages_on(day), :weight)
+
+  deployed(@rig.parts, @stages_on(day))
+}
+
+// However the days are stepped through, to the beach and beyond, dropped gear isn't seen again.
+pub proof fn shown_gear_never_returns(voyage: Voyage, earlier: Size, later: Size) {
+  require earlier <= later
+  claim never_goes_back(voyage.stages_on(earlier), voyage.stages_on(later))
+}
 
 // Where the duck is at a time between two days.
 pub fn Voyage.position_at(self, time: F64) -> Point {

@@ -1,5 +1,5 @@
 import test_tabs { BrowserTab, css }
-import ../browsing { open_page }
+import ../browsing { open_page, sail_to_the_end }
 
 with test_tabs
 
@@ -60,4 +60,28 @@ test "a weight takes the anchor in the picture down to the deep" {
   expect shows_anchor(tab, 117.0) and not shows_anchor(tab, 166.0)
   tab.click("Add weight")
   expect shows_anchor(tab, 166.0) and not shows_anchor(tab, 117.0)
+}
+
+// The sail's orange stripe, where it is when the duck lies on a beach.
+fn shows_sail_ashore(tab: BrowserTab, picture: Str) -> Bool {
+  box = tab.bounding_box(css(picture))
+  color = tab.color_at(css(picture), 93.0 * box.width / 300.0, 92.0 * box.height / 200.0)
+  (color.r, color.g, color.b) == (210, 96, 26)
+}
+
+test "a sail that's due to drop on the day of the landing is found on the beach" {
+  tab = open_page()
+  tab.click("The open sea")
+  tab.type("At the start of", "Autumn")
+  tab.click("Add sail")
+  tab.click("Sail A: held by a tie")
+  for (days, is_found) in [(21, true), (20, false)] {
+    tab.type("Sail A: slide days held", "{days}")
+    sail_to_the_end(tab)
+    expect tab.has_text(css(".forecast"), "Washed up at Tap Point")
+    expect shows_sail_ashore(tab, "#porthole") == is_found
+    expect shows_sail_ashore(tab, ".postcard:first-child canvas") == is_found
+    expect tab.is_visible("Sail away!") != is_found
+    tab.click("Refit")
+  }
 }
