@@ -21,6 +21,11 @@ Logbook is Json
 
 // The plan that an errand was left with. A puzzle's start is its own, whatever was saved.
 pub fn Logbook.draft_for(self, errand: Errand) -> Plan {
+  claim if errand.puzzle() is some(given) { result.start == given.start }
+  claim if @drafts.get(errand) is some(left) {
+    result.rig == left.rig and (errand != :open_sea or result.start == left.start)
+  }
+
   saved: read Plan? = @drafts.get(errand)
   puzzle = errand.puzzle()
     else return saved else Plan { start: Start { buoy: :west, season: :spring }, rig: Rig {} }
@@ -36,6 +41,17 @@ pub fn Logbook.log_arrival(edit self, errand: Errand, plan: Plan, beach: Beach?,
   claim every other: Beach {
     @album.has(other) == (old @album.has(other) or beach == other)
   }
+
+  // The album has the latest voyage to this beach, and its other pages are as they were.
+  claim every other: Beach {
+    if beach == other {
+      @album.get(other) == plan
+    } else {
+      @album.get(other) == old @album.get(other)
+    }
+  }
+
+  claim identical(self, Logbook { ..old self, done: @done, album: @album })
 
   if met_goal { @done.add(errand) }
   if beach is some(reached) { @album[reached] = plan }

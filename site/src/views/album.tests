@@ -27,6 +27,21 @@ test "the album keeps one card for each beach, and can rig its duck again" {
     and tab.is_visible("On course for Sponge Atoll, day 304.")
 }
 
+test "a later voyage to a beach takes the earlier one's place, even from another tab" {
+  set_time_limit(2m)
+  (first, second) = (open_page(), open_page())
+  first.type("Sail A: slide days held", "43")
+  second.type("Sail A: slide days held", "44")
+  first.click("Launch the duck")
+  sail_to_the_end(second)
+  first.click("Skip to the end")
+  second.reload()
+  second.click("Album, 1 of 14")
+  expect second.texts(css("dialog .postmark b")) == ["Day 224"]
+  second.click("Rig the duck for Soap Dish Island again")
+  expect second.value("Sail A: days held") == "43"
+}
+
 test "a duck that's called back, or never lands, leaves the album empty" {
   tab = open_page()
   tab.click("Launch the duck")

@@ -1,0 +1,27 @@
+import ./rig { Part }
+
+fn plan_with(hold: Int) -> Plan {
+  Plan {
+    start: Start { buoy: :north, season: :winter },
+    rig: Rig { parts: [Part { kind: :sail, hold }] },
+  }
+}
+
+test "the album keeps the latest voyage to each beach, whether or not it did its errand" {
+  var book = Logbook {}
+  book.log_arrival(:soap, plan_with(1), Beach.soap_dish, true)
+  book.log_arrival(:tour, plan_with(2), Beach.knees, false)
+  book.log_arrival(:soap, plan_with(3), Beach.soap_dish, false)
+  book.log_arrival(:soap, plan_with(4), none, false)
+  expect book.album.size == 2
+  expect book.album.get(:soap_dish) == plan_with(3) and book.album.get(:knees) == plan_with(2)
+  expect book.done == Set.of([Errand.soap])
+}
+
+test "a saved draft can't move an errand's start, but the open sea's is the navigator's" {
+  var book = Logbook {}
+  for errand in Errand.all { book.drafts[errand] = plan_with(5) }
+  expect book.draft_for(:soap)
+    == Plan { ..plan_with(5), start: Start { buoy: :west, season: :spring } }
+  expect book.draft_for(:open_sea) == plan_with(5)
+}
