@@ -1,6 +1,6 @@
 // The puzzles. Each fixes the start, and asks for a beach and perhaps some sights on the way.
 import json { Json }
-import ./journal { first_sighting }
+import ./journal { first_sighting, is_in_sight }
 import ./places { Beach, Sight }
 import ./rig { Part, Rig }
 import ./voyage { Start, Voyage }
@@ -90,5 +90,10 @@ pub fn Errand.puzzle(self) -> Puzzle? {
 pub fn Errand.next(self) -> Errand { Errand.all.get(Int(self) + 1) else :open_sea }
 
 pub fn Goal.is_met_by(self, voyage: Voyage) -> Bool {
+  claim result
+    == (voyage.beach == @beach and every sight in @sights {
+      any day in 0..=voyage.last_day() { is_in_sight(voyage, day, sight) }
+    })
+
   voyage.beach == @beach and @sights.all(sight => first_sighting(voyage, sight) is not none)
 }

@@ -12,6 +12,8 @@ pub fn heading(angle: F64) -> Point { point(angle.cos(), angle.sin()) }
 
 pub fn distance(from: Point, to: Point) -> F64 { (to - from).length() }
 
+expect distance(point(1.0, 2.0), point(4.0, -2.0)) == 5.0
+
 const compass: List<Text> = [
   "east", "southeast", "south", "southwest", "west", "northwest", "north", "northeast",
 ]

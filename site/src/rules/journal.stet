@@ -15,6 +15,18 @@ pub fn journal(voyage: Voyage) -> List<Entry> {
       == (0 < day < voyage.last_day() and voyage.stages[day] != voyage.stages[day - 1])
   }
 
+  // So does each sight, on the day that it's first seen.
+  claim every day: Int {
+    every sight: Sight {
+      result.has(Entry { day, event: :sighting(sight) }) == (first_sighting(voyage, sight) == day)
+    }
+  }
+
+  // The launch has an entry, nothing is written twice, and only the last entry ends the voyage.
+  claim every day: Int { result.has(Entry { day, event: :launch }) == (day == 0) }
+  claim every entry: Entry { result.count_of(entry) <= 1 }
+  claim every entry in result[..result.size - 1] { entry.event is not :landfall(_) | :given_up }
+
   claim every i in 1..result.size { result[i - 1].day <= result[i].day }
 
   // The last entry names the beach that the duck reached, if there is one.
@@ -28,13 +40,23 @@ pub fn journal(voyage: Voyage) -> List<Entry> {
 
   var entries: List<Entry> = [Entry { day: 0, event: :launch }]
   for day in 1..voyage.last_day() {
+    invariant every entry in entries { entry.day < day }
+    invariant every entry: Entry { entries.count_of(entry) <= 1 }
+
     if voyage.stages[day] != voyage.stages[day - 1] {
       entries.push(Entry { day, event: :transformation })
     }
   }
 
-  for sight in Sight.all {
+  for at, sight in Sight.all {
     invariant every entry in entries { entry.day <= voyage.last_day() }
+    invariant every entry: Entry { entries.count_of(entry) <= 1 }
+    invariant every day: Int {
+      every seen: Sight {
+        entries.has(Entry { day, event: :sighting(seen) })
+          == (Int(seen) < at and first_sighting(voyage, seen) == day)
+      }
+    }
 
     if first_sighting(voyage, sight) is some(day) {
       entries.push(Entry { day, event: :sighting(sight) })
@@ -48,7 +70,19 @@ pub fn journal(voyage: Voyage) -> List<Entry> {
 }
 
 pub fn first_sighting(voyage: Voyage, sight: Sight) -> Int? {
+  claim if result is some(day) {
+    0 <= day <= voyage.last_day() and is_in_sight(voyage, day, sight)
+  }
+
+  claim every day in 0..=voyage.last_day() {
+    if is_in_sight(voyage, day, sight) { result is some(first) and first <= day }
+  }
+
   Int(try voyage.track.find_where(position => distance(position, sight.at) <= sight_range))
+}
+
+pub spec fn is_in_sight(voyage: Voyage, day: Int, sight: Sight) -> Bool {
+  voyage.track.get(day) is some(position) and distance(position, sight.at) <= 36.0
 }
 
 // A part, by its position in the rig, and the stage that it has just come to.
