@@ -5,11 +5,18 @@ import ./journal { Change, Entry, changes_on }
 import ./ocean { Layer }
 import ./places { Beach, Sight }
 import ./scene { Scene, scene_at }
+import ./ties { Stage }
 import ./voyage { Voyage }
 
 pub data Postcard { day: Int, date: Text, title: Text, message: Text, scene: Scene }
 
 pub fn postcard(voyage: Voyage, entry: Entry) -> Postcard {
+  claim result.day == entry.day
+  claim if entry.event is :landfall(beach) { result.title == "Greetings from {beach.title}" }
+
+  // A transformation's card names each part that changed, and says whether it opened or dropped.
+  claim if entry.event == :transformation { tells_every_change(result.message, voyage, entry.day) }
+
   day = entry.day
   var scene = scene_at(voyage, F64(day))
   (title, message) = match entry.event {
@@ -29,6 +36,22 @@ pub fn postcard(voyage: Voyage, entry: Entry) -> Postcard {
   Postcard { day, date: date_name(voyage.date_on(day)), title, message, scene }
 }
 
+spec fn tells_every_change(message: Str, voyage: Voyage, day: Int) -> Bool {
+  0 < day < voyage.stages.size and every at, stage in voyage.stages[day] {
+    stage == voyage.stages[day - 1][at] or message.contains(stated_fate(voyage, at, stage))
+  }
+}
+
+spec fn stated_fate(voyage: Voyage, at: Int, stage: Stage) -> Text {
+  name = voyage.rig.name_of(at)
+  kind = voyage.rig.parts[at].kind
+  if stage == :dropped {
+    "{name} slipped its tie and {match kind { :sail => "blew away"; :anchor => "drifted off"; :weight => "sank" }}."
+  } else {
+    "{name} has {match kind { :sail => "shaken itself open"; :anchor => "billowed out below me"; :weight => "run out on its line" }}."
+  }
+}
+
 fn tally(voyage: Voyage) -> Text {
   leagues = voyage.leagues_by(voyage.last_day())
   "{voyage.last_day().with_noun("day", "days")} and {leagues.with_noun("league", "leagues")}"
@@ -41,26 +64,62 @@ fn headline(voyage: Voyage, day: Int) -> Text {
 }
 
 fn news(voyage: Voyage, day: Int) -> Text {
-  var sentences = changes_on(voyage, day).flat_map(change => report(voyage, change))
+  claim tells_every_change(result, voyage, day)
+
+  changes = changes_on(voyage, day)
+  var sentences = List<Text>()
+  for done, change in changes {
+    invariant every told in changes[..done] {
+      sentences.has(stated_fate(voyage, told.part, told.stage))
+    }
+
+    prove change.stage != :folded
+    sentences.push(fate(voyage, change))
+    sentences.append(bared_ties(voyage, change))
+  }
+
   sentences.push(carried(voyage, day))
   sentences.push(small_talk(season_on(voyage.date_on(day)), day))
+  prove every at, stage in voyage.stages[day] {
+    stage == voyage.stages[day - 1][at] or changes.has(Change { part: at, stage })
+  }
+
+  prove every at, stage in voyage.stages[day] {
+    stage == voyage.stages[day - 1][at] or sentences.has(stated_fate(voyage, at, stage))
+  }
+
+  proof joining_loses_nothing(sentences)
   sentences.join(" ")
 }
 
-// What became of a part, and which ties it left bare.
-fn report(voyage: Voyage, change: Change) -> List<Text> {
-  name = voyage.rig.name_of(change.part)
-  var sentences: List<Text> = [
-    match (voyage.rig.parts[change.part].kind, change.stage == :open) {
-      (:sail, true) => "{name} has shaken itself open."
-      (:sail, false) => "{name} slipped its tie and blew away."
-      (:anchor, true) => "{name} has billowed out below me."
-      (:anchor, false) => "{name} slipped its tie and drifted off."
-      (:weight, true) => "{name} has run out on its line."
-      (:weight, false) => "{name} slipped its tie and sank."
-    },
-  ]
+proof fn joining_loses_nothing(sentences: [Text]) {
+  claim every sentence in sentences { sentences.join(" ").contains(sentence) }
 
+  if sentences.size > 1 {
+    earlier = sentences[..sentences.size - 1]
+    joining_loses_nothing(earlier)
+    prove appears_at(sentences.join(" "), sentences[sentences.size - 1], earlier.join(" ").size + 1)
+  }
+}
+
+// What became of a part.
+fn fate(voyage: Voyage, change: Change) -> Text {
+  claim if change.stage != :folded { result == stated_fate(voyage, change.part, change.stage) }
+
+  name = voyage.rig.name_of(change.part)
+  match (voyage.rig.parts[change.part].kind, change.stage == :open) {
+    (:sail, true) => "{name} has shaken itself open."
+    (:sail, false) => "{name} slipped its tie and blew away."
+    (:anchor, true) => "{name} has billowed out below me."
+    (:anchor, false) => "{name} slipped its tie and drifted off."
+    (:weight, true) => "{name} has run out on its line."
+    (:weight, false) => "{name} slipped its tie and sank."
+  }
+}
+
+// A sentence for each tie that a change leaves bare.
+fn bared_ties(voyage: Voyage, change: Change) -> List<Text> {
+  var sentences = List<Text>()
   for at, part in voyage.rig.parts {
     if change.stage == :dropped
         and part.cover == change.part

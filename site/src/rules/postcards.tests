@@ -1,4 +1,5 @@
 import ./journal { journal }
+import ./model { Fittings, busiest_rig, dropping_day, opening_day, rig_of, weights_on }
 import ./rig { Part, Rig }
 import ./voyage { Start }
 
@@ -39,4 +40,78 @@ test "every part that changes at sea is named on that day's card" (rig: Rig, sta
   }
 
   if voyage.beach is some(beach) { expect sent.last()?.title == "Greetings from {beach.title}" }
+}
+
+test "each kind of part has its own words for opening and for dropping" {
+  sent = cards([
+    Part { kind: :sail, fold: 2, hold: 1 },
+    Part { kind: :anchor, fold: 4, hold: 1 },
+    Part { kind: :weight, fold: 6, hold: 1 },
+  ])
+  expect sent[1..7].map(card => "{card.day}: {card.title} {card.message.cut('.').0}") == [
+    "2: Sail out! Sail A has shaken itself open",
+    "3: Sail away! Sail A slipped its tie and blew away",
+    "4: Anchor out! Anchor B has billowed out below me",
+    "5: Anchor away! Anchor B slipped its tie and drifted off",
+    "6: Weight out! Weight C has run out on its line",
+    "7: Weight away! Weight C slipped its tie and sank",
+  ]
+}
+
+// The tie that starts counting on this day, because the part's cover has dropped.
+fn tie_bared_on(rig: Rig, at: Int, day: Int) -> Int? {
+  part = rig.parts[at]
+  if dropping_day(rig, try part.cover) != day { return none }
+  if part.fold is some(days) { days } else { try part.hold }
+}
+
+fn expect_true_cards(rig: Rig, start: Start) {
+  voyage = Voyage(rig, start)
+  for entry in journal(voyage).filter(it => it.event == :transformation) {
+    card = postcard(voyage, entry)
+    var changed = 0
+    for at in 0..rig.parts.size {
+      name = rig.name_of(at)
+      (opens, drops) = (opening_day(rig, at) == card.day, dropping_day(rig, at) == card.day)
+      if opens or drops { changed += 1 }
+      expect card.message.contains("{name} has ") == opens
+      expect card.message.contains("{name} slipped ") == drops
+      if tie_bared_on(rig, at, card.day) is some(days) {
+        expect card.message.contains("That bares the {days}-day tie on {name}.")
+      } else {
+        expect not card.message.contains("tie on {name}")
+      }
+    }
+
+    expect (card.title == "All change!") == (changed > 1)
+    (wind, surface, deep) = weights_on(rig, card.day)
+    for (words, weight) in [("The wind ", wind), ("The surface ", surface), ("The deep ", deep)] {
+      if weight < max(wind, max(surface, deep)) { expect not card.message.contains(words) }
+    }
+
+    expect card.scene.stages == voyage.stages[card.day] and card.scene.beach is none
+  }
+}
+
+test "a card says what happened on its day, and nothing that didn't" (
+  fittings: Fittings,
+  start: Start,
+) {
+  expect_true_cards(rig_of(fittings), start)
+}
+
+test "the busiest voyage has a true card for each of its twelve transformations" {
+  expect cards(busiest_rig.parts)[1..13].map(card => card.day) == List.filled_by(12, i => i + 1)
+  expect_true_cards(busiest_rig, Start { buoy: :west, season: :spring })
+}
+
+test "a card is dated from the season of the launch, and pictures the sight that it names" {
+  voyage = Voyage(
+    Rig { parts: [Part { kind: :anchor }, Part { kind: :weight }] },
+    Start { buoy: :west, season: :winter },
+  )
+  expect postcard(voyage, Entry { day: 0, event: :launch }).date == "Winter 1"
+  passing = postcard(voyage, Entry { day: 700, event: :sighting(:wreck) })
+  expect (passing.date, passing.title) == ("Autumn 71", "Passing the Toy Boat")
+  expect passing.scene.season == :autumn and passing.scene.sight == Sight.wreck
 }
