@@ -1,6 +1,9 @@
 // What the page tests share.
+import json
 import test_tabs { BrowserTab, TestColor, css, open_blank_tab }
 import ./rules/geometry { Point }
+import ./rules/logbook { Plan }
+import ./rules/voyage { Voyage }
 
 pub const wind_orange = TestColor { r: 210, g: 96, b: 26, a: 255 }
 pub const surface_teal = TestColor { r: 8, g: 127, b: 140, a: 255 }
@@ -21,6 +24,11 @@ pub fn open_page(address: Str = "/") -> BrowserTab {
   tab.set_frame_rate(4)
   tab.visit(address)
   tab
+}
+
+// Opens the page on the open sea, with this voyage on the desk.
+pub fn open_voyage(voyage: Voyage) -> BrowserTab {
+  open_page("/?voyage={json.encode(Plan { start: voyage.start, rig: voyage.rig }).percent_encode()}")
 }
 
 pub fn sail_to_the_end(tab: BrowserTab) {

@@ -1,11 +1,10 @@
 // The top sheet of the chart: the goal, the duck's course, a mark for each transformation, and the
 // duck.
 import browser
-import math { tau }
 import ../rules/coast { islands, mainland }
 import ../rules/errands { Goal }
 import ../rules/geometry { Point, distance, heading, point }
-import ../rules/journal { Entry }
+import ../rules/marks { Mark }
 import ../rules/places { Beach, Sight, sight_range }
 import ../rules/voyage { Voyage }
 import ./duck { paint_rigged_duck }
@@ -38,7 +37,7 @@ pub fn paint_goal(pen: Pen, goal: Goal) {
 }
 
 // The course is inked as far as `time`. What lies ahead is dotted, while the voyage is only a plan.
-pub fn paint_course(pen: Pen, voyage: Voyage, entries: [Entry], time: F64, shows_ahead: Bool) {
+pub fn paint_course(pen: Pen, voyage: Voyage, marks: [Mark], time: F64, shows_ahead: Bool) {
   if shows_ahead {
     pen.set_line_dash([0.1, 7.5])
     paint_track(pen, voyage, F64(voyage.last_day()))
@@ -47,7 +46,7 @@ pub fn paint_course(pen: Pen, voyage: Voyage, entries: [Entry], time: F64, shows
 
   paint_track(pen, voyage, time)
   placed(pen, voyage.track[0], () => shape(pen, buoy, fill: red_ink, edge: ink))
-  paint_marks(pen, voyage, entries.filter(entry => shows_ahead or F64(entry.day) <= time))
+  paint_marks(pen, marks, time, shows_ahead)
   paint_duck(pen, voyage, time)
 }
 
@@ -64,52 +63,41 @@ fn paint_track(pen: Pen, voyage: Voyage, until: F64) {
   }
 }
 
-fn paint_marks(pen: Pen, voyage: Voyage, entries: [Entry]) {
-  // The tags keep clear of where the duck sits before its launch and after its landing.
-  var taken: List<Point> = [0, voyage.last_day()].map(day => voyage.track[day] + point(0.0, -10.0))
-  var knots = List<Point>()
-  for entry in entries {
-    at = voyage.track[entry.day]
-    if entry.event is :launch | :sighting(_) { continue }
-    tag = free_spot(at, voyage.track[entry.day] - voyage.track[entry.day - 1], taken)
-    taken.push(tag)
-    line(pen, [at, tag], ink, 1.3)
-    if entry.event == :transformation { knots.push(at) } else { paint_cross(pen, at) }
-    placed(
-      pen,
-      tag,
-      () => paint_tag(pen, "Day {entry.day}", is_last: entry.event != :transformation),
-    )
-  }
-
-  paint_knots(pen, knots)
-}
-
-// A place for a tag beside the course, as near as it can be without covering an earlier one.
-fn free_spot(at: Point, direction: Point, taken: [Point]) -> Point {
-  sideways = direction.y.atan2(direction.x) - tau / 4.0
-  for reach in [32.0, 58.0, 84.0] {
-    for turn in [0.0, 0.5, 0.125, 0.625, 0.875, 0.375] {
-      way = heading(sideways + turn * tau)
-      spot = at + point(way.x * 1.6, way.y) * reach
-      is_on_chart = 45.0 < spot.x < 1155.0 and 15.0 < spot.y < 745.0
-      if is_on_chart
-          and taken.all(
-            other => (other.x - spot.x).abs() > 76.0 or (other.y - spot.y).abs() > 27.0
-          ) {
-        return spot
-      }
+fn paint_marks(pen: Pen, marks: [Mark], time: F64, shows_ahead: Bool) {
+  // Each mark that's due is painted: its tag with its own day, and its knot or its cross.
+  claim every mark in marks {
+    if shows_ahead or F64(mark.day) <= time {
+      paint_tag(pen, mark.tag, "Day {mark.day}", mark.is_last) called
+        and (not mark.is_last or paint_cross(pen, mark.at) called)
+        and (mark.is_last or circle(pen, mark.at) called)
     }
   }
 
-  at + point(0.0, 30.0)
+  // No other tag is, so a launched duck's chart gives nothing away.
+  claim before paint_tag(_, _, words, _) {
+    any mark in marks {
+      words == "Day {mark.day}" and (shows_ahead or F64(mark.day) <= time)
+    }
+  }
+
+  due = marks.filter(mark => shows_ahead or F64(mark.day) <= time)
+  for mark in due {
+    line(pen, [mark.at, mark.tag], ink, 1.3)
+    if mark.is_last { paint_cross(pen, mark.at) }
+    paint_tag(pen, mark.tag, "Day {mark.day}", mark.is_last)
+  }
+
+  paint_knots(pen, due)
 }
 
 // All the rims go down first, so that one knot can't hide another that's close by.
-fn paint_knots(pen: Pen, knots: [Point]) {
+fn paint_knots(pen: Pen, marks: [Mark]) {
+  claim every mark in marks { mark.is_last or circle(pen, mark.at) called }
+
   for (radius, color) in [(8.0, ink), (5.5, "white")] {
-    for at in knots {
-      circle(pen, at, radius)
+    for mark in marks {
+      if mark.is_last { continue }
+      circle(pen, mark.at, radius)
       fill(pen, color)
     }
   }
@@ -122,14 +110,18 @@ fn paint_cross(pen: Pen, at: Point) {
   })
 }
 
-fn paint_tag(pen: Pen, words: Str, is_last: Bool) {
-  shape(
-    pen,
-    "M-25-12H25A12 12 0 0 1 25 12H-25A12 12 0 0 1-25-12Z",
-    fill: if is_last { ink } else { paper },
-    edge: ink,
-  )
-  label(pen, words, point(0.0, 1.0), "700 15px", color: if is_last { paper } else { ink })
+fn paint_tag(pen: Pen, at: Point, words: Str, is_last: Bool) {
+  claim label(pen, words) called
+
+  placed(pen, at, () => {
+    shape(
+      pen,
+      "M-25-12H25A12 12 0 0 1 25 12H-25A12 12 0 0 1-25-12Z",
+      fill: if is_last { ink } else { paper },
+      edge: ink,
+    )
+    label(pen, words, point(0.0, 1.0), "700 15px", color: if is_last { paper } else { ink })
+  })
 }
 
 fn paint_duck(pen: Pen, voyage: Voyage, time: F64) {

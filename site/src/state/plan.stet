@@ -4,6 +4,7 @@ import extra/undo
 import ../rules/errands { Errand }
 import ../rules/journal { journal }
 import ../rules/logbook { Logbook, Plan }
+import ../rules/marks { marks }
 import ../rules/rig { Kind, Part, Rig, most_parts }
 import ../rules/voyage { Start, Voyage }
 
@@ -25,6 +26,7 @@ pub live rig = @draft.rig
 pub live start = @draft.start
 pub live voyage = Voyage(@rig, @start)
 pub live entries = journal(@voyage)
+pub live chart_marks = marks(@voyage)
 pub live has_room = @rig.parts.size < most_parts
 
 pub live puzzle = @errand.puzzle()

@@ -38,7 +38,7 @@ pub view Chart() {
           paint_course(
             value,
             plan.voyage,
-            plan.entries,
+            plan.chart_marks,
             playback.time,
             shows_ahead: not playback.is_launched,
           )

@@ -1,6 +1,7 @@
 import test_tabs { BrowserTab, open_tab, wait }
-import ../browsing { chart_color, open_page, surface_teal, white, wind_orange }
+import ../browsing { chart_color, open_page, open_voyage, surface_teal, white, wind_orange }
 import ../rules/geometry { Point, point }
+import ../rules/marks { marks }
 import ../rules/rig { Part, Rig }
 import ../rules/voyage { Start, Voyage }
 
@@ -26,6 +27,59 @@ test "each transformation and the landing are marked where they happen" {
   expect chart_color(tab, "#course", voyage.track[34]) == white
   expect chart_color(tab, "#course", voyage.track[100]) != white
   expect chart_color(tab, "#course", voyage.track[voyage.last_day()]).r == 0x22
+}
+
+// Twelve transformations, on days 9, 10, 20, 30 and so on to 110.
+fn eventful_voyage() -> Voyage {
+  parts = [
+    Part { kind: :sail, fold: 9, hold: 1 },
+    Part { kind: :anchor, fold: 20, hold: 60 },
+    Part { kind: :sail, fold: 30, hold: 10 },
+    Part { kind: :anchor, fold: 50, hold: 50 },
+    Part { kind: :weight, fold: 60, hold: 10 },
+    Part { kind: :anchor, fold: 10, hold: 20, cover: 1 },
+  ]
+  Voyage(Rig { parts }, Start { buoy: :west, season: :spring })
+}
+
+test "each of twelve transformations has a knot, from its own day on" {
+  voyage = eventful_voyage()
+  tab = open_voyage(voyage)
+
+  // The first knot is so near the buoy that the duck would hide it there.
+  tab.type("Day of the voyage", "{voyage.last_day()}")
+  days = [9, 10, 20, 30, 40, 50, 60, 70, 80, 90, 100, 110]
+  for day in days {
+    expect chart_color(tab, "#course", voyage.track[day]) == white
+  }
+
+  // The duck would hide a knot on the day itself, but not its tag.
+  tag = marks(voyage)[11].tag
+  tab.click("Launch the duck")
+  tab.type("Day of the voyage", "109")
+  expect chart_color(tab, "#course", tag + point(-32.0, 0.0)).a == 0
+  tab.type("Day of the voyage", "110")
+  expect chart_color(tab, "#course", tag + point(-32.0, 0.0)).a == 255
+}
+
+// How far to the left of its middle a tag's words begin.
+fn half_width_of_words(tab: BrowserTab, tag: Point) -> F64 {
+  for halves in reverse 20..64 {
+    reach = F64(halves) / 2.0
+    if chart_color(tab, "#course", tag - point(reach, 0.0)).r < 150 { return reach }
+  }
+
+  panic("the tag is blank")
+}
+
+// The font depends on the machine, but in any of them, a day too early or late makes these two
+// tags as wide as each other.
+test "the tags read Day 9 and Day 10, so the second is a digit wider" {
+  voyage = eventful_voyage()
+  tab = open_voyage(voyage)
+  tab.resize(1280, 800, pixel_ratio: 2.0)
+  [ninth, tenth, ..] = marks(voyage) else panic("it has too few marks")
+  expect half_width_of_words(tab, tenth.tag) - half_width_of_words(tab, ninth.tag) > 2.0
 }
 
 test "the course is inked as far as the chosen day, in the color of what carries the duck" {
