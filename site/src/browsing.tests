@@ -28,7 +28,9 @@ pub fn open_page(address: Str = "/") -> BrowserTab {
 
 // Opens the page on the open sea, with this voyage on the desk.
 pub fn open_voyage(voyage: Voyage) -> BrowserTab {
-  open_page("/?voyage={json.encode(Plan { start: voyage.start, rig: voyage.rig }).percent_encode()}")
+  open_page(
+    "/?voyage={json.encode(Plan { start: voyage.start, rig: voyage.rig }).percent_encode()}"
+  )
 }
 
 pub fn sail_to_the_end(tab: BrowserTab) {

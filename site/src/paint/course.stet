@@ -66,11 +66,7 @@ fn paint_track(pen: Pen, voyage: Voyage, until: F64) {
 fn paint_marks(pen: Pen, marks: [Mark], time: F64, shows_ahead: Bool) {
   // Each mark that's due is painted: its tag with its own day, and its knot or its cross.
   claim every mark in marks {
-    if shows_ahead or F64(mark.day) <= time {
-      paint_tag(pen, mark.tag, "Day {mark.day}", mark.is_last) called
-        and (not mark.is_last or paint_cross(pen, mark.at) called)
-        and (mark.is_last or circle(pen, mark.at) called)
-    }
+    if shows_ahead or F64(mark.day) <= time { has_tag(pen, mark) and has_knot_or_cross(pen, mark) }
   }
 
   // No other tag is, so a launched duck's chart gives nothing away.
@@ -81,18 +77,34 @@ fn paint_marks(pen: Pen, marks: [Mark], time: F64, shows_ahead: Bool) {
   }
 
   due = marks.filter(mark => shows_ahead or F64(mark.day) <= time)
-  for mark in due {
-    line(pen, [mark.at, mark.tag], ink, 1.3)
-    if mark.is_last { paint_cross(pen, mark.at) }
-    paint_tag(pen, mark.tag, "Day {mark.day}", mark.is_last)
-  }
+  paint_tags(pen, due)
+  paint_knots_and_cross(pen, due)
+}
 
-  paint_knots(pen, due)
+spec fn has_tag(pen: Pen, mark: Mark) -> Bool {
+  paint_tag(pen, mark.tag, "Day {mark.day}", mark.is_last) called
+}
+
+spec fn has_knot_or_cross(pen: Pen, mark: Mark) -> Bool {
+  (not mark.is_last or paint_cross(pen, mark.at) called)
+    and (mark.is_last or circle(pen, mark.at) called)
+}
+
+// All the lines go down first, so that none strikes through another mark's tag.
+fn paint_tags(pen: Pen, marks: [Mark]) {
+  claim every mark in marks { has_tag(pen, mark) }
+
+  for mark in marks { line(pen, [mark.at, mark.tag], ink, 1.3) }
+  for mark in marks { paint_tag(pen, mark.tag, "Day {mark.day}", mark.is_last) }
 }
 
 // All the rims go down first, so that one knot can't hide another that's close by.
-fn paint_knots(pen: Pen, marks: [Mark]) {
-  claim every mark in marks { mark.is_last or circle(pen, mark.at) called }
+fn paint_knots_and_cross(pen: Pen, marks: [Mark]) {
+  claim every mark in marks { has_knot_or_cross(pen, mark) }
+
+  for mark in marks {
+    if mark.is_last { paint_cross(pen, mark.at) }
+  }
 
   for (radius, color) in [(8.0, ink), (5.5, "white")] {
     for mark in marks {

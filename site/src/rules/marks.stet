@@ -5,6 +5,9 @@ import ./geometry { Point, heading, point }
 import ./journal { Entry, journal }
 import ./voyage { Voyage }
 
+// In leagues. It leaves room for thirteen tags round one spot, even by the edge of the chart.
+const farthest_tag = 400
+
 pub data Mark { day: Int, at: Point, is_last: Bool, tag: Point }
 
 pub fn marks(voyage: Voyage) -> List<Mark> {
@@ -21,8 +24,6 @@ pub fn marks(voyage: Voyage) -> List<Mark> {
       and mark.is_last == (mark.day == voyage.last_day())
   }
 
-  // The tags keep clear of where the duck sits before its launch and after its landing.
-  var taken: List<Point> = [0, voyage.last_day()].map(day => voyage.track[day] + point(0.0, -10.0))
   var found = List<Mark>()
   entries = journal(voyage)
   for done, entry in entries {
@@ -31,10 +32,13 @@ pub fn marks(voyage: Voyage) -> List<Mark> {
     }
 
     if entry.event is :launch | :sighting(_) { continue }
-    at = voyage.track[entry.day]
-    tag = free_spot(at, at - voyage.track[entry.day - 1], taken)
-    taken.push(tag)
-    found.push(Mark { day: entry.day, at, is_last: entry.event != :transformation, tag })
+    tag = free_spot(voyage, entries, entry.day, found)
+    found.push(Mark {
+      day: entry.day,
+      at: voyage.track[entry.day],
+      is_last: entry.event != :transformation,
+      tag,
+    })
   }
 
   prove every day in 1..voyage.last_day() {
@@ -45,22 +49,30 @@ pub fn marks(voyage: Voyage) -> List<Mark> {
   found
 }
 
-// A place for a tag beside the course, as near as it can be without covering an earlier one.
-fn free_spot(at: Point, direction: Point, taken: [Point]) -> Point {
+// A place for a day's tag beside the course, as near as it can be without anything covering it.
+fn free_spot(voyage: Voyage, entries: [Entry], day: Int, earlier: [Mark]) -> Point {
+  // The duck sits at these two before its launch and after its landing.
+  ducks = [0, voyage.last_day()].map(end => voyage.track[end] + point(0.0, -10.0))
+  taken = ducks + earlier.map(mark => mark.tag)
+  knots =
+    entries.filter(entry => entry.event is not :sighting(_)).map(entry => voyage.track[entry.day])
+
+  (at, direction) = (voyage.track[day], voyage.track[day] - voyage.track[day - 1])
   sideways = direction.y.atan2(direction.x) - tau / 4.0
-  for reach in [32.0, 58.0, 84.0] {
+  for reach in 32..=farthest_tag by 26 {
     for turn in [0.0, 0.5, 0.125, 0.625, 0.875, 0.375] {
       way = heading(sideways + turn * tau)
-      spot = at + point(way.x * 1.6, way.y) * reach
+      spot = at + point(way.x * 1.6, way.y) * F64(reach)
       is_on_chart = 45.0 < spot.x < 1155.0 and 15.0 < spot.y < 745.0
-      if is_on_chart
-          and taken.all(
-            other => (other.x - spot.x).abs() > 76.0 or (other.y - spot.y).abs() > 27.0
-          ) {
+      if is_on_chart and is_clear(spot, taken, 76.0, 27.0) and is_clear(spot, knots, 38.0, 18.0) {
         return spot
       }
     }
   }
 
   at + point(0.0, 30.0)
+}
+
+fn is_clear(spot: Point, others: [Point], across: F64, down: F64) -> Bool {
+  others.all(other => (other.x - spot.x).abs() > across or (other.y - spot.y).abs() > down)
 }

@@ -1,3 +1,4 @@
+import ./model { Fittings, busiest_rig, rig_of }
 import ./rig { Part, Rig }
 import ./voyage { Start }
 
@@ -6,4 +7,32 @@ test "a voyage is marked at its transformations and its landing, and not at its 
   voyage = Voyage(Rig { parts }, Start { buoy: :west, season: :spring })
   expect marks(voyage).map(mark => (mark.day, mark.is_last))
     == [(43, false), (53, false), (224, true)]
+}
+
+// As they're painted, a tag is 74 leagues by 24, and its words take up the middle 56 by 16. A knot
+// or a cross is 16 across.
+fn expect_legible(all: [Mark]) {
+  for i, mark in all {
+    expect 37.0 <= mark.tag.x <= 1163.0 and 12.0 <= mark.tag.y <= 748.0
+    for j, other in all {
+      (to_tag, to_knot) = (other.tag - mark.tag, other.at - mark.tag)
+      expect i == j or to_tag.x.abs() >= 74.0 or to_tag.y.abs() >= 24.0
+      expect to_knot.x.abs() >= 36.0 or to_knot.y.abs() >= 16.0
+    }
+  }
+}
+
+test "no tag is hidden, though twelve transformations come on twelve days" (start: Start) {
+  expect_legible(marks(Voyage(busiest_rig, start)))
+}
+
+test "nor when they come off Towel Bay, by the edge of the chart, and the duck barely moves" {
+  parts = busiest_rig.parts.map(part => Part { ..part, kind: :weight })
+  crowded = marks(Voyage(Rig { parts }, Start { buoy: :east, season: :spring }))
+  expect crowded.size == 13
+  expect_legible(crowded)
+}
+
+test "nor on any other voyage" (fittings: Fittings, start: Start) {
+  expect_legible(marks(Voyage(rig_of(fittings), start)))
 }
