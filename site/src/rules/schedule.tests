@@ -1,3 +1,4 @@
+import ./model { Fittings, dropping_day, exposure_day, opening_day, rig_of, slowest_rig }
 import ./rig { Part, Rig }
 import ./voyage { Start }
 
@@ -30,4 +31,26 @@ test "a tie that's due on the day of the landing is too late, and the day before
   landing = blown_back(60).last_day()
   expect warning(blown_back(landing), 0) == "The duck is ashore before it drops."
   expect warning(blown_back(landing - 1), 0) is none
+}
+
+test "each part's days are the sums of the ties over it" (fittings: Fittings, start: Start) {
+  rig = rig_of(fittings)
+  voyage = Voyage(rig, start)
+  for at in 0..6 {
+    expect schedule(voyage, at) == Schedule {
+      exposed: exposure_day(rig, at),
+      opens: opening_day(rig, at),
+      drops: dropping_day(rig, at),
+    }
+  }
+}
+
+test "the slowest tie that there can be still has its day" {
+  expect schedule_in_words(sailed(slowest_rig.parts), 5) == "Opens on day 660, drops on day 720."
+}
+
+test "a part that's due to open on the day of the landing gets a warning" {
+  parts = [Part { kind: :sail }, Part { kind: :anchor, fold: blown_back(60).last_day() }]
+  voyage = Voyage(Rig { parts }, Start { buoy: :west, season: :autumn })
+  expect warning(voyage, 1) == "The duck is ashore before it opens."
 }
