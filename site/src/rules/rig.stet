@@ -52,6 +52,9 @@ pub fn Rig.with_part(self, part: Part) -> Rig {
 
 // Returns the rig as it was if the new part's cover isn't another of its parts.
 pub fn Rig.with_replaced(self, at: Int, part: Part) -> Rig {
+  spec has_fair_cover = part.cover is not some(cover) or (0 <= cover < @parts.size and cover != at)
+  claim result.parts == if has_fair_cover { @parts.with_item_at(at, part) } else { @parts }
+
   var parts = @parts
   parts[at] = part
   if is_sound(parts) { Rig { parts } } else { self }

@@ -42,6 +42,18 @@ test "a later voyage to a beach takes the earlier one's place, even from another
   expect second.value("Sail A: days held") == "43"
 }
 
+test "rigging an album's duck calls back the one at sea, and doesn't refit it there" {
+  set_time_limit(2m)
+  tab = open_page()
+  sail_to_the_end(tab)
+  tab.click("The open sea")
+  tab.click("Launch the duck")
+  tab.type("Day of the voyage", "10")
+  tab.click("Album, 1 of 14")
+  tab.click("Rig the duck for Sponge Atoll again")
+  expect tab.is_visible("Launch the duck") and tab.texts(css(".today b")) == ["Day 0"]
+}
+
 test "a duck that's called back, or never lands, leaves the album empty" {
   tab = open_page()
   tab.click("Launch the duck")

@@ -1,5 +1,7 @@
 import test_tabs { BrowserTab, becomes_true, css, wait }
-import ../browsing { open_page, sail_to_the_end }
+import ../browsing { open_page, open_voyage, sail_to_the_end }
+import ../rules/model { busiest_rig }
+import ../rules/voyage { Start, Voyage }
 
 with test_tabs
 
@@ -37,6 +39,40 @@ test "the rig is out of reach at sea, and a refit starts again from the buoy" {
   tab.click("Refit")
   wait(1s)
   expect today(tab) == "Day 0" and titles(tab).is_empty() and tab.count(css(".part")) == 2
+}
+
+test "at sea, no control and no key can change the rig or the start" {
+  tab = open_page()
+  tab.click("The open sea")
+  tab.click("Add sail")
+  tab.click("Add anchor")
+  tab.click("Add weight")
+  tab.click("Undo")
+  controls = css(".cabin :is(button, input, select)")
+  expect tab.count(controls) > 10
+  tab.click("Launch the duck")
+  expect tab.texts(controls) == ["Refit", "Skip to the end", "Pause"]
+  for key in ["ctrl+z", "ctrl+shift+z"] {
+    tab.press(key)
+    expect tab.texts(css(".names span")) == ["Sail A", "Anchor B"]
+  }
+
+  tab.click("Skip to the end")
+  expect tab.texts(controls) == ["Refit", "Watch again"]
+  tab.click("Refit")
+  tab.press("ctrl+shift+z")
+  expect tab.texts(css(".names span")) == ["Sail A", "Anchor B", "Weight C"]
+}
+
+test "the rack gets a card for each of twelve transformations, on its day" {
+  set_time_limit(2m)
+  tab = open_voyage(Voyage(busiest_rig, Start { buoy: :west, season: :spring }))
+  tab.click("Launch the duck")
+  tab.type("Day of the voyage", "12")
+  expect tab.texts(css(".postmark b")) == List.filled_by(13, i => "Day {12 - i}")
+  expect tab.texts(css(".message"))[0].starts_with("Weight F slipped its tie and sank.")
+  tab.type("Day of the voyage", "11")
+  expect tab.texts(css(".postmark b"))[0] == "Day 11"
 }
 
 test "a pause holds the duck still, and so does dragging the day" {
