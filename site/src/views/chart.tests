@@ -1,5 +1,7 @@
 import test_tabs { BrowserTab, open_tab, wait }
-import ../browsing { chart_color, open_page, open_voyage, surface_teal, white, wind_orange }
+import ../browsing {
+  chart_color, deep_violet, open_page, open_voyage, surface_teal, white, wind_orange,
+}
 import ../rules/geometry { Point, point }
 import ../rules/marks { marks }
 import ../rules/rig { Part, Rig }
@@ -62,6 +64,15 @@ test "each of twelve transformations has a knot, from its own day on" {
   expect chart_color(tab, "#course", tag + point(-32.0, 0.0)).a == 255
 }
 
+test "a line joins a tag to its knot" {
+  voyage = eventful_voyage()
+  tab = open_voyage(voyage)
+  for mark in marks(voyage)[9..12] {
+    between = mark.at + (mark.tag - mark.at).normalize_or_zero() * 13.0
+    expect chart_color(tab, "#course", between).a > 0
+  }
+}
+
 // How far to the left of its middle a tag's words begin.
 fn half_width_of_words(tab: BrowserTab, tag: Point) -> F64 {
   for halves in reverse 20..64 {
@@ -99,6 +110,26 @@ test "the course is inked as far as the chosen day, in the color of what carries
   // The duck's yellow body is over its position.
   body = chart_color(tab, "#course", voyage.track[150] + point(11.0, -4.0))
   expect (body.r, body.g, body.b) == (0xff, 0xd2, 0x3e)
+}
+
+test "the course turns violet when the deep takes the duck" {
+  parts = [Part { kind: :anchor }, Part { kind: :weight, fold: 40 }]
+  voyage = Voyage(Rig { parts }, Start { buoy: :west, season: :spring })
+  tab = open_voyage(voyage)
+  tab.type("Day of the voyage", "150")
+  expect chart_color(tab, "#course", voyage.track[15]) == surface_teal
+  expect chart_color(tab, "#course", voyage.track[110]) == deep_violet
+}
+
+test "the duck on the chart loses its sail on the day that it drops" {
+  voyage =
+    Voyage(Rig { parts: [Part { kind: :sail, hold: 10 }] }, Start { buoy: :west, season: :spring })
+  tab = open_voyage(voyage)
+  for day in [9, 10] {
+    tab.type("Day of the voyage", "{day}")
+    stripe = chart_color(tab, "#course", voyage.track[day] + point(-12.0, -30.0))
+    expect (stripe == wind_orange) == (day == 9)
+  }
 }
 
 // The middles of some of a layer's darts, as they lie while the waves are still.

@@ -1,5 +1,8 @@
-import test_tabs { BrowserTab, css }
-import ../browsing { open_page, sail_to_the_end }
+import test_tabs { BrowserTab, TestColor, css }
+import ../browsing { open_page, open_voyage, sail_to_the_end, wind_orange }
+import ../rules/geometry { point }
+import ../rules/rig { Part, Rig }
+import ../rules/voyage { Start, Voyage }
 
 with test_tabs
 
@@ -83,5 +86,39 @@ test "a sail that's due to drop on the day of the landing is found on the beach"
     expect shows_sail_ashore(tab, ".postcard:first-child canvas") == is_found
     expect tab.is_visible("Sail away!") != is_found
     tab.click("Refit")
+  }
+}
+
+// The color at a place in the duck's own drawing, as it floats while the waves are still.
+fn duck_color(tab: BrowserTab, x: F64, y: F64) -> TestColor {
+  scale = tab.bounding_box(css("#porthole")).width / 300.0
+  at = point(104.0, 88.0) + point(x - 0.035 * y, y + 0.035 * x) * 0.78
+  tab.color_at(css("#porthole"), at.x * scale, at.y * scale)
+}
+
+fn open_rig(parts: [Part]) -> BrowserTab {
+  open_voyage(Voyage(Rig { parts }, Start { buoy: :west, season: :spring }))
+}
+
+test "each sail is pictured as a bundle, then open, and then not at all" {
+  tab = open_rig(List.filled_by(3, at => Part { kind: :sail, fold: at + 1, hold: 3 }))
+  stripes = [(-23.0, -58.0), (-48.0, -49.0), (-63.0, -37.0)]
+  bundles = [(-19.0, -20.0), (-7.0, -20.0), (5.0, -20.0)]
+  cloth = TestColor { r: 0xf7, g: 0xcf, b: 0xa8, a: 255 }
+  for day, (folded, open) in [(3, 0), (2, 1), (1, 2), (0, 3), (0, 2), (0, 1), (0, 0)] {
+    tab.type("Day of the voyage", "{day}")
+    expect bundles.count(((x, y)) => duck_color(tab, x, y) == cloth) == folded
+    expect stripes.count(((x, y)) => duck_color(tab, x, y) == wind_orange) == open
+  }
+}
+
+test "each weight in the picture sinks one anchor" {
+  weights = List.filled_by(3, at => Part { kind: :weight, fold: at + 1 })
+  tab = open_rig(List.filled(3, Part { kind: :anchor }) + weights)
+  cloths = [-50.5, -16.5, -84.5]
+  for day in 0..=3 {
+    tab.type("Day of the voyage", "{day}")
+    expect cloths.count(x => duck_color(tab, x, 102.0).r > 190) == day
+    expect cloths.count(x => duck_color(tab, x, 40.0).r > 190) == 3 - day
   }
 }
