@@ -104,9 +104,13 @@ const tolerance = 0.03
 
 fn expect_agreement(rig: Rig, start: Start) {
   voyage = Voyage(rig, start)
+  var leagues = 0.0
   for day in 0..voyage.last_day() {
     expect voyage.stages[day] == List.filled_by(rig.parts.size, at => stage_on(rig, at, day))
     (from, to) = (voyage.track[day], voyage.track[day + 1])
+    leagues += distance(from, to)
+    expect distance(voyage.position_at(F64(day) + 0.75), from + (to - from) * 0.75) < 1e-9
+
     drifted = after_small_steps(rig, start, day, from)
     if voyage.beach is some(beach) and day + 1 == voyage.last_day() {
       // The last run is cut short, on the shore that the voyage names.
@@ -117,6 +121,8 @@ fn expect_agreement(rig: Rig, start: Start) {
       expect distance(to, drifted) < tolerance
     }
   }
+
+  expect F64(voyage.leagues_by(voyage.last_day())) == leagues.round()
 }
 
 test "every day of a voyage agrees with the model" (fittings: Fittings, start: Start) {

@@ -149,6 +149,10 @@ test "the chart shows the chosen layer, as it flows on the chosen day" {
   expect shows_darts(tab, :wind, 0) and not shows_darts(tab, :wind, 100)
   tab.type("Day of the voyage", "100")
   expect shows_darts(tab, :wind, 100) and not shows_darts(tab, :wind, 0)
+
+  // This errand is launched in summer.
+  tab.click("Wake the serpent")
+  expect shows_darts(tab, :wind, 90) and not shows_darts(tab, :wind, 0)
 }
 
 test "the darts move, unless the device asks for less motion" {

@@ -26,6 +26,19 @@ test "an errand is done by sailing it, and not by planning it or by missing" {
   expect tab.is_visible("From Bathmat Flats, on the first day of summer")
 }
 
+test "neither the wrong beach, nor the right one without its sight, does an errand" {
+  set_time_limit(2m)
+  tab = open_page()
+  expect tab.is_visible("On course for Sponge Atoll, day 304.") and ticked(tab).is_empty()
+  tab.click("Wake the serpent")
+  tab.click("Add sail")
+  tab.click("Sail A: folded by a tie")
+  sail_to_the_end(tab)
+  expect ticked(tab) == ["Land at Goosebump Sound"]
+  expect tab.texts(css(".stamp")) == ["Not this time"] and tab.count(css("nav .done")) == 0
+  expect tab.is_visible("Album, 1 of 14")
+}
+
 test "a launched duck ticks off each sight as it gets there" {
   tab = open_page()
   tab.click("Dare the Plughole")

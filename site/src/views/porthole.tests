@@ -41,6 +41,14 @@ test "the needles show how each layer moves at the duck's place and date" {
   expect needles(tab) == ["Moving north", "Moving east", "Moving west"]
 }
 
+test "the needles go by the date, and not by the days since the launch" {
+  tab = open_page()
+  tab.click("The open sea")
+  expect needles(tab)[0] == "Moving southeast"
+  tab.type("At the start of", "Autumn")
+  expect needles(tab)[0] == "Moving northwest"
+}
+
 test "a needle points the way that it says" {
   tab = open_page()
   tab.type("Day of the voyage", "170")

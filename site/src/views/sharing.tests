@@ -18,6 +18,20 @@ test "a link gives a friend the same voyage, and a reload then keeps their chang
   expect friend.texts(css(".part h3")) == ["Sail A"]
 }
 
+test "a link carries the buoy and the season" {
+  tab = open_page()
+  tab.click("The open sea")
+  tab.type("Launch from", "Towel Bay")
+  tab.type("At the start of", "Winter")
+  tab.click("Share")
+  link = tab.copied() else panic("nothing was copied")
+  tab.click("Fetch the soap")
+  tab.visit("/?{link.cut('?').1 else ""}")
+  tab.click("Launch the duck")
+  expect tab.is_visible("From Towel Bay, on the first day of winter")
+  expect tab.texts(css(".postcard h3")) == ["Off from Towel Bay"]
+}
+
 fn link_to(parts: Str) -> Text {
   plan = `{"start":{"buoy":"west","season":"spring"},"rig":{"parts":[` + parts + `]}}`
   "/?voyage={plan.percent_encode()}"

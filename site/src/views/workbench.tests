@@ -15,6 +15,18 @@ test "a longer tie delays the part that it covers" {
   expect schedules(tab)[1] == "Opens on day 10, and stays on."
 }
 
+test "a fold's controls change that tie, and leave the part's hold and cover alone" {
+  tab = open_page()
+  tab.click("Anchor B: held by a tie")
+  tab.type("Anchor B: slide days folded", "7")
+  expect schedules(tab)[1] == "Opens on day 31, drops on day 51."
+  tab.type("Anchor B: days folded", "3")
+  tab.press("enter")
+  expect schedules(tab)[1] == "Opens on day 27, drops on day 47."
+  tab.click("Anchor B: folded by a tie")
+  expect schedules(tab)[1] == "Open at launch, drops on day 44."
+}
+
 test "a tie only takes a whole number of days, from 1 to 60" {
   tab = open_page()
   for typed in ["0", "61", "2.5", "-3", "", "soon"] {
