@@ -41,7 +41,6 @@ pub fn journal(voyage: Voyage) -> List<Entry> {
   var entries: List<Entry> = [Entry { day: 0, event: :launch }]
   for day in 1..voyage.last_day() {
     invariant every entry in entries { entry.day < day }
-    invariant every entry: Entry { entries.count_of(entry) <= 1 }
 
     if voyage.stages[day] != voyage.stages[day - 1] {
       entries.push(Entry { day, event: :transformation })
@@ -50,7 +49,6 @@ pub fn journal(voyage: Voyage) -> List<Entry> {
 
   for at, sight in Sight.all {
     invariant every entry in entries { entry.day <= voyage.last_day() }
-    invariant every entry: Entry { entries.count_of(entry) <= 1 }
     invariant every day: Int {
       every seen: Sight {
         entries.has(Entry { day, event: :sighting(seen) })

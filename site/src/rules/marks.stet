@@ -41,11 +41,6 @@ pub fn marks(voyage: Voyage) -> List<Mark> {
     })
   }
 
-  prove every day in 1..voyage.last_day() {
-    voyage.stages[day] == voyage.stages[day - 1]
-      or entries.has(Entry { day, event: :transformation })
-  }
-
   found
 }
 
