@@ -43,28 +43,50 @@ Decided here, where the brief is silent:
 - A year is four seasons of 90 days. Nothing is random, so a plan always gives the same voyage.
 - Not every duck lands. One that stays in the deep circles the Plughole, and after three years its
   last postcard says that it's still at sea.
+- The album keeps the latest voyage to each beach.
 - The rig can't be changed at sea. Refit starts again from the buoy, and dragging the timeline back
   only shows an earlier day.
 
 ## What's proved, and what's only tested
 
-These are proved for every rig, buoy and season, of calls that return:
+These are proved for every rig, buoy and season, of calls that return. Each says where its proof stops.
 
-- Rules 1, 2 and 3, for every part on every day. Nothing folds itself up again, either.
-- Each day's run is worked out from that day's open sails, anchors and weights, the duck's position
-  and the date, and from nothing else. The voyage ends at the first run that finds land, or after
-  three years. How a run is worked out, and how it finds land, are only tested.
-- The deep has a hold on the duck just when an anchor and a weight are both open. With a sail and no
-  anchor the wind has the most, and with no sail the water does.
-- The journal has a transformation on exactly those days at sea when a part opens or drops, is in
-  order of days, and ends with the voyage's beach. Turning it into marks and postcards is only tested.
-- Removing a part leaves the others' ties and covers as they were, apart from baring those it covered.
-- Logging an arrival adds its own errand and beach, and loses none. Deciding whether the errand was
-  done is only tested.
+- **Ties.** Rules 1, 2 and 3 hold for every part on every day, and nothing folds itself up again. A
+  duck on a beach has the gear of its last day at sea.
+- **Drift.** Each day's run is the weighted average above, of that day's open gear, at the duck's
+  position and on that day's date. It goes by the velocity at noon. The voyage ends at the first run
+  that finds land, or after three years. The three flows, and how a run finds land, are only tested.
+- **Gear.** Every further sail adds to the wind's hold and every further anchor to the water's, and a
+  further weight adds to the deep's just when there's an anchor left to sink. With a sail and no anchor the wind has the most hold, and with no
+  sail the water does.
+- **The journal** has one entry for the launch, one for each day at sea when a part opens or drops,
+  and one for the first day within 36 leagues of each sight. It has no others but the last, which
+  names the voyage's beach, and it's in order of days. Measuring a distance is only tested.
+- **The chart** has a mark at the duck's position for each transformation and for the end, and no
+  other. Given the marks and the time, its painter asks for each due mark's knot or cross and for a
+  tag with that mark's day, and for no other day's tag. That it's given the right ones, what the
+  pixels then show, and that no tag hides another are only tested.
+- **A postcard** has its entry's day. A transformation's card says of each part that changed whether
+  it opened or dropped, and a landing's names the beach. The parts' names, the rest of the words, that
+  a card says nothing false, and that every card reaches the rack are only tested.
+- **The side view** is given its day's gear and season, a beach only at the end, and nothing adrift
+  that hasn't dropped. **The timeline's bars** cover the whole voyage, and give each day's season,
+  stages and dry ties. Drawing either is only tested.
+- **Editing a rig.** Adding or changing a part leaves the others alone. Removing one leaves their ties
+  and covers as they were, apart from baring those it covered.
+- **Errands and the album.** A goal is met just when the duck lands on its beach and has passed all its
+  sights, and a saved draft can't move an errand's start. Logging an arrival adds its errand if the
+  goal was met, makes it the album's voyage for its beach, and changes nothing else. That the page
+  logs the right arrival, at the right time, is only tested.
 
-Everything else is only tested: the flows, that a duck never crosses land, that every errand can be
-done and every beach reached, the postcards' words, saving, links, Undo, and all that's drawn. The
-page tests run in Chromium, and read back the figures and chosen pixels of the canvases.
+The limits of six parts and of 1 to 60 days, and that a cover is another of the parts, are checked at
+run time when a link or the logbook is read. A tie's days are also checked as they're typed.
+
+Everything else is only tested: that a duck never crosses land, that the rig can't be changed at sea,
+that every errand can be done and every beach reached, saving, links, Undo, and all that's drawn.
+Voyages, schedules and postcards are compared with a plain model of the rules, in
+site/src/rules/model.tests. The page tests run in Chromium, and read back the figures and chosen pixels
+of the canvases. They can't read a tag's digits, so they only compare the widths of two tags.
 
 ## The code
 
