@@ -57,11 +57,12 @@ These are proved for every rig, buoy and season, of calls that return. Each says
   position and on that day's date. It goes by the velocity at noon. The voyage ends at the first run
   that finds land, or after three years. The three flows, and how a run finds land, are only tested.
 - **Gear.** Every further sail adds to the wind's hold and every further anchor to the water's, and a
-  further weight adds to the deep's just when there's an anchor left to sink. With a sail and no anchor the wind has the most hold, and with no
-  sail the water does.
+  further weight adds to the deep's just when there's an anchor left to sink. With a sail and no anchor
+  the wind has the most hold, and with no sail the water does.
 - **The journal** has one entry for the launch, one for each day at sea when a part opens or drops,
   and one for the first day within 36 leagues of each sight. It has no others but the last, which
-  names the voyage's beach, and it's in order of days. Measuring a distance is only tested.
+  names the voyage's beach if there is one, and it's in order of days. Measuring a distance is only
+  tested.
 - **The chart** has a mark at the duck's position for each transformation and for the end, and no
   other. Given the marks and the time, its painter asks for each due mark's knot or cross and for a
   tag with that mark's day, and for no other day's tag. That it's given the right ones, what the
