@@ -1,5 +1,7 @@
+import random
 import test_tabs { BrowserTab, css }
 import ../browsing { open_page }
+import ../rules/rig { letter }
 
 with test_tabs
 
@@ -26,4 +28,64 @@ test "Undo in one tab doesn't erase what was rigged in another" {
   first.press("ctrl+z")
   first.reload()
   expect parts(first) == ["Sail A", "Anchor B", "Sail C", "Weight D"]
+}
+
+// What a tab should know by itself. The rigs belong to the errands, and are the same in every tab.
+data Visitor {
+  tab: BrowserTab,
+  errand: Errand = :serpent,
+  at_sea: List<Kind>? = none,
+  undoable: List<List<Kind>> = [],
+}
+
+test "two tabs that take turns work on one rig for each errand, and undo only their own steps" (
+  seed: u8,
+) {
+  set_time_limit(3m)
+  var rng = random.new(seed), rigs = Map<Errand, List<Kind>>()
+  var visitors = List.filled_by(2, _ => Visitor { tab: open_page() })
+  for visitor in visitors { visitor.tab.click(visitor.errand.title) }
+  for _ in 0..30 {
+    turn = rng.below(2)
+    var visitor = visitors[turn]
+    (tab, chosen) = (visitor.tab, visitor.errand)
+    before = copy rigs.get_or_insert(chosen, [])
+    match rng.below(8) {
+      _ if visitor.at_sea is not none => {
+        tab.press_in("Refit", "enter")
+        visitor.at_sea = none
+      }
+      0 => {
+        tab.press_in("Launch the duck", "enter")
+        visitor.at_sea = before
+      }
+      1 => {
+        visitor = Visitor { tab, errand: if chosen == :serpent { :open_sea } else { :serpent } }
+        tab.click(visitor.errand.title)
+      }
+      2 | 3 => {
+        tab.press("ctrl+z")
+        if visitor.undoable.pop() is some(earlier) { rigs[chosen] = earlier }
+      }
+      else => {
+        visitor.undoable.push(before)
+        if before.size < 4 {
+          kind = Kind.all[rng.below(3)]
+          tab.press_in("Add {kind.name}", "enter")
+          rigs[chosen] = before + [kind]
+        } else {
+          tab.press_in("Remove {before[0].title} A", "enter")
+          rigs[chosen] = before[1..]
+        }
+      }
+    }
+
+    visitors[turn] = visitor
+    edit other = visitors[1 - turn]
+    if other.errand == chosen and rigs.get(chosen) != before { other.undoable.clear() }
+    for seen in visitors {
+      kinds = seen.at_sea else rigs.get(seen.errand) else []
+      expect parts(seen.tab) == List.filled_by(kinds.size, at => "{kinds[at].title} {letter(at)}")
+    }
+  }
 }
