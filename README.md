@@ -46,6 +46,8 @@ Decided here, where the brief is silent:
 - The album keeps the latest voyage to each beach.
 - The rig can't be changed at sea. Refit starts again from the buoy, and dragging the timeline back
   only shows an earlier day.
+- An errand has one rig, which is the same in every tab, though a duck at sea keeps the one that it was
+  launched with. Undo only takes back this tab's steps, and none from before another tab's change.
 
 ## What's proved, and what's only tested
 

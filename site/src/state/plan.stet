@@ -8,16 +8,23 @@ import ../rules/marks { marks }
 import ../rules/rig { Kind, Part, Rig, most_parts }
 import ../rules/voyage { Start, Voyage }
 
-live saved = storage.slot("logbook", Logbook {})
+live saved = storage.slot("logbook", Logbook {}, on.outside_change: forget_stale_steps())
 pub live logbook = @saved.value
 
-// These belong to this tab, so that another tab can't change the rig of a duck that's at sea.
+// Each tab turns to its own errand, but an errand's draft is the same in every tab.
 pub var errand = @logbook.last_errand
-pub var draft = @logbook.draft_for(@errand)
+
+// The plan that the duck was launched with, which no change to the logbook can reach.
+var at_sea: Plan? = none
+pub live is_launched = @at_sea is not none
+pub live draft = @at_sea else @logbook.draft_for(@errand)
 
 var history = undo.History<Plan>.new()
 pub live can_undo = @history.can_undo()
 pub live can_redo = @history.can_redo()
+
+// The draft that the history leads up to.
+var last_saved: Plan? = none
 
 // Whether the latest step of the history is a slider's drag that's still going on.
 var is_sliding = false
@@ -33,11 +40,13 @@ pub live puzzle = @errand.puzzle()
 pub live goal = @puzzle?.goal
 pub live meets_goal = @goal is some(wanted) and wanted.is_met_by(@voyage)
 
+pub fn cast_off() { @at_sea = @draft }
+
+pub fn call_back() { @at_sea = none }
+
 pub fn turn_to(chosen: Errand) {
   @errand = chosen
-  @draft = @logbook.draft_for(chosen)
-  @history.clear()
-  @is_sliding = false
+  forget_steps()
   @saved.change(book => book.last_errand = chosen)
 }
 
@@ -53,8 +62,7 @@ pub fn replace_part(at: Int, part: Part) { refit(@rig.with_replaced(at, part)) }
 pub fn slide_part(at: Int, part: Part) {
   if not @is_sliding { @history.record(@draft) }
   @is_sliding = true
-  @draft.rig = @rig.with_replaced(at, part)
-  save_draft()
+  save_draft(Plan { start: @start, rig: @rig.with_replaced(at, part) })
 }
 
 pub fn finish_sliding() { @is_sliding = false }
@@ -64,25 +72,36 @@ pub fn refit(new_rig: Rig) { redraft(Plan { start: @start, rig: new_rig }) }
 pub fn start_from(new_start: Start) { redraft(Plan { start: new_start, rig: @rig }) }
 
 pub fn redraft(plan: Plan) {
-  @history.change(edit @draft, it => it = plan)
+  if plan != @draft { @history.record(@draft) }
   finish_sliding()
-  save_draft()
+  save_draft(plan)
 }
 
 pub fn undo_change() {
-  @history.undo(edit @draft)
+  var plan = copy @draft
+  if @history.undo(edit plan) { save_draft(plan) }
   finish_sliding()
-  save_draft()
 }
 
 pub fn redo_change() {
-  @history.redo(edit @draft)
+  var plan = copy @draft
+  if @history.redo(edit plan) { save_draft(plan) }
   finish_sliding()
-  save_draft()
 }
 
-fn save_draft() {
-  (current, plan) = (@errand, @draft)
+fn forget_steps() {
+  @history.clear()
+  finish_sliding()
+}
+
+// Once another tab has changed this draft, Undo would erase that tab's work.
+fn forget_stale_steps() {
+  if @last_saved != @logbook.draft_for(@errand) { forget_steps() }
+}
+
+fn save_draft(plan: Plan) {
+  current = @errand
+  @last_saved = plan
   @saved.change(book => book.drafts[current] = plan)
 }
 

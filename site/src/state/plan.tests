@@ -30,6 +30,26 @@ test "Undo in one tab doesn't erase what was rigged in another" {
   expect parts(first) == ["Sail A", "Anchor B", "Sail C", "Weight D"]
 }
 
+test "a tab keeps its Undo when another only turns to a different errand, and rigs that" {
+  set_time_limit(2m)
+  (first, second) = (open_page(), open_page())
+  first.click("Add sail")
+  second.click("The open sea")
+  second.click("Add weight")
+  first.click("Undo")
+  expect parts(first) == ["Sail A", "Anchor B"] and parts(second) == ["Weight A"]
+}
+
+test "with no room to save, a rig can still be changed, undone and come back to" {
+  tab = open_page()
+  tab.set_storage_full(true)
+  for button in ["Add weight", "Add sail", "Undo", "The open sea", "Fetch the soap"] {
+    tab.click(button)
+  }
+
+  expect parts(tab) == ["Sail A", "Anchor B", "Weight C"]
+}
+
 // What a tab should know by itself. The rigs belong to the errands, and are the same in every tab.
 data Visitor {
   tab: BrowserTab,
@@ -38,10 +58,11 @@ data Visitor {
   undoable: List<List<Kind>> = [],
 }
 
-test "two tabs that take turns work on one rig for each errand, and undo only their own steps" (
-  seed: u8,
-) {
+test "two tabs that take turns work on one rig for each errand, and undo only their own steps" {
   set_time_limit(3m)
+
+  // A session takes some ten seconds in Chromium, so there are only a few.
+  seed = each(0..4)
   var rng = random.new(seed), rigs = Map<Errand, List<Kind>>()
   var visitors = List.filled_by(2, _ => Visitor { tab: open_page() })
   for visitor in visitors { visitor.tab.click(visitor.errand.title) }

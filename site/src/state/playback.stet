@@ -4,7 +4,7 @@ import ../rules/logbook { Plan }
 import ./plan
 
 // Until the launch, the voyage is only a pencilled plan. After it, the rig is out of reach.
-pub var is_launched = false
+pub live is_launched = plan.is_launched
 pub var is_playing = false
 
 // In days since the launch. A change of plan may have ended the voyage sooner than this.
@@ -16,13 +16,13 @@ pub live grip = plan.voyage.gear_on(@day).grip()
 pub live has_arrived = @is_launched and @day == plan.voyage.last_day()
 
 pub fn launch() {
-  @is_launched = true
+  plan.cast_off()
   @chosen_time = 0.0
   @is_playing = true
 }
 
 pub fn back_to_planning() {
-  @is_launched = false
+  plan.call_back()
   @chosen_time = 0.0
   @is_playing = false
 }

@@ -31,8 +31,8 @@ test "a later voyage to a beach takes the earlier one's place, even from another
   set_time_limit(2m)
   (first, second) = (open_page(), open_page())
   first.type("Sail A: slide days held", "43")
-  second.type("Sail A: slide days held", "44")
   first.click("Launch the duck")
+  second.type("Sail A: slide days held", "44")
   sail_to_the_end(second)
   first.click("Skip to the end")
   second.reload()
