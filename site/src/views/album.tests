@@ -1,5 +1,7 @@
-import test_tabs { css }
-import ../browsing { open_page, sail_to_the_end }
+import test_tabs { BrowserTab, css }
+import ../browsing { open_page, open_voyage, sail_to_the_end }
+import ../rules/rig { Part, Rig }
+import ../rules/voyage { Start }
 
 with test_tabs
 
@@ -62,4 +64,59 @@ test "a duck that's called back, or never lands, leaves the album empty" {
   tab.click("Add weight")
   sail_to_the_end(tab)
   expect tab.is_visible("Album, 0 of 14")
+}
+
+fn parts(tab: BrowserTab) -> List<Text> { tab.texts(css(".names span")) }
+
+// A reload forgets Undo, so what's found after it has been saved.
+fn take_back(tab: BrowserTab, description: Str) {
+  tab.reload()
+  tab.click(css(".tools button", showing: "Album"))
+  tab.click("Take back {description}")
+}
+
+test "opening a friend's link doesn't cost the navigator their own duck" {
+  set_time_limit(2m)
+  tab = open_page()
+  tab.click("The open sea")
+  tab.click("Add sail")
+  tab.type("Launch from", "Towel Bay")
+  tab.close()
+
+  weighted = Rig { parts: [Part { kind: :weight }] }
+  linked = open_voyage(Voyage(weighted, Start { buoy: :west, season: :winter }))
+  expect parts(linked) == ["Weight A"]
+  linked.click("Add anchor")
+  take_back(linked, "The open sea: sail, from Towel Bay in spring")
+  expect parts(linked) == ["Sail A"] and linked.value("Launch from") == "east"
+
+  // Nor does taking it back cost them what they made of the friend's.
+  take_back(linked, "The open sea: weight, anchor, from Tap Point in winter")
+  expect parts(linked) == ["Weight A", "Anchor B"]
+}
+
+test "nor does rigging one from the album" {
+  set_time_limit(2m)
+  tab = open_page()
+  sail_to_the_end(tab)
+  tab.click("The open sea")
+  tab.click("Add weight")
+  for _ in 0..2 {
+    tab.click("Album, 1 of 14")
+    tab.click("Rig the duck for Sponge Atoll again")
+  }
+
+  take_back(tab, "The open sea: weight, from Tap Point in spring")
+  expect parts(tab) == ["Weight A"]
+}
+
+test "nor does looking at an errand's answer" {
+  set_time_limit(2m)
+  tab = open_page()
+  tab.click("Add weight")
+  tab.click("Show me a rig that works")
+  tab.click("Wake the serpent")
+  take_back(tab, "Fetch the soap: sail held 24, anchor folded 10, weight, from Tap Point in spring")
+  expect tab.texts(css("h2")) == ["Fetch the soap"] and tab.value("Sail A: days held") == "24"
+  expect parts(tab) == ["Sail A", "Anchor B", "Weight C"]
 }
