@@ -9,15 +9,18 @@ import ./voyage { Start }
 pub data Plan { start: Start, rig: Rig }
 Plan is Json
 
-pub data Logbook {
-  last_errand: Errand = :soap,
+// What the navigator has made or earned changes only through the methods here.
+pub type Logbook {
+  pub last_errand: Errand = :soap,
   drafts: Map<Errand, Plan> = Map(),
-  done: Set<Errand> = Set(),
+  pub readonly done: Set<Errand> = Set(),
   // The latest voyage to each beach that a duck has reached.
-  album: Map<Beach, Plan> = Map(),
+  pub readonly album: Map<Beach, Plan> = Map(),
 }
 
-Logbook is Json
+pub Logbook is Json
+
+pub fn Logbook.new() -> Logbook { Logbook {} }
 
 // The plan that an errand was left with. A puzzle's start is its own, whatever was saved.
 pub fn Logbook.draft_for(self, errand: Errand) -> Plan {
@@ -31,6 +34,39 @@ pub fn Logbook.draft_for(self, errand: Errand) -> Plan {
     else return saved else Plan { start: Start { buoy: :west, season: :spring }, rig: Rig {} }
   Plan { start: puzzle.start, rig: saved?.rig else puzzle.first_rig }
 }
+
+// Saves the navigator's own change to an errand's plan.
+pub fn Logbook.revise(edit self, errand: Errand, plan: Plan) {
+  claim @drafts.get(errand) == plan
+  claim every other: Errand {
+    other == errand or @drafts.get(other) == old @drafts.get(other)
+  }
+
+  claim identical(self, Logbook { ..old self, drafts: @drafts })
+
+  @drafts[errand] = plan
+}
+
+// Puts a whole plan from somewhere else on an errand's desk.
+pub fn Logbook.swap_in(edit self, errand: Errand, plan: Plan) {
+  // No plan that the logbook had is lost.
+  claim every any_errand: Errand {
+    every kept: Plan {
+      if (old self).has_plan(any_errand, kept) { @has_plan(any_errand, kept) }
+    }
+  }
+
+  claim @drafts.get(errand) == plan
+  claim every other: Errand {
+    other == errand or @drafts.get(other) == old @drafts.get(other)
+  }
+
+  claim identical(self, Logbook { ..old self, drafts: @drafts })
+
+  @revise(errand, plan)
+}
+
+spec fn Logbook.has_plan(self, errand: Errand, plan: Plan) -> Bool { @drafts.get(errand) == plan }
 
 pub fn Logbook.log_arrival(edit self, errand: Errand, plan: Plan, beach: Beach?, met_goal: Bool) {
   // An arrival earns its own errand and beach, and nothing that was earned before is lost.

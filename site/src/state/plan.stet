@@ -8,7 +8,7 @@ import ../rules/marks { marks }
 import ../rules/rig { Kind, Part, Rig, most_parts }
 import ../rules/voyage { Start, Voyage }
 
-live saved = storage.slot("logbook", Logbook {}, on.outside_change: forget_stale_steps())
+live saved = storage.slot("logbook", Logbook(), on.outside_change: forget_stale_steps())
 pub live logbook = @saved.value
 
 // Each tab turns to its own errand, but an errand's draft is the same in every tab.
@@ -67,14 +67,23 @@ pub fn slide_part(at: Int, part: Part) {
 
 pub fn finish_sliding() { @is_sliding = false }
 
-pub fn refit(new_rig: Rig) { redraft(Plan { start: @start, rig: new_rig }) }
+fn refit(new_rig: Rig) { redraft(Plan { start: @start, rig: new_rig }) }
 
 pub fn start_from(new_start: Start) { redraft(Plan { start: new_start, rig: @rig }) }
 
-pub fn redraft(plan: Plan) {
+fn redraft(plan: Plan) {
   if plan != @draft { @history.record(@draft) }
   finish_sliding()
   save_draft(plan)
+}
+
+// This is the only way for another file to put a whole plan on the desk.
+pub fn swap_in(plan: Plan) {
+  if plan != @draft { @history.record(@draft) }
+  finish_sliding()
+  current = @errand
+  @last_saved = plan
+  @saved.change(book => book.swap_in(current, plan))
 }
 
 pub fn undo_change() {
@@ -102,7 +111,7 @@ fn forget_stale_steps() {
 fn save_draft(plan: Plan) {
   current = @errand
   @last_saved = plan
-  @saved.change(book => book.drafts[current] = plan)
+  @saved.change(book => book.revise(current, plan))
 }
 
 pub fn log_arrival() {

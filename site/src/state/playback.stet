@@ -34,7 +34,7 @@ pub fn turn_to(errand: Errand) {
 
 pub fn take_to_open_sea(crossing: Plan) {
   turn_to(:open_sea)
-  plan.redraft(crossing)
+  plan.swap_in(crossing)
 }
 
 pub fn pause_or_resume() { @is_playing = not @is_playing }

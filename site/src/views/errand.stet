@@ -3,6 +3,7 @@ import icons { Icon }
 import ../rules/calendar { Season }
 import ../rules/errands { Errand, Goal }
 import ../rules/journal { first_sighting }
+import ../rules/logbook { Plan }
 import ../rules/places { Buoy }
 import ../rules/voyage { Start }
 import ../state/plan
@@ -102,7 +103,10 @@ pub view Advice() {
     if plan.puzzle is some(puzzle) {
       <p class="hint">
         "{puzzle.advice} "
-        <button class="link" on.click={plan.refit(puzzle.answer)}>
+        <button
+          class="link"
+          on.click={plan.swap_in(Plan { start: puzzle.start, rig: puzzle.answer })}
+        >
           "Show me a rig that works"
         </button>
       </p>
