@@ -44,6 +44,8 @@ Decided here, where the brief is silent:
 - Not every duck lands. One that stays in the deep circles the Plughole, and after three years its
   last postcard says that it's still at sea.
 - The album keeps the latest voyage to each beach.
+- When a link, the album or an errand's answer puts a duck on the desk, the rig that was there is set
+  aside at the back of the album, where it stays for good and can be taken back.
 - The rig can't be changed at sea. Refit starts again from the buoy, and dragging the timeline back
   only shows an earlier day.
 - An errand has one rig, which is the same in every tab, though a duck at sea keeps the one that it was
@@ -81,6 +83,9 @@ These are proved for every rig, buoy and season, of calls that return. Each says
   sights, and a saved draft can't move an errand's start. Logging an arrival adds its errand if the
   goal was met, makes it the album's voyage for its beach, and changes nothing else. That the page
   logs the right arrival, at the right time, is only tested.
+- **Saved rigs.** Changing one errand's rig leaves the others' alone, and putting a whole plan on a
+  desk loses none that the logbook had there or had set aside. That the album lists them, and that two
+  tabs share a rig, are only tested.
 
 The limits of six parts and of 1 to 60 days, and that a cover is another of the parts, are checked at
 run time when a link or the logbook is read. A tie's days are also checked as they're typed.

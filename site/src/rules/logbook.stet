@@ -2,12 +2,30 @@
 import json { Json }
 import ./errands { Errand }
 import ./places { Beach }
-import ./rig { Rig }
+import ./rig { Part, Rig }
 import ./voyage { Start }
 
 // All that's needed to sail a voyage again.
 pub data Plan { start: Start, rig: Rig }
 Plan is Json
+
+// A plan that was on an errand's desk when another took its place.
+pub data SetAside { errand: Errand, plan: Plan }
+SetAside is Json
+
+// Such as "The open sea: sail held 24, weight, from Tap Point in spring".
+pub fn SetAside.in_words(self) -> Text {
+  Plan { start, rig } = @plan
+  gear = if rig.parts.is_empty() { "no gear" } else { rig.parts.map(part_in_words).join(", ") }
+  "{@errand.title}: {gear}, from {start.buoy.beach.title} in {start.season.name}"
+}
+
+fn part_in_words(part: Part) -> Text {
+  var words = Text(part.kind.name)
+  if part.fold is some(days) { words.add(" folded {days}") }
+  if part.hold is some(days) { words.add(" held {days}") }
+  words
+}
 
 // What the navigator has made or earned changes only through the methods here.
 pub type Logbook {
@@ -16,6 +34,8 @@ pub type Logbook {
   pub readonly done: Set<Errand> = Set(),
   // The latest voyage to each beach that a duck has reached.
   pub readonly album: Map<Beach, Plan> = Map(),
+  // The oldest is first.
+  pub readonly set_aside: List<SetAside> = [],
 }
 
 pub Logbook is Json
@@ -47,8 +67,8 @@ pub fn Logbook.revise(edit self, errand: Errand, plan: Plan) {
   @drafts[errand] = plan
 }
 
-// Puts a whole plan from somewhere else on an errand's desk.
-pub fn Logbook.swap_in(edit self, errand: Errand, plan: Plan) {
+// Puts a whole plan from somewhere else on an errand's desk. Returns whether it displaced another.
+pub fn Logbook.swap_in(edit self, errand: Errand, plan: Plan) -> Bool {
   // No plan that the logbook had is lost.
   claim every any_errand: Errand {
     every kept: Plan {
@@ -61,12 +81,18 @@ pub fn Logbook.swap_in(edit self, errand: Errand, plan: Plan) {
     other == errand or @drafts.get(other) == old @drafts.get(other)
   }
 
-  claim identical(self, Logbook { ..old self, drafts: @drafts })
+  claim identical(self, Logbook { ..old self, drafts: @drafts, set_aside: @set_aside })
 
+  present = copy @drafts.get(errand) else plan
+  displaced = SetAside { errand, plan: present }
+  if present != plan and not @set_aside.has(displaced) { @set_aside.push(displaced) }
   @revise(errand, plan)
+  present != plan
 }
 
-spec fn Logbook.has_plan(self, errand: Errand, plan: Plan) -> Bool { @drafts.get(errand) == plan }
+spec fn Logbook.has_plan(self, errand: Errand, plan: Plan) -> Bool {
+  @drafts.get(errand) == plan or @set_aside.has(SetAside { errand, plan })
+}
 
 pub fn Logbook.log_arrival(edit self, errand: Errand, plan: Plan, beach: Beach?, met_goal: Bool) {
   // An arrival earns its own errand and beach, and nothing that was earned before is lost.

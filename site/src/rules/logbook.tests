@@ -25,3 +25,26 @@ test "a saved draft can't move an errand's start, but the open sea's is the navi
     == Plan { ..plan_with(5), start: Start { buoy: :west, season: :spring } }
   expect book.draft_for(:open_sea) == plan_with(5)
 }
+
+test "a plan is set aside once, and only when a different one takes its place" {
+  var book = Logbook {}
+  displaced = [1, 1, 2, 1, 2].map(hold => book.swap_in(:open_sea, plan_with(hold)))
+  expect displaced == [false, false, true, true, true]
+  expect book.set_aside.map(aside => aside.in_words()) == [
+    "The open sea: sail held 1, from Flannel Head in winter",
+    "The open sea: sail held 2, from Flannel Head in winter",
+  ]
+}
+
+test "a logbook that was saved before rigs could be set aside is still read" {
+  plan = `{"start":{"buoy":"north","season":"winter"},"rig":{"parts":[{"kind":"sail","hold":5}]}}`
+  book = json.decode<Logbook>(
+    `{"last_errand":"soap","drafts":[["open_sea",`
+      + plan
+      + `]],"done":["soap"],"album":[["knees",`
+      + plan
+      + `]]}`
+  )
+  expect book.draft_for(:open_sea) == plan_with(5) and book.done.has(:soap)
+  expect book.album.get(:knees) == plan_with(5)
+}

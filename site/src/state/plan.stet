@@ -1,6 +1,7 @@
 // The voyage that's on the desk, and the logbook that it's saved in.
 import storage
 import extra/undo
+import widgets/toasts
 import ../rules/errands { Errand }
 import ../rules/journal { journal }
 import ../rules/logbook { Logbook, Plan }
@@ -83,7 +84,9 @@ pub fn swap_in(plan: Plan) {
   finish_sliding()
   current = @errand
   @last_saved = plan
-  @saved.change(book => book.swap_in(current, plan))
+  if @saved.change(book => book.swap_in(current, plan)) {
+    toasts.show("The rig that was here has been set aside, at the back of the album.")
+  }
 }
 
 pub fn undo_change() {

@@ -32,8 +32,8 @@ pub fn turn_to(errand: Errand) {
   plan.turn_to(errand)
 }
 
-pub fn take_to_open_sea(crossing: Plan) {
-  turn_to(:open_sea)
+pub fn take_to(errand: Errand, crossing: Plan) {
+  turn_to(errand)
   plan.swap_in(crossing)
 }
 

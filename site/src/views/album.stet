@@ -1,5 +1,6 @@
-// The last postcard from each beach that a duck has reached.
+// The last postcard from each beach that a duck has reached, and the rigs that have been set aside.
 import icons { Icon }
+import ../rules/errands { Errand }
 import ../rules/journal { journal }
 import ../rules/logbook { Plan }
 import ../rules/places { Beach }
@@ -14,9 +15,9 @@ pub view Album() {
   var is_open = false
   live tally = "{plan.logbook.album.size} of {Beach.all.size}"
 
-  fn reopen(crossing: Plan) {
+  fn reopen(errand: Errand, crossing: Plan) {
     @is_open = false
-    playback.take_to_open_sea(crossing)
+    playback.take_to(errand, crossing)
   }
 
   <button class="tool" on.click={@is_open = true}>
@@ -32,7 +33,7 @@ pub view Album() {
               <button
                 class="link"
                 aria-label="Rig the duck for {beach.title} again"
-                on.click={reopen(crossing)}
+                on.click={reopen(:open_sea, crossing)}
               >
                 "Rig this duck again"
               </button>
@@ -42,6 +43,23 @@ pub view Album() {
           </li>
         }
       </ul>
+      if not plan.logbook.set_aside.is_empty() {
+        <section class="set-aside" aria-label="Rigs set aside">
+          <h3>"Rigs set aside"</h3>
+          for i, aside in reverse plan.logbook.set_aside key i {
+            <p>
+              "{aside.in_words()}. "
+              <button
+                class="link"
+                aria-label="Take back {aside.in_words()}"
+                on.click={reopen(aside.errand, aside.plan)}
+              >
+                "Take back"
+              </button>
+            </p>
+          }
+        </section>
+      }
     </Leaflet>
   }
 }
