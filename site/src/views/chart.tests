@@ -1,6 +1,7 @@
 import test_tabs { BrowserTab, open_tab, wait }
 import ../browsing {
-  chart_color, deep_violet, open_page, open_voyage, surface_teal, white, wind_orange,
+  chart_color, deep_violet, ink_blue, open_page, open_voyage, sail_to_the_end, surface_teal, white,
+  wind_orange,
 }
 import ../rules/geometry { Point, point }
 import ../rules/marks { marks }
@@ -187,4 +188,19 @@ test "the errand's beach is outlined in red, and no other" {
   tab.click("A slow delivery")
   expect chart_color(tab, "#course", slipper_cove).r > 180
     and chart_color(tab, "#course", soap_dish).a == 0
+}
+
+test "the duck on the beach doesn't hide the cross" {
+  tab = open_page()
+  voyage = first_voyage()
+  sail_to_the_end(tab)
+  expect chart_color(tab, "#course", voyage.track[voyage.last_day()]) == ink_blue
+}
+
+test "nor the knot of a last-minute change" {
+  parts = [Part { kind: :sail }, Part { kind: :weight, fold: 6 }]
+  voyage = Voyage(Rig { parts }, Start { buoy: :south, season: :winter })
+  tab = open_voyage(voyage)
+  sail_to_the_end(tab)
+  expect chart_color(tab, "#course", voyage.track[6]) == white
 }
