@@ -38,6 +38,12 @@ pub fn paint_goal(pen: Pen, goal: Goal) {
 
 // The course is inked as far as `time`. What lies ahead is dotted, while the voyage is only a plan.
 pub fn paint_course(pen: Pen, voyage: Voyage, marks: [Mark], time: F64, shows_ahead: Bool) {
+  // The marks are painted, and nothing is painted over them.
+  claim paint_marks(pen, marks, time, shows_ahead) called
+  claim after paint_marks(_, _, _, _) returned _ {
+    fill never called and stroke never called and shape never called and label never called
+  }
+
   if shows_ahead {
     pen.set_line_dash([0.1, 7.5])
     paint_track(pen, voyage, F64(voyage.last_day()))

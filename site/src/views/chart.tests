@@ -1,10 +1,12 @@
 import test_tabs { BrowserTab, open_tab, wait }
 import ../browsing {
-  chart_color, deep_violet, ink_blue, open_page, open_voyage, sail_to_the_end, surface_teal, white,
-  wind_orange,
+  chart_color, deep_violet, ink_blue, open_page, open_voyage, paper_cream, sail_to_the_end,
+  surface_teal, white, wind_orange,
 }
 import ../rules/geometry { Point, point }
 import ../rules/marks { marks }
+import ../rules/model { busiest_rig }
+import ../rules/places { Buoy }
 import ../rules/rig { Part, Rig }
 import ../rules/voyage { Start, Voyage }
 
@@ -203,4 +205,22 @@ test "nor the knot of a last-minute change" {
   tab = open_voyage(voyage)
   sail_to_the_end(tab)
   expect chart_color(tab, "#course", voyage.track[6]) == white
+}
+
+test "wherever the duck is, with all its gear out, every knot and tag can be seen" {
+  set_time_limit(2m)
+  voyage = Voyage(busiest_rig, Start { buoy: each(Buoy.west, Buoy.south), season: :spring })
+  tab = open_voyage(voyage)
+  for day in [0, 6, 12, voyage.last_day()] {
+    tab.type("Day of the voyage", "{day}")
+    for mark in marks(voyage) {
+      expect mark.is_last or chart_color(tab, "#course", mark.at) == white
+
+      // These lie just inside the tag's edge, above and below its words.
+      for (x, y) in [(-20.0, -9.0), (20.0, -9.0), (-20.0, 9.5), (20.0, 9.5)] {
+        seen = chart_color(tab, "#course", mark.tag + point(x, y))
+        expect seen == if mark.is_last { ink_blue } else { paper_cream }
+      }
+    }
+  }
 }
