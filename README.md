@@ -69,8 +69,9 @@ These are proved for every rig, buoy and season, of calls that return. Each says
   tested.
 - **The chart** has a mark at the duck's position for each transformation and for the end, and no
   other. Given the marks and the time, its painter asks for each due mark's knot or cross and for a
-  tag with that mark's day, and for no other day's tag. That it's given the right ones, what the
-  pixels then show, and that no tag hides another are only tested.
+  tag with that mark's day, and for no other day's tag. It paints the course and the duck first,
+  and nothing over the marks. That it's given the right ones, what the pixels then show, and that no
+  mark hides a tag are only tested.
 - **A postcard** has its entry's day. A transformation's card says of each part that changed whether
   it opened or dropped, and a landing's names the beach. The parts' names, the rest of the words, that
   a card says nothing false, and that every card reaches the rack are only tested.

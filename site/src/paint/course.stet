@@ -1,10 +1,10 @@
-// The top sheet of the chart: the goal, the duck's course, a mark for each transformation, and the
-// duck.
+// The top sheet of the chart: the goal, the duck's course, the duck, and a mark for each
+// transformation.
 import browser
 import ../rules/coast { islands, mainland }
 import ../rules/errands { Goal }
 import ../rules/geometry { Point, distance, heading, point }
-import ../rules/marks { Mark }
+import ../rules/marks { Mark, perch }
 import ../rules/places { Beach, Sight, sight_range }
 import ../rules/voyage { Voyage }
 import ./duck { paint_rigged_duck }
@@ -52,8 +52,8 @@ pub fn paint_course(pen: Pen, voyage: Voyage, marks: [Mark], time: F64, shows_ah
 
   paint_track(pen, voyage, time)
   placed(pen, voyage.track[0], () => shape(pen, buoy, fill: red_ink, edge: ink))
-  paint_marks(pen, marks, time, shows_ahead)
   paint_duck(pen, voyage, time)
+  paint_marks(pen, marks, time, shows_ahead)
 }
 
 // Each leg takes the color of the layer that has the strongest grip on the duck.
@@ -144,7 +144,8 @@ fn paint_tag(pen: Pen, at: Point, words: Str, is_last: Bool) {
 
 fn paint_duck(pen: Pen, voyage: Voyage, time: F64) {
   day = time.floor().to_int_clamped(0, voyage.last_day() - 1)
-  placed(pen, voyage.position_at(time), () => {
+  at = voyage.position_at(time)
+  placed(pen, if time < F64(voyage.last_day()) { at } else { at + perch }, () => {
     if voyage.track[day + 1].x < voyage.track[day].x { pen.scale(-1, 1) }
     paint_rigged_duck(pen, voyage.rig.parts, voyage.stages_on(day), line_scale: 0.62)
   }, scale: 0.52)

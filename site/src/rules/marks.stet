@@ -8,6 +8,9 @@ import ./voyage { Voyage }
 // In leagues. It leaves room for thirteen tags round one spot, even by the edge of the chart.
 const farthest_tag = 400
 
+// At the end of its voyage the duck perches on the cross, this far from the place that it marks.
+pub const perch = point(0.0, -16.0)
+
 pub data Mark { day: Int, at: Point, is_last: Bool, tag: Point }
 
 pub fn marks(voyage: Voyage) -> List<Mark> {
@@ -46,9 +49,11 @@ pub fn marks(voyage: Voyage) -> List<Mark> {
 
 // A place for a day's tag beside the course, as near as it can be without anything covering it.
 fn free_spot(voyage: Voyage, entries: [Entry], day: Int, earlier: [Mark]) -> Point {
+  cross = voyage.track[voyage.last_day()]
+
   // The duck sits at these two before its launch and after its landing.
-  ducks = [0, voyage.last_day()].map(end => voyage.track[end] + point(0.0, -10.0))
-  taken = ducks + earlier.map(mark => mark.tag)
+  ducks = [voyage.track[0], cross + perch].map(keel => keel + point(0.0, -10.0))
+  taken = ducks + [cross] + earlier.map(mark => mark.tag)
   knots =
     entries.filter(entry => entry.event is not :sighting(_)).map(entry => voyage.track[entry.day])
 

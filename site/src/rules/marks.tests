@@ -10,7 +10,7 @@ test "a voyage is marked at its transformations and its landing, and not at its 
 }
 
 // As they're painted, a tag is 74 leagues by 24, and its words take up the middle 56 by 16. A knot
-// or a cross is 16 across.
+// is 16 across, and the cross is 25.
 fn expect_legible(all: [Mark]) {
   for i, mark in all {
     expect 37.0 <= mark.tag.x <= 1163.0 and 12.0 <= mark.tag.y <= 748.0
@@ -18,6 +18,7 @@ fn expect_legible(all: [Mark]) {
       (to_tag, to_knot) = (other.tag - mark.tag, other.at - mark.tag)
       expect i == j or to_tag.x.abs() >= 74.0 or to_tag.y.abs() >= 24.0
       expect to_knot.x.abs() >= 36.0 or to_knot.y.abs() >= 16.0
+      expect not other.is_last or to_knot.x.abs() >= 49.5 or to_knot.y.abs() >= 24.5
     }
   }
 }

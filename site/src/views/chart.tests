@@ -50,15 +50,11 @@ fn eventful_voyage() -> Voyage {
 test "each of twelve transformations has a knot, from its own day on" {
   voyage = eventful_voyage()
   tab = open_voyage(voyage)
-
-  // The first knot is so near the buoy that the duck would hide it there.
-  tab.type("Day of the voyage", "{voyage.last_day()}")
   days = [9, 10, 20, 30, 40, 50, 60, 70, 80, 90, 100, 110]
   for day in days {
     expect chart_color(tab, "#course", voyage.track[day]) == white
   }
 
-  // The duck would hide a knot on the day itself, but not its tag.
   tag = marks(voyage)[11].tag
   tab.click("Launch the duck")
   tab.type("Day of the voyage", "109")
