@@ -1,4 +1,4 @@
-import test_tabs { BrowserTab, open_tab, wait }
+import test_tabs { BoundingBox, BrowserTab, css, open_tab, wait }
 import ../browsing {
   chart_color, deep_violet, ink_blue, open_page, open_voyage, paper_cream, sail_to_the_end,
   surface_teal, white, wind_orange,
@@ -219,4 +219,24 @@ test "wherever the duck is, with all its gear out, every knot and tag can be see
       }
     }
   }
+}
+
+// Which of some places on the chart have a zoom button over them, or over a cross that's drawn
+// there.
+fn under_the_buttons(tab: BrowserTab, places: [Point]) -> List<Point> {
+  chart = tab.bounding_box(css("#land"))
+  buttons = tab.bounding_boxes(css(".chart button"))
+  expect buttons.size == 3
+  scale = chart.width / 1200.0
+  places.filter(at => {
+    (x, y) = (chart.x + (at.x - 12.5) * scale, chart.y + (at.y - 12.5) * scale)
+    cross = BoundingBox { x, y, width: 25.0 * scale, height: 25.0 * scale }
+    buttons.any(button => button.overlaps(cross))
+  })
+}
+
+test "on a phone, the zoom buttons don't hide a landing at Talcum Dunes" {
+  tab = open_page()
+  tab.resize(390, 800)
+  expect under_the_buttons(tab, [point(940.0, 688.0)]).is_empty()
 }
