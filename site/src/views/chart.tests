@@ -3,6 +3,7 @@ import ../browsing {
   chart_color, deep_violet, ink_blue, open_page, open_voyage, paper_cream, sail_to_the_end,
   surface_teal, white, wind_orange,
 }
+import ../rules/coast { islands, mainland }
 import ../rules/geometry { Point, point }
 import ../rules/marks { marks }
 import ../rules/model { busiest_rig }
@@ -239,4 +240,14 @@ test "on a phone, the zoom buttons don't hide a landing at Talcum Dunes" {
   tab = open_page()
   tab.resize(390, 800)
   expect under_the_buttons(tab, [point(940.0, 688.0)]).is_empty()
+}
+
+test "nor any other part of the coast, in a window of any width" {
+  set_time_limit(2m)
+  tab = open_page()
+  coast = (mainland + islands).flat_map(shore => shore.points)
+  for width in [320, 480, 600, 680, 900, 901, 1000, 1100, 1101, 1280, 1920] {
+    tab.resize(width, 600)
+    expect (width, under_the_buttons(tab, coast).size) == (width, 0)
+  }
 }
