@@ -35,6 +35,11 @@ canvas { display: block; width: 100% }
 .sheets { display: grid; width: 100cqw; background: #c5e2e0 }
 .sheets canvas { grid-area: 1 / 1 }
 
+/* On a small chart the zoom buttons would cover the coast, so they get a strip of sand below it. */
+@media (max-width: 1100px) {
+  .chart { padding-bottom: 40px; background: #efdfb4 }
+}
+
 main { display: grid; grid-template-columns: minmax(0, 1fr) 380px; gap: 14px; align-items: start }
 
 /* The cabin stays in sight, and scrolls by itself, so that a tie and the course can be seen together. */
