@@ -1,6 +1,6 @@
 import ./journal { journal }
 import ./model { Fittings, busiest_rig, dropping_day, opening_day, rig_of, weights_on }
-import ./rig { Part, Rig }
+import ./rig { Kind, Part, Rig }
 import ./voyage { Start }
 
 fn cards(parts: [Part]) -> List<Postcard> {
@@ -114,4 +114,10 @@ test "a card is dated from the season of the launch, and pictures the sight that
   passing = postcard(voyage, Entry { day: 700, event: :sighting(:wreck) })
   expect (passing.date, passing.title) == ("Autumn 71", "Passing the Toy Boat")
   expect passing.scene.season == :autumn and passing.scene.sight == Sight.wreck
+}
+
+test "a current that has 40% of the duck isn't said to have most of it" {
+  parts = [Kind.sail, Kind.anchor, Kind.anchor, Kind.weight].map(kind => Part { kind })
+  expect cards(parts)[0].message
+    .starts_with("Splash! The surface current has the biggest share of me,")
 }
