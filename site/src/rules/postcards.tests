@@ -65,6 +65,33 @@ fn tie_bared_on(rig: Rig, at: Int, day: Int) -> Int? {
   if part.fold is some(days) { days } else { try part.hold }
 }
 
+// A card names the layer that counts for the most, and no other, and says truly how much that is.
+fn expect_true_carrier(card: Postcard, rig: Rig) {
+  (wind, surface, deep) = weights_on(rig, card.day)
+  most = max(wind, max(surface, deep))
+  for (words, weight) in [("The wind ", wind), ("The surface ", surface), ("The deep ", deep)] {
+    expect card.message.contains(words) == (weight == most)
+  }
+
+  share = F64(most) / F64(wind + surface + deep)
+  expect card.message.contains("has me,") == (share >= 0.75)
+  expect card.message.contains("has most of me,") == (0.5 < share < 0.75)
+  expect card.message.contains("has the biggest share of me,") == (share <= 0.5)
+}
+
+test "whatever gear is open, the launch's card says truly what carries the duck" {
+  for sails in 0..=6 {
+    for anchors in 0..=6 - sails {
+      for weights in 0..=6 - sails - anchors {
+        parts = List.filled(sails, Part { kind: :sail })
+          + List.filled(anchors, Part { kind: :anchor })
+          + List.filled(weights, Part { kind: :weight })
+        expect_true_carrier(cards(parts)[0], Rig { parts })
+      }
+    }
+  }
+}
+
 fn expect_true_cards(rig: Rig, start: Start) {
   voyage = Voyage(rig, start)
   for entry in journal(voyage).filter(it => it.event == :transformation) {
@@ -84,11 +111,7 @@ fn expect_true_cards(rig: Rig, start: Start) {
     }
 
     expect (card.title == "All change!") == (changed > 1)
-    (wind, surface, deep) = weights_on(rig, card.day)
-    for (words, weight) in [("The wind ", wind), ("The surface ", surface), ("The deep ", deep)] {
-      if weight < max(wind, max(surface, deep)) { expect not card.message.contains(words) }
-    }
-
+    expect_true_carrier(card, rig)
     expect card.scene.stages == voyage.stages[card.day] and card.scene.beach is none
   }
 }
