@@ -135,7 +135,15 @@ fn bared_ties(voyage: Voyage, change: Change) -> List<Text> {
 fn carried(voyage: Voyage, day: Int) -> Text {
   grip = voyage.gear_on(day).grip()
   is_unchanged = day > 0 and voyage.gear_on(day - 1).grip().strongest() == grip.strongest()
-  hold = if grip.percent(grip.strongest()) < 75 { "most of me" } else { "me" }
+  share = grip.share(grip.strongest())
+  hold = if share >= 0.75 {
+    "me"
+  } else if share > 0.5 {
+    "most of me"
+  } else {
+    "the biggest share of me"
+  }
+
   way = compass_point(voyage.track[day + 1] - voyage.track[day])
   "The {carrier(grip.strongest())} {if is_unchanged { "still has" } else { "has" }} {hold}, and I'm heading {way}."
 }
