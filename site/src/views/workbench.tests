@@ -109,3 +109,9 @@ test "days that are typed but not yet entered are used by the launch" {
   sail_to_the_end(tab)
   expect tab.is_visible("Washed up at Soap Dish Island on day 224.")
 }
+
+test "a double click on Remove takes off that part, and not the next one too" {
+  tab = open_page()
+  tab.double_click("Remove Sail A")
+  expect tab.texts(css(".part h3")) == ["Anchor A"]
+}
