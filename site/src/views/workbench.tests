@@ -1,5 +1,7 @@
 import test_tabs { BrowserTab, css }
-import ../browsing { open_page, sail_to_the_end }
+import ../browsing { open_page, open_voyage, sail_to_the_end }
+import ../rules/rig { Rig, letter }
+import ../rules/voyage { Start, Voyage }
 
 with test_tabs
 
@@ -114,4 +116,31 @@ test "a double click on Remove takes off that part, and not the next one too" {
   tab = open_page()
   tab.double_click("Remove Sail A")
   expect tab.texts(css(".part h3")) == ["Anchor A"]
+}
+
+type Slip = double_click | held_key
+
+test "however long or often a part's Remove is pressed at one go, only that part goes" {
+  set_time_limit(2m)
+  parts = List.filled_by(4, at => Part { kind: :sail, hold: at + 1 })
+  tab = open_voyage(Voyage(Rig { parts }, Start { buoy: :west, season: :spring }))
+  whole = schedules(tab)
+  for slip in Slip.all {
+    for at in 0..4 {
+      button = "Remove Sail {letter(at)}"
+      match slip {
+        :double_click => tab.double_click(button)
+        :held_key => {
+          tab.focus(button)
+          tab.key_down("enter")
+          for _ in 0..3 { tab.key_repeat("enter") }
+          tab.key_up("enter")
+        }
+      }
+
+      expect schedules(tab) == whole[..at] + whole[at + 1..]
+      tab.click("Undo")
+      expect schedules(tab) == whole
+    }
+  }
 }
