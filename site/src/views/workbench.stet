@@ -62,7 +62,13 @@ view PartCard(at: Int, part: Part) {
         <h3>{@name}</h3>
         <p class="schedule">{schedule_in_words(plan.voyage, at)}</p>
       </div>
-      <button class="ghost icon small" aria-label="Remove {@name}" on.click={plan.remove_part(at)}>
+      // After a removal this card shows the next part, which needs a new button and a new press.
+      <button
+        key={plan.rig.parts.size}
+        class="ghost icon small"
+        aria-label="Remove {@name}"
+        on.click={plan.remove_part(at)}
+      >
         <Icon name={icons.x}/>
       </button>
     </header>
