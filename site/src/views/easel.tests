@@ -15,3 +15,14 @@ test "the chart stays sharp when its window moves to a finer screen" {
   tab.resize(1280, 800, pixel_ratio: 2.0)
   expect sharpness(tab, "#land").is_near(2.0, 0.01)
 }
+
+test "every canvas has a pixel for each of the screen's, after any change of window or screen" {
+  set_time_limit(2m)
+  tab = open_page()
+  for (width, ratio) in [(1280, 1.5), (1280, 3.0), (390, 3.0), (390, 1.0), (1000, 2.0)] {
+    tab.resize(width, 800, pixel_ratio: ratio)
+    for canvas in ["#currents", "#land", "#course", "#porthole", ".part:first-child canvas"] {
+      expect sharpness(tab, canvas).is_near(ratio, 0.02)
+    }
+  }
+}
