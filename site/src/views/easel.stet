@@ -5,6 +5,16 @@ import ../paint/strokes { Pen }
 // Larger canvases than this are slow, and some phones refuse them.
 const most_pixels_across = 3000.0
 
+// This changes when the window moves to another screen, though no canvas's width may.
+var pixel_ratio = 1.0
+
+task follow_screen {
+  loop {
+    @pixel_ratio = window.device_pixel_ratio
+    _ = await window.match_media("(resolution: {@pixel_ratio}dppx)").next_change()
+  }
+}
+
 // `on.paint` draws in a space of `width` by `height`, however large the canvas is on the screen.
 // `magnified` is how much a zoom has enlarged it.
 pub view Easel<T: Equal + Copy + Owned>(
@@ -16,13 +26,12 @@ pub view Easel<T: Equal + Copy + Owned>(
   ...canvas,
 ) {
   var surface: HTMLCanvasElement? = none
-  var screen_pixels = 0.0
-  live pixels_across = min(@screen_pixels * magnified, most_pixels_across).round()
+  var shown_width = 0.0
+  live pixels_across = min(@shown_width * @pixel_ratio * magnified, most_pixels_across).round()
 
   fn watch(canvas: HTMLCanvasElement) {
     @surface = canvas
-    ResizeObserver(_ => @screen_pixels = F64(canvas.client_width) * window.device_pixel_ratio)
-      .observe(canvas)
+    ResizeObserver(_ => @shown_width = F64(canvas.client_width)).observe(canvas)
   }
 
   task repaint {
