@@ -28,8 +28,11 @@ pub fn scene_at(voyage: Voyage, time: F64) -> Scene {
   claim result.season == season_on(voyage.start.season.first_date() + today)
   claim result.beach == (if today == voyage.last_day() { voyage.beach } else { none })
 
-  // Only a part that has come off can be drifting away.
-  claim every castoff in result.castoffs { has_dropped(result.parts, result.stages, castoff.kind) }
+  // Only a part that has come off can be drifting away, so one lost sail can't account for two.
+  claim every kind: Kind {
+    result.castoffs.count(castoff => castoff.kind == kind)
+      <= dropped_count(result.parts, result.stages, kind)
+  }
 
   day = time.floor().to_int_clamped(0, voyage.last_day())
   Scene {
@@ -42,15 +45,15 @@ pub fn scene_at(voyage: Voyage, time: F64) -> Scene {
   }
 }
 
-spec fn has_dropped(parts: [Part], stages: [Stage], kind: Kind) -> Bool {
-  any at, part in parts { part.kind == kind and stages.get(at) == Stage.dropped }
+spec fn dropped_count(parts: [Part], stages: [Stage], kind: Kind) -> Int {
+  range_list(0, parts.size).count(at => parts[at].kind == kind and stages.get(at) == Stage.dropped)
 }
 
 fn castoffs(voyage: Voyage, day: Int, time: F64) -> List<Castoff> {
   var found = List<Castoff>()
   for at, part in voyage.rig.parts {
     if voyage.stages_on(day)[at] != :dropped { continue }
-    dropped = day_reaching(voyage, at, :dropped) else continue
+    dropped = day_reaching(voyage, at, :dropped) else panic("a dropped part has a day")
     progress = (time - F64(dropped)) / days_in_view
     if 0.0 <= progress < 1.0 { found.push(Castoff { kind: part.kind, progress }) }
   }
