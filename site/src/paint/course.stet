@@ -145,8 +145,13 @@ fn paint_tag(pen: Pen, at: Point, words: Str, is_last: Bool) {
 fn paint_duck(pen: Pen, voyage: Voyage, time: F64) {
   day = time.floor().to_int_clamped(0, voyage.last_day() - 1)
   at = voyage.position_at(time)
-  placed(pen, if time < F64(voyage.last_day()) { at } else { at + perch }, () => {
-    if voyage.track[day + 1].x < voyage.track[day].x { pen.scale(-1, 1) }
-    paint_rigged_duck(pen, voyage.rig.parts, voyage.stages_on(day), line_scale: 0.62)
-  }, scale: 0.52)
+  placed(
+    pen,
+    if time < F64(voyage.last_day()) { at } else { at + perch },
+    () => {
+      if voyage.track[day + 1].x < voyage.track[day].x { pen.scale(-1, 1) }
+      paint_rigged_duck(pen, voyage.rig.parts, voyage.stages_on(day), line_scale: 0.62)
+    },
+    scale: 0.52,
+  )
 }

@@ -73,15 +73,13 @@ fn refit(new_rig: Rig) { redraft(Plan { start: @start, rig: new_rig }) }
 pub fn start_from(new_start: Start) { redraft(Plan { start: new_start, rig: @rig }) }
 
 fn redraft(plan: Plan) {
-  if plan != @draft { @history.record(@draft) }
-  finish_sliding()
+  record_step_to(plan)
   save_draft(plan)
 }
 
 // This is the only way for another file to put a whole plan on the desk.
 pub fn swap_in(plan: Plan) {
-  if plan != @draft { @history.record(@draft) }
-  finish_sliding()
+  record_step_to(plan)
   current = @errand
   @last_saved = plan
   if @saved.change(book => book.swap_in(current, plan)) {
@@ -98,6 +96,11 @@ pub fn undo_change() {
 pub fn redo_change() {
   var plan = copy @draft
   if @history.redo(edit plan) { save_draft(plan) }
+  finish_sliding()
+}
+
+fn record_step_to(plan: Plan) {
+  if plan != @draft { @history.record(@draft) }
   finish_sliding()
 }
 
