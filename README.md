@@ -11,6 +11,16 @@ right moments, and send it across the Great Basin. It writes home.
 
 It's written in Stet, whose pages are experimental. It has been tried only in Chromium.
 
+## Open questions
+
+- **Should every duck reach a beach?** The brief speaks of "the beach it finally reaches", but the chart
+  gives a duck up after three years. Of 60,000 random rigs, 1,660 were given up, and 42 of those would
+  have landed within eight years. The others were still at sea after twenty. A longer limit would find
+  those few, and only different currents or gear that wears out would land them all.
+- **Should a cover hold a part shut?** It only keeps the part's ties dry, so a covered part with no fold
+  is open from the launch. The alternative is that it does nothing until its cover drops.
+- **Should a rig that's been set aside be discardable?** None can be, so the album's list only grows.
+
 ## Using it
 
 - **Rig the duck.** A sail catches the wind, an anchor grips the surface, and a weight sinks an anchor
@@ -41,8 +51,8 @@ Decided here, where the brief is silent:
   the surface, a sail 20 for the wind, and an anchor 35 for the layer that it's in. Each weight sinks
   one anchor, and a spare one ballasts the hull, which then counts 5 for the surface alone.
 - A year is four seasons of 90 days. Nothing is random, so a plan always gives the same voyage.
-- Not every duck lands. One that stays in the deep circles the Plughole, and after three years its
-  last postcard says that it's still at sea.
+- Not every duck lands. One that stays in the deep may circle the Plughole for good. After three years
+  at sea, any duck's last postcard says that it's still there.
 - The album keeps the latest voyage to each beach.
 - When a link, the album or an errand's answer puts a duck on the desk, the rig that was there is set
   aside at the back of the album, where it stays for good and can be taken back.
@@ -69,15 +79,15 @@ These are proved for every rig, buoy and season, of calls that return. Each says
   tested.
 - **The chart** has a mark at the duck's position for each transformation and for the end, and no
   other. Given the marks and the time, its painter asks for each due mark's knot or cross and for a
-  tag with that mark's day, and for no other day's tag. It paints the course and the duck first,
-  and nothing over the marks. That it's given the right ones, what the pixels then show, and that no
-  mark hides a tag are only tested.
+  tag with that mark's day, and for no other day's tag. After the marks it makes none of the
+  strokes that the duck and the course are drawn with, so those can't cover them. That it's given the
+  right marks, what the pixels then show, and that no mark hides a tag are only tested.
 - **A postcard** has its entry's day. A transformation's card says of each part that changed whether
   it opened or dropped, and a landing's names the beach. The parts' names, the rest of the words, that
   a card says nothing false, and that every card reaches the rack are only tested.
-- **The side view** is given its day's gear and season, a beach only at the end, and nothing adrift
-  that hasn't dropped. **The timeline's bars** cover the whole voyage, and give each day's season,
-  stages and dry ties. Drawing either is only tested.
+- **The side view** is given its day's gear and season, a beach only at the end, and no more parts of a
+  kind adrift than have dropped. **The timeline's bars** cover the whole voyage, and give each day's
+  season, stages and dry ties. Drawing either is only tested.
 - **Editing a rig.** Adding or changing a part leaves the others alone. Removing one leaves their ties
   and covers as they were, apart from baring those it covered.
 - **Errands and the album.** A goal is met just when the duck lands on its beach and has passed all its
@@ -85,8 +95,8 @@ These are proved for every rig, buoy and season, of calls that return. Each says
   goal was met, makes it the album's voyage for its beach, and changes nothing else. That the page
   logs the right arrival, at the right time, is only tested.
 - **Saved rigs.** Changing one errand's rig leaves the others' alone, and putting a whole plan on a
-  desk loses none that the logbook had there or had set aside. That the album lists them, and that two
-  tabs share a rig, are only tested.
+  desk loses none that the logbook had there or had set aside. That links, the album and the answers all
+  go that way, that the album lists what's set aside, and that two tabs share a rig are only tested.
 
 The limits of six parts and of 1 to 60 days, and that a cover is another of the parts, are checked at
 run time when a link or the logbook is read. A tie's days are also checked as they're typed.
@@ -94,7 +104,8 @@ run time when a link or the logbook is read. A tie's days are also checked as th
 Everything else is only tested: that a duck never crosses land, that the rig can't be changed at sea,
 that every errand can be done and every beach reached, saving, links, Undo, and all that's drawn.
 Voyages, schedules and postcards are compared with a plain model of the rules, in
-site/src/rules/model.tests. The page tests run in Chromium, and read back the figures and chosen pixels
+site/src/rules/model.tests. Two tabs' steps are compared with one shared desk, in
+site/src/state/plan.tests. The page tests run in Chromium, and read back the figures and chosen pixels
 of the canvases. They can't read a tag's digits, so they only compare the widths of two tags.
 
 ## The code
