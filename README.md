@@ -11,16 +11,6 @@ right moments, and send it across the Great Basin. It writes home.
 
 It's written in Stet, whose pages are experimental. It has been tried only in Chromium.
 
-## Open questions
-
-- **Should every duck reach a beach?** The brief speaks of "the beach it finally reaches", but the chart
-  gives a duck up after three years. Of 60,000 random rigs, 1,660 were given up, and 42 of those would
-  have landed within eight years. The others were still at sea after twenty. A longer limit would find
-  those few, and only different currents or gear that wears out would land them all.
-- **Should a cover hold a part shut?** It only keeps the part's ties dry, so a covered part with no fold
-  is open from the launch. The alternative is that it does nothing until its cover drops.
-- **Should a rig that's been set aside be discardable?** None can be, so the album's list only grows.
-
 ## Using it
 
 - **Rig the duck.** A sail catches the wind, an anchor grips the surface, and a weight sinks an anchor
@@ -42,6 +32,17 @@ From the brief:
 4. Drift is decided by the wind and currents acting on the parts that are open at that moment.
 5. The chart and the postcards mark every transformation, and the beach.
 
+Settled by the owner:
+
+- A rig that's been set aside can be discarded, and is lost in no other way. Discard asks first, and then
+  removes that rig alone, in every tab and for good. Each line of the list gives the rig's covers too.
+- Not every duck has to land. One that stays in the deep may circle the Plughole for good. After three
+  years at sea, any duck's last postcard says that it's still there.
+- A cover doesn't hold a part shut. It only keeps the ties dry, so a covered part with no fold is open
+  from the launch.
+- A sight goes by the duck's position on each whole day, so clipping its ring between two days doesn't
+  count.
+
 Decided here, where the brief is silent:
 
 - The duck carries up to six parts, and a tie lasts from 1 to 60 days. A longer wait takes a cover.
@@ -51,11 +52,9 @@ Decided here, where the brief is silent:
   the surface, a sail 20 for the wind, and an anchor 35 for the layer that it's in. Each weight sinks
   one anchor, and a spare one ballasts the hull, which then counts 5 for the surface alone.
 - A year is four seasons of 90 days. Nothing is random, so a plan always gives the same voyage.
-- Not every duck lands. One that stays in the deep may circle the Plughole for good. After three years
-  at sea, any duck's last postcard says that it's still there.
 - The album keeps the latest voyage to each beach.
 - When a link, the album or an errand's answer puts a duck on the desk, the rig that was there is set
-  aside at the back of the album, where it stays for good and can be taken back.
+  aside at the back of the album, where it can be taken back. That leaves it in the list.
 - The rig can't be changed at sea. Refit starts again from the buoy, and dragging the timeline back
   only shows an earlier day.
 - An errand has one rig, which is the same in every tab, though a duck at sea keeps the one that it was
