@@ -10,6 +10,7 @@ test "the help opens, and Escape closes it" {
     role(:dialog),
     "A tie dissolves after the number of wet days that you choose, up to 60.",
   )
+  expect tab.has_text(role(:dialog), "a covered part with no fold is open from the launch.")
   tab.press("escape")
   expect tab.count(role(:dialog)) == 0 and tab.is_focused("Help")
 }

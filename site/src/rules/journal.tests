@@ -33,6 +33,15 @@ test "a sight is noted once, however long the duck stays by it" {
   expect distance(voyage.track[day - 1], Sight.plughole.at) > 36.0
 }
 
+test "a course that only clips a sight's ring between two days doesn't see it" {
+  parts = [Part { kind: :anchor, fold: 60, hold: 3 }, Part { kind: :weight, fold: 44 }]
+  voyage = Voyage(Rig { parts }, Start { buoy: :west, season: :summer })
+  run = List.filled_by(20, step => voyage.position_at(180.0 + F64(step) / 20.0))
+  expect run.any(at => distance(at, Sight.wreck.at) < 36.0)
+  expect journal(voyage).all(entry => entry.event != :sighting(:wreck))
+  expect journal(voyage).last() == Entry { day: 208, event: :landfall(:sponge) }
+}
+
 test "a journal begins with the launch, and has one entry for each transformation" (
   rig: Rig,
   start: Start,

@@ -39,7 +39,8 @@ pub view Guide() {
           " part drops when its tie goes, and never returns. That tie is inside the fold, so it starts counting when the part opens."
         </li>
         <li>
-          "Ties that are " <b>"covered"</b> " by another part stay dry until that part drops."
+          "Ties that are " <b>"covered"</b> " by another part stay dry until that part drops. "
+          "A cover doesn't hold a part shut, so a covered part with no fold is open from the launch."
         </li>
       </ul>
       <p>"Drag along the timeline to see the duck and the weather on any day."</p>
