@@ -36,6 +36,27 @@ pub const busiest_rig = Rig {
   parts: List.filled_by(6, at => Part { kind: Kind.all[at % 3], fold: at + 1, hold: 6 }),
 }
 
+// From Tap Point in spring, this lands on Pumice Rock on day 143.
+pub const pumice_rig = Rig {
+  parts: [
+    Part { kind: :sail, hold: 43 },
+    Part { kind: :anchor, fold: 10, hold: 40, cover: 0 },
+    Part { kind: :weight, fold: 20, cover: 1 },
+  ],
+}
+
+// From there, this transforms eight times in a fortnight, and then circles the Plughole for good.
+pub const circling_rig = Rig {
+  parts: [
+    Part { kind: :sail, hold: 5 },
+    Part { kind: :anchor, fold: 3, hold: 4 },
+    Part { kind: :weight, fold: 2, hold: 9 },
+    Part { kind: :sail, fold: 2, hold: 3, cover: 0 },
+    Part { kind: :anchor, fold: 12 },
+    Part { kind: :weight, fold: 14 },
+  ],
+}
+
 // The day that a part's ties get wet. Going through more covers than there are parts is a loop.
 pub fn exposure_day(rig: Rig, at: Int) -> Int? {
   var day = 0, inner = at

@@ -4,10 +4,11 @@ import ../browsing {
   surface_teal, white, wind_orange,
 }
 import ../rules/coast { islands, mainland }
+import ../rules/errands { Errand }
 import ../rules/geometry { Point, point }
 import ../rules/marks { marks }
-import ../rules/model { busiest_rig }
-import ../rules/places { Buoy }
+import ../rules/model { busiest_rig, circling_rig, pumice_rig }
+import ../rules/places { Beach, Buoy, Sight }
 import ../rules/rig { Part, Rig }
 import ../rules/voyage { Start, Voyage }
 
@@ -220,6 +221,44 @@ test "wherever the duck is, with all its gear out, every knot and tag can be see
       }
     }
   }
+}
+
+// Whether a tag, or any other mark's ink, lies between the two ends of a name.
+fn is_marked_over(tab: BrowserTab, from: Point, to: Point) -> Bool {
+  up = (to - from).normalize_or_zero().perpendicular() * 6.0
+  places = List.filled_by(21, step => from.mix(to, F64(step) / 20.0))
+  places
+    .flat_map(at => [at - up, at, at + up])
+    .any(at => { [paper_cream, ink_blue].has(chart_color(tab, "#course", at)) })
+}
+
+test "the name of the beach that the duck reaches can be read" {
+  set_time_limit(2m)
+  voyage = Voyage(pumice_rig, Start { buoy: :west, season: :spring })
+  expect marks(voyage).map(mark => mark.day) == [43, 53, 93, 113, 143]
+  expect voyage.beach == Beach.pumice
+  expect not is_marked_over(open_voyage(voyage), point(386.0, 272.0), point(478.0, 272.0))
+}
+
+test "so can the names of the sights beside a crowd of tags, and by the voyage's end" {
+  set_time_limit(2m)
+  voyage = Voyage(circling_rig, Start { buoy: :west, season: :spring })
+  expect marks(voyage).map(mark => mark.day) == [2, 3, 5, 7, 10, 11, 12, 14, 1080]
+  tab = open_voyage(voyage)
+  expect not is_marked_over(tab, point(280.0, 385.0), point(380.0, 385.0))
+  below = Sight.plughole.at + point(0.0, 25.0)
+  expect not is_marked_over(tab, below - point(41.0, 0.0), below + point(41.0, 0.0))
+}
+
+test "and Towel Bay and The Knees, in the sixth errand's answer" {
+  set_time_limit(2m)
+  puzzle = Errand.knees.puzzle() else panic("it has no puzzle")
+  expect marks(Voyage(puzzle.answer, puzzle.start)).map(mark => mark.day) == [11, 52, 114]
+  tab = open_page()
+  tab.click("The narrow landing")
+  tab.click("Show me a rig that works")
+  expect not is_marked_over(tab, point(1138.0, 180.0), point(1138.0, 264.0))
+  expect not is_marked_over(tab, point(420.0, 536.0), point(492.0, 536.0))
 }
 
 // Which of some places on the chart have a zoom button over them, or over a cross that's drawn
