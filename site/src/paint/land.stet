@@ -4,7 +4,8 @@ import browser
 import math { tau }
 import ../rules/coast { islands, mainland }
 import ../rules/geometry { Point, heading, point }
-import ../rules/places { Beach, Sight }
+import ../rules/names { Name, names }
+import ../rules/places { Sight }
 import ./scenery { Scenery, paint_scenery }
 import ./sights { paint_sight }
 import ./strokes {
@@ -28,12 +29,8 @@ pub fn paint_land(pen: Pen) {
     }
   }
 
-  for beach in Beach.all { paint_name(pen, beach) }
-  for sight in Sight.all {
-    placed(pen, sight.at, () => paint_sight(pen, sight))
-    label(pen, sight.title, sight.at + point(0.0, 25.0), "italic 16px")
-  }
-
+  for sight in Sight.all { placed(pen, sight.at, () => paint_sight(pen, sight)) }
+  for name in names { paint_name(pen, name) }
   placed(pen, point(1146.0, 72.0), () => paint_compass(pen))
   placed(pen, point(148.0, 672.0), () => paint_title(pen))
 }
@@ -75,32 +72,12 @@ fn paint_borders(pen: Pen) {
   pen.set_line_dash(List<F64>())
 }
 
-// Where a beach's name is written, and how many degrees it's turned.
-table name_place(beach: Beach) -> (F64, F64, F64) {
-  :tap_point => (86.0, 386.0, 0.0)
-  :goosebump => (150.0, 82.0, -32.0)
-  :suds      => (518.0, 52.0, 0.0)
-  :flannel   => (832.0, 44.0, 0.0)
-  :towel     => (1138.0, 222.0, 90.0)
-  :slipper   => (1156.0, 434.0, 90.0)
-  :talcum    => (1008.0, 684.0, -30.0)
-  :loofah    => (742.0, 716.0, 0.0)
-  :bathmat   => (470.0, 718.0, 0.0)
-  :kettle    => (92.0, 556.0, 38.0)
-  :soap_dish => (850.0, 310.0, 0.0)
-  :pumice    => (432.0, 272.0, 0.0)
-  :sponge    => (866.0, 570.0, 0.0)
-  :knees     => (456.0, 536.0, 0.0)
-}
-
-fn paint_name(pen: Pen, beach: Beach) {
-  (x, y, degrees) = name_place(beach)
-  font = if islands.any(island => island.beach == beach) { "600 16px" } else { "600 19px" }
+fn paint_name(pen: Pen, name: Name) {
   placed(
     pen,
-    point(x, y),
-    () => label(pen, beach.title, point(0.0, 0.0), font),
-    angle: degrees.to_radians(),
+    name.patch.middle,
+    () => label(pen, name.words, point(0.0, 0.0), name.font, widest: name.patch.width),
+    angle: name.patch.angle,
   )
 }
 

@@ -75,17 +75,26 @@ pub fn placed(pen: Pen, at: Point, draw: fn(), scale: F64 = 1.0, angle: F64 = 0.
   pen.restore()
 }
 
-// Writes words centered on a point. A halo keeps them clear of the lines behind.
-pub fn label(pen: Pen, words: Str, at: Point, font: Str, color: Str = ink, halo: Str? = none) {
+// Writes words centered on a point. A halo keeps them clear of the lines behind, and they're
+// squeezed if they would be wider than `widest`.
+pub fn label(
+  pen: Pen,
+  words: Str,
+  at: Point,
+  font: Str,
+  color: Str = ink,
+  halo: Str? = none,
+  widest: F64? = none,
+) {
   pen.font = "{font} {serif}"
   pen.text_align = :center
   pen.text_baseline = :middle
   if halo is some(halo_color) {
     pen.stroke_style = halo_color
     pen.line_width = 4
-    pen.stroke_text(words, at.x, at.y)
+    pen.stroke_text(words, at.x, at.y, max_width: widest)
   }
 
   pen.fill_style = color
-  pen.fill_text(words, at.x, at.y)
+  pen.fill_text(words, at.x, at.y, max_width: widest)
 }

@@ -3,6 +3,8 @@
 import math { tau }
 import ./geometry { Point, heading, point }
 import ./journal { Entry, journal }
+import ./names { names }
+import ./patch { Patch }
 import ./voyage { Voyage }
 
 // In leagues. It leaves room for thirteen tags round one spot, even by the edge of the chart.
@@ -27,6 +29,11 @@ pub fn marks(voyage: Voyage) -> List<Mark> {
       and mark.is_last == (mark.day == voyage.last_day())
   }
 
+  // No tag touches the name of a beach or a sight.
+  claim every mark in result {
+    every name in names { not tag_patch(mark.tag).touches(name.patch) }
+  }
+
   var found = List<Mark>()
   entries = journal(voyage)
   for done, entry in entries {
@@ -46,6 +53,9 @@ pub fn marks(voyage: Voyage) -> List<Mark> {
 
   found
 }
+
+// A tag is painted 74 leagues by 24, and this has a little air round it.
+fn tag_patch(middle: Point) -> Patch { Patch { middle, width: 76.0, height: 27.0 } }
 
 // A place for a day's tag beside the course, as near as it can be without anything covering it.
 fn free_spot(voyage: Voyage, entries: [Entry], day: Int, earlier: [Mark]) -> Point {

@@ -1,4 +1,6 @@
+import ./geometry { distance }
 import ./model { Fittings, busiest_rig, rig_of }
+import ./patch { meets }
 import ./rig { Part, Rig }
 import ./voyage { Start }
 
@@ -14,6 +16,11 @@ test "a voyage is marked at its transformations and its landing, and not at its 
 fn expect_legible(all: [Mark]) {
   for i, mark in all {
     expect 37.0 <= mark.tag.x <= 1163.0 and 12.0 <= mark.tag.y <= 748.0
+    tag = Patch { middle: mark.tag, width: 74.0, height: 24.0 }
+    for name in names.filter(it => distance(it.patch.middle, mark.tag) < 130.0) {
+      expect (name.words, meets(tag, name.patch)) == (name.words, false)
+    }
+
     for j, other in all {
       (to_tag, to_knot) = (other.tag - mark.tag, other.at - mark.tag)
       expect i == j or to_tag.x.abs() >= 74.0 or to_tag.y.abs() >= 24.0

@@ -8,6 +8,8 @@ import ../rules/errands { Errand }
 import ../rules/geometry { Point, point }
 import ../rules/marks { marks }
 import ../rules/model { busiest_rig, circling_rig, pumice_rig }
+import ../rules/names { names }
+import ../rules/patch { Patch, rim }
 import ../rules/places { Beach, Buoy, Sight }
 import ../rules/rig { Part, Rig }
 import ../rules/voyage { Start, Voyage }
@@ -220,6 +222,25 @@ test "wherever the duck is, with all its gear out, every knot and tag can be see
         expect seen == if mark.is_last { ink_blue } else { paper_cream }
       }
     }
+  }
+}
+
+fn is_lettered(tab: BrowserTab, at: Point) -> Bool {
+  seen = chart_color(tab, "#land", at)
+  seen.a > 128 and seen.r < 110 and seen.b < 130
+}
+
+test "each of the twenty names is written inside the patch that the tags keep off" {
+  set_time_limit(2m)
+  tab = open_page()
+  tab.resize(1280, 800, pixel_ratio: 2.0)
+  expect names.map(name => name.words)
+    == Beach.all.map(beach => Text(beach.title)) + Sight.all.map(sight => Text(sight.title))
+  for name in names {
+    core = Patch { ..name.patch, width: name.patch.width / 2.0, height: 2.0 }
+    expect rim(core).any(at => is_lettered(tab, at))
+    expect (name.words, rim(name.patch).chunks(6).any(run => is_lettered(tab, run[0])))
+      == (name.words, false)
   }
 }
 
