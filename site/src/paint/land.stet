@@ -30,9 +30,9 @@ pub fn paint_land(pen: Pen) {
   }
 
   for sight in Sight.all { placed(pen, sight.at, () => paint_sight(pen, sight)) }
-  for name in names { paint_name(pen, name) }
   placed(pen, point(1146.0, 72.0), () => paint_compass(pen))
   placed(pen, point(148.0, 672.0), () => paint_title(pen))
+  for name in names { paint_name(pen, name) }
 }
 
 fn paint_graticule(pen: Pen) {
@@ -135,7 +135,6 @@ fn paint_title(pen: Pen) {
   shape(pen, "M-118-48H118V56H-118Z", fill: paper, edge: ink, width: 1.6)
   shape(pen, "M-113-43H113V51H-113Z", edge: brown_ink, width: 0.8)
   label(pen, "A New Chart of", point(0.0, -26.0), "italic 16px")
-  label(pen, "THE GREAT BASIN", point(0.0, -2.0), "700 21px")
   shape(pen, "M-50 18H50V23H-50Z", edge: ink, width: 1.0)
   shape(pen, "M-50 18H-25V23H-50ZM0 18H25V23H0Z", fill: ink)
   label(pen, "100 leagues", point(0.0, 36.0), "italic 14px")

@@ -10,6 +10,9 @@ pub fn point(x: F64, y: F64) -> Point { Vec2 { x, y } }
 // A vector one league long. An angle of 0 points east, and a larger one turns clockwise.
 pub fn heading(angle: F64) -> Point { point(angle.cos(), angle.sin()) }
 
+// The angle whose heading a vector has.
+pub fn bearing(way: Point) -> F64 { way.y.atan2(way.x) }
+
 pub fn distance(from: Point, to: Point) -> F64 { (to - from).length() }
 
 expect distance(point(1.0, 2.0), point(4.0, -2.0)) == 5.0
@@ -20,7 +23,7 @@ const compass: List<Text> = [
 
 // The nearest of the compass's eight points to the way that something is moving.
 pub fn compass_point(velocity: Point) -> Str {
-  eighths = (velocity.y.atan2(velocity.x) / tau * 8.0).round().to_int_clamped(-4, 4)
+  eighths = (bearing(velocity) / tau * 8.0).round().to_int_clamped(-4, 4)
   compass[eighths.floor_mod(8)]
 }
 

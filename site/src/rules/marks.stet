@@ -1,7 +1,7 @@
 // What the chart marks on a course: a knot at each transformation and a cross at the end, each with
 // a tag that gives its day.
 import math { tau }
-import ./geometry { Point, heading, point }
+import ./geometry { Point, bearing, distance, heading, point }
 import ./journal { Entry, journal }
 import ./names { names }
 import ./patch { Patch }
@@ -9,6 +9,10 @@ import ./voyage { Voyage }
 
 // In leagues. It leaves room for thirteen tags round one spot, even by the edge of the chart.
 const farthest_tag = 400
+
+// Spots for a tag all over the chart, so far apart that one tag can spoil only four.
+const grid: List<Point> =
+  List.filled_by(14 * 25, i => point(80.0 + 80.0 * F64(i % 14), 30.0 + 29.0 * F64(i / 14)))
 
 // At the end of its voyage the duck perches on the cross, this far from the place that it marks.
 pub const perch = point(0.0, -16.0)
@@ -29,20 +33,22 @@ pub fn marks(voyage: Voyage) -> List<Mark> {
       and mark.is_last == (mark.day == voyage.last_day())
   }
 
-  // No tag touches the name of a beach or a sight.
+  // No tag touches a place's name.
   claim every mark in result {
     every name in names { not tag_patch(mark.tag).touches(name.patch) }
   }
 
   var found = List<Mark>()
   entries = journal(voyage)
+  var taken = obstacles(voyage, entries)
   for done, entry in entries {
     invariant every earlier in entries[..done] {
       earlier.event is :launch | :sighting(_) or found.any(mark => mark.day == earlier.day)
     }
 
     if entry.event is :launch | :sighting(_) { continue }
-    tag = free_spot(voyage, entries, entry.day, found)
+    tag = free_spot(voyage, entry.day, taken)
+    taken.push(tag_patch(tag))
     found.push(Mark {
       day: entry.day,
       at: voyage.track[entry.day],
@@ -57,32 +63,53 @@ pub fn marks(voyage: Voyage) -> List<Mark> {
 // A tag is painted 74 leagues by 24, and this has a little air round it.
 fn tag_patch(middle: Point) -> Patch { Patch { middle, width: 76.0, height: 27.0 } }
 
-// A place for a day's tag beside the course, as near as it can be without anything covering it.
-fn free_spot(voyage: Voyage, entries: [Entry], day: Int, earlier: [Mark]) -> Point {
-  cross = voyage.track[voyage.last_day()]
+// The tag's line, which is a patch with no height.
+fn line_patch(from: Point, to: Point) -> Patch {
+  Patch {
+    middle: from.mix(to, 0.5),
+    width: distance(from, to),
+    height: 0.0,
+    angle: bearing(to - from),
+  }
+}
 
-  // The duck sits at these two before its launch and after its landing.
-  ducks = [voyage.track[0], cross + perch].map(keel => keel + point(0.0, -10.0))
-  taken = ducks + [cross] + earlier.map(mark => mark.tag)
-  knots =
-    entries.filter(entry => entry.event is not :sighting(_)).map(entry => voyage.track[entry.day])
+// What every tag keeps off: the names, the duck at rest, the end's mark and the knots.
+fn obstacles(voyage: Voyage, entries: [Entry]) -> List<Patch> {
+  end = voyage.track[voyage.last_day()]
+  ducks = [voyage.track[0], end + perch].map(keel => {
+    Patch { middle: keel + point(0.0, -10.0), width: 76.0, height: 27.0 }
+  })
 
-  (at, direction) = (voyage.track[day], voyage.track[day] - voyage.track[day - 1])
-  sideways = direction.y.atan2(direction.x) - tau / 4.0
+  knots = entries.filter(entry => entry.event == :transformation).map(entry => {
+    Patch { middle: voyage.track[entry.day], width: 16.0, height: 16.0 }
+  })
+
+  names.map(name => name.patch) + ducks + [Patch { middle: end, width: 26.0, height: 26.0 }] + knots
+}
+
+// A place for a day's tag beside the course, as near as it can be, with its line across no name.
+// If there's none, as when the knot itself is on a name, it's the nearest that's free.
+fn free_spot(voyage: Voyage, day: Int, taken: [Patch]) -> Point {
+  claim is_free(result, taken)
+
+  at = voyage.track[day]
+  sideways = bearing(at - voyage.track[day - 1]) - tau / 4.0
   for reach in 32..=farthest_tag by 26 {
     for turn in [0.0, 0.5, 0.125, 0.625, 0.875, 0.375] {
       way = heading(sideways + turn * tau)
       spot = at + point(way.x * 1.6, way.y) * F64(reach)
-      is_on_chart = 45.0 < spot.x < 1155.0 and 15.0 < spot.y < 745.0
-      if is_on_chart and is_clear(spot, taken, 76.0, 27.0) and is_clear(spot, knots, 38.0, 18.0) {
+      if is_free(spot, taken) and not names.any(name => line_patch(at, spot).touches(name.patch)) {
         return spot
       }
     }
   }
 
-  at + point(0.0, 30.0)
+  grid.sorted_by(spot => distance(at, spot)).first_where(spot => is_free(spot, taken))
+    else panic("the grid has more spots than a voyage can take up")
 }
 
-fn is_clear(spot: Point, others: [Point], across: F64, down: F64) -> Bool {
-  others.all(other => (other.x - spot.x).abs() > across or (other.y - spot.y).abs() > down)
+fn is_free(spot: Point, taken: [Patch]) -> Bool {
+  45.0 < spot.x < 1155.0
+    and 15.0 < spot.y < 745.0
+    and taken.all(other => not tag_patch(spot).touches(other))
 }

@@ -1,6 +1,6 @@
-import ./geometry { distance }
-import ./model { Fittings, busiest_rig, rig_of }
+import ./model { Fittings, busiest_rig, circling_rig, pumice_rig, rig_of }
 import ./patch { meets }
+import ./places { Buoy }
 import ./rig { Part, Rig }
 import ./voyage { Start }
 
@@ -43,4 +43,35 @@ test "nor when they come off Towel Bay, by the edge of the chart, and the duck b
 
 test "nor on any other voyage" (fittings: Fittings, start: Start) {
   expect_legible(marks(Voyage(rig_of(fittings), start)))
+}
+
+test "a tag's line crosses no name either" {
+  for (rig, buoy) in [
+    (pumice_rig, Buoy.west),
+    (circling_rig, Buoy.west),
+    (busiest_rig, Buoy.east),
+  ] {
+    for mark in marks(Voyage(rig, Start { buoy, season: :spring })) {
+      expect names.all(name => not meets(line_patch(mark.at, mark.tag), name.patch))
+    }
+  }
+}
+
+test "a knot that's itself on a name still gets a tag close by" {
+  parts = [Part { kind: :anchor, fold: 47, hold: 13 }]
+  all = marks(Voyage(Rig { parts }, Start { buoy: :south, season: :summer }))
+  expect all.any(
+    mark => names.any(
+      name => Patch { middle: mark.at, width: 1.0, height: 1.0 }.touches(name.patch)
+    )
+  )
+  expect all.all(mark => distance(mark.at, mark.tag) < 100.0)
+  expect_legible(all)
+}
+
+test "the grid has a spot for the last tag, wherever the rest may be" {
+  clear = grid.count(spot => is_free(spot, names.map(name => name.patch)))
+
+  // Twelve tags, twelve knots and the end's mark can spoil four spots each, and each duck eighteen.
+  expect clear > 25 * 4 + 2 * 18
 }

@@ -1,4 +1,4 @@
-// The names of the beaches and the sights, as the chart writes them.
+// The names of the beaches, the sights and the ocean itself, as the chart writes them.
 import ./coast { islands }
 import ./geometry { Point, point }
 import ./patch { Patch }
@@ -7,7 +7,13 @@ import ./places { Beach, Sight }
 // Fonts differ between devices, so the painter squeezes any name that's wider than its patch.
 pub data Name { words: Text, font: Text, patch: Patch }
 
-pub const names: List<Name> = Beach.all.map(beach_name) + Sight.all.map(sight_name)
+pub const names: List<Name> = Beach.all.map(beach_name) + Sight.all.map(sight_name) + [ocean_name()]
+
+// This stands in the chart's title.
+fn ocean_name() -> Name {
+  words = "THE GREAT BASIN"
+  Name { words, font: "700 21px", patch: lettering(words, point(148.0, 670.0), 21.0, letter_width: 0.68) }
+}
 
 // Where a beach's name is written, and how many degrees it's turned.
 table name_place(beach: Beach) -> (F64, F64, F64) {

@@ -230,12 +230,14 @@ fn is_lettered(tab: BrowserTab, at: Point) -> Bool {
   seen.a > 128 and seen.r < 110 and seen.b < 130
 }
 
-test "each of the twenty names is written inside the patch that the tags keep off" {
+test "each name is written inside the patch that the tags keep off" {
   set_time_limit(2m)
   tab = open_page()
   tab.resize(1280, 800, pixel_ratio: 2.0)
   expect names.map(name => name.words)
-    == Beach.all.map(beach => Text(beach.title)) + Sight.all.map(sight => Text(sight.title))
+    == Beach.all.map(beach => Text(beach.title))
+      + Sight.all.map(sight => Text(sight.title))
+      + ["THE GREAT BASIN"]
   for name in names {
     core = Patch { ..name.patch, width: name.patch.width / 2.0, height: 2.0 }
     expect rim(core).any(at => is_lettered(tab, at))
