@@ -45,7 +45,9 @@ fn beach_name(beach: Beach) -> Name {
 }
 
 fn sight_name(sight: Sight) -> Name {
-  patch = lettering(sight.title, sight.at + point(0.0, 25.0), 16.0, letter_width: 0.5)
+  // A duck that's given up ends on the Plughole, with its gear hanging below.
+  offset = if sight == :plughole { point(-80.0, 0.0) } else { point(0.0, 25.0) }
+  patch = lettering(sight.title, sight.at + offset, 16.0, letter_width: 0.5)
   Name { words: sight.title, font: "italic 16px", patch }
 }
 

@@ -269,8 +269,12 @@ test "so can the names of the sights beside a crowd of tags, and by the voyage's
   expect marks(voyage).map(mark => mark.day) == [2, 3, 5, 7, 10, 11, 12, 14, 1080]
   tab = open_voyage(voyage)
   expect not is_marked_over(tab, point(280.0, 385.0), point(380.0, 385.0))
-  below = Sight.plughole.at + point(0.0, 25.0)
-  expect not is_marked_over(tab, below - point(41.0, 0.0), below + point(41.0, 0.0))
+  expect not is_marked_over(tab, point(569.0, 400.0), point(651.0, 400.0))
+
+  // Nor do the inked course and the duck's gear come to lie on the Plughole's.
+  sail_to_the_end(tab)
+  letters = Patch { middle: point(610.0, 400.0), width: 82.0, height: 10.0 }
+  expect rim(letters).chunks(3).all(run => chart_color(tab, "#course", run[0]).a == 0)
 }
 
 test "and Towel Bay and The Knees, in the sixth errand's answer" {
