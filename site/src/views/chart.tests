@@ -288,6 +288,13 @@ test "and Towel Bay and The Knees, in the sixth errand's answer" {
   expect not is_marked_over(tab, point(420.0, 536.0), point(492.0, 536.0))
 }
 
+test "no tag lies over the anchor of a duck that has come to rest" {
+  voyage = Voyage(circling_rig, Start { buoy: :west, season: :spring })
+  tab = open_voyage(voyage)
+  sail_to_the_end(tab)
+  expect chart_color(tab, "#course", voyage.track[1080] + point(31.0, 20.0)) == deep_violet
+}
+
 // Which of some places on the chart have a zoom button over them, or over a cross that's drawn
 // there.
 fn under_the_buttons(tab: BrowserTab, places: [Point]) -> List<Point> {
