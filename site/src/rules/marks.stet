@@ -1,6 +1,7 @@
 // What the chart marks on a course: a knot at each transformation and a cross at the end, each with
 // a tag that gives its day.
 import math { tau }
+import ./drift { Deployed }
 import ./geometry { Point, bearing, distance, heading, point }
 import ./journal { Entry, journal }
 import ./names { names }
@@ -38,6 +39,11 @@ pub fn marks(voyage: Voyage) -> List<Mark> {
     every name in names { not tag_patch(mark.tag).touches(name.patch) }
   }
 
+  // Nor the duck, before its launch or at its end.
+  claim every mark in result {
+    every duck in resting_ducks(voyage) { not tag_patch(mark.tag).touches(duck) }
+  }
+
   var found = List<Mark>()
   entries = journal(voyage)
   var taken = obstacles(voyage, entries)
@@ -70,6 +76,22 @@ fn line_patch(from: Point, to: Point) -> Patch {
     width: distance(from, to),
     height: 0.0,
     angle: bearing(to - from),
+  }
+}
+
+fn resting_ducks(voyage: Voyage) -> List<Patch> {
+  last = voyage.last_day()
+  [duck_patch(voyage.track[0], voyage.gear_on(0)), duck_patch(voyage.track[last] + perch, voyage.gear_on(last))]
+}
+
+// The duck as the chart paints it, whichever way it faces. Parts of one kind fan out sideways.
+pub fn duck_patch(keel: Point, gear: Deployed) -> Patch {
+  above = if gear.sails > 0 { 53.0 } else { 30.0 }
+  below = if gear.anchors > 0 and gear.weights > 0 { 52.0 } else { 24.0 }
+  Patch {
+    middle: keel + point(0.0, (below - above) / 2.0),
+    width: 60.0 + 20.0 * F64(max(gear.sails, max(gear.anchors, gear.weights))),
+    height: above + below,
   }
 }
 

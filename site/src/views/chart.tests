@@ -6,12 +6,12 @@ import ../browsing {
 import ../rules/coast { islands, mainland }
 import ../rules/errands { Errand }
 import ../rules/geometry { Point, point }
-import ../rules/marks { marks }
+import ../rules/marks { duck_patch, marks }
 import ../rules/model { busiest_rig, circling_rig, pumice_rig }
 import ../rules/names { names }
 import ../rules/patch { Patch, rim }
 import ../rules/places { Beach, Buoy, Sight }
-import ../rules/rig { Part, Rig }
+import ../rules/rig { Kind, Part, Rig }
 import ../rules/voyage { Start, Voyage }
 
 with test_tabs
@@ -293,6 +293,22 @@ test "no tag lies over the anchor of a duck that has come to rest" {
   tab = open_voyage(voyage)
   sail_to_the_end(tab)
   expect chart_color(tab, "#course", voyage.track[1080] + point(31.0, 20.0)) == deep_violet
+}
+
+test "the duck is painted inside the patch that the tags keep off, whatever gear it has out" {
+  set_time_limit(2m)
+  (sails, anchors, weights) = each((0, 0, 0), (6, 0, 0), (0, 6, 0), (0, 0, 6), (1, 1, 1), (0, 3, 3))
+  kinds = List.filled(sails, Kind.sail)
+    + List.filled(anchors, Kind.anchor)
+    + List.filled(weights, Kind.weight)
+  voyage =
+    Voyage(Rig { parts: kinds.map(kind => Part { kind }) }, Start { buoy: :west, season: :spring })
+  tab = open_voyage(voyage)
+  tab.click("Launch the duck")
+  tab.type("Day of the voyage", "0")
+  expect chart_color(tab, "#course", voyage.track[0]).a == 255
+  edge = rim(duck_patch(voyage.track[0], voyage.gear_on(0)))
+  expect edge.chunks(5).all(run => chart_color(tab, "#course", run[0]).a == 0)
 }
 
 // Which of some places on the chart have a zoom button over them, or over a cross that's drawn
