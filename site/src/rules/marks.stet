@@ -41,20 +41,34 @@ pub fn marks(voyage: Voyage) -> List<Mark> {
 
   // Nor the duck, before its launch or at its end.
   claim every mark in result {
-    every duck in resting_ducks(voyage) { not tag_patch(mark.tag).touches(duck) }
+    last = voyage.last_day()
+    not tag_patch(mark.tag).touches(duck_patch(voyage.track[0], voyage.gear_on(0)))
+      and not tag_patch(mark.tag)
+        .touches(duck_patch(voyage.track[last] + perch, voyage.gear_on(last)))
+  }
+
+  // Nor another tag.
+  claim every later, mark in result {
+    every other in result[..later] { not tag_patch(mark.tag).touches(tag_patch(other.tag)) }
   }
 
   var found = List<Mark>()
   entries = journal(voyage)
-  var taken = obstacles(voyage, entries)
+  knots = knot_patches(voyage, entries)
   for done, entry in entries {
     invariant every earlier in entries[..done] {
       earlier.event is :launch | :sighting(_) or found.any(mark => mark.day == earlier.day)
     }
 
+    invariant every mark in found {
+      0 < mark.day <= voyage.last_day()
+        and identical(mark.at, voyage.track[mark.day])
+        and mark.is_last == (mark.day == voyage.last_day())
+        and (mark.is_last or voyage.stages[mark.day] != voyage.stages[mark.day - 1])
+    }
+
     if entry.event is :launch | :sighting(_) { continue }
-    tag = free_spot(voyage, entry.day, taken)
-    taken.push(tag_patch(tag))
+    tag = free_spot(voyage, entry.day, knots, found)
     found.push(Mark {
       day: entry.day,
       at: voyage.track[entry.day],
@@ -79,11 +93,6 @@ fn line_patch(from: Point, to: Point) -> Patch {
   }
 }
 
-fn resting_ducks(voyage: Voyage) -> List<Patch> {
-  last = voyage.last_day()
-  [duck_patch(voyage.track[0], voyage.gear_on(0)), duck_patch(voyage.track[last] + perch, voyage.gear_on(last))]
-}
-
 // The duck as the chart paints it, whichever way it faces. Parts of one kind fan out sideways.
 pub fn duck_patch(keel: Point, gear: Deployed) -> Patch {
   above = if gear.sails > 0 { 53.0 } else { 30.0 }
@@ -95,24 +104,18 @@ pub fn duck_patch(keel: Point, gear: Deployed) -> Patch {
   }
 }
 
-// What every tag keeps off: the names, the duck at rest, the end's mark and the knots.
-fn obstacles(voyage: Voyage, entries: [Entry]) -> List<Patch> {
-  end = voyage.track[voyage.last_day()]
-  ducks = [voyage.track[0], end + perch].map(keel => {
-    Patch { middle: keel + point(0.0, -10.0), width: 76.0, height: 27.0 }
+// The knots, and the larger mark at the end.
+fn knot_patches(voyage: Voyage, entries: [Entry]) -> List<Patch> {
+  entries.filter(entry => entry.event is not :launch | :sighting(_)).map(entry => {
+    size = if entry.event == :transformation { 16.0 } else { 26.0 }
+    Patch { middle: voyage.track[entry.day], width: size, height: size }
   })
-
-  knots = entries.filter(entry => entry.event == :transformation).map(entry => {
-    Patch { middle: voyage.track[entry.day], width: 16.0, height: 16.0 }
-  })
-
-  names.map(name => name.patch) + ducks + [Patch { middle: end, width: 26.0, height: 26.0 }] + knots
 }
 
 // A place for a day's tag beside the course, as near as it can be, with its line across no name.
 // If there's none, as when the knot itself is on a name, it's the nearest that's free.
-fn free_spot(voyage: Voyage, day: Int, taken: [Patch]) -> Point {
-  claim is_free(result, taken)
+fn free_spot(voyage: Voyage, day: Int, knots: [Patch], earlier: [Mark]) -> Point {
+  claim is_free(result, voyage, knots, earlier)
 
   at = voyage.track[day]
   sideways = bearing(at - voyage.track[day - 1]) - tau / 4.0
@@ -120,18 +123,26 @@ fn free_spot(voyage: Voyage, day: Int, taken: [Patch]) -> Point {
     for turn in [0.0, 0.5, 0.125, 0.625, 0.875, 0.375] {
       way = heading(sideways + turn * tau)
       spot = at + point(way.x * 1.6, way.y) * F64(reach)
-      if is_free(spot, taken) and not names.any(name => line_patch(at, spot).touches(name.patch)) {
+      if is_free(spot, voyage, knots, earlier)
+          and not names.any(name => line_patch(at, spot).touches(name.patch)) {
         return spot
       }
     }
   }
 
-  grid.sorted_by(spot => distance(at, spot)).first_where(spot => is_free(spot, taken))
+  grid
+      .sorted_by(spot => distance(at, spot))
+      .first_where(spot => is_free(spot, voyage, knots, earlier))
     else panic("the grid has more spots than a voyage can take up")
 }
 
-fn is_free(spot: Point, taken: [Patch]) -> Bool {
+fn is_free(spot: Point, voyage: Voyage, knots: [Patch], earlier: [Mark]) -> Bool {
+  (tag, last) = (tag_patch(spot), voyage.last_day())
   45.0 < spot.x < 1155.0
     and 15.0 < spot.y < 745.0
-    and taken.all(other => not tag_patch(spot).touches(other))
+    and earlier.all(other => not tag.touches(tag_patch(other.tag)))
+    and knots.all(knot => not tag.touches(knot))
+    and names.all(name => not tag.touches(name.patch))
+    and not tag.touches(duck_patch(voyage.track[0], voyage.gear_on(0)))
+    and not tag.touches(duck_patch(voyage.track[last] + perch, voyage.gear_on(last)))
 }

@@ -69,8 +69,8 @@ test "a knot that's itself on a name still gets a tag close by" {
   expect_legible(all)
 }
 
-test "the grid has a spot for the last tag, wherever the rest may be" {
-  clear = grid.count(spot => is_free(spot, names.map(name => name.patch)))
+test "the grid has a spot for the last tag, wherever the rest may be" (start: Start) {
+  clear = grid.count(spot => is_free(spot, Voyage(Rig {}, start), [], []))
 
   // Twelve tags, twelve knots and the end's mark can spoil four spots each, and each duck eighteen.
   expect clear > 25 * 4 + 2 * 18

@@ -12,7 +12,11 @@ pub const names: List<Name> = Beach.all.map(beach_name) + Sight.all.map(sight_na
 // This stands in the chart's title.
 fn ocean_name() -> Name {
   words = "THE GREAT BASIN"
-  Name { words, font: "700 21px", patch: lettering(words, point(148.0, 670.0), 21.0, letter_width: 0.68) }
+  Name {
+    words,
+    font: "700 21px",
+    patch: lettering(words, point(148.0, 670.0), 21.0, letter_width: 0.68),
+  }
 }
 
 // Where a beach's name is written, and how many degrees it's turned.

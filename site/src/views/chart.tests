@@ -291,6 +291,7 @@ test "and Towel Bay and The Knees, in the sixth errand's answer" {
 test "no tag lies over the anchor of a duck that has come to rest" {
   voyage = Voyage(circling_rig, Start { buoy: :west, season: :spring })
   tab = open_voyage(voyage)
+  tab.resize(1280, 800, pixel_ratio: 2.0)
   sail_to_the_end(tab)
   expect chart_color(tab, "#course", voyage.track[1080] + point(31.0, 20.0)) == deep_violet
 }
