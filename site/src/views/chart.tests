@@ -192,6 +192,26 @@ test "the errand's beach is outlined in red, and no other" {
     and chart_color(tab, "#course", soap_dish).a == 0
 }
 
+// The middle of a cross and its four arms.
+fn shows_cross(tab: BrowserTab, at: Point) -> Bool {
+  [(0.0, 0.0), (-6.0, -6.0), (6.0, -6.0), (-6.0, 6.0), (6.0, 6.0)].all(((x, y)) => {
+    chart_color(tab, "#course", at + point(x, y)) == ink_blue
+  })
+}
+
+test "a duck that lands gets a cross, and one that's given up at sea doesn't" {
+  start = Start { buoy: :west, season: :spring }
+  (landed, given_up) = (Voyage(pumice_rig, start), Voyage(circling_rig, start))
+  tab = open_voyage(landed)
+  tab.resize(1280, 800, pixel_ratio: 2.0)
+  expect shows_cross(tab, landed.track[143])
+  tab.close()
+
+  other = open_voyage(given_up)
+  other.resize(1280, 800, pixel_ratio: 2.0)
+  expect not shows_cross(other, given_up.track[1080])
+}
+
 test "the duck on the beach doesn't hide the cross" {
   tab = open_page()
   voyage = first_voyage()
