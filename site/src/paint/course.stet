@@ -82,18 +82,23 @@ fn paint_marks(pen: Pen, marks: [Mark], time: F64, shows_ahead: Bool) {
     }
   }
 
+  // And no cross is painted but a landing's.
+  claim before paint_cross(_, at) {
+    any mark in marks { mark.sign == :cross and identical(mark.at, at) }
+  }
+
   due = marks.filter(mark => shows_ahead or F64(mark.day) <= time)
   paint_tags(pen, due)
   paint_knots_and_cross(pen, due)
 }
 
 spec fn has_tag(pen: Pen, mark: Mark) -> Bool {
-  paint_tag(pen, mark.tag, "Day {mark.day}", mark.is_last) called
+  paint_tag(pen, mark.tag, "Day {mark.day}", mark.is_last()) called
 }
 
 spec fn has_knot_or_cross(pen: Pen, mark: Mark) -> Bool {
-  (not mark.is_last or paint_cross(pen, mark.at) called)
-    and (mark.is_last or circle(pen, mark.at) called)
+  (mark.sign != :knot or circle(pen, mark.at) called)
+    and (mark.sign != :cross or paint_cross(pen, mark.at) called)
 }
 
 // All the lines go down first, so that none strikes through another mark's tag.
@@ -101,7 +106,7 @@ fn paint_tags(pen: Pen, marks: [Mark]) {
   claim every mark in marks { has_tag(pen, mark) }
 
   for mark in marks { line(pen, [mark.at, mark.tag], ink, 1.3) }
-  for mark in marks { paint_tag(pen, mark.tag, "Day {mark.day}", mark.is_last) }
+  for mark in marks { paint_tag(pen, mark.tag, "Day {mark.day}", mark.is_last()) }
 }
 
 // All the rims go down first, so that one knot can't hide another that's close by.
@@ -109,12 +114,12 @@ fn paint_knots_and_cross(pen: Pen, marks: [Mark]) {
   claim every mark in marks { has_knot_or_cross(pen, mark) }
 
   for mark in marks {
-    if mark.is_last { paint_cross(pen, mark.at) }
+    if mark.is_last() { paint_cross(pen, mark.at) }
   }
 
   for (radius, color) in [(8.0, ink), (5.5, "white")] {
     for mark in marks {
-      if mark.is_last { continue }
+      if mark.is_last() { continue }
       circle(pen, mark.at, radius)
       fill(pen, color)
     }

@@ -18,7 +18,11 @@ const grid: List<Point> =
 // At the end of its voyage the duck perches on the cross, this far from the place that it marks.
 pub const perch = point(0.0, -16.0)
 
-pub data Mark { day: Int, at: Point, is_last: Bool, tag: Point }
+pub type Sign = knot | cross | query
+
+pub data Mark { day: Int, at: Point, sign: Sign, tag: Point }
+
+pub fn Mark.is_last(self) -> Bool { @sign != :knot }
 
 pub fn marks(voyage: Voyage) -> List<Mark> {
   // There's a mark for each transformation at sea and one for the end, and no other.
@@ -31,7 +35,12 @@ pub fn marks(voyage: Voyage) -> List<Mark> {
   claim every mark in result {
     0 < mark.day <= voyage.last_day()
       and identical(mark.at, voyage.track[mark.day])
-      and mark.is_last == (mark.day == voyage.last_day())
+      and mark.is_last() == (mark.day == voyage.last_day())
+  }
+
+  // A cross always means a beach, and a landing always has one.
+  claim every mark in result {
+    (mark.sign == :cross) == (mark.day == voyage.last_day() and voyage.beach is not none)
   }
 
   // No tag touches a place's name.
@@ -63,8 +72,8 @@ pub fn marks(voyage: Voyage) -> List<Mark> {
     invariant every mark in found {
       0 < mark.day <= voyage.last_day()
         and identical(mark.at, voyage.track[mark.day])
-        and mark.is_last == (mark.day == voyage.last_day())
-        and (mark.is_last or voyage.stages[mark.day] != voyage.stages[mark.day - 1])
+        and mark.is_last() == (mark.day == voyage.last_day())
+        and (mark.is_last() or voyage.stages[mark.day] != voyage.stages[mark.day - 1])
     }
 
     if entry.event is :launch | :sighting(_) { continue }
@@ -72,7 +81,7 @@ pub fn marks(voyage: Voyage) -> List<Mark> {
     found.push(Mark {
       day: entry.day,
       at: voyage.track[entry.day],
-      is_last: entry.event != :transformation,
+      sign: if entry.event == :transformation { :knot } else { :cross },
       tag,
     })
   }

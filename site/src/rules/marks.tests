@@ -7,8 +7,8 @@ import ./voyage { Start }
 test "a voyage is marked at its transformations and its landing, and not at its launch or sights" {
   parts = [Part { kind: :sail, hold: 43 }, Part { kind: :anchor, fold: 10, cover: 0 }]
   voyage = Voyage(Rig { parts }, Start { buoy: :west, season: :spring })
-  expect marks(voyage).map(mark => (mark.day, mark.is_last))
-    == [(43, false), (53, false), (224, true)]
+  expect marks(voyage).map(mark => (mark.day, mark.sign))
+    == [(43, Sign.knot), (53, Sign.knot), (224, Sign.cross)]
 }
 
 // As they're painted, a tag is 74 leagues by 24, and its words take up the middle 56 by 16. A knot
@@ -25,7 +25,7 @@ fn expect_legible(all: [Mark]) {
       (to_tag, to_knot) = (other.tag - mark.tag, other.at - mark.tag)
       expect i == j or to_tag.x.abs() >= 74.0 or to_tag.y.abs() >= 24.0
       expect to_knot.x.abs() >= 36.0 or to_knot.y.abs() >= 16.0
-      expect not other.is_last or to_knot.x.abs() >= 49.5 or to_knot.y.abs() >= 24.5
+      expect not other.is_last() or to_knot.x.abs() >= 49.5 or to_knot.y.abs() >= 24.5
     }
   }
 }

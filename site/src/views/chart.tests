@@ -234,12 +234,12 @@ test "wherever the duck is, with all its gear out, every knot and tag can be see
   for day in [0, 6, 12, voyage.last_day()] {
     tab.type("Day of the voyage", "{day}")
     for mark in marks(voyage) {
-      expect mark.is_last or chart_color(tab, "#course", mark.at) == white
+      expect mark.is_last() or chart_color(tab, "#course", mark.at) == white
 
       // These lie just inside the tag's edge, above and below its words.
       for (x, y) in [(-20.0, -9.0), (20.0, -9.0), (-20.0, 9.5), (20.0, 9.5)] {
         seen = chart_color(tab, "#course", mark.tag + point(x, y))
-        expect seen == if mark.is_last { ink_blue } else { paper_cream }
+        expect seen == if mark.is_last() { ink_blue } else { paper_cream }
       }
     }
   }
