@@ -9,6 +9,7 @@ pub const wind_orange = TestColor { r: 210, g: 96, b: 26, a: 255 }
 pub const surface_teal = TestColor { r: 8, g: 127, b: 140, a: 255 }
 pub const deep_violet = TestColor { r: 91, g: 63, b: 176, a: 255 }
 pub const ink_blue = TestColor { r: 34, g: 56, b: 74, a: 255 }
+pub const ink_red = TestColor { r: 194, g: 56, b: 43, a: 255 }
 pub const paper_cream = TestColor { r: 251, g: 245, b: 228, a: 255 }
 pub const white = TestColor { r: 255, g: 255, b: 255, a: 255 }
 

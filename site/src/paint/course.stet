@@ -70,9 +70,9 @@ fn paint_track(pen: Pen, voyage: Voyage, until: F64) {
 }
 
 fn paint_marks(pen: Pen, marks: [Mark], time: F64, shows_ahead: Bool) {
-  // Each mark that's due is painted: its tag with its own day, and its knot or its cross.
+  // Each mark that's due is painted: its tag with its own day, and its own sign.
   claim every mark in marks {
-    if shows_ahead or F64(mark.day) <= time { has_tag(pen, mark) and has_knot_or_cross(pen, mark) }
+    if shows_ahead or F64(mark.day) <= time { has_tag(pen, mark) and has_sign(pen, mark) }
   }
 
   // No other tag is, so a launched duck's chart gives nothing away.
@@ -89,16 +89,17 @@ fn paint_marks(pen: Pen, marks: [Mark], time: F64, shows_ahead: Bool) {
 
   due = marks.filter(mark => shows_ahead or F64(mark.day) <= time)
   paint_tags(pen, due)
-  paint_knots_and_cross(pen, due)
+  paint_signs(pen, due)
 }
 
 spec fn has_tag(pen: Pen, mark: Mark) -> Bool {
   paint_tag(pen, mark.tag, "Day {mark.day}", mark.is_last()) called
 }
 
-spec fn has_knot_or_cross(pen: Pen, mark: Mark) -> Bool {
+spec fn has_sign(pen: Pen, mark: Mark) -> Bool {
   (mark.sign != :knot or circle(pen, mark.at) called)
     and (mark.sign != :cross or paint_cross(pen, mark.at) called)
+    and (mark.sign != :query or paint_query(pen, mark.at) called)
 }
 
 // All the lines go down first, so that none strikes through another mark's tag.
@@ -110,11 +111,12 @@ fn paint_tags(pen: Pen, marks: [Mark]) {
 }
 
 // All the rims go down first, so that one knot can't hide another that's close by.
-fn paint_knots_and_cross(pen: Pen, marks: [Mark]) {
-  claim every mark in marks { has_knot_or_cross(pen, mark) }
+fn paint_signs(pen: Pen, marks: [Mark]) {
+  claim every mark in marks { has_sign(pen, mark) }
 
   for mark in marks {
-    if mark.is_last() { paint_cross(pen, mark.at) }
+    if mark.sign == :cross { paint_cross(pen, mark.at) }
+    if mark.sign == :query { paint_query(pen, mark.at) }
   }
 
   for (radius, color) in [(8.0, ink), (5.5, "white")] {
@@ -130,6 +132,19 @@ fn paint_cross(pen: Pen, at: Point) {
   placed(pen, at, () => {
     shape(pen, "M-8-8L8 8M8-8L-8 8", edge: "white", width: 9.0)
     shape(pen, "M-8-8L8 8M8-8L-8 8", edge: ink, width: 4.5)
+  })
+}
+
+fn paint_query(pen: Pen, at: Point) {
+  placed(pen, at, () => {
+    shape(
+      pen,
+      "M-12 0A12 12 0 0 1 12 0A12 12 0 0 1-12 0Z",
+      fill: red_ink,
+      edge: "white",
+      width: 2.0,
+    )
+    shape(pen, "M-4-3.5A4 4 0 1 1 2 0Q0 1 0 2.5M0 7V7.1", edge: "white", width: 2.8)
   })
 }
 

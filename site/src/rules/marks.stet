@@ -1,5 +1,5 @@
-// What the chart marks on a course: a knot at each transformation and a cross at the end, each with
-// a tag that gives its day.
+// What the chart marks on a course: a knot at each transformation, and at the end a cross on the
+// beach, or a question mark if the duck is given up at sea. Each has a tag that gives its day.
 import math { tau }
 import ./drift { Deployed }
 import ./geometry { Point, bearing, distance, heading, point }
@@ -15,7 +15,7 @@ const farthest_tag = 400
 const grid: List<Point> =
   List.filled_by(14 * 25, i => point(80.0 + 80.0 * F64(i % 14), 30.0 + 29.0 * F64(i / 14)))
 
-// At the end of its voyage the duck perches on the cross, this far from the place that it marks.
+// At the end of its voyage the duck perches on the last mark, this far from its middle.
 pub const perch = point(0.0, -16.0)
 
 pub type Sign = knot | cross | query
@@ -81,7 +81,11 @@ pub fn marks(voyage: Voyage) -> List<Mark> {
     found.push(Mark {
       day: entry.day,
       at: voyage.track[entry.day],
-      sign: if entry.event == :transformation { :knot } else { :cross },
+      sign: match entry.event {
+        :landfall(_) => :cross
+        :given_up => :query
+        else => :knot
+      },
       tag,
     })
   }

@@ -1,6 +1,6 @@
 import test_tabs { BoundingBox, BrowserTab, css, open_tab, wait }
 import ../browsing {
-  chart_color, deep_violet, ink_blue, open_page, open_voyage, paper_cream, sail_to_the_end,
+  chart_color, deep_violet, ink_blue, ink_red, open_page, open_voyage, paper_cream, sail_to_the_end,
   surface_teal, white, wind_orange,
 }
 import ../rules/coast { islands, mainland }
@@ -199,7 +199,7 @@ fn shows_cross(tab: BrowserTab, at: Point) -> Bool {
   })
 }
 
-test "a duck that lands gets a cross, and one that's given up at sea doesn't" {
+test "a duck that lands gets a cross, and one that's given up at sea a red disc" {
   start = Start { buoy: :west, season: :spring }
   (landed, given_up) = (Voyage(pumice_rig, start), Voyage(circling_rig, start))
   tab = open_voyage(landed)
@@ -210,6 +210,9 @@ test "a duck that lands gets a cross, and one that's given up at sea doesn't" {
   other = open_voyage(given_up)
   other.resize(1280, 800, pixel_ratio: 2.0)
   expect not shows_cross(other, given_up.track[1080])
+  for (x, y) in [(-7.0, 3.0), (7.0, 3.0)] {
+    expect chart_color(other, "#course", given_up.track[1080] + point(x, y)) == ink_red
+  }
 }
 
 test "the duck on the beach doesn't hide the cross" {
