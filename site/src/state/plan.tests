@@ -1,5 +1,5 @@
 import random
-import test_tabs { BrowserTab, css }
+import test_tabs { BrowserTab, css, wait }
 import ../browsing { open_page }
 import ../rules/rig { letter }
 
@@ -48,6 +48,35 @@ test "with no room to save, a rig can still be changed, undone and come back to"
   }
 
   expect parts(tab) == ["Sail A", "Anchor B", "Weight C"]
+}
+
+fn notices(tab: BrowserTab) -> Int {
+  tab.count(
+    css(".toast"),
+    showing: "Your saved logbook couldn't be read, so a new one has been started.",
+  )
+}
+
+// Whether the browser holds this text, under any key.
+fn keeps(tab: BrowserTab, text: Str) -> Bool {
+  tab.stored_keys(:local).any(key => tab.stored(:local, key) == text)
+}
+
+test "a logbook that can't be read gets a notice that stays, and its text is kept" {
+  set_time_limit(2m)
+  tab = open_page()
+  expect tab.count(css(".toast")) == 0
+  tab.store(:local, "logbook", "\{broken", is_heard: false)
+  tab.reload()
+  expect tab.texts(css("h2")) == ["Fetch the soap"] and notices(tab) == 1
+  wait(1m)
+  expect notices(tab) == 1
+  tab.click("Dismiss")
+  tab.click("Add sail")
+  expect notices(tab) == 0
+  tab.reload()
+  expect parts(tab) == ["Sail A", "Anchor B", "Sail C"] and tab.count(css(".toast")) == 0
+  expect keeps(tab, "\{broken")
 }
 
 // What a tab should know by itself. The rigs belong to the errands, and are the same in every tab.
