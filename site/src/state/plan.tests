@@ -79,6 +79,33 @@ test "a logbook that can't be read gets a notice that stays, and its text is kep
   expect keeps(tab, "\{broken")
 }
 
+// A link saves to the logbook as the page opens, and a full browser can't save at all.
+type Arrival = plain | by_link | with_no_room | already_open
+
+test "however the logbook is damaged, and however that's met, there's one notice and no loss" {
+  set_time_limit(3m)
+  too_long =
+    `{"start":{"buoy":"west","season":"spring"},"rig":{"parts":[{"kind":"sail","hold":61}]}}`
+  damaged = each("", "null", `{"last_errand":"moon"}`, `{"drafts":[["soap",` + too_long + "]]}")
+  for arrival in Arrival.all {
+    tab = open_page()
+    tab.store(:local, "logbook", damaged, is_heard: arrival == :already_open)
+    tab.set_storage_full(arrival == :with_no_room)
+    match arrival {
+      :plain | :with_no_room => tab.reload()
+      :by_link => tab.visit("/?voyage={too_long.replace("61", "60").percent_encode()}")
+      :already_open => {}
+    }
+
+    expect (arrival, notices(tab)) == (arrival, 1)
+    tab.click("Add weight")
+    expect notices(tab) == 1 and keeps(tab, damaged)
+    tab.set_storage_full(false)
+    for key in tab.stored_keys(:local) { tab.store(:local, key, none) }
+    tab.close()
+  }
+}
+
 // What a tab should know by itself. The rigs belong to the errands, and are the same in every tab.
 data Visitor {
   tab: BrowserTab,
