@@ -12,6 +12,17 @@ import ../rules/voyage { Start, Voyage }
 live saved = storage.slot("logbook", Logbook(), on.outside_change: forget_stale_steps())
 pub live logbook = @saved.value
 
+// The slot keeps the unreadable text, and moves it to "logbook.unread" at the next save.
+task report_unreadable {
+  run while @saved.is_unreadable
+
+  toasts.show(
+    "Your saved logbook couldn't be read, so a new one has been started.",
+    kind: :warning,
+    duration: 0s,
+  )
+}
+
 // Each tab turns to its own errand, but an errand's draft is the same in every tab.
 pub var errand = @logbook.last_errand
 
