@@ -29,11 +29,19 @@ test "a fold's controls change that tie, and leave the part's hold and cover alo
   expect schedules(tab)[1] == "Open at launch, drops on day 44."
 }
 
-test "a tie only takes a whole number of days, from 1 to 60" {
+fn expect_refusal(tab: BrowserTab) {
+  expect tab.has_text(css(".toast"), "A tie lasts a whole number of days from 1 to 60.")
+  expect not tab.has_text(css("body"), "isn't valid")
+  tab.press_in("Dismiss", "enter")
+}
+
+test "a tie only takes a whole number of days, from 1 to 60, and says so" {
+  set_time_limit(2m)
   tab = open_page()
-  for typed in ["0", "61", "2.5", "-3", "", "soon"] {
+  for typed in ["75", "0", "61", "2.5", "-3", "", "soon"] {
     tab.type("Sail A: days held", typed)
     tab.press("tab")
+    expect_refusal(tab)
     expect schedules(tab)[0] == "Open at launch, drops on day 24."
     expect tab.value("Sail A: days held") == "24"
   }
