@@ -51,6 +51,31 @@ test "a tie only takes a whole number of days, from 1 to 60, and says so" {
   expect schedules(tab)[0] == "Open at launch, drops on day 60."
 }
 
+test "each field for a tie takes its days however they're spelled, and explains any other entry" {
+  set_time_limit(2m)
+  tab = open_page()
+  tab.click("Add sail")
+  tab.click("Sail C: folded by a tie")
+  for field in ["Sail A: days held", "Anchor B: days folded", "Sail C: days folded"] {
+    for (typed, days) in [
+      ("1", 1), (" 31 ", 31), ("+32", 32), ("033", 33), ("٣٤", 34), ("３５", 35),
+    ] {
+      tab.type(field, typed)
+      tab.press("enter")
+      expect tab.value(field.replace(": ", ": slide ")) == "{days}"
+    }
+
+    expect tab.count(css(".toast")) == 0
+    before = schedules(tab)
+    for typed in ["3e1", "3 0", "30 days", "99999999999999999999"] {
+      tab.type(field, typed)
+      tab.press("enter")
+      expect_refusal(tab)
+      expect tab.value(field) == "35" and schedules(tab) == before
+    }
+  }
+}
+
 test "a part that's left under one that never drops says so" {
   tab = open_page()
   expect tab.texts(css(".caution")).is_empty()
