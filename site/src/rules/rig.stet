@@ -1,11 +1,22 @@
 // The gear that's tied to the duck before it's launched.
 import json { Json }
+import unicode
 
 pub const most_parts = 6
 pub const longest_tie = 60
 
 // How many wet days a tie lasts.
 pub type Days = Int where 1 <= it <= longest_tie, "A tie lasts from 1 to 60 whole days."
+
+// Reads days as a person types them, in the digits of any script.
+pub fn read_days(typed: Str) -> Days? {
+  var spelled = ""
+  for sign in unicode.trim(typed).chars {
+    if unicode.digit_value(sign) is some(digit) { spelled.add("{digit}") } else { spelled.push_char(sign) }
+  }
+
+  Days.of(try spelled.to_int())
+}
 
 pub table Kind | title: Str {
   sail         | "Sail"

@@ -1,8 +1,9 @@
 // Where the navigator ties gear to the duck.
 import browser
 import icons { Icon }
+import widgets/toasts
 import ../paint/duck { paint_emblem }
-import ../rules/rig { Days, Kind, Part, longest_tie, most_parts }
+import ../rules/rig { Days, Kind, Part, longest_tie, most_parts, read_days }
 import ../rules/schedule { schedule_in_words, warning }
 import ../state/plan
 import ./easel { Easel }
@@ -106,6 +107,16 @@ view PartCard(at: Int, part: Part) {
 }
 
 view Tie(name: Str, job: Str, days: Days?, without: Str, on.choose: Days?, on.slide: Days) {
+  // The field holds text, since one for a number says no more of a mistake than that it isn't
+  // valid.
+  fn enter(typed: Str) {
+    if read_days(typed) is some(entered) {
+      on.choose(entered)
+    } else {
+      toasts.show("A tie lasts a whole number of days from 1 to {longest_tie}.", kind: :error)
+    }
+  }
+
   <div class="tie">
     <label>
       <input
@@ -130,8 +141,8 @@ view Tie(name: Str, job: Str, days: Days?, without: Str, on.choose: Days?, on.sl
       <input
         inputmode="numeric"
         aria-label="{name}: days {job}"
-        value={length}
-        on.change={on.choose(value)}
+        value="{length}"
+        on.change={enter(value)}
       />
       <small>
         if length == 1 { "wet day" } else { "wet days" }
