@@ -2,7 +2,7 @@
 import json { Json }
 import ./errands { Errand }
 import ./places { Beach }
-import ./rig { Part, Rig }
+import ./rig { Rig, letter }
 import ./voyage { Start }
 
 // All that's needed to sail a voyage again.
@@ -16,14 +16,26 @@ SetAside is Json
 // Such as "The open sea: sail held 24, weight, from Tap Point in spring".
 pub fn SetAside.in_words(self) -> Text {
   Plan { start, rig } = @plan
-  gear = if rig.parts.is_empty() { "no gear" } else { rig.parts.map(part_in_words).join(", ") }
+  gear = if rig.parts.is_empty() {
+    "no gear"
+  } else {
+    List.filled_by(rig.parts.size, at => part_in_words(rig, at)).join(", ")
+  }
+
   "{@errand.title}: {gear}, from {start.buoy.beach.title} in {start.season.name}"
 }
 
-fn part_in_words(part: Part) -> Text {
+// A part that covers another is given its letter, as there may be several of its kind.
+fn part_in_words(rig: Rig, at: Int) -> Text {
+  part = rig.parts[at]
   var words = Text(part.kind.name)
+  if rig.parts.any(other => other.cover == at) { words.add(" {letter(at)}") }
   if part.fold is some(days) { words.add(" folded {days}") }
   if part.hold is some(days) { words.add(" held {days}") }
+  if part.cover is some(cover) {
+    words.add(" covered by {rig.parts[cover].kind.name} {letter(cover)}")
+  }
+
   words
 }
 

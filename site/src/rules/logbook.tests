@@ -36,6 +36,23 @@ test "a plan is set aside once, and only when a different one takes its place" {
   ]
 }
 
+test "rigs that differ only in their covers never read the same" {
+  var lines = Set<Text>()
+  for choice in 0..256 {
+    // Each of four sails is under any of the others, or is bare where the choice is itself.
+    parts = List.filled_by(4, at => {
+      cover = (choice >> (2 * at)) & 3
+      Part { kind: :sail, hold: 5, cover: if cover == at { none } else { cover } }
+    })
+
+    lines.add(
+      SetAside { errand: :open_sea, plan: Plan { ..plan_with(5), rig: Rig { parts } } }.in_words()
+    )
+  }
+
+  expect lines.size == 256
+}
+
 test "a logbook that was saved before rigs could be set aside is still read" {
   plan = `{"start":{"buoy":"north","season":"winter"},"rig":{"parts":[{"kind":"sail","hold":5}]}}`
   book = json.decode<Logbook>(

@@ -12,7 +12,11 @@ pub type Days = Int where 1 <= it <= longest_tie, "A tie lasts from 1 to 60 whol
 pub fn read_days(typed: Str) -> Days? {
   var spelled = ""
   for sign in unicode.trim(typed).chars {
-    if unicode.digit_value(sign) is some(digit) { spelled.add("{digit}") } else { spelled.push_char(sign) }
+    if unicode.digit_value(sign) is some(digit) {
+      spelled.add("{digit}")
+    } else {
+      spelled.push_char(sign)
+    }
   }
 
   Days.of(try spelled.to_int())

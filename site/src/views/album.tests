@@ -116,7 +116,10 @@ test "nor does looking at an errand's answer" {
   tab.click("Add weight")
   tab.click("Show me a rig that works")
   tab.click("Wake the serpent")
-  take_back(tab, "Fetch the soap: sail held 24, anchor folded 10, weight, from Tap Point in spring")
+  take_back(
+    tab,
+    "Fetch the soap: sail A held 24, anchor folded 10 covered by sail A, weight, from Tap Point in spring",
+  )
   expect tab.texts(css("h2")) == ["Fetch the soap"] and tab.value("Sail A: days held") == "24"
   expect parts(tab) == ["Sail A", "Anchor B", "Weight C"]
 }
