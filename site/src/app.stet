@@ -1,5 +1,7 @@
+import widgets/dialog
 import widgets/toasts
 import widgets/tooltips
+import ./rules/logbook { Logbook }
 import ./state/keys
 import ./state/plan
 import ./state/playback
@@ -12,6 +14,9 @@ import ./views/instruments { Instruments }
 import ./views/rack { Rack }
 import ./views/sharing { ShareButton }
 import ./views/workbench { Workbench }
+
+// Whatever is pressed, a rig is only discarded after a yes.
+claim before Logbook.discard(_, _) { dialog.confirm returned true }
 
 view Page() {
   <div class="desk light" on.keydown={keys.press(event)}>
@@ -40,5 +45,6 @@ view Page() {
     </main>
     <tooltips.Tooltips/>
     <toasts.ToastList/>
+    <dialog.ConfirmDialog/>
   </div>
 }

@@ -88,6 +88,9 @@ pub fn Logbook.swap_in(edit self, errand: Errand, plan: Plan) -> Bool {
     }
   }
 
+  // One that's set aside stays there, even if it's the one that's being taken back.
+  claim every aside in old @set_aside { @set_aside.has(aside) }
+
   claim @drafts.get(errand) == plan
   claim every other: Errand {
     other == errand or @drafts.get(other) == old @drafts.get(other)
@@ -100,6 +103,17 @@ pub fn Logbook.swap_in(edit self, errand: Errand, plan: Plan) -> Bool {
   if present != plan and not @set_aside.has(displaced) { @set_aside.push(displaced) }
   @revise(errand, plan)
   present != plan
+}
+
+// It goes by the rig itself, since another tab may have moved it in the list, or discarded it.
+pub fn Logbook.discard(edit self, unwanted: SetAside) {
+  claim every aside: SetAside {
+    @set_aside.has(aside) == (old @set_aside.has(aside) and aside != unwanted)
+  }
+
+  claim identical(self, Logbook { ..old self, set_aside: @set_aside })
+
+  @set_aside.retain(aside => aside != unwanted)
 }
 
 spec fn Logbook.has_plan(self, errand: Errand, plan: Plan) -> Bool {

@@ -1,10 +1,11 @@
 // The voyage that's on the desk, and the logbook that it's saved in.
 import storage
 import extra/undo
+import widgets/dialog
 import widgets/toasts
 import ../rules/errands { Errand }
 import ../rules/journal { journal }
-import ../rules/logbook { Logbook, Plan }
+import ../rules/logbook { Logbook, Plan, SetAside }
 import ../rules/marks { marks }
 import ../rules/rig { Kind, Part, Rig, most_parts }
 import ../rules/voyage { Start, Voyage }
@@ -96,6 +97,19 @@ pub fn swap_in(plan: Plan) {
   if @saved.change(book => book.swap_in(current, plan)) {
     toasts.show("The rig that was here has been set aside, at the back of the album.")
   }
+}
+
+pub action ask_to_discard(unwanted: SetAside) {
+  skip if running
+
+  is_sure = await dialog.confirm(
+    "Discard this rig for good?",
+    detail: "{unwanted.in_words()}.",
+    accept: "Discard it",
+    decline: "Keep it",
+    is_destructive: true,
+  )
+  if is_sure { @saved.change(book => book.discard(unwanted)) }
 }
 
 pub fn undo_change() {

@@ -4,5 +4,7 @@ li button { justify-self: center }
 .gap { display: grid; place-content: center; gap: 2px; min-height: 130px; border: 2px dashed var(--rule); border-radius: 5px; color: var(--faint-ink); font-size: 13px; text-align: center }
 .gap b { font: 700 19px var(--font-heading) }
 
+.set-aside { outline: none }
 .set-aside h3 { margin: 18px 0 8px; font: 700 19px var(--font-heading) }
 .set-aside p { margin: 0; padding: 6px 0; border-top: 1px solid var(--rule) }
+.discard { margin-left: 14px; color: var(--red-ink) }

@@ -44,9 +44,10 @@ pub view Album() {
         }
       </ul>
       if not plan.logbook.set_aside.is_empty() {
-        <section class="set-aside" aria-label="Rigs set aside">
+        <section class="set-aside" aria-label="Rigs set aside" tabindex="-1">
           <h3>"Rigs set aside"</h3>
-          for i, aside in reverse plan.logbook.set_aside key i {
+          // A row's buttons never pass to another rig, so neither does the focus.
+          for i, aside in reverse plan.logbook.set_aside key (i, aside.in_words()) {
             <p>
               "{aside.in_words()}. "
               <button
@@ -55,6 +56,13 @@ pub view Album() {
                 on.click={reopen(aside.errand, aside.plan)}
               >
                 "Take back"
+              </button>
+              <button
+                class="link discard"
+                aria-label="Discard {aside.in_words()}"
+                on.click={plan.ask_to_discard(aside)}
+              >
+                "Discard"
               </button>
             </p>
           }

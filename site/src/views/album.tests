@@ -1,5 +1,8 @@
+import json
 import test_tabs { BrowserTab, css }
 import ../browsing { open_page, open_voyage, sail_to_the_end }
+import ../rules/logbook { Logbook, Plan }
+import ../rules/places { Beach }
 import ../rules/rig { Part, Rig }
 import ../rules/voyage { Start }
 
@@ -122,4 +125,89 @@ test "nor does looking at an errand's answer" {
   )
   expect tab.texts(css("h2")) == ["Fetch the soap"] and tab.value("Sail A: days held") == "24"
   expect parts(tab) == ["Sail A", "Anchor B", "Weight C"]
+}
+
+// Opens the album of a logbook that has these rigs set aside from the open sea, the oldest first.
+// It also has a stamp, a beach, and a weight on the open sea's desk.
+fn open_album(set_aside: [List<Part>]) -> BrowserTab {
+  start = Start { buoy: :west, season: :spring }
+  var book = Logbook()
+  for parts in set_aside + [[Part { kind: :weight }]] {
+    _ = book.swap_in(:open_sea, Plan { start, rig: Rig { parts } })
+  }
+
+  book.log_arrival(:soap, book.draft_for(:soap), Beach.sponge, true)
+  book.last_errand = :open_sea
+  tab = open_page()
+  tab.store(:local, "logbook", json.encode(book))
+  tab.reload()
+  tab.click("Album, 1 of 14")
+  tab
+}
+
+fn line(gear: Str) -> Text { "The open sea: {gear}, from Tap Point in spring" }
+
+fn listed(tab: BrowserTab) -> List<Text> {
+  tab.texts(css(".set-aside p")).map(row => Text(row.cut('.').0))
+}
+
+test "Discard asks first, and then removes that rig alone, for good" {
+  set_time_limit(2m)
+  (sail, anchor) = (Part { kind: :sail, hold: 24 }, Part { kind: :anchor, fold: 10 })
+  tab = open_album([[sail, anchor], [sail, Part { ..anchor, cover: 0 }]])
+  bare = line("sail held 24, anchor folded 10")
+  covered = line("sail A held 24, anchor folded 10 covered by sail A")
+  expect listed(tab) == [covered, bare]
+
+  tab.click("Discard {covered}")
+  expect tab.has_text(css("dialog.confirm"), covered)
+  tab.click("Keep it")
+  expect listed(tab) == [covered, bare]
+  tab.click("Discard {covered}")
+  tab.press("escape")
+  expect listed(tab) == [covered, bare]
+
+  tab.click("Discard {covered}")
+  tab.double_click("Discard it")
+  expect listed(tab) == [bare] and tab.count(css("dialog.confirm")) == 0
+  tab.reload()
+  expect parts(tab) == ["Weight A"] and tab.is_visible("Fetch the soap, done")
+  tab.click("Album, 1 of 14")
+  expect listed(tab) == [bare] and tab.texts(css("dialog li h3")) == ["Greetings from Sponge Atoll"]
+}
+
+test "a yes is about the rig that was asked about, whichever one another tab discards meanwhile" {
+  set_time_limit(3m)
+  first = open_album([1, 2, 3].map(hold => [Part { kind: :sail, hold }]))
+  second = open_page()
+  second.click("Album, 1 of 14")
+  first.click("Discard {line("sail held 2")}")
+  gone = each(1, 2, 3)
+  second.click("Discard {line("sail held {gone}")}")
+  second.click("Discard it")
+  first.click("Discard it")
+  left = [3, 1].filter(hold => hold != gone).map(hold => line("sail held {hold}"))
+  expect listed(first) == left and listed(second) == left
+
+  // Nor does the other tab's next save bring it back.
+  second.click("Close")
+  second.click("Add sail")
+  expect listed(first) == left
+}
+
+test "a held key can't both ask and answer, or go on to the next rig" {
+  set_time_limit(2m)
+  tab = open_album([1, 2, 3].map(hold => [Part { kind: :sail, hold }]))
+  hold_enter(tab, "Discard {line("sail held 2")}")
+  expect listed(tab).size == 3
+  hold_enter(tab, "Discard it")
+  expect listed(tab) == [line("sail held 3"), line("sail held 1")]
+  expect tab.count(css("dialog.confirm")) == 0
+}
+
+fn hold_enter(tab: BrowserTab, button: Str) {
+  tab.focus(button)
+  tab.key_down("enter")
+  for _ in 0..3 { tab.key_repeat("enter") }
+  tab.key_up("enter")
 }
