@@ -1,5 +1,8 @@
-import test_tabs { css, role }
-import ../browsing { open_page }
+import test_tabs { BrowserTab, css, role }
+import ../browsing { open_page, open_voyage }
+import ../rules/model { circling_rig }
+import ../rules/rig { Rig }
+import ../rules/voyage { Start, Voyage }
 
 with test_tabs
 
@@ -47,4 +50,26 @@ test "a click on the timeline puts the cursor there, on the day that lies under 
   tab.pointer_up()
   expect tab.texts(css(".today b")) == ["Day 228"]
   expect (tab.bounding_box(css(".cursor")).x + 1.0 - bars.x).is_near(0.75 * bars.width, 1.0)
+}
+
+fn open_on_laptop(rig: Rig) -> BrowserTab {
+  tab = open_voyage(Voyage(rig, Start { buoy: :west, season: :spring }))
+  tab.resize(1366, 768)
+  tab
+}
+
+test "a fortnight of transformations gets 28% of a three years' timeline" {
+  tab = open_on_laptop(circling_rig)
+  fortnight = tab.bounding_box(role(:img, "Weight F: folded, tie dissolving, days 0 to 14"))
+  expect fortnight.width >= 0.28 * tab.bounding_box(css(".bars")).width
+}
+
+test "no season's name is cut short by its neighbor" {
+  expect not open_on_laptop(circling_rig).overflows_horizontally(css(".seasons > :nth-child(2)"))
+}
+
+test "with six parts on a laptop, the timeline's panel ends level with the workbench" {
+  tab = open_on_laptop(circling_rig)
+  (panel, cabin) = (tab.bounding_box(css(".chart-table")), tab.bounding_box(css(".cabin")))
+  expect (panel.y + panel.height).is_near(cabin.y + cabin.height, 0.5)
 }
