@@ -26,7 +26,16 @@ pub fn Scale.new(voyage: Voyage) -> Scale {
     if voyage.stages[day] != voyage.stages[day - 1] { last_change = day }
   }
 
-  Scale { last_change, last_day: voyage.last_day(), stretch: 1 }
+  // Their share of the width, in 150ths.
+  share = min(50, 3 * last_change)
+  later_days = voyage.last_day() - last_change
+  stretch = if last_change == 0 {
+    1
+  } else {
+    (share * later_days).ceil_div((150 - share) * last_change)
+  }
+
+  Scale { last_change, last_day: voyage.last_day(), stretch }
 }
 
 // Whether some days take a third of the whole width, or else 2% of it each.
@@ -37,6 +46,19 @@ spec fn is_roomy(days: Int, width: Int, whole: Int) -> Bool {
 pub fn Scale.is_even(self) -> Bool { @stretch == 1 }
 
 pub fn Scale.ticks_to(self, day: Int) -> Int { day + (@stretch - 1) * min(day, @last_change) }
+
+// The share of the timeline's width that lies before a time.
+pub fn Scale.share_at(self, time: F64) -> F64 {
+  day = time.floor().to_int_clamped()
+  (from, to) = (F64(@ticks_to(day)), F64(@ticks_to(day + 1)))
+  (from + (to - from) * (time - F64(day))) / F64(@ticks_to(@last_day))
+}
+
+// The day that's nearest to a place along the timeline, or past either end of it.
+pub fn Scale.day_at(self, share: F64) -> Int {
+  days = List.filled_by(@last_day + 1, day => day)
+  days.min_by(day => (@share_at(F64(day)) - share).abs()) else panic("there's always a day 0")
+}
 
 // The timeline starts at day 0, and every day has some width, which is the same on an even scale.
 pub proof fn days_are_in_order(scale: Scale, day: Size) {

@@ -8,6 +8,7 @@ import ../rules/journal { journal }
 import ../rules/logbook { Logbook, Plan, SetAside }
 import ../rules/marks { marks }
 import ../rules/rig { Kind, Part, Rig, most_parts }
+import ../rules/scale { Scale }
 import ../rules/voyage { Start, Voyage }
 
 live saved = storage.slot("logbook", Logbook(), on.outside_change: forget_stale_steps())
@@ -47,6 +48,7 @@ pub live start = @draft.start
 pub live voyage = Voyage(@rig, @start)
 pub live entries = journal(@voyage)
 pub live chart_marks = marks(@voyage)
+pub live scale = Scale(@voyage)
 pub live has_room = @rig.parts.size < most_parts
 
 pub live puzzle = @errand.puzzle()

@@ -25,8 +25,13 @@
 .cursor { position: absolute; inset-block: 0; width: 2px; margin-left: -1px; background: var(--ink) }
 .cursor::before { content: ""; position: absolute; top: 1px; left: -8px; width: 18px; height: 18px; box-sizing: border-box; border: 2px solid var(--ink); border-radius: 50%; background: var(--duck) }
 
-/* The real slider lies unseen over all the bars, and reaches half a thumb past each end. */
-input { position: absolute; top: 0; left: -9px; width: calc(100% + 18px); max-width: none; height: 100%; margin: 0; opacity: 0; cursor: ew-resize; touch-action: pan-y }
+.kink { position: absolute; top: 22px; bottom: 0; width: 6px; margin-left: -3px; box-sizing: border-box; border-inline: 1.5px dashed var(--ink); background: var(--paper) }
+
+/* The bars take the pointer, as far as half a knob past each end. A slider's own scale is always even,
+   so the unseen one is only for keys and screen readers. */
+.bars { cursor: ew-resize; touch-action: pan-y; user-select: none }
+.bars::before { content: ""; position: absolute; inset: 0 -9px }
+input { position: absolute; inset: 0; width: 100%; max-width: none; height: 100%; margin: 0; opacity: 0; pointer-events: none }
 
 .key { display: flex; flex-wrap: wrap; align-items: center; gap: 0 5px; justify-content: end; margin: 0; font-size: 11.5px; color: var(--faint-ink) }
 .key span { width: 18px; height: 9px; margin-left: 10px }

@@ -1,38 +1,70 @@
 // The whole voyage laid out by days, with a cursor to drag along it.
 import ../rules/calendar { date_name }
-import ../rules/spans { part_spans, season_spans }
+import ../rules/spans { Span, part_spans, season_spans }
 import ../state/plan
 import ../state/playback
 
 pub view Timeline() {
-  live last_day = plan.voyage.last_day()
+  var is_dragging = false
 
   <div class="timeline">
     <div class="names" aria-hidden="true">
       for at in 0..plan.rig.parts.size { <span>{plan.rig.name_of(at)}</span> }
     </div>
-    <div class="bars">
+    <div
+      class="bars"
+      on.pointerdown={
+        if event.button != 0 { return }
+        @is_dragging = true
+        Window.focus("day")
+
+        // A finger may only be starting to scroll the page.
+        if not event.touch { seek(event) }
+      }
+      on.pointermove={if @is_dragging { seek(event) }}
+      on.pointerup={
+        if @is_dragging and event.touch { seek(event) }
+        @is_dragging = false
+      }
+      on.pointercancel={@is_dragging = false}
+      on.mousedown={event.prevent_default()}
+    >
       <div class="seasons">
         for i, span in season_spans(plan.voyage) key i {
-          <span class={span.state.name} style.flex-grow={span.to - span.from}>
-            {span.state.title}
-          </span>
+          <span class={span.state.name} style.flex-grow={ticks(span)}>{span.state.title}</span>
         }
       </div>
       for at in 0..plan.rig.parts.size { <PartBar at={at}/> }
-      <div class="cursor" style.left="{100.0 * playback.time / F64(@last_day)}%"></div>
+      if not plan.scale.is_even() {
+        <div
+          class="kink"
+          role="img"
+          aria-label="The days after day {plan.scale.last_change} are squeezed"
+          style.left="{percent_at(F64(plan.scale.last_change))}%"
+        ></div>
+      }
+      <div class="cursor" style.left="{percent_at(playback.time)}%"></div>
       <input
         type="range"
+        id="day"
         aria-label="Day of the voyage"
         aria-valuetext="Day {playback.day}, {date_name(playback.date)}"
         min="0"
-        max={@last_day}
+        max={plan.scale.last_day}
         value={playback.day}
         on.input={playback.go_to(value)}
       />
     </div>
   </div>
 }
+
+fn ticks<T>(span: Span<T>) -> Int {
+  plan.scale.ticks_to(span.to) - plan.scale.ticks_to(span.from)
+}
+
+fn percent_at(time: F64) -> F64 { 100.0 * plan.scale.share_at(time) }
+
+fn seek(event: PointerEvent) { playback.go_to(plan.scale.day_at(event.x / event.width)) }
 
 view PartBar(at: Int) {
   part = plan.rig.parts.get(at) else return
@@ -41,7 +73,7 @@ view PartBar(at: Int) {
     for i, span in part_spans(plan.voyage, at) key i {
       <span
         class={span.state.name}
-        style.flex-grow={span.to - span.from}
+        style.flex-grow={ticks(span)}
         role="img"
         aria-label="{plan.rig.name_of(at)}: {span.state.title}, days {span.from} to {span.to}"
       ></span>

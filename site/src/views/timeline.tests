@@ -1,10 +1,15 @@
-import test_tabs { BrowserTab, css, role }
+import test_tabs { BrowserTab, css, open_blank_tab, role }
 import ../browsing { open_page, open_voyage }
-import ../rules/model { circling_rig }
+import ../rules/model { circling_rig, pumice_rig }
 import ../rules/rig { Rig }
 import ../rules/voyage { Start, Voyage }
 
 with test_tabs
+
+// On the first visit's timeline, each of the first 34 days is four times as wide as a later one.
+fn first_share(day: Int) -> F64 {
+  F64(if day <= 34 { 4 * day } else { 136 + day - 34 }) / 406.0
+}
 
 test "each bar is as long as the days that it stands for" {
   tab = open_page()
@@ -17,8 +22,8 @@ test "each bar is as long as the days that it stands for" {
     ("Anchor B: open", 34, 304),
   ] {
     bar = tab.bounding_box(role(:img, "{name}, days {from} to {to}"))
-    expect (bar.x - whole.x).is_near(whole.width * F64(from) / 304.0, 1.0)
-    expect bar.width.is_near(whole.width * F64(to - from) / 304.0, 1.0)
+    expect (bar.x - whole.x).is_near(whole.width * first_share(from), 1.0)
+    expect bar.width.is_near(whole.width * (first_share(to) - first_share(from)), 1.0)
   }
 
   expect tab.texts(css(".seasons span")) == ["Spring", "Summer", "Autumn", "Winter"]
@@ -43,13 +48,15 @@ test "an open part's tie is shown as dry for as long as it's covered" {
 
 test "a click on the timeline puts the cursor there, on the day that lies under it" {
   tab = open_page()
-  slider = tab.bounding_box("Day of the voyage")
   bars = tab.bounding_box(css(".bars"))
-  tab.point_at("Day of the voyage", bars.x - slider.x + 0.75 * bars.width, 40.0)
+  tab.point_at(css(".bars"), first_share(228) * bars.width, 40.0)
   tab.pointer_down()
   tab.pointer_up()
   expect tab.texts(css(".today b")) == ["Day 228"]
-  expect (tab.bounding_box(css(".cursor")).x + 1.0 - bars.x).is_near(0.75 * bars.width, 1.0)
+  expect (tab.bounding_box(css(".cursor")).x + 1.0 - bars.x).is_near(
+    first_share(228) * bars.width,
+    1.0,
+  )
 }
 
 fn open_on_laptop(rig: Rig) -> BrowserTab {
@@ -62,6 +69,66 @@ test "a fortnight of transformations gets 28% of a three years' timeline" {
   tab = open_on_laptop(circling_rig)
   fortnight = tab.bounding_box(role(:img, "Weight F: folded, tie dissolving, days 0 to 14"))
   expect fortnight.width >= 0.28 * tab.bounding_box(css(".bars")).width
+}
+
+fn today(tab: BrowserTab) -> Text { tab.texts(css(".today b"))[0] }
+
+fn middle(tab: BrowserTab, target: Str) -> F64 {
+  box = tab.bounding_box(target)
+  box.x + box.width / 2.0
+}
+
+test "the change of scale is shown where it comes, and an even scale has none" {
+  tab = open_on_laptop(circling_rig)
+  last_change = tab.bounding_box(role(:img, "Weight F: open, days 14 to 1080")).x
+  expect middle(tab, role(:img, "The days after day 14 are squeezed")).is_near(last_change, 1.0)
+  expect tab.count(css(".kink")) == 1
+  tab.close()
+
+  even = open_on_laptop(pumice_rig)
+  weight = even.bounding_box(role(:img, "Weight C: open, days 113 to 143"))
+  expect weight.width.is_near(even.bounding_box(css(".bars")).width * 30.0 / 143.0, 1.0)
+  expect even.count(css(".kink")) == 0
+}
+
+test "the cursor is dragged along the bars' own scale, and then an arrow key moves it a day" {
+  set_time_limit(2m)
+  tab = open_on_laptop(circling_rig)
+  bars = tab.bounding_box(css(".bars"))
+  opening = tab.bounding_box(role(:img, "Sail D: open, days 7 to 10")).x
+  tab.point_at(css(".bars"), -5.0, 10.0)
+  tab.pointer_down()
+  for (x, day) in [(bars.width + 15.0, 1080), (-30.0, 0), (opening - bars.x, 7)] {
+    tab.point_at(css(".bars"), x, 10.0)
+    expect today(tab) == "Day {day}"
+  }
+
+  tab.pointer_up()
+  tab.point_at(css(".bars"), 300.0, 10.0)
+  expect today(tab) == "Day 7" and middle(tab, css(".cursor")).is_near(opening, 1.0)
+  tab.press("right")
+  expect today(tab) == "Day 8"
+  tab.type("Day of the voyage", "500")
+  tab.press("left")
+  expect today(tab) == "Day 499"
+}
+
+test "a finger can tap or drag it too, but one that scrolls the page leaves the day alone" {
+  tab = open_blank_tab()
+  tab.add_touch_screen()
+  tab.set_reduced_motion(true)
+  tab.set_frame_rate(4)
+  tab.visit("/")
+  width = tab.bounding_box(css(".bars")).width
+  tab.finger_down(css(".bars"), first_share(200) * width, 40.0)
+  tab.cancel_touch()
+  expect today(tab) == "Day 0"
+  tab.finger_down(css(".bars"), first_share(10) * width, 40.0)
+  tab.finger_up()
+  expect today(tab) == "Day 10"
+  tab.finger_down(css(".bars"), first_share(10) * width, 40.0)
+  tab.finger_move(css(".bars"), first_share(30) * width, 40.0)
+  expect today(tab) == "Day 30"
 }
 
 test "no season's name is cut short by its neighbor" {
