@@ -1,6 +1,7 @@
 import test_tabs { BrowserTab, css, open_blank_tab, role }
 import ../browsing { open_page, open_voyage }
-import ../rules/model { circling_rig, pumice_rig }
+import ../rules/calendar { Season }
+import ../rules/model { busiest_rig, circling_rig, pumice_rig, slowest_rig }
 import ../rules/rig { Rig }
 import ../rules/voyage { Start, Voyage }
 
@@ -139,4 +140,24 @@ test "with six parts on a laptop, the timeline's panel ends level with the workb
   tab = open_on_laptop(circling_rig)
   (panel, cabin) = (tab.bounding_box(css(".chart-table")), tab.bounding_box(css(".cabin")))
   expect (panel.y + panel.height).is_near(cabin.y + cabin.height, 0.5)
+}
+
+test "in any window, each season's name is whole, shortened or left out, and the panel fits" {
+  set_time_limit(3m)
+  tab = open_on_laptop(each(circling_rig, pumice_rig, slowest_rig, busiest_rig, Rig {}))
+  for (width, height) in [
+    (320, 640), (390, 800), (700, 900), (1366, 768), (1440, 900), (1920, 1080),
+  ] {
+    tab.resize(width, height)
+    for at, shown in tab.texts(css(".seasons > span")) {
+      title = Season.all[at % 4].title
+      expect shown == title or shown == title.first_bytes(3) or shown == ""
+      expect not tab.overflows_horizontally(css(".seasons > :nth-child({at + 1})"))
+    }
+
+    if width >= 1366 {
+      (panel, cabin) = (tab.bounding_box(css(".chart-table")), tab.bounding_box(css(".cabin")))
+      expect (panel.y + panel.height).is_near(cabin.y + cabin.height, 0.5)
+    }
+  }
 }
