@@ -24,7 +24,7 @@ html, body { background: var(--night) }
 canvas { display: block; width: 100% }
 
 /* The desk is only as wide as lets the chart and its instruments fit the window's height. */
-.desk { max-width: max(1130px, (100dvh - 68px) / 0.847 + 422px); margin: 0 auto; padding: 0 14px 14px; color: var(--ink); background: none }
+.desk { max-width: max(1130px, (100dvh - 69px) / 0.8467 + 422px); margin: 0 auto; padding: 0 14px 14px; color: var(--ink); background: none }
 .masthead { display: flex; align-items: center; gap: 8px 14px; min-height: 54px; color: var(--paper) }
 .masthead hgroup { display: block; padding-left: 48px; background: url(/duck.svg) left center / 40px no-repeat }
 .masthead h1 { margin: 0; font-size: 22px; line-height: 1.1; color: inherit; white-space: nowrap }

@@ -1,5 +1,5 @@
 .instruments { display: flex; border-top: 1px solid var(--rule) }
-.logline { flex: 1; min-width: 0; display: flex; flex-direction: column; gap: 7px; padding: 9px 16px 7px 12px }
+.logline { flex: 1; min-width: 0; display: flex; flex-direction: column; gap: 3px; padding: 6px 16px 5px 12px }
 header { display: flex; flex-wrap: wrap; align-items: center; gap: 6px 8px }
 .today { flex: 1; margin: 0; font-size: 12.5px; line-height: 1.15; color: var(--faint-ink); white-space: nowrap; font-variant-numeric: tabular-nums }
 .today b { display: block; font: 700 20px/1.1 var(--font-heading); color: var(--ink) }

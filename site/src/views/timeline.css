@@ -1,6 +1,6 @@
 .timeline { display: grid; grid-template-columns: 56px 1fr; flex: 1; min-height: 72px }
-.names, .bars { display: flex; flex-direction: column; gap: 2px }
-.names { padding-top: 24px; font-size: 11.5px; line-height: 1 }
+.names, .bars { display: flex; flex-direction: column; gap: 1px }
+.names { padding-top: 20px; font-size: 11.5px; line-height: 1 }
 .names span { display: flex; align-items: center }
 .names span, .bar { flex: 1; min-height: 12px; max-height: 22px }
 .bars { position: relative; min-width: 0; border-radius: 4px; background: #22384a0b }
@@ -8,7 +8,12 @@
 
 .seasons, .bar { display: flex }
 .seasons span, .bar span { flex-basis: 0; min-width: 0; overflow: hidden }
-.seasons { height: 20px; margin-bottom: 2px; border-radius: 4px; overflow: hidden; font-size: 11.5px; line-height: 20px; text-align: center }
+.seasons { height: 18px; margin-bottom: 1px; border-radius: 4px; overflow: hidden; font-size: 11.5px; line-height: 18px; text-align: center }
+.seasons span { container-type: inline-size }
+.seasons b { font-weight: inherit }
+@container (width < 4.3em) { :is(.summer, .autumn) .ending { display: none } }
+@container (width < 3.4em) { .ending { display: none } }
+@container (width < 2.3em) { .seasons b { display: none } }
 .spring { background: #cfe5b4 }
 .summer { background: #fbe391 }
 .autumn { background: #f2c49b }
@@ -23,9 +28,9 @@
 .dry { background: linear-gradient(var(--cloth), var(--cloth)) center / 100% 2px no-repeat; opacity: 0.6 }
 
 .cursor { position: absolute; inset-block: 0; width: 2px; margin-left: -1px; background: var(--ink) }
-.cursor::before { content: ""; position: absolute; top: 1px; left: -8px; width: 18px; height: 18px; box-sizing: border-box; border: 2px solid var(--ink); border-radius: 50%; background: var(--duck) }
+.cursor::before { content: ""; position: absolute; top: 0; left: -8px; width: 18px; height: 18px; box-sizing: border-box; border: 2px solid var(--ink); border-radius: 50%; background: var(--duck) }
 
-.kink { position: absolute; top: 22px; bottom: 0; width: 6px; margin-left: -3px; box-sizing: border-box; border-inline: 1.5px dashed var(--ink); background: var(--paper) }
+.kink { position: absolute; top: 19px; bottom: 0; width: 6px; margin-left: -3px; box-sizing: border-box; border-inline: 1.5px dashed var(--ink); background: var(--paper) }
 
 /* The bars take the pointer, as far as half a knob past each end. A slider's own scale is always even,
    so the unseen one is only for keys and screen readers. */
@@ -33,5 +38,5 @@
 .bars::before { content: ""; position: absolute; inset: 0 -9px }
 input { position: absolute; inset: 0; width: 100%; max-width: none; height: 100%; margin: 0; opacity: 0; pointer-events: none }
 
-.key { display: flex; flex-wrap: wrap; align-items: center; gap: 0 5px; justify-content: end; margin: 0; font-size: 11.5px; color: var(--faint-ink) }
+.key { display: flex; flex-wrap: wrap; align-items: center; gap: 0 5px; justify-content: end; margin: 0; font-size: 11.5px; line-height: 12px; color: var(--faint-ink) }
 .key span { width: 18px; height: 9px; margin-left: 10px }

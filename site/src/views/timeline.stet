@@ -31,7 +31,9 @@ pub view Timeline() {
     >
       <div class="seasons">
         for i, span in season_spans(plan.voyage) key i {
-          <span class={span.state.name} style.flex-grow={ticks(span)}>{span.state.title}</span>
+          <span class={span.state.name} style.flex-grow={ticks(span)}>
+            <b>{span.state.title[..3]}<b class="ending">{span.state.title[3..]}</b></b>
+          </span>
         }
       </div>
       for at in 0..plan.rig.parts.size { <PartBar at={at}/> }
