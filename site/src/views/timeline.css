@@ -1,10 +1,10 @@
-.timeline { display: grid; grid-template-columns: 56px 1fr; flex: 1; min-height: 72px }
+.timeline { display: grid; grid-template-columns: 56px 1fr; grid-template-rows: 1fr auto; flex: 1; min-height: 85px }
 .names, .bars { display: flex; flex-direction: column; gap: 1px }
 .names { padding-top: 20px; font-size: 11.5px; line-height: 1 }
 .names span { display: flex; align-items: center }
 .names span, .bar { flex: 1; min-height: 12px; max-height: 22px }
 .bars { position: relative; min-width: 0; border-radius: 4px; background: #22384a0b }
-.bars:has(:focus-visible) { outline: 2px solid var(--ring); outline-offset: 3px }
+.bars:has(:focus-visible) .cursor::before { outline: 2px solid var(--ring); outline-offset: 1px }
 
 .seasons, .bar { display: flex }
 .seasons span, .bar span { flex-basis: 0; min-width: 0; overflow: hidden }
@@ -30,13 +30,18 @@
 .cursor { position: absolute; inset-block: 0; width: 2px; margin-left: -1px; background: var(--ink) }
 .cursor::before { content: ""; position: absolute; top: 0; left: -8px; width: 18px; height: 18px; box-sizing: border-box; border: 2px solid var(--ink); border-radius: 50%; background: var(--duck) }
 
-.kink { position: absolute; top: 19px; bottom: 0; width: 6px; margin-left: -3px; box-sizing: border-box; border-inline: 1.5px dashed var(--ink); background: var(--paper) }
+.kink { position: absolute; top: 19px; bottom: 0; margin-left: -1px; border-left: 2px dashed var(--red-ink) }
 
 /* The bars take the pointer, as far as half a knob past each end. A slider's own scale is always even,
    so the unseen one is only for keys and screen readers. */
 .bars { cursor: ew-resize; touch-action: pan-y; user-select: none }
 .bars::before { content: ""; position: absolute; inset: 0 -9px }
 input { position: absolute; inset: 0; width: 100%; max-width: none; height: 100%; margin: 0; opacity: 0; pointer-events: none }
+
+.ruler { grid-column: 2; display: flex; padding-top: 1px; font-size: 11px; line-height: 12px; font-variant-numeric: tabular-nums }
+.ruler b { font-weight: 600 }
+.ruler b:first-child { box-sizing: border-box; padding-right: 5px }
+.ruler i { flex: 1; width: 0; min-width: 5px; overflow: hidden; white-space: nowrap; text-align: center; color: var(--red-ink) }
 
 .key { display: flex; flex-wrap: wrap; align-items: center; gap: 0 5px; justify-content: end; margin: 0; font-size: 11.5px; line-height: 12px; color: var(--faint-ink) }
 .key span { width: 18px; height: 9px; margin-left: 10px }

@@ -57,6 +57,22 @@ pub view Timeline() {
         on.input={playback.go_to(value)}
       />
     </div>
+    <Ruler/>
+  </div>
+}
+
+// The middle number stands under its day, unless one of the others pushes it aside.
+view Ruler() {
+  live change = plan.scale.last_change
+  live half_its_digits = F64("{@change}".size) / 2.0
+
+  <div class="ruler">
+    <b style.flex-basis="calc({percent_at(F64(@change))}% - {@half_its_digits}ch)">"0"</b>
+    if @change > 0 { <b>"{@change}"</b> }
+    <i>
+      if not plan.scale.is_even() { "days squeezed" }
+    </i>
+    <b>"{plan.scale.last_day}"</b>
   </div>
 }
 

@@ -2,7 +2,7 @@ import test_tabs { BrowserTab, css, open_blank_tab, role }
 import ../browsing { open_page, open_voyage }
 import ../rules/calendar { Season }
 import ../rules/model { busiest_rig, circling_rig, pumice_rig, slowest_rig }
-import ../rules/rig { Rig }
+import ../rules/rig { Part, Rig }
 import ../rules/voyage { Start, Voyage }
 
 with test_tabs
@@ -90,6 +90,36 @@ test "the change of scale is shown where it comes, and an even scale has none" {
   weight = even.bounding_box(role(:img, "Weight C: open, days 113 to 143"))
   expect weight.width.is_near(even.bounding_box(css(".bars")).width * 30.0 / 143.0, 1.0)
   expect even.count(css(".kink")) == 0
+}
+
+test "day 0, the last transformation and the last day are numbered, each under its place" {
+  (rig, numbers) = each((pumice_rig, "0 113 143"), (circling_rig, "0 14 1080"))
+  tab = open_on_laptop(rig)
+  expect tab.texts(css(".ruler b")).join(" ") == numbers
+  [first, change, last] = tab.bounding_boxes(css(".ruler b")) else panic("there aren't three")
+  (bars, bar) = (
+    tab.bounding_box(css(".bars")),
+    tab.bounding_box(css(".bar:nth-child({rig.parts.size + 1}) .open")),
+  )
+  expect first.x.is_near(bars.x, 1.0) and (last.x + last.width).is_near(bars.x + bars.width, 1.0)
+  expect (change.x + change.width / 2.0).is_near(bar.x, 1.0)
+}
+
+test "the numbers don't overlap, however early or late the last transformation comes" {
+  set_time_limit(2m)
+  early = Rig { parts: [Part { kind: :anchor }, Part { kind: :weight, fold: 1 }] }
+  late = pumice_rig.with_replaced(2, Part { kind: :weight, fold: 8, hold: 48, cover: 1 })
+  (rig, numbers) = each((early, "0 1 1080"), (late, "0 149 150"), (Rig {}, "0 152"))
+  tab = open_on_laptop(rig)
+  for width in [1366, 320] {
+    tab.resize(width, 768)
+    expect tab.texts(css(".ruler b")).join(" ") == numbers
+    (bars, boxes) = (tab.bounding_box(css(".bars")), tab.bounding_boxes(css(".ruler b")))
+    for at, box in boxes {
+      expect box.x + box.width < (boxes.get(at + 1)?.x else bars.x + bars.width) + 0.1
+      expect not tab.overflows_horizontally(css(".ruler b:nth-of-type({at + 1})"))
+    }
+  }
 }
 
 test "the cursor is dragged along the bars' own scale, and then an arrow key moves it a day" {
