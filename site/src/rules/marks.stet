@@ -8,8 +8,8 @@ import ./names { names }
 import ./patch { Patch }
 import ./voyage { Voyage }
 
-// In leagues. It leaves room for thirteen tags round one spot, even by the edge of the chart.
-const farthest_tag = 400
+// In leagues. A tag that would be farther from its knot than this looks for a spot on the grid.
+const farthest_tag = 162
 
 // Spots for a tag all over the chart, so far apart that one tag can spoil only four.
 const grid: List<Point> =
@@ -143,9 +143,8 @@ fn free_spot(voyage: Voyage, day: Int, knots: [Patch], earlier: [Mark]) -> Point
     }
   }
 
-  grid
-      .sorted_by(spot => distance(at, spot))
-      .first_where(spot => is_free(spot, voyage, knots, earlier))
+  nearest_first = grid.sorted_by(spot => distance(at, spot))
+  nearest_first.first_where(spot => is_free(spot, voyage, knots, earlier))
     else panic("the grid has more spots than a voyage can take up")
 }
 
