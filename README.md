@@ -59,6 +59,17 @@ Decided here, where the brief is silent:
   only shows an earlier day.
 - An errand has one rig, which is the same in every tab, though a duck at sea keeps the one that it was
   launched with. Undo only takes back this tab's steps, and none from before another tab's change.
+- The chart has a knot for each transformation, a cross for a landing, and a red question mark for a duck
+  that's given up. Their tags stay on the chart, and touch no place's name, no other tag or mark, and
+  not the duck at its start or its end. A tag's line crosses a name only if no place nearby avoids that.
+- On the timeline, the days up to the last transformation take at least a third of the width, or 2% each
+  if that's less. If an even scale doesn't give them that, each is a whole number of times as wide as a
+  later day, and a dashed red line shows where the scale changes. A season's name that doesn't fit is
+  cut to three letters, or left out.
+- Anything but a whole number from 1 to 60 that's typed for a tie, even a blank, is refused with a notice.
+- If the saved logbook can't be read, a new one is started, and a notice says so until it's dismissed.
+  The old text stays where it is until the next save, which moves it to the key "logbook.unread". So a
+  reload before any change gives the notice again.
 
 ## What's proved, and what's only tested
 
@@ -77,16 +88,23 @@ These are proved for every rig, buoy and season, of calls that return. Each says
   names the voyage's beach if there is one, and it's in order of days. Measuring a distance is only
   tested.
 - **The chart** has a mark at the duck's position for each transformation and for the end, and no
-  other. Given the marks and the time, its painter asks for each due mark's knot or cross and for a
-  tag with that mark's day, and for no other day's tag. After the marks it makes none of the
-  strokes that the duck and the course are drawn with, so those can't cover them. That it's given the
-  right marks, what the pixels then show, and that no mark hides a tag are only tested.
+  other. The last is a cross just when the duck has landed. Given the marks and the time, its painter
+  asks for each due mark's own sign and for a tag with that mark's day, and for no other cross and no
+  other day's tag. After the marks it makes none of the strokes that the duck and the course are drawn
+  with, so those can't cover them. That it's given the right marks, and what the pixels then show, are
+  only tested.
+- **Tags.** No tag's rectangle touches a name's, the resting duck's or another tag's. That's because each
+  place is checked before it's used, on every call. That there always is such a place, the check that
+  two rectangles touch, that things are painted inside their rectangles, and that tags stay on the
+  chart and off the marks are only tested.
 - **A postcard** has its entry's day. A transformation's card says of each part that changed whether
   it opened or dropped, and a landing's names the beach. The parts' names, the rest of the words, that
   a card says nothing false, and that every card reaches the rack are only tested.
 - **The side view** is given its day's gear and season, a beach only at the end, and no more parts of a
   kind adrift than have dropped. **The timeline's bars** cover the whole voyage, and give each day's
   season, stages and dry ties. Drawing either is only tested.
+- **The timeline's scale** finds the last transformation, gives the days up to it their share, and is even
+  just when an even one would do. That the bars, the cursor and dragging follow it is only tested.
 - **Editing a rig.** Adding or changing a part leaves the others alone. Removing one leaves their ties
   and covers as they were, apart from baring those it covered.
 - **Errands and the album.** A goal is met just when the duck lands on its beach and has passed all its
@@ -94,15 +112,18 @@ These are proved for every rig, buoy and season, of calls that return. Each says
   goal was met, makes it the album's voyage for its beach, and changes nothing else. That the page
   logs the right arrival, at the right time, is only tested.
 - **Saved rigs.** Changing one errand's rig leaves the others' alone, and putting a whole plan on a
-  desk loses none that the logbook had there or had set aside. That links, the album and the answers all
-  go that way, that the album lists what's set aside, and that two tabs share a rig are only tested.
+  desk loses none that the logbook had there or had set aside. Discarding takes just that rig off the
+  list and changes nothing else, and the page never does it without a yes. That links, the album and the
+  answers all set rigs aside, that the album lists them, that the rig discarded is the one that was
+  asked about, and that two tabs agree are only tested. A browser has no lock on its storage, so of two
+  tabs' saves within a few milliseconds, one may be lost.
 
 The limits of six parts and of 1 to 60 days, and that a cover is another of the parts, are checked at
 run time when a link or the logbook is read. A tie's days are also checked as they're typed.
 
 Everything else is only tested: that a duck never crosses land, that the rig can't be changed at sea,
-that every errand can be done and every beach reached, saving, links, Undo, and all that's drawn.
-Voyages, schedules and postcards are compared with a plain model of the rules, in
+that every errand can be done and every beach reached, saving, links, Undo, the notices, and all
+that's drawn. Voyages, schedules and postcards are compared with a plain model of the rules, in
 site/src/rules/model.tests. Two tabs' steps are compared with one shared desk, in
 site/src/state/plan.tests. The page tests run in Chromium, and read back the figures and chosen pixels
 of the canvases. They can't read a tag's digits, so they only compare the widths of two tags.
@@ -114,5 +135,6 @@ moment being shown, paint/ draws on canvases, and views/ has the markup.
 
 It uses Stet's look, icons, dialog, toasts, tooltips, shortcuts, extra/zoomable and extra/undo. It
 leaves extra/sortable, since the order of the parts makes no difference, and tabs, since the errands
-are a row of buttons that change the whole page and not one panel. The timeline is a picture over a
-slider, and not a table.
+are a row of buttons that change the whole page and not one panel. The timeline is a picture, and
+not a table. It takes the pointer itself, since a slider's scale is always even, and keeps a slider
+for keys.
