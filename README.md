@@ -15,7 +15,8 @@ It's written in Stet, whose pages are experimental. It has been tried only in Ch
 
 - **Rig the duck.** A sail catches the wind, an anchor grips the surface, and a weight sinks an anchor
   to the deep. A part can be *folded* by a tie and *held* by a tie, and another part can *cover* them.
-  The dotted course on the chart follows every change.
+  A shower cap only covers ties. The dotted course on the chart follows every change.
+- **Click the course, and give an order** for that day. The page works out the ties and covers.
 - **Drag along the timeline** to see the duck, the season and the currents on any day.
 - **Launch.** A postcard comes for the launch, each transformation, each sight and the landing.
 - There are seven errands, an open sea, and an album with room for fourteen beaches. They're saved in
@@ -42,6 +43,21 @@ Settled by the owner:
   from the launch.
 - A sight goes by the duck's position on each whole day, so clipping its ring between two days doesn't
   count.
+- A click or tap within 12 pixels of the drawn course picks the day whose position is nearest, the earlier
+  if equal. A knot or its tag picks its own day. On a knot's day, its knot, line and tag stand out, and
+  the page says which parts open or drop.
+- Before the launch, on any day but the first and last, an order can open a new sail, anchor or weight,
+  drop one that's open that day and the day before, or move an opening or a dropping that's on that day.
+  Each button says first where and when the duck would land, and whether that does the errand.
+- The ordered change comes on exactly its day. Every other opening and dropping of a sail, anchor or
+  weight keeps its day, even after the landing, and those parts keep their order. Up to the first day
+  that an order affects, the course is exactly as it was. Undo takes a whole order back.
+- A shower cap takes one of the six places, is never folded, and never alters the drift. Its drop is a
+  transformation. After an order the rig has as few caps as will do, and short of that, each part keeps
+  its cover, or its lack of one, where it can.
+- An order is refused for just four reasons: a part would drop on or before the day it opens, a part that
+  opens at sea would drop over 60 days later, it would wet another part's tie that now stays dry for
+  good, or the rig would need more than six parts. It then says why, and changes nothing.
 
 Decided here, where the brief is silent:
 
@@ -60,8 +76,16 @@ Decided here, where the brief is silent:
 - An errand has one rig, which is the same in every tab, though a duck at sea keeps the one that it was
   launched with. Undo only takes back this tab's steps, and none from before another tab's change.
 - The chart has a knot for each transformation, a cross for a landing, and a red question mark for a duck
-  that's given up. Their tags stay on the chart, and touch no place's name, no other tag or mark, and
-  not the duck at its start or its end. A tag's line crosses a name only if no place nearby avoids that.
+  that's given up. Their tags stay on the chart, and touch no place's name, no island, no other tag or
+  mark, and not the duck at its start or its end. A tag's line crosses a name only if no place nearby
+  avoids that.
+- At sea, a click only picks a day that the duck has reached. The tag at the end picks the last day.
+- If an order has several faults, it's refused for the first in the list above.
+- A day earlier than an opening on day 1 is the launch, so that order takes the part's fold off.
+- An order leaves a sail's, anchor's or weight's dry ties on it, and dry. If a cap kept them dry, and a
+  part that stays on can do that instead, the cap goes. A cap's own dry tie never stops an order.
+- Where not all can keep their covers, sails, anchors and weights come before caps. No order makes parts
+  cover each other in a loop. New parts go last, and a cap that stays keeps its day as nearly as it can.
 - On the timeline, the days up to the last transformation take at least a third of the width, or 2% each
   if that's less. If an even scale doesn't give them that, each is a whole number of times as wide as a
   later day, and a dashed red line shows where the scale changes. A season's name that doesn't fit is
