@@ -9,6 +9,7 @@ import ./strokes { Pen, circle, fill, ink, layer_color, line, placed, red_ink, s
 const yellow = "#ffd23e"
 const iron = "#4b5563"
 const canvas_white = "#fffaf0"
+const cap_pink = "#e86fa6"
 
 // How far below the waterline an anchor streams, without a weight and with one.
 const shallow = 40.0
@@ -50,6 +51,10 @@ pub fn paint_rigged_duck(pen: Pen, parts: [Part], stages: [Stage], line_scale: F
     line_scale,
   )
   paint_body(pen)
+  for i in 0..open.count(kind => kind == :cap) {
+    placed(pen, point(15.0 - F64(i), -44.0 - 4.0 * F64(i)), () => paint_part(pen, :cap), angle: -0.2)
+  }
+
   for i, kind in folded {
     at = point(-25.0 + 12.0 * F64(i % 3), -20.0 - 9.0 * F64(i / 3))
     placed(pen, at, () => paint_bundle(pen, kind), angle: -0.25)
@@ -112,6 +117,11 @@ pub fn paint_part(pen: Pen, kind: Kind, is_sunk: Bool = false) {
       shape(pen, "M-3 4A3.4 3.4 0 1 1 3 4", edge: ink, width: 1.5)
       shape(pen, "M-5 4H5L9 17H-9Z", fill: iron, edge: ink, width: 1.4)
     }
+    :cap => {
+      shape(pen, "M-16-2C-22-20 22-20 16-2Z", fill: cap_pink, edge: ink, width: 1.4)
+      shape(pen, "M-9-8H-8.9M0-12H.1M9-8H9.1", edge: "white", width: 2.8)
+      shape(pen, "M-16-3H16Q20 4 11 1Q7 5 4 1Q0 5-4 1Q-7 5-11 1Q-20 4-16-3Z", fill: canvas_white, edge: ink)
+    }
   }
 }
 
@@ -120,6 +130,7 @@ fn paint_bundle(pen: Pen, kind: Kind) {
     :sail => "#f7cfa8"
     :anchor => "#a5dbdc"
     :weight => "#8b95a3"
+    :cap => panic("a cap is never folded")
   }
 
   shape(pen, "M-6-5H6A5 5 0 0 1 6 5H-6A5 5 0 0 1-6-5Z", fill: cloth, edge: ink, width: 1.3)
@@ -132,6 +143,7 @@ pub fn paint_emblem(pen: Pen, kind: Kind) {
     :sail => (point(26.0, 41.0), 0.47)
     :anchor => (point(39.0, 20.0), 0.9)
     :weight => (point(20.0, 8.0), 1.6)
+    :cap => (point(20.0, 26.0), 1.05)
   }
 
   placed(pen, at, () => paint_part(pen, kind), scale: scale)

@@ -70,12 +70,13 @@ fn paint_fish(pen: Pen, seconds: F64) {
   }
 }
 
-// A sail blows away, and the other gear sinks.
+// A sail blows away, a cap floats, and the other gear sinks.
 fn paint_castoff(pen: Pen, castoff: Castoff, offset: F64) {
   (from, to) = match castoff.kind {
     :sail => (point(190.0, 72.0), point(290.0, 30.0))
     :anchor => (point(56.0, 128.0), point(20.0, 190.0))
     :weight => (point(142.0, 150.0), point(150.0, 210.0))
+    :cap => (point(62.0, 78.0), point(6.0, 86.0))
   }
 
   pen.global_alpha = 1.0 - castoff.progress

@@ -20,6 +20,7 @@ pub fn deployed(parts: [Part], stages: [Stage]) -> Deployed {
       :sail => gear.sails += 1
       :anchor => gear.anchors += 1
       :weight => gear.weights += 1
+      :cap => {}
     }
   }
 

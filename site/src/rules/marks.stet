@@ -107,8 +107,9 @@ fn line_patch(from: Point, to: Point) -> Patch {
 }
 
 // The duck as the chart paints it, whichever way it faces. Parts of one kind fan out sideways.
+// There's room above it for a stack of caps.
 pub fn duck_patch(keel: Point, gear: Deployed) -> Patch {
-  above = if gear.sails > 0 { 53.0 } else { 30.0 }
+  above = if gear.sails > 0 { 53.0 } else { 44.0 }
   below = if gear.anchors > 0 and gear.weights > 0 { 52.0 } else { 24.0 }
   Patch {
     middle: keel + point(0.0, (below - above) / 2.0),

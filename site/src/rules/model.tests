@@ -16,7 +16,7 @@ pub fn rig_of(fittings: Fittings) -> Rig {
     parts: List.filled_by(6, at => {
       Fitting { kind, fold, hold, cover } = fittings[at]
       other = Int(cover) % 12
-      Part { kind, fold, hold, cover: if other < 6 and other != at { other } else { none } }
+      Part { kind, fold: if kind == :cap { none } else { fold }, hold, cover: if other < 6 and other != at { other } else { none } }
     }),
   }
 }
@@ -91,6 +91,7 @@ pub fn weights_on(rig: Rig, day: Int) -> (Int, Int, Int) {
       :sail => wind += 20
       :anchor => anchors += 1
       :weight => weights += 1
+      :cap => {}
     }
   }
 

@@ -44,12 +44,14 @@ spec fn tells_every_change(message: Str, voyage: Voyage, day: Int) -> Bool {
 
 spec fn stated_fate(voyage: Voyage, at: Int, stage: Stage) -> Text {
   name = voyage.rig.name_of(at)
-  kind = voyage.rig.parts[at].kind
-  if stage == :dropped {
-    "{name} slipped its tie and {match kind { :sail => "blew away"; :anchor => "drifted off"; :weight => "sank" }}."
-  } else {
-    "{name} has {match kind { :sail => "shaken itself open"; :anchor => "billowed out below me"; :weight => "run out on its line" }}."
+  (opening, dropping) = match voyage.rig.parts[at].kind {
+    :sail => ("shaken itself open", "blew away")
+    :anchor => ("billowed out below me", "drifted off")
+    :weight => ("run out on its line", "sank")
+    :cap => return "{name} slipped its tie and floated away."
   }
+
+  if stage == :dropped { "{name} slipped its tie and {dropping}." } else { "{name} has {opening}." }
 }
 
 fn tally(voyage: Voyage) -> Text {
@@ -114,6 +116,7 @@ fn fate(voyage: Voyage, change: Change) -> Text {
     (:anchor, false) => "{name} slipped its tie and drifted off."
     (:weight, true) => "{name} has run out on its line."
     (:weight, false) => "{name} slipped its tie and sank."
+    (:cap, _) => "{name} slipped its tie and floated away."
   }
 }
 

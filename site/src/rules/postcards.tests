@@ -144,3 +144,12 @@ test "a current that has 40% of the duck isn't said to have most of it" {
   expect cards(parts)[0].message
     .starts_with("Splash! The surface current has the biggest share of me,")
 }
+
+test "a cap's drop has a card, which says what it bared" {
+  sent = cards([Part { kind: :cap, hold: 30 }, Part { kind: :sail, fold: 4, cover: 0 }])
+  card = sent.first_where(it => it.day == 30) else panic("there's no card")
+  expect card.title == "Cap away!"
+  expect card.message.starts_with(
+    "Cap A slipped its tie and floated away. That bares the 4-day tie on Sail B. The surface current still has"
+  )
+}

@@ -26,6 +26,8 @@ pub table Kind | title: Str {
   sail         | "Sail"
   anchor       | "Anchor"
   weight       | "Weight"
+  // A shower cap only covers other parts' ties.
+  cap          | "Cap"
 }
 
 Kind is Json
@@ -46,12 +48,15 @@ Part is Json
 pub data Rig { parts: List<Part> = [] } where is_sound(parts)
 Rig is Json
 
-// The parts fit on the duck, and each cover is another of them.
+// The parts fit on the duck, each cover is another of them, and no cap is folded.
 pub fn is_sound(parts: [Part]) -> Bool {
   parts.size <= most_parts and every at, part in parts {
-    part.cover is not some(cover) or (0 <= cover < parts.size and cover != at)
+    (part.cover is not some(cover) or (0 <= cover < parts.size and cover != at))
+      and not part.is_folded_cap()
   }
 }
+
+fn Part.is_folded_cap(self) -> Bool { @kind == :cap and @fold is not none }
 
 // A name such as "Sail B", which tells a part from others of its kind.
 pub fn Rig.name_of(self, at: Int) -> Text { "{@parts[at].kind.title} {letter(at)}" }
@@ -59,16 +64,17 @@ pub fn Rig.name_of(self, at: Int) -> Text { "{@parts[at].kind.title} {letter(at)
 pub fn letter(at: Int) -> Char { Char(u8('A') + u8(at)) }
 
 pub fn Rig.with_part(self, part: Part) -> Rig {
-  require @parts.size < most_parts and part.cover is none
+  require @parts.size < most_parts and part.cover is none and not part.is_folded_cap()
   claim result.parts == @parts + [part]
 
   Rig { parts: @parts + [part] }
 }
 
-// Returns the rig as it was if the new part's cover isn't another of its parts.
+// Returns the rig as it was if the new part's cover isn't another of its parts, or it's a folded cap.
 pub fn Rig.with_replaced(self, at: Int, part: Part) -> Rig {
   spec has_fair_cover = part.cover is not some(cover) or (0 <= cover < @parts.size and cover != at)
-  claim result.parts == if has_fair_cover { @parts.with_item_at(at, part) } else { @parts }
+  spec is_fair = has_fair_cover and (part.kind != :cap or part.fold is none)
+  claim result.parts == if is_fair { @parts.with_item_at(at, part) } else { @parts }
 
   var parts = @parts
   parts[at] = part

@@ -25,3 +25,8 @@ test "a part can't be covered by itself, or by one that isn't there" {
   expect stacked.with_replaced(0, Part { kind: :sail, cover: 3 }) == stacked
   expect stacked.with_replaced(2, Part { kind: :sail, cover: 0 }).parts[2].cover == 0
 }
+
+test "a cap can't be folded" {
+  expect stacked.with_replaced(0, Part { kind: :cap, fold: 5 }) == stacked
+  expect stacked.with_replaced(0, Part { kind: :cap, hold: 5 }).name_of(0) == "Cap A"
+}

@@ -21,7 +21,12 @@ pub fn schedule(voyage: Voyage, part: Int) -> Schedule {
 pub fn schedule_in_words(voyage: Voyage, part: Int) -> Text {
   days = schedule(voyage, part)
   opens = days.opens else return "Never opens."
-  opening = if opens == 0 { "Open at launch" } else { "Opens on day {opens}" }
+  opening = match (voyage.rig.parts[part].kind, opens) {
+    (:cap, _) => "Worn at launch"
+    (_, 0) => "Open at launch"
+    else => "Opens on day {opens}"
+  }
+
   if days.drops is some(drops) {
     "{opening}, drops on day {drops}."
   } else {

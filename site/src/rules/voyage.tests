@@ -81,3 +81,9 @@ test "the distance is the sum of the days' runs" {
   expect (F64(voyage.leagues_by(10)) - distance(voyage.track[0], voyage.track[10])).abs() < 1.5
   expect distance(voyage.position_at(2.5), (voyage.track[2] + voyage.track[3]) / 2.0) < 1e-9
 }
+
+test "a cap leaves the duck where a bare one is on every day" {
+  capped = Voyage(Rig { parts: [Part { kind: :cap, hold: 30 }] }, from_the_west)
+  expect capped.track == Voyage(Rig {}, from_the_west).track
+  expect capped.beach == Beach.flannel and capped.last_day() == 152
+}

@@ -135,6 +135,19 @@ test "the duck on the chart loses its sail on the day that it drops" {
   }
 }
 
+test "it wears a pink cap until that drops" {
+  voyage =
+    Voyage(Rig { parts: [Part { kind: :cap, hold: 10 }] }, Start { buoy: :west, season: :spring })
+  tab = open_voyage(voyage)
+  tab.resize(1280, 800, pixel_ratio: 2.0)
+  for day in [9, 10] {
+    tab.type("Day of the voyage", "{day}")
+    facing = if voyage.track[day + 1].x < voyage.track[day].x { -1.0 } else { 1.0 }
+    crown = chart_color(tab, "#course", voyage.track[day] + point(7.0 * facing, -26.3))
+    expect ((crown.r, crown.g, crown.b) == (0xe8, 0x6f, 0xa6)) == (day == 9)
+  }
+}
+
 // The middles of some of a layer's darts, as they lie while the waves are still.
 fn dart_middles(layer: Layer, date: Int) -> List<Point> {
   darts([layer], date).filter(dart => 0.4 < dart.head_start < 0.6)[20..26].map(dart => dart.path[7])
@@ -321,10 +334,19 @@ test "no tag lies over the anchor of a duck that has come to rest" {
 
 test "the duck is painted inside the patch that the tags keep off, whatever gear it has out" {
   set_time_limit(2m)
-  (sails, anchors, weights) = each((0, 0, 0), (6, 0, 0), (0, 6, 0), (0, 0, 6), (1, 1, 1), (0, 3, 3))
+  (sails, anchors, weights, caps) = each(
+    (0, 0, 0, 0),
+    (6, 0, 0, 0),
+    (0, 6, 0, 0),
+    (0, 0, 6, 0),
+    (1, 1, 1, 0),
+    (0, 3, 3, 0),
+    (0, 0, 0, 6),
+  )
   kinds = List.filled(sails, Kind.sail)
     + List.filled(anchors, Kind.anchor)
     + List.filled(weights, Kind.weight)
+    + List.filled(caps, Kind.cap)
   voyage =
     Voyage(Rig { parts: kinds.map(kind => Part { kind }) }, Start { buoy: :west, season: :spring })
   tab = open_voyage(voyage)

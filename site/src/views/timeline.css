@@ -21,6 +21,7 @@
 
 .sail { --cloth: var(--wind) }
 .anchor { --cloth: var(--surface) }
+.cap { --cloth: #d14d8b }
 .weight, .key { --cloth: #56606e }
 .open { background: var(--cloth); border-radius: 3px }
 .sheltered { background: linear-gradient(white, white) center / 100% 2px no-repeat var(--cloth) }

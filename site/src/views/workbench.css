@@ -21,7 +21,7 @@ h3 { margin: 0; font-size: 16px; line-height: 1.15 }
 .cover { display: flex; align-items: center; gap: 8px; font-size: 13px }
 .cover select { width: auto; font-size: 13px }
 
-.chandlery { display: grid; grid-template-columns: repeat(3, 1fr); gap: 6px }
+.chandlery { display: grid; grid-template-columns: 1fr 1fr; gap: 6px }
 .chandlery button { display: grid; grid-template-columns: auto auto; justify-content: center; gap: 0 4px; height: auto; padding: 5px 2px; border: 1px dashed #b9a570; background: none; box-shadow: none }
 .chandlery button:hover:enabled { background: #fffdf7 }
 .chandlery :global(.emblem) { width: 26px; justify-self: end }

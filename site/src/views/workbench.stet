@@ -14,6 +14,7 @@ table purpose(kind: Kind) -> Str {
   :sail   => "catches the wind"
   :anchor => "grips the surface"
   :weight => "sinks an anchor"
+  :cap    => "a shower cap, to cover ties"
 }
 
 pub view Workbench() {
@@ -73,14 +74,16 @@ view PartCard(at: Int, part: Part) {
         <Icon name={icons.x}/>
       </button>
     </header>
-    <Tie
-      name={@name}
-      job="folded"
-      days={part.fold}
-      without="No tie: open at launch"
-      on.choose={plan.replace_part(at, Part { ..plan.rig.parts[at], fold: value })}
-      on.slide={plan.slide_part(at, Part { ..plan.rig.parts[at], fold: value })}
-    />
+    if part.kind != :cap {
+      <Tie
+        name={@name}
+        job="folded"
+        days={part.fold}
+        without="No tie: open at launch"
+        on.choose={plan.replace_part(at, Part { ..plan.rig.parts[at], fold: value })}
+        on.slide={plan.slide_part(at, Part { ..plan.rig.parts[at], fold: value })}
+      />
+    }
     <Tie
       name={@name}
       job="held"

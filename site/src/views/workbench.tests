@@ -1,5 +1,5 @@
-import test_tabs { BrowserTab, css }
-import ../browsing { open_page, open_voyage, sail_to_the_end }
+import test_tabs { BrowserTab, css, role }
+import ../browsing { chart_color, open_page, open_voyage, sail_to_the_end, white }
 import ../rules/rig { Rig, letter }
 import ../rules/voyage { Start, Voyage }
 
@@ -176,4 +176,25 @@ test "however long or often a part's Remove is pressed at one go, only that part
       expect schedules(tab) == whole
     }
   }
+}
+
+test "a cap is added by hand, has no fold, and its drop has a knot, a postcard and a link" {
+  set_time_limit(2m)
+  bare = Voyage(Rig {}, Start { buoy: :west, season: :spring })
+  tab = open_voyage(bare)
+  tab.click("Add cap")
+  tab.click("Cap A: held by a tie")
+  tab.type("Cap A: slide days held", "30")
+  expect tab.count(css(".tie")) == 1 and schedules(tab) == ["Worn at launch, drops on day 30."]
+  expect tab.count(role(:img, "Cap A: open, days 0 to 30")) == 1
+  expect chart_color(tab, "#course", bare.track[30]) == white
+
+  tab.click("Share")
+  link = tab.copied() else panic("nothing was copied")
+  tab.click("Remove Cap A")
+  tab.visit("/?{link.cut('?').1 else ""}")
+  expect schedules(tab) == ["Worn at launch, drops on day 30."]
+  sail_to_the_end(tab)
+  expect tab.is_visible("Washed up at Flannel Head on day 152.")
+  expect tab.has_text(css(".postcard", showing: "Cap away!"), "Day 30")
 }
