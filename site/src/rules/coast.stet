@@ -1,6 +1,7 @@
 // The shape of the land. The chart draws these same lines, so a duck lands just where it seems to.
 import random
 import ./geometry { Point, point }
+import ./patch { Patch }
 import ./places { Beach }
 
 // A stretch of coast, which runs through its points in order.
@@ -63,6 +64,13 @@ fn boxed(shore: Shore) -> Boxed {
   for corner in shore.points { (low, high) = (low.min(corner), high.max(corner)) }
   Boxed { shore, low, high }
 }
+
+// The room that each island takes up, with the outline that an errand may draw round it.
+pub const island_patches: List<Patch> = islands.map(boxed).map(box => Patch {
+  middle: box.low.mix(box.high, 0.5),
+  width: box.high.x - box.low.x + 13.0,
+  height: box.high.y - box.low.y + 13.0,
+})
 
 pub data Landfall { beach: Beach, at: Point }
 

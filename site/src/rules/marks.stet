@@ -1,6 +1,7 @@
 // What the chart marks on a course: a knot at each transformation, and at the end a cross on the
 // beach, or a question mark if the duck is given up at sea. Each has a tag that gives its day.
 import math { tau }
+import ./coast { island_patches }
 import ./drift { Deployed }
 import ./geometry { Point, bearing, distance, heading, point }
 import ./journal { Entry, journal }
@@ -46,6 +47,11 @@ pub fn marks(voyage: Voyage) -> List<Mark> {
   // No tag touches a place's name.
   claim every mark in result {
     every name in names { not tag_patch(mark.tag).touches(name.patch) }
+  }
+
+  // Nor an island.
+  claim every mark in result {
+    every island in island_patches { not tag_patch(mark.tag).touches(island) }
   }
 
   // Nor the duck, before its launch or at its end.
@@ -156,6 +162,7 @@ fn is_free(spot: Point, voyage: Voyage, knots: [Patch], earlier: [Mark]) -> Bool
     and earlier.all(other => not tag.touches(tag_patch(other.tag)))
     and knots.all(knot => not tag.touches(knot))
     and names.all(name => not tag.touches(name.patch))
+    and island_patches.all(island => not tag.touches(island))
     and not tag.touches(duck_patch(voyage.track[0], voyage.gear_on(0)))
     and not tag.touches(duck_patch(voyage.track[last] + perch, voyage.gear_on(last)))
 }

@@ -1,4 +1,5 @@
-import ./model { Fittings, busiest_rig, circling_rig, pumice_rig, rig_of }
+import ./coast { islands }
+import ./model { Fittings, busiest_rig, circling_rig, first_rig, pumice_rig, rig_of }
 import ./patch { meets }
 import ./places { Buoy }
 import ./rig { Part, Rig }
@@ -19,6 +20,10 @@ fn expect_legible(all: [Mark]) {
     tag = Patch { middle: mark.tag, width: 74.0, height: 24.0 }
     for name in names.filter(it => distance(it.patch.middle, mark.tag) < 130.0) {
       expect (name.words, meets(tag, name.patch)) == (name.words, false)
+    }
+
+    for corner in islands.flat_map(island => island.points) {
+      expect (corner.x - mark.tag.x).abs() > 37.0 or (corner.y - mark.tag.y).abs() > 12.0
     }
 
     for j, other in all {
@@ -43,6 +48,10 @@ test "nor when they come off Towel Bay, by the edge of the chart, and the duck b
 
 test "nor on any other voyage" (fittings: Fittings, start: Start) {
   expect_legible(marks(Voyage(rig_of(fittings), start)))
+}
+
+test "the first rig's last tag keeps off Sponge Atoll" {
+  expect_legible(marks(Voyage(first_rig, Start { buoy: :west, season: :spring })))
 }
 
 test "a tag's line crosses no name either" {

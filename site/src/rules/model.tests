@@ -36,6 +36,11 @@ pub const busiest_rig = Rig {
   parts: List.filled_by(6, at => Part { kind: Kind.all[at % 3], fold: at + 1, hold: 6 }),
 }
 
+// The rig that a first visit shows, which lands on Sponge Atoll on day 304.
+pub const first_rig = Rig {
+  parts: [Part { kind: :sail, hold: 24 }, Part { kind: :anchor, fold: 10, cover: 0 }],
+}
+
 // From Tap Point in spring, this lands on Pumice Rock on day 143.
 pub const pumice_rig = Rig {
   parts: [
