@@ -1,7 +1,7 @@
 // What the page tests share.
 import json
-import test_tabs { BrowserTab, TestColor, css, open_blank_tab }
-import ./rules/geometry { Point }
+import test_tabs { BrowserTab, TestColor, css, open_blank_tab, wait }
+import ./rules/geometry { Point, point }
 import ./rules/logbook { Plan }
 import ./rules/voyage { Voyage }
 
@@ -17,6 +17,40 @@ pub const white = TestColor { r: 255, g: 255, b: 255, a: 255 }
 pub fn chart_color(tab: BrowserTab, sheet: Str, at: Point) -> TestColor {
   scale = tab.bounding_box(css(sheet)).width / 1200.0
   tab.color_at(css(sheet), at.x * scale, at.y * scale)
+}
+
+// Where a position in leagues is in the chart's frame, however the chart is zoomed.
+pub fn in_frame(tab: BrowserTab, at: Point) -> Point {
+  (frame, sheet) = (tab.bounding_box(css(".chart")), tab.bounding_box(css("#course")))
+  point(sheet.x - frame.x, sheet.y - frame.y) + at * (sheet.width / 1200.0)
+}
+
+// `aside` is in pixels. The wait keeps two clicks from being a double one, which zooms.
+pub fn click_chart(tab: BrowserTab, at: Point, aside: Point = point(0.0, 0.0)) {
+  pixel = in_frame(tab, at) + aside
+  tab.point_at(css(".chart"), pixel.x, pixel.y)
+  tab.pointer_down()
+  tab.pointer_up()
+  wait(1s)
+}
+
+pub fn tap_chart(tab: BrowserTab, at: Point) {
+  pixel = in_frame(tab, at)
+  tab.finger_down(css(".chart"), pixel.x, pixel.y)
+  tab.finger_up()
+  wait(1s)
+}
+
+pub fn today(tab: BrowserTab) -> Text { tab.texts(css(".today b"))[0] }
+
+pub fn open_phone() -> BrowserTab {
+  tab = open_blank_tab()
+  tab.add_touch_screen()
+  tab.resize(390, 800)
+  tab.set_reduced_motion(true)
+  tab.set_frame_rate(4)
+  tab.visit("/")
+  tab
 }
 
 // Opens the page with its waves stilled and few frames a second, since a test has to paint them

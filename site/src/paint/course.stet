@@ -4,7 +4,7 @@ import browser
 import ../rules/coast { islands, mainland }
 import ../rules/errands { Goal }
 import ../rules/geometry { Point, distance, heading, point }
-import ../rules/marks { Mark, perch }
+import ../rules/marks { Mark, knot_radius, perch }
 import ../rules/places { Beach, Sight, sight_range }
 import ../rules/voyage { Voyage }
 import ./duck { paint_rigged_duck }
@@ -119,7 +119,7 @@ fn paint_signs(pen: Pen, marks: [Mark]) {
     if mark.sign == :query { paint_query(pen, mark.at) }
   }
 
-  for (radius, color) in [(8.0, ink), (5.5, "white")] {
+  for (radius, color) in [(knot_radius, ink), (5.5, "white")] {
     for mark in marks {
       if mark.is_last() { continue }
       circle(pen, mark.at, radius)

@@ -17,6 +17,17 @@ pub fn distance(from: Point, to: Point) -> F64 { (to - from).length() }
 
 expect distance(point(1.0, 2.0), point(4.0, -2.0)) == 5.0
 
+// How far a spot is from the nearest point of a straight line, which may have no length.
+pub fn distance_to_line(spot: Point, from: Point, to: Point) -> F64 {
+  way = to - from
+  along = if from == to { 0.0 } else { (spot - from).dot(way) / way.length_squared() }
+  distance(spot, from.mix(to, along.clamp(0.0, 1.0)))
+}
+
+expect distance_to_line(point(2.0, 3.0), point(0.0, 0.0), point(8.0, 0.0)) == 3.0
+expect distance_to_line(point(11.0, 4.0), point(0.0, 0.0), point(8.0, 0.0)) == 5.0
+expect distance_to_line(point(3.0, 4.0), point(0.0, 0.0), point(0.0, 0.0)) == 5.0
+
 const compass: List<Text> = [
   "east", "southeast", "south", "southwest", "west", "northwest", "north", "northeast",
 ]

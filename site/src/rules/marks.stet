@@ -19,6 +19,8 @@ const grid: List<Point> =
 // At the end of its voyage the duck perches on the last mark, this far from its middle.
 pub const perch = point(0.0, -16.0)
 
+pub const knot_radius = 8.0
+
 pub type Sign = knot | cross | query
 
 pub data Mark { day: Int, at: Point, sign: Sign, tag: Point }
@@ -127,7 +129,7 @@ pub fn duck_patch(keel: Point, gear: Deployed) -> Patch {
 // The knots, and the larger mark at the end.
 fn knot_patches(voyage: Voyage, entries: [Entry]) -> List<Patch> {
   entries.filter(entry => entry.event is not :launch | :sighting(_)).map(entry => {
-    size = if entry.event == :transformation { 16.0 } else { 26.0 }
+    size = if entry.event == :transformation { 2.0 * knot_radius } else { 26.0 }
     Patch { middle: voyage.track[entry.day], width: size, height: size }
   })
 }

@@ -1,15 +1,21 @@
 // The chart, which is a stack of canvases, so that each is repainted only when it has to be.
 import browser
+import page
 import extra/zoomable { Zoom, Zoomable }
 import ../paint/course { paint_course, paint_goal }
 import ../paint/currents { darts, paint_currents }
 import ../paint/land { chart_height, chart_width, paint_land }
 import ../paint/strokes { Pen }
+import ../rules/geometry { point }
 import ../rules/ocean { Layer }
+import ../rules/picking { day_picked }
 import ../state/ambience
 import ../state/plan
 import ../state/playback
 import ./easel { Easel }
+
+// How far from the course a click can be.
+const reach_in_pixels = 12.0
 
 var zoom = Zoom.new()
 
@@ -23,7 +29,8 @@ live emphasis = if @only_layer is none { some(playback.grip) } else { none }
 
 pub view Chart() {
   <Zoomable class="chart" label="Chart of the Great Basin" zoom={edit @zoom} most={4.0}>
-    <div class="sheets">
+    // The keyboard picks a day on the timeline.
+    <div class="sheets" role="presentation" on.click={pick_day(event)}>
       <Sheet
         id="currents"
         subject={(@only_layer, playback.date, @emphasis, ambience.seconds)}
@@ -46,6 +53,16 @@ pub view Chart() {
       />
     </div>
   </Zoomable>
+}
+
+fn pick_day(event: PointerEvent) {
+  // This box grows and moves with the zoom.
+  sheet = page.rect("#course") else return
+  leagues_a_pixel = chart_width / sheet.width
+  click = point(event.client_x - sheet.x, event.client_y - sheet.y) * leagues_a_pixel
+  drawn = if playback.is_launched { playback.time } else { F64(plan.voyage.last_day()) }
+  reach = reach_in_pixels * leagues_a_pixel
+  playback.go_to(day_picked(plan.voyage, plan.chart_marks, drawn, click, reach) else return)
 }
 
 view Sheet<T: Equal + Copy + Owned>(id: HtmlName, subject: T, on.paint: Pen) {

@@ -1,13 +1,13 @@
 import test_tabs { BoundingBox, BrowserTab, css, open_tab, wait }
 import ../browsing {
   chart_color, deep_violet, ink_blue, ink_red, open_page, open_voyage, paper_cream, sail_to_the_end,
-  surface_teal, white, wind_orange,
+  click_chart, in_frame, open_phone, tap_chart, today, surface_teal, white, wind_orange,
 }
 import ../rules/coast { islands, mainland }
 import ../rules/errands { Errand }
 import ../rules/geometry { Point, point }
 import ../rules/marks { duck_patch, marks }
-import ../rules/model { busiest_rig, circling_rig, pumice_rig }
+import ../rules/model { busiest_rig, circling_rig, first_rig, pumice_rig }
 import ../rules/names { names }
 import ../rules/patch { Patch, rim }
 import ../rules/places { Beach, Buoy, Sight }
@@ -17,10 +17,7 @@ import ../rules/voyage { Start, Voyage }
 with test_tabs
 
 // The voyage that a first visit shows.
-fn first_voyage() -> Voyage {
-  parts = [Part { kind: :sail, hold: 24 }, Part { kind: :anchor, fold: 10, cover: 0 }]
-  Voyage(Rig { parts }, Start { buoy: :west, season: :spring })
-}
+fn first_voyage() -> Voyage { Voyage(first_rig, Start { buoy: :west, season: :spring }) }
 
 test "the chart has land at its edge and on an island, and sea between" {
   tab = open_page()
@@ -385,4 +382,59 @@ test "nor any other part of the coast, in a window of any width" {
     tab.resize(width, 600)
     expect (width, under_the_buttons(tab, coast).size) == (width, 0)
   }
+}
+
+test "a click on the course picks its day, and one in the open sea does nothing" {
+  (tab, voyage) = (open_page(), first_voyage())
+  click_chart(tab, voyage.track[200])
+  expect today(tab) == "Day 200"
+  click_chart(tab, Sight.plughole.at)
+  expect today(tab) == "Day 200"
+  click_chart(tab, marks(voyage)[1].tag)
+  expect today(tab) == "Day 34"
+}
+
+test "zoomed in, a drag only pans, and a click still counts within 12 pixels" {
+  set_time_limit(2m)
+  (tab, voyage) = (open_page(), first_voyage())
+  tab.click("Zoom in")
+  wait(1s)
+  grip = in_frame(tab, voyage.track[180])
+  tab.point_at(css(".chart"), grip.x, max(grip.y, 5.0))
+  tab.pointer_down()
+  tab.point_at(css(".chart"), grip.x - 60.0, max(grip.y, 5.0) + 150.0)
+  wait(1s)
+  tab.pointer_up()
+  expect in_frame(tab, voyage.track[180]).y > grip.y + 100.0 and today(tab) == "Day 0"
+
+  // This drag starts and ends on the course.
+  held = in_frame(tab, voyage.track[190])
+  tab.point_at(css(".chart"), held.x, held.y)
+  tab.pointer_down()
+  tab.point_at(css(".chart"), held.x - 40.0, held.y)
+  wait(1s)
+  tab.pointer_up()
+  expect in_frame(tab, voyage.track[190]).x.is_near(held.x - 40.0, 1.0) and today(tab) == "Day 0"
+
+  aside = (voyage.track[201] - voyage.track[199]).normalize_or_zero().perpendicular()
+  click_chart(tab, voyage.track[200], aside: aside * 13.5)
+  expect today(tab) == "Day 0"
+  click_chart(tab, voyage.track[200], aside: aside * 10.5)
+  expect today(tab) == "Day 200"
+}
+
+test "a finger picks a day too" {
+  (tab, voyage) = (open_phone(), first_voyage())
+  tap_chart(tab, marks(voyage)[0].tag)
+  expect today(tab) == "Day 24"
+}
+
+test "at sea, a click only goes back along the course that's been sailed" {
+  (tab, voyage) = (open_page(), first_voyage())
+  tab.click("Launch the duck")
+  tab.type("Day of the voyage", "100")
+  click_chart(tab, voyage.track[200])
+  expect today(tab) == "Day 100"
+  click_chart(tab, marks(voyage)[1].tag)
+  expect today(tab) == "Day 34" and tab.texts(css(".postcard h3"))[0] == "Anchor out!"
 }

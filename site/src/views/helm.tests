@@ -1,13 +1,11 @@
 import test_tabs { BrowserTab, becomes_true, css, wait }
-import ../browsing { open_page, open_voyage, sail_to_the_end }
+import ../browsing { open_page, open_voyage, sail_to_the_end, today }
 import ../rules/model { busiest_rig }
 import ../rules/voyage { Start, Voyage }
 
 with test_tabs
 
 fn titles(tab: BrowserTab) -> List<Text> { tab.texts(css(".postcard h3")) }
-
-fn today(tab: BrowserTab) -> Text { tab.texts(css(".today b"))[0] }
 
 test "postcards arrive as the duck sails, and the last is from the beach that was forecast" {
   set_time_limit(2m)

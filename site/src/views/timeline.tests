@@ -1,5 +1,5 @@
 import test_tabs { BrowserTab, css, open_blank_tab, role }
-import ../browsing { open_page, open_voyage }
+import ../browsing { open_page, open_voyage, today }
 import ../rules/calendar { Season }
 import ../rules/model { busiest_rig, circling_rig, pumice_rig, slowest_rig }
 import ../rules/rig { Part, Rig }
@@ -71,8 +71,6 @@ test "a fortnight of transformations gets 28% of a three years' timeline" {
   fortnight = tab.bounding_box(role(:img, "Weight F: folded, tie dissolving, days 0 to 14"))
   expect fortnight.width >= 0.28 * tab.bounding_box(css(".bars")).width
 }
-
-fn today(tab: BrowserTab) -> Text { tab.texts(css(".today b"))[0] }
 
 fn middle(tab: BrowserTab, target: Str) -> F64 {
   box = tab.bounding_box(target)
