@@ -76,7 +76,7 @@ fn paint_marks(pen: Pen, marks: [Mark], time: F64, shows_ahead: Bool) {
   }
 
   // No other tag is, so a launched duck's chart gives nothing away.
-  claim before paint_tag(_, _, words, _) {
+  claim before paint_tag(_, _, words, _, _) {
     any mark in marks {
       words == "Day {mark.day}" and (shows_ahead or F64(mark.day) <= time)
     }
@@ -88,8 +88,13 @@ fn paint_marks(pen: Pen, marks: [Mark], time: F64, shows_ahead: Bool) {
   }
 
   due = marks.filter(mark => shows_ahead or F64(mark.day) <= time)
-  paint_tags(pen, due)
-  paint_signs(pen, due)
+  paint_tags(pen, due, time)
+  paint_signs(pen, due, time)
+}
+
+// On its own day, a knot is picked out in red, with its line and its tag.
+fn stands_out(mark: Mark, time: F64) -> Bool {
+  mark.sign == :knot and F64(mark.day) == time.floor()
 }
 
 spec fn has_tag(pen: Pen, mark: Mark) -> Bool {
@@ -103,15 +108,21 @@ spec fn has_sign(pen: Pen, mark: Mark) -> Bool {
 }
 
 // All the lines go down first, so that none strikes through another mark's tag.
-fn paint_tags(pen: Pen, marks: [Mark]) {
+fn paint_tags(pen: Pen, marks: [Mark], time: F64) {
   claim every mark in marks { has_tag(pen, mark) }
 
-  for mark in marks { line(pen, [mark.at, mark.tag], ink, 1.3) }
-  for mark in marks { paint_tag(pen, mark.tag, "Day {mark.day}", mark.is_last()) }
+  for mark in marks {
+    (color, width) = if stands_out(mark, time) { (red_ink, 4.0) } else { (ink, 1.3) }
+    line(pen, [mark.at, mark.tag], color, width)
+  }
+
+  for mark in marks {
+    paint_tag(pen, mark.tag, "Day {mark.day}", mark.is_last(), stands_out(mark, time))
+  }
 }
 
 // All the rims go down first, so that one knot can't hide another that's close by.
-fn paint_signs(pen: Pen, marks: [Mark]) {
+fn paint_signs(pen: Pen, marks: [Mark], time: F64) {
   claim every mark in marks { has_sign(pen, mark) }
 
   for mark in marks {
@@ -119,13 +130,18 @@ fn paint_signs(pen: Pen, marks: [Mark]) {
     if mark.sign == :query { paint_query(pen, mark.at) }
   }
 
-  for (radius, color) in [(knot_radius, ink), (5.5, "white")] {
-    for mark in marks {
-      if mark.is_last() { continue }
-      circle(pen, mark.at, radius)
-      fill(pen, color)
-    }
+  knots = marks.filter(mark => not mark.is_last())
+  for knot in knots { paint_disc(pen, knot.at, knot_radius, ink) }
+  for knot in knots {
+    if stands_out(knot, time) { paint_disc(pen, knot.at, knot_radius + 3.0, red_ink) }
   }
+
+  for knot in knots { paint_disc(pen, knot.at, 5.5, "white") }
+}
+
+fn paint_disc(pen: Pen, at: Point, radius: F64, color: Str) {
+  circle(pen, at, radius)
+  fill(pen, color)
 }
 
 fn paint_cross(pen: Pen, at: Point) {
@@ -148,17 +164,18 @@ fn paint_query(pen: Pen, at: Point) {
   })
 }
 
-fn paint_tag(pen: Pen, at: Point, words: Str, is_last: Bool) {
+fn paint_tag(pen: Pen, at: Point, words: Str, is_last: Bool, is_today: Bool) {
   claim label(pen, words) called
 
+  (ground, letters) = if is_today { (red_ink, paper) } else if is_last { (ink, paper) } else { (paper, ink) }
   placed(pen, at, () => {
     shape(
       pen,
       "M-25-12H25A12 12 0 0 1 25 12H-25A12 12 0 0 1-25-12Z",
-      fill: if is_last { ink } else { paper },
+      fill: ground,
       edge: ink,
     )
-    label(pen, words, point(0.0, 1.0), "700 15px", color: if is_last { paper } else { ink })
+    label(pen, words, point(0.0, 1.0), "700 15px", color: letters)
   })
 }
 

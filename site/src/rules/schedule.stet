@@ -1,5 +1,5 @@
 // When each part opens and drops, as figures and in words.
-import ./journal { day_reaching }
+import ./journal { Change, changes_on, day_reaching }
 import ./voyage { Voyage }
 
 // A day is none if the tie never dissolves, however long the duck stays at sea.
@@ -32,6 +32,18 @@ pub fn schedule_in_words(voyage: Voyage, part: Int) -> Text {
   } else {
     "{opening}, and stays on."
   }
+}
+
+// Such as "Anchor B opens".
+pub fn change_in_words(voyage: Voyage, change: Change) -> Text {
+  "{voyage.rig.name_of(change.part)} {if change.stage == :open { "opens" } else { "drops" }}"
+}
+
+// Such as "Sail A drops, Anchor B opens.", if the day has a knot.
+pub fn knot_in_words(voyage: Voyage, day: Int) -> Text? {
+  if not (0 < day < voyage.last_day()) { return none }
+  told = changes_on(voyage, day).map(change => change_in_words(voyage, change))
+  if told.is_empty() { none } else { "{told.join(", ")}." }
 }
 
 // Why one of a part's ties will never dissolve on this voyage, if that's so.

@@ -54,3 +54,11 @@ test "a part that's due to open on the day of the landing gets a warning" {
   voyage = Voyage(Rig { parts }, Start { buoy: :west, season: :autumn })
   expect warning(voyage, 1) == "The duck is ashore before it opens."
 }
+
+test "a knot's changes are put in words, but not one that's due on the day of the landing" {
+  voyage = sailed([Part { kind: :sail, hold: 34 }, Part { kind: :anchor, fold: 34 }])
+  expect knot_in_words(voyage, 34) == "Sail A drops, Anchor B opens."
+  expect [0, 33, 35].all(day => knot_in_words(voyage, day) is none)
+  landing = blown_back(60).last_day()
+  expect knot_in_words(blown_back(landing), landing) is none
+}

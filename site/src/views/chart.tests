@@ -6,7 +6,7 @@ import ../browsing {
 import ../rules/coast { islands, mainland }
 import ../rules/errands { Errand }
 import ../rules/geometry { Point, point }
-import ../rules/marks { duck_patch, marks }
+import ../rules/marks { Mark, duck_patch, marks }
 import ../rules/model { busiest_rig, circling_rig, first_rig, pumice_rig }
 import ../rules/names { names }
 import ../rules/patch { Patch, rim }
@@ -252,7 +252,8 @@ test "wherever the duck is, with all its gear out, every knot and tag can be see
       // These lie just inside the tag's edge, above and below its words.
       for (x, y) in [(-20.0, -9.0), (20.0, -9.0), (-20.0, 9.5), (20.0, 9.5)] {
         seen = chart_color(tab, "#course", mark.tag + point(x, y))
-        expect seen == if mark.is_last() { ink_blue } else { paper_cream }
+        expect seen
+          == if mark.is_last() { ink_blue } else if mark.day == day { ink_red } else { paper_cream }
       }
     }
   }
@@ -437,4 +438,27 @@ test "at sea, a click only goes back along the course that's been sailed" {
   expect today(tab) == "Day 100"
   click_chart(tab, marks(voyage)[1].tag)
   expect today(tab) == "Day 34" and tab.texts(css(".postcard h3"))[0] == "Anchor out!"
+}
+
+// Whether a mark's knot, line and tag are each red.
+fn reds(tab: BrowserTab, mark: Mark) -> List<Bool> {
+  way = (mark.tag - mark.at).normalize_or_zero()
+  [mark.at - way * 9.0, mark.at + way * 15.0, mark.tag + point(20.0, -9.0)].map(
+    at => chart_color(tab, "#course", at) == ink_red
+  )
+}
+
+test "on a knot's day, however it's chosen, it stands out and its changes are named" {
+  set_time_limit(2m)
+  (tab, voyage) = (open_page(), first_voyage())
+  tab.resize(1280, 800, pixel_ratio: 2.0)
+  [drop, opening, _] = marks(voyage) else panic("it hasn't three marks")
+  click_chart(tab, opening.tag)
+  expect reds(tab, opening) == [true, true, true] and not reds(tab, drop)[2]
+  expect tab.texts(css(".changes")) == ["Anchor B opens."]
+  tab.press_in("Day of the voyage", "right")
+  expect reds(tab, opening) == [false, false, false] and not tab.has_text(css(".logline"), "opens")
+  tab.click("Launch the duck")
+  tab.type("Day of the voyage", "24")
+  expect reds(tab, drop) == [true, true, true] and tab.texts(css(".changes")) == ["Sail A drops."]
 }
