@@ -1,0 +1,77 @@
+import ./model { Fittings, dropping_day, exposure_day, first_rig, opening_day, pumice_rig, rig_of }
+import ./places { Beach }
+import ./rig { Part, letter }
+import ./rigging { timings_of }
+import ./voyage { Start }
+
+fn sailed(rig: Rig) -> Voyage { Voyage(rig, Start { buoy: :west, season: :spring }) }
+
+fn after(rig: Rig, deed: Deed, day: Size) -> Voyage { obey(sailed(rig), Order { deed, day }) }
+
+fn caps(rig: Rig) -> Int { rig.parts.count(part => part.kind == :cap) }
+
+fn ending(voyage: Voyage) -> (Beach?, Int) { (voyage.beach, voyage.last_day()) }
+
+test "on day 200, a sail fetches the soap, and leaves the course alone until then" {
+  voyage = after(first_rig, :add(:sail), 200)
+  expect ending(voyage) == (Beach.soap_dish, 248)
+  expect voyage.rig.parts.size == 5 and caps(voyage.rig) == 2
+  expect voyage.rig.parts[..2] == first_rig.parts
+  expect voyage.track[..=200] == sailed(first_rig).track[..=200]
+  expect ending(after(first_rig, :add(:anchor), 200)) == (Beach.sponge, 309)
+  expect after(first_rig, :add(:weight), 200).beach is none
+  expect after(first_rig, :drop(1), 200) fails Refusal.held_too_long(1)
+}
+
+test "caps come and go as a wait needs them" {
+  expect [84, 85, 264].map(day => caps(after(first_rig, :add(:sail), day).rig)) == [0, 1, 3]
+  expect after(first_rig, :add(:sail), 265) fails Refusal.no_room
+  voyage = after(after(first_rig, :add(:sail), 85).rig, :open(2), 84)
+  expect voyage.rig.parts == first_rig.parts + [Part { kind: :sail, fold: 60, cover: 0 }]
+  expect ending(voyage) == (Beach.suds, 143)
+}
+
+test "a part keeps its day when its cover's drop is moved" {
+  nearer = after(first_rig, :drop(0), 33).rig
+  expect nearer.parts[1] == Part { kind: :anchor, fold: 1, cover: 0 }
+  level = after(nearer, :drop(0), 34)
+  expect level.rig.parts[1] == Part { kind: :anchor, fold: 34 }
+  expect ending(level) == (Beach.sponge, 303)
+  past = after(level.rig, :drop(0), 61)
+  expect caps(past.rig) == 1 and ending(past) == (Beach.soap_dish, 211)
+}
+
+test "a part that opens at sea can be held from 1 to 60 days" {
+  dropped = after(pumice_rig, :drop(1), 70)
+  expect dropped.rig.parts[1..] == [
+    Part { kind: :anchor, fold: 10, hold: 17, cover: 0 },
+    Part { kind: :weight, fold: 43, cover: 1 },
+  ]
+  expect ending(dropped) == (Beach.bathmat, 311)
+  moved = after(pumice_rig, :open(1), 33)
+  expect moved.rig.parts[1] == Part { kind: :anchor, fold: 33, hold: 60 }
+  expect ending(moved) == (Beach.soap_dish, 198)
+  expect after(moved.rig, :open(1), 32) fails Refusal.held_too_long(1)
+  expect after(moved.rig, :open(1), 93) fails Refusal.drops_too_soon(1)
+  expect after(moved.rig, :drop(0), 0) fails Refusal.drops_too_soon(0)
+}
+
+test "an opening that's moved to the launch loses its fold, and keeps its drop" {
+  rig = Rig { parts: [Part { kind: :sail, fold: 1, hold: 20 }] }
+  expect after(rig, :open(0), 0).rig.parts == [Part { kind: :sail, hold: 21 }]
+}
+
+test "a tie that's dry for good stays so, under a cap too, but a cap's own tie doesn't count" {
+  (sail, anchor) = (Part { kind: :sail }, Part { kind: :anchor, fold: 10, cover: 0 })
+  expect after(Rig { parts: [sail, anchor] }, :drop(0), 10) fails Refusal.wets([1])
+  expect after(Rig { parts: [sail, anchor] }, :add(:weight), 10).rig.parts
+    == [sail, anchor, Part { kind: :weight, fold: 10 }]
+
+  cap = Part { kind: :cap, hold: 5, cover: 0 }
+  expect after(
+    Rig { parts: [sail, cap, Part { ..anchor, cover: 1 }] },
+    :drop(0),
+    10,
+  ) fails Refusal.wets([2])
+  expect after(Rig { parts: [sail, cap] }, :drop(0), 10).rig.parts == [Part { ..sail, hold: 10 }]
+}
