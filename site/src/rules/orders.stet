@@ -40,14 +40,18 @@ pub fn obey(voyage: Voyage, order: Order) -> Voyage {
   outcome
 }
 
-// An order is never about a cap, or a part that never opens.
+// An order is never about a cap or a part that never opens, and only moves an opening at sea.
 fn can_be_asked(voyage: Voyage, deed: Deed) -> Bool {
   match deed {
     :add(kind) => kind != :cap
-    :open(part) | :drop(part) => 0 <= part < voyage.rig.parts.size
-      and voyage.rig.parts[part].kind != :cap
-      and day_reaching(voyage, part, :open) is not none
+    :open(part) => opening_of_gear(voyage, part) is some(day) and day > 0
+    :drop(part) => opening_of_gear(voyage, part) is not none
   }
+}
+
+fn opening_of_gear(voyage: Voyage, part: Int) -> Int? {
+  if (try voyage.rig.parts.get(part)).kind == :cap { return none }
+  day_reaching(voyage, part, :open)
 }
 
 // Each part's days, even those that come after the landing.
