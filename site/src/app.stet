@@ -11,6 +11,7 @@ import ./views/errand { Advice, Brief, ErrandPicker }
 import ./views/guide { Guide }
 import ./views/helm { Helm }
 import ./views/instruments { Instruments }
+import ./views/orders { Orders }
 import ./views/rack { Rack }
 import ./views/sharing { ShareButton }
 import ./views/workbench { Workbench }
@@ -37,6 +38,7 @@ view Page() {
             <Rack/>
           } else {
             <Advice/>
+            <Orders/>
             <Workbench/>
           }
         </div>

@@ -167,14 +167,16 @@ fn paint_query(pen: Pen, at: Point) {
 fn paint_tag(pen: Pen, at: Point, words: Str, is_last: Bool, is_today: Bool) {
   claim label(pen, words) called
 
-  (ground, letters) = if is_today { (red_ink, paper) } else if is_last { (ink, paper) } else { (paper, ink) }
+  (ground, letters) = if is_today {
+    (red_ink, paper)
+  } else if is_last {
+    (ink, paper)
+  } else {
+    (paper, ink)
+  }
+
   placed(pen, at, () => {
-    shape(
-      pen,
-      "M-25-12H25A12 12 0 0 1 25 12H-25A12 12 0 0 1-25-12Z",
-      fill: ground,
-      edge: ink,
-    )
+    shape(pen, "M-25-12H25A12 12 0 0 1 25 12H-25A12 12 0 0 1-25-12Z", fill: ground, edge: ink)
     label(pen, words, point(0.0, 1.0), "700 15px", color: letters)
   })
 }

@@ -52,7 +52,12 @@ pub fn paint_rigged_duck(pen: Pen, parts: [Part], stages: [Stage], line_scale: F
   )
   paint_body(pen)
   for i in 0..open.count(kind => kind == :cap) {
-    placed(pen, point(15.0 - F64(i), -44.0 - 4.0 * F64(i)), () => paint_part(pen, :cap), angle: -0.2)
+    placed(
+      pen,
+      point(15.0 - F64(i), -44.0 - 4.0 * F64(i)),
+      () => paint_part(pen, :cap),
+      angle: -0.2,
+    )
   }
 
   for i, kind in folded {
@@ -120,7 +125,12 @@ pub fn paint_part(pen: Pen, kind: Kind, is_sunk: Bool = false) {
     :cap => {
       shape(pen, "M-16-2C-22-20 22-20 16-2Z", fill: cap_pink, edge: ink, width: 1.4)
       shape(pen, "M-9-8H-8.9M0-12H.1M9-8H9.1", edge: "white", width: 2.8)
-      shape(pen, "M-16-3H16Q20 4 11 1Q7 5 4 1Q0 5-4 1Q-7 5-11 1Q-20 4-16-3Z", fill: canvas_white, edge: ink)
+      shape(
+        pen,
+        "M-16-3H16Q20 4 11 1Q7 5 4 1Q0 5-4 1Q-7 5-11 1Q-20 4-16-3Z",
+        fill: canvas_white,
+        edge: ink,
+      )
     }
   }
 }

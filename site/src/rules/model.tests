@@ -16,7 +16,12 @@ pub fn rig_of(fittings: Fittings) -> Rig {
     parts: List.filled_by(6, at => {
       Fitting { kind, fold, hold, cover } = fittings[at]
       other = Int(cover) % 12
-      Part { kind, fold: if kind == :cap { none } else { fold }, hold, cover: if other < 6 and other != at { other } else { none } }
+      Part {
+        kind,
+        fold: if kind == :cap { none } else { fold },
+        hold,
+        cover: if other < 6 and other != at { other } else { none },
+      }
     }),
   }
 }

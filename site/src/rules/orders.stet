@@ -11,7 +11,7 @@ pub data Order { deed: Deed, day: Size }
 
 pub type Refusal =
   | drops_too_soon(part: Int)
-  | held_too_long(part: Int)
+  | held_too_long(part: Int, opens: Int)
   | wets(parts: List<Int>)
   | no_room
 
@@ -23,7 +23,7 @@ pub fn obey(voyage: Voyage, order: Order) -> Voyage {
   if order.deed is :open(part) | :drop(part)
       and wanted[part] is Timing { opens: some(opens), drops: some(drops), .. } {
     if drops <= opens { fail Refusal.drops_too_soon(part) }
-    if opens > 0 and drops - opens > longest_tie { fail Refusal.held_too_long(part) }
+    if opens > 0 and drops - opens > longest_tie { fail Refusal.held_too_long(part, opens) }
   }
 
   if order.deed is :drop(part) and day_reaching(voyage, part, :dropped) is none {
@@ -41,7 +41,7 @@ pub fn obey(voyage: Voyage, order: Order) -> Voyage {
 }
 
 // An order is never about a cap or a part that never opens, and only moves an opening at sea.
-fn can_be_asked(voyage: Voyage, deed: Deed) -> Bool {
+pub fn can_be_asked(voyage: Voyage, deed: Deed) -> Bool {
   match deed {
     :add(kind) => kind != :cap
     :open(part) => opening_of_gear(voyage, part) is some(day) and day > 0

@@ -1,7 +1,6 @@
 import ./model { Fittings, dropping_day, exposure_day, first_rig, opening_day, pumice_rig, rig_of }
 import ./places { Beach }
 import ./rig { Part, letter }
-import ./rigging { timings_of }
 import ./voyage { Start }
 
 fn sailed(rig: Rig) -> Voyage { Voyage(rig, Start { buoy: :west, season: :spring }) }
@@ -20,7 +19,7 @@ test "on day 200, a sail fetches the soap, and leaves the course alone until the
   expect voyage.track[..=200] == sailed(first_rig).track[..=200]
   expect ending(after(first_rig, :add(:anchor), 200)) == (Beach.sponge, 309)
   expect after(first_rig, :add(:weight), 200).beach is none
-  expect after(first_rig, :drop(1), 200) fails Refusal.held_too_long(1)
+  expect after(first_rig, :drop(1), 200) fails Refusal.held_too_long(1, 34)
 }
 
 test "caps come and go as a wait needs them" {
@@ -51,7 +50,7 @@ test "a part that opens at sea can be held from 1 to 60 days" {
   moved = after(pumice_rig, :open(1), 33)
   expect moved.rig.parts[1] == Part { kind: :anchor, fold: 33, hold: 60 }
   expect ending(moved) == (Beach.soap_dish, 198)
-  expect after(moved.rig, :open(1), 32) fails Refusal.held_too_long(1)
+  expect after(moved.rig, :open(1), 32) fails Refusal.held_too_long(1, 32)
   expect after(moved.rig, :open(1), 93) fails Refusal.drops_too_soon(1)
   expect after(moved.rig, :drop(0), 0) fails Refusal.drops_too_soon(0)
 }

@@ -92,7 +92,7 @@ fn stated_refusal(rig: Rig, order: Order) -> Refusal? {
   for one in gear {
     Gear { was: some(at), opens: some(opens), drops: some(drops), .. } = one else continue
     if drops <= opens { return Refusal.drops_too_soon(at) }
-    if opens > 0 and drops > opens + 60 { return Refusal.held_too_long(at) }
+    if opens > 0 and drops > opens + 60 { return Refusal.held_too_long(at, opens) }
   }
 
   if order.deed is :drop(part) {

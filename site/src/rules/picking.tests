@@ -1,7 +1,6 @@
 import ./marks { marks }
 import ./model { Fittings, first_rig, rig_of }
 import ./ocean { plughole }
-import ./rig { Rig }
 import ./voyage { Start }
 
 fn first_voyage() -> Voyage { Voyage(first_rig, Start { buoy: :west, season: :spring }) }

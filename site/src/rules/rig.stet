@@ -70,7 +70,8 @@ pub fn Rig.with_part(self, part: Part) -> Rig {
   Rig { parts: @parts + [part] }
 }
 
-// Returns the rig as it was if the new part's cover isn't another of its parts, or it's a folded cap.
+// Returns the rig as it was if the new part's cover isn't another of its parts, or it's a folded
+// cap.
 pub fn Rig.with_replaced(self, at: Int, part: Part) -> Rig {
   spec has_fair_cover = part.cover is not some(cover) or (0 <= cover < @parts.size and cover != at)
   spec is_fair = has_fair_cover and (part.kind != :cap or part.fold is none)

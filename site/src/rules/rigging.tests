@@ -1,6 +1,6 @@
 import ./model { dropping_day, first_rig, opening_day }
 
-pub fn timings_of(rig: Rig) -> List<Timing> {
+fn timings_of(rig: Rig) -> List<Timing> {
   List.filled_by(rig.parts.size, at => Timing {
     kind: rig.parts[at].kind,
     opens: opening_day(rig, at),

@@ -82,7 +82,7 @@ pub fn slide_part(at: Int, part: Part) {
 
 pub fn finish_sliding() { @is_sliding = false }
 
-fn refit(new_rig: Rig) { redraft(Plan { start: @start, rig: new_rig }) }
+pub fn refit(new_rig: Rig) { redraft(Plan { start: @start, rig: new_rig }) }
 
 pub fn start_from(new_start: Start) { redraft(Plan { start: new_start, rig: @rig }) }
 

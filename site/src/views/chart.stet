@@ -13,6 +13,7 @@ import ../state/ambience
 import ../state/plan
 import ../state/playback
 import ./easel { Easel }
+import ./orders
 
 // How far from the course a click can be.
 const reach_in_pixels = 12.0
@@ -63,6 +64,7 @@ fn pick_day(event: PointerEvent) {
   drawn = if playback.is_launched { playback.time } else { F64(plan.voyage.last_day()) }
   reach = reach_in_pixels * leagues_a_pixel
   playback.go_to(day_picked(plan.voyage, plan.chart_marks, drawn, click, reach) else return)
+  if not playback.is_launched { orders.come_into_view() }
 }
 
 view Sheet<T: Equal + Copy + Owned>(id: HtmlName, subject: T, on.paint: Pen) {

@@ -41,7 +41,12 @@ test "a link that breaks a rule of the rig is turned down" {
   set_time_limit(2m)
   tab = open_page()
   seven_sails = List.filled(7, Text(`{"kind":"sail"}`)).join(",")
-  for parts in [`{"kind":"sail","hold":0}`, `{"kind":"sail","cover":1}`, `{"kind":"cap","fold":5}`, seven_sails[..]] {
+  for parts in [
+    `{"kind":"sail","hold":0}`,
+    `{"kind":"sail","cover":1}`,
+    `{"kind":"cap","fold":5}`,
+    seven_sails[..],
+  ] {
     tab.visit(link_to(parts))
     expect tab.is_visible("That link doesn't hold a voyage that can be sailed.")
     expect tab.texts(css("h2")) == ["Fetch the soap"]

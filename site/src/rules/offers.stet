@@ -1,0 +1,51 @@
+// The orders that a day offers, and what each says beforehand.
+import ./errands { Goal }
+import ./orders { Deed, Order, Refusal, can_be_asked, obey }
+import ./rig { Kind, Rig, longest_tie }
+import ./voyage { Voyage }
+
+pub type Outcome = sails(Voyage) | refused(Refusal)
+
+pub fn outcome_of(voyage: Voyage, order: Order) -> Outcome {
+  Outcome.sails(obey(voyage, order)) catch refusal { :refused(refusal) }
+}
+
+pub fn takes_orders(voyage: Voyage, day: Int) -> Bool { 0 < day < voyage.last_day() }
+
+// A new part of any kind but a cap, and the drop of any that's open today and was yesterday.
+pub fn fresh_deeds(voyage: Voyage, day: Int) -> List<Deed> {
+  if not takes_orders(voyage, day) { return [] }
+  var deeds: List<Deed> = [:add(:sail), :add(:anchor), :add(:weight)]
+  for at, part in voyage.rig.parts {
+    if part.kind != :cap
+        and voyage.stages[day][at] == :open
+        and voyage.stages[day - 1][at] == :open {
+      deeds.push(:drop(at))
+    }
+  }
+
+  deeds
+}
+
+// Such as "Soap Dish Island on day 248. Does the errand."
+pub fn promise_in_words(voyage: Voyage, goal: Goal?) -> Text {
+  ending = if voyage.beach is some(beach) {
+    "{beach.title} on day {voyage.last_day()}."
+  } else {
+    "No beach in three years."
+  }
+
+  wanted = goal else return ending
+  "{ending} {if wanted.is_met_by(voyage) { "Does" } else { "Doesn't do" }} the errand."
+}
+
+// `rig` is the one that the order was refused for.
+pub fn refusal_in_words(rig: Rig, refusal: Refusal) -> Text {
+  match refusal {
+    :no_room => "The rig would need more than six parts."
+    :drops_too_soon(part) => "{rig.name_of(part)} would drop on or before the day it opens."
+    :held_too_long(part, opens) =>
+      "{rig.name_of(part)} would drop over {longest_tie} days after opening on day {opens}."
+    :wets(parts) => "It would wet ties that now stay dry for good, on {parts.map(part => rig.name_of(part)).join(" and ")}."
+  }
+}

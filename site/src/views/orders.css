@@ -1,0 +1,20 @@
+.orders { display: grid; gap: 4px; margin-bottom: 8px; padding: 3px 8px 8px; border: 1px solid #c99a0a; border-radius: 9px; background: #fff3c9; outline: none }
+header { display: flex; align-items: center }
+h3 { flex: 1; margin: 0 2px; font-size: 16px; line-height: 1.15 }
+.step { width: 40px; height: 30px; min-height: 0 }
+.pointer { margin: -4px 2px 0; font-size: 13.5px; line-height: 1.3 }
+
+.order { display: grid; justify-content: stretch; align-content: start; gap: 0; height: auto; padding: 4px 9px; border-color: var(--rule); background: #fffdf7; text-align: left; white-space: normal; line-height: 1.25 }
+.order:hover { border-color: var(--ink) }
+.order small { font-size: 12.5px; font-weight: 400; color: var(--faint-ink) }
+.winning { border-color: #7fae5a; background: #dcedc8 }
+.winning small { color: #1c5c33; font-weight: 600 }
+.refused { border-style: dashed; background: none; box-shadow: none; color: var(--faint-ink); cursor: not-allowed }
+.refused small { color: #a52d22 }
+
+/* In one column, the chart and the helm lie over the top and the foot of the window. */
+.orders { scroll-margin-block: 8px }
+@media (max-width: 900px) { .orders { scroll-margin-bottom: 96px } }
+@media (max-width: 900px) and (min-height: 150vw) {
+  .orders, .orders :is(button, input) { scroll-margin-block: calc(min(100vw, 680px) * 760 / 1200 + 48px) 96px }
+}

@@ -1,0 +1,145 @@
+import test_tabs { BrowserTab, css, wait }
+import ../browsing {
+  chart_color, click_chart, open_page, open_phone, open_voyage, sail_to_the_end, tap_chart, today,
+  white,
+}
+import ../rules/model { first_rig, pumice_rig }
+import ../rules/rig { Part, Rig }
+import ../rules/voyage { Start, Voyage }
+
+with test_tabs
+
+fn sailed(rig: Rig) -> Voyage { Voyage(rig, Start { buoy: :west, season: :spring }) }
+
+fn button(title: Str) -> Text { css(".order", showing: title) }
+
+fn promises(tab: BrowserTab) -> List<Text> { tab.texts(css(".order small")) }
+
+fn schedules(tab: BrowserTab) -> List<Text> { tab.texts(css(".schedule")) }
+
+fn forecast(tab: BrowserTab) -> Text { tab.texts(css(".forecast"))[0] }
+
+const first_schedules: List<Text> = [
+  "Open at launch, drops on day 24.",
+  "Opens on day 34, and stays on.",
+]
+
+fn expect_second_sail(tab: BrowserTab) {
+  expect tab.texts(css(".part h3")) == ["Sail A", "Anchor B", "Sail C", "Cap D", "Cap E"]
+  expect schedules(tab)
+    == first_schedules + [
+      "Opens on day 200, and stays on.",
+      "Worn at launch, drops on day 84.",
+      "Worn at launch, drops on day 144.",
+    ]
+  expect forecast(tab) == "On course for Soap Dish Island, day 248."
+}
+
+test "the first screen points to orders, and there are none on the first or last day, or at sea" {
+  tab = open_page()
+  expect tab.has_text(css(".orders"), "Click or tap the course on the chart")
+  for (day, orders) in [(0, 0), (1, 4), (303, 4), (304, 0)] {
+    tab.type("Day of the voyage", "{day}")
+    expect tab.count(css(".order")) == orders
+  }
+
+  tab.click("Launch the duck")
+  tab.type("Day of the voyage", "100")
+  expect tab.count(css(".orders")) == 0
+}
+
+test "a sail that's ordered for day 200 fetches the soap, just as it promised" {
+  set_time_limit(2m)
+  (tab, track) = (open_page(), sailed(first_rig).track)
+  click_chart(tab, track[200])
+  expect tab.texts(css(".order b"))
+    == ["Open a new sail", "Open a new anchor", "Open a new weight", "Drop Anchor B"]
+  expect promises(tab) == [
+    "Soap Dish Island on day 248. Does the errand.",
+    "Sponge Atoll on day 309. Doesn't do the errand.",
+    "No beach in three years. Doesn't do the errand.",
+    "Can't: Anchor B would drop over 60 days after opening on day 34.",
+  ]
+  tab.double_click(button("Open a new sail"))
+  expect_second_sail(tab)
+  tab.click("Undo")
+  expect schedules(tab) == first_schedules and tab.is_disabled("Undo")
+  tab.click("Redo")
+  tab.reload()
+  expect_second_sail(tab)
+  sail_to_the_end(tab)
+  expect tab.is_visible("Errand done")
+    and forecast(tab) == "Washed up at Soap Dish Island on day 248."
+  for day in [84, 144] {
+    expect chart_color(tab, "#course", track[day]) == white
+    expect tab.has_text(css(".postcard", showing: "Day {day}"), "Cap away!")
+  }
+}
+
+test "a refused order says why, and changes nothing" {
+  tab = open_page()
+  tab.type("Day of the voyage", "265")
+  tab.click(button("Open a new sail"))
+  expect tab.has_text(css(".toast"), "The rig would need more than six parts.")
+  expect schedules(tab) == first_schedules and tab.is_disabled("Undo")
+}
+
+test "a drop that would wet a dry tie names its part, and a new weight leaves that dry" {
+  parts = [Part { kind: :sail }, Part { kind: :anchor, fold: 10, cover: 0 }]
+  tab = open_voyage(sailed(Rig { parts }))
+  tab.type("Day of the voyage", "10")
+  expect promises(tab)[3] == "Can't: It would wet ties that now stay dry for good, on Anchor B."
+  tab.click(button("Open a new weight"))
+  expect schedules(tab)[1..] == ["Never opens.", "Opens on day 10, and stays on."]
+}
+
+test "a drop that's ordered early leaves the part under it on its day" {
+  tab = open_voyage(sailed(pumice_rig))
+  tab.type("Day of the voyage", "70")
+  expect promises(tab)[3] == "Bathmat Flats on day 311."
+  tab.click(button("Drop Anchor B"))
+  expect tab.value("Anchor B: days held") == "17" and tab.value("Weight C: days folded") == "43"
+  expect forecast(tab) == "On course for Bathmat Flats, day 311."
+}
+
+test "an order can be given by keyboard alone" {
+  set_time_limit(2m)
+  tab = open_page()
+  tab_to(tab, "Day of the voyage")
+  for _ in 0..6 { tab.press("pageup") }
+  while today(tab) != "Day 200" { tab.press("right") }
+  tab_to(tab, button("Open a new sail"))
+  tab.press("enter")
+  expect_second_sail(tab)
+}
+
+fn tab_to(tab: BrowserTab, target: Str) {
+  for _ in 0..30 {
+    if tab.is_focused(target) { return }
+    tab.press("tab")
+  }
+
+  panic("Tab never reaches it")
+}
+
+test "and by touch on a phone, where the orders come into view between the chart and the helm" {
+  set_time_limit(2m)
+  tab = open_phone()
+  tap_chart(tab, sailed(first_rig).track[198])
+  (chart, orders, helm) = (
+    tab.bounding_box(css(".chart")),
+    tab.bounding_box(css(".orders")),
+    tab.bounding_box(css(".helm")),
+  )
+  expect 0.0 <= chart.y
+    and chart.y + chart.height <= orders.y
+    and orders.y + orders.height <= helm.y
+  for step in ["Next day", "Next day", "Next day", "Previous day"] {
+    tab.tap(step)
+    wait(1s)
+  }
+
+  tab.tap(button("Open a new sail"))
+  expect_second_sail(tab)
+  expect not tab.overflows_horizontally(css("html"))
+}
