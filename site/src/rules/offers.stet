@@ -1,5 +1,6 @@
 // The orders that a day offers, and what each says beforehand.
 import ./errands { Goal }
+import ./journal { Change, changes_on }
 import ./orders { Deed, Order, Refusal, can_be_asked, obey }
 import ./rig { Kind, Rig, longest_tie }
 import ./voyage { Voyage }
@@ -25,6 +26,16 @@ pub fn fresh_deeds(voyage: Voyage, day: Int) -> List<Deed> {
   }
 
   deeds
+}
+
+// The openings and droppings at this day's knot, apart from those of caps.
+pub fn movable_changes(voyage: Voyage, day: Int) -> List<Change> {
+  if not takes_orders(voyage, day) { return [] }
+  changes_on(voyage, day).filter(change => voyage.rig.parts[change.part].kind != :cap)
+}
+
+pub fn deed_moving(change: Change) -> Deed {
+  if change.stage == :open { :open(change.part) } else { :drop(change.part) }
 }
 
 // Such as "Soap Dish Island on day 248. Does the errand."

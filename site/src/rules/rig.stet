@@ -8,8 +8,23 @@ pub const longest_tie = 60
 // How many wet days a tie lasts.
 pub type Days = Int where 1 <= it <= longest_tie, "A tie lasts from 1 to 60 whole days."
 
-// Reads days as a person types them, in the digits of any script.
-pub fn read_days(typed: Str) -> Days? {
+pub fn read_days(typed: Str) -> Days? { Days.of(try in_plain_digits(typed).to_int()) }
+
+// Reads a day of the voyage, from 1 up. One that's too large to count is refused for the same
+// reason as any other that no rig can wait for, so the largest stands in for it.
+pub fn read_day(typed: Str) -> Size? {
+  spelled = in_plain_digits(typed)
+  digits = spelled.strip_prefix("+") else spelled
+  if not digits.bytes.all(sign => sign.is_digit()) or digits.bytes.all(sign => sign == '0') {
+    return none
+  }
+
+  day = digits.to_int() else return Size.largest()
+  Size.of(day) else Size.largest()
+}
+
+// A person may type a number in the digits of any script.
+fn in_plain_digits(typed: Str) -> Text {
   var spelled = ""
   for sign in unicode.trim(typed).chars {
     if unicode.digit_value(sign) is some(digit) {
@@ -19,7 +34,7 @@ pub fn read_days(typed: Str) -> Days? {
     }
   }
 
-  Days.of(try spelled.to_int())
+  spelled
 }
 
 pub table Kind | title: Str {

@@ -30,3 +30,14 @@ test "a cap can't be folded" {
   expect stacked.with_replaced(0, Part { kind: :cap, fold: 5 }) == stacked
   expect stacked.with_replaced(0, Part { kind: :cap, hold: 5 }).name_of(0) == "Cap A"
 }
+
+test "a typed day is a whole number from 1 up, however large" {
+  for (typed, day) in [("1", 1), (" 061 ", 61), ("+5000", 5000), ("٣٤", 34)] {
+    expect read_day(typed) == day
+  }
+
+  expect ["0", "00", "2.5", "-3", "", "+", "3e1", "3 0", "soon"].all(
+    typed => read_day(typed) is none
+  )
+  expect read_day("99999999999999999999") == Size.largest()
+}

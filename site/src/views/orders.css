@@ -12,6 +12,13 @@ h3 { flex: 1; margin: 0 2px; font-size: 16px; line-height: 1.15 }
 .refused { border-style: dashed; background: none; box-shadow: none; color: var(--faint-ink); cursor: not-allowed }
 .refused small { color: #a52d22 }
 
+.move { display: grid; grid-template-columns: 62px 1fr calc(50% - 2px); gap: 4px; margin: 0; padding-bottom: 7px; border-bottom: 1px solid #e3cd85; max-width: none }
+.move h4 { grid-column: 1 / -1; margin: 0 2px; font-size: 14px; color: var(--red-ink) }
+.move .order { width: auto; margin: 0; justify-self: stretch }
+.move h4 + .order { grid-column: 1 / 3 }
+.move input { width: 100%; min-width: 0; height: auto; margin: 0; padding-inline: 4px; text-align: center }
+.move input + .order { grid-column: 2 / -1 }
+
 /* In one column, the chart and the helm lie over the top and the foot of the window. */
 .orders { scroll-margin-block: 8px }
 @media (max-width: 900px) { .orders { scroll-margin-bottom: 96px } }

@@ -1,8 +1,14 @@
 // The orders that can be given on the chosen day.
 import icons { Icon }
 import widgets/toasts
-import ../rules/offers { fresh_deeds, outcome_of, promise_in_words, refusal_in_words, takes_orders }
+import ../rules/journal { Change }
+import ../rules/offers {
+  deed_moving, fresh_deeds, movable_changes, outcome_of, promise_in_words, refusal_in_words,
+  takes_orders,
+}
 import ../rules/orders { Deed, Order }
+import ../rules/rig { read_day }
+import ../rules/schedule { change_in_words }
 import ../state/plan
 import ../state/playback
 
@@ -22,9 +28,17 @@ pub view Orders() {
         "Click or tap the course on the chart, and order a part to open or drop there."
       </p>
     }
-    for deed in fresh_deeds(plan.voyage, playback.day) key "{deed}" { <FreshOrder deed={deed}/> }
+    for change in movable_changes(plan.voyage, playback.day) key (rank(change.part), change.stage) {
+      <Move change={change} day={playback.day}/>
+    }
+    for deed in fresh_deeds(plan.voyage, playback.day) key "{deed}" {
+      <FreshOrder deed={deed} day={playback.day}/>
+    }
   </section>
 }
+
+// A part's letter can change when a cap comes off. This doesn't, so its buttons keep the focus.
+fn rank(part: Int) -> Int { plan.rig.parts[..part].count(other => other.kind != :cap) }
 
 // This waits out a double tap, which zooms, and never scrolls the chart away (see style.css).
 pub action come_into_view() {
@@ -49,8 +63,11 @@ view DayStep(label: Str, by: Int, children: view()) {
   </button>
 }
 
-view FreshOrder(deed: Deed) {
-  <OrderButton order={Order { deed, day: playback.day }}>
+view FreshOrder(deed: Deed, day: Size) {
+  live order = Order { deed, day }
+
+  // The second half of a double click would add a second part.
+  <OrderButton order={@order} on.click={if event.click_count < 2 { give(@order) }}>
     match deed {
       :add(kind) => "Open a new {kind.name}"
       :open(part) | :drop(part) => "Drop {plan.rig.name_of(part)}"
@@ -58,29 +75,65 @@ view FreshOrder(deed: Deed) {
   </OrderButton>
 }
 
-view OrderButton(order: Order, children: view()) {
-  live outcome = outcome_of(plan.voyage, order)
+view Move(change: Change, day: Size) {
+  var typed = ""
+  live words = change_in_words(plan.voyage, change)
+  live deed = deed_moving(change)
+  live typed_order = read_day(@typed).map(chosen => Order { deed: @deed, day: chosen })
 
-  fn give() {
-    match @outcome {
-      :sails(voyage) => plan.refit(voyage.rig)
-      :refused(refusal) => toasts.show(refusal_in_words(plan.rig, refusal), kind: :error)
-    }
+  fn enter() {
+    order = @typed_order else return toasts.show(ask_for_day, kind: :error)
+    give(order)
+    if playback.day == order.day { @typed = "" }
   }
+
+  <form class="move" aria-label={@words} on.submit={enter()}>
+    <h4>{@words}</h4>
+    for (title, step) in [("A day earlier", -1), ("A day later", 1)] key step {
+      order = Order { deed: @deed, day: day + step }
+      <OrderButton type="button" order={order} on.click={give(order)}>{title}</OrderButton>
+    }
+    <input
+      inputmode="numeric"
+      aria-label="{@words}: move to day"
+      placeholder="Day"
+      value={edit @typed}
+    />
+    <OrderButton order={@typed_order}>"Move to that day"</OrderButton>
+  </form>
+}
+
+const ask_for_day = "Type a whole day, from 1 up."
+
+// The cursor follows the order, as far as the new voyage goes.
+fn give(order: Order) {
+  match outcome_of(plan.voyage, order) {
+    :sails(voyage) => {
+      plan.refit(voyage.rig)
+      playback.go_to(min(order.day, voyage.last_day()))
+    }
+    :refused(refusal) => toasts.show(refusal_in_words(plan.rig, refusal), kind: :error)
+  }
+}
+
+// There's no order while a day is still to be typed.
+view OrderButton(order: Order?, children: view(), ...button) {
+  live outcome = order.map(given => outcome_of(plan.voyage, given))
 
   <button
     class="order"
-    class.refused={@outcome is :refused(_)}
+    class.refused={@outcome is some(:refused(_))}
     class.winning={
-      @outcome is :sails(voyage) and plan.goal is some(goal) and goal.is_met_by(voyage)
+      @outcome is some(:sails(voyage)) and plan.goal is some(goal) and goal.is_met_by(voyage)
     }
-    on.click={if event.click_count < 2 { give() }}
+    ...
   >
     <b>children()</b>
     <small>
       match @outcome {
-        :sails(voyage) => "{promise_in_words(voyage, plan.goal)}"
-        :refused(refusal) => "Can't: {refusal_in_words(plan.rig, refusal)}"
+        some(:sails(voyage)) => "{promise_in_words(voyage, plan.goal)}"
+        some(:refused(refusal)) => "Can't: {refusal_in_words(plan.rig, refusal)}"
+        none => "{ask_for_day}"
       }
     </small>
   </button>
