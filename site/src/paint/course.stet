@@ -36,6 +36,14 @@ pub fn paint_goal(pen: Pen, goal: Goal) {
   })
 }
 
+// The course that an order would lead to, with a ring where it would end.
+pub fn paint_preview(pen: Pen, voyage: Voyage) {
+  pencil = "#22384a59"
+  line(pen, voyage.track, pencil, 4.0)
+  circle(pen, voyage.track[voyage.last_day()], 10.0)
+  stroke(pen, pencil, 4.0)
+}
+
 // The course is inked as far as `time`. What lies ahead is dotted, while the voyage is only a plan.
 pub fn paint_course(pen: Pen, voyage: Voyage, marks: [Mark], time: F64, shows_ahead: Bool) {
   // The marks are painted, and nothing is painted over them.

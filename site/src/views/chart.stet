@@ -2,7 +2,7 @@
 import browser
 import page
 import extra/zoomable { Zoom, Zoomable }
-import ../paint/course { paint_course, paint_goal }
+import ../paint/course { paint_course, paint_goal, paint_preview }
 import ../paint/currents { darts, paint_currents }
 import ../paint/land { chart_height, chart_width, paint_land }
 import ../paint/strokes { Pen }
@@ -12,6 +12,7 @@ import ../rules/picking { day_picked }
 import ../state/ambience
 import ../state/plan
 import ../state/playback
+import ../state/preview
 import ./easel { Easel }
 import ./orders
 
@@ -40,9 +41,10 @@ pub view Chart() {
       <Sheet id="land" subject={true} on.paint={paint_land(value)}/>
       <Sheet
         id="course"
-        subject={(plan.rig, plan.start, plan.goal, playback.time, playback.is_launched)}
+        subject={(plan.rig, plan.start, plan.goal, playback.time, playback.is_launched, preview.voyage?.rig)}
         on.paint={
           if plan.goal is some(goal) { paint_goal(value, goal) }
+          if preview.voyage is some(promised) { paint_preview(value, promised) }
           paint_course(
             value,
             plan.voyage,

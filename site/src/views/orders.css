@@ -4,7 +4,7 @@ h3 { flex: 1; margin: 0 2px; font-size: 16px; line-height: 1.15 }
 .step { width: 40px; height: 30px; min-height: 0 }
 .pointer { margin: -4px 2px 0; font-size: 13.5px; line-height: 1.3 }
 
-.order { display: grid; justify-content: stretch; align-content: start; gap: 0; height: auto; padding: 4px 9px; border-color: var(--rule); background: #fffdf7; text-align: left; white-space: normal; line-height: 1.25 }
+.order { display: grid; justify-content: stretch; align-content: start; gap: 0; height: auto; padding: 4px 9px; border: 1px solid var(--rule); background: #fffdf7; text-align: left; white-space: normal; line-height: 1.25 }
 .order:hover { border-color: var(--ink) }
 .order small { font-size: 12.5px; font-weight: 400; color: var(--faint-ink) }
 .winning { border-color: #7fae5a; background: #dcedc8 }

@@ -9,8 +9,10 @@ import ../rules/offers {
 import ../rules/orders { Deed, Order }
 import ../rules/rig { read_day }
 import ../rules/schedule { change_in_words }
+import ../rules/voyage { Voyage }
 import ../state/plan
 import ../state/playback
+import ../state/preview
 
 pub view Orders() {
   live is_open = takes_orders(plan.voyage, playback.day)
@@ -119,13 +121,30 @@ fn give(order: Order) {
 // There's no order while a day is still to be typed.
 view OrderButton(order: Order?, children: view(), ...button) {
   live outcome = order.map(given => outcome_of(plan.voyage, given))
+  live promised: Voyage? = if @outcome is some(:sails(voyage)) { voyage } else { none }
+  var is_pointed_at = false
+  var is_focused = false
+
+  task show_course {
+    run while @is_pointed_at or @is_focused
+    restart on order, plan.draft, @is_pointed_at, @is_focused
+
+    considered = order else return
+    preview.begin(considered, @promised)
+    on_exit(() => preview.end(considered))
+    await sleep(forever)
+  }
 
   <button
     class="order"
     class.refused={@outcome is some(:refused(_))}
-    class.winning={
-      @outcome is some(:sails(voyage)) and plan.goal is some(goal) and goal.is_met_by(voyage)
-    }
+    class.winning={@promised is some(voyage) and plan.goal is some(goal) and goal.is_met_by(voyage)}
+    on.pointerenter={@is_pointed_at = true}
+    on.pointerleave={@is_pointed_at = false}
+    on.focus={@is_focused = true}
+    on.blur={@is_focused = false}
+    // A click or a tap leaves the focus here, which would draw the same order given twice.
+    on.click={if event.click_count > 0 { @is_focused = false }}
     ...
   >
     <b>children()</b>

@@ -4,7 +4,8 @@ import ../browsing {
   white,
 }
 import ../rules/model { first_rig, pumice_rig }
-import ../rules/rig { Part, Rig }
+import ../rules/orders { Order, obey }
+import ../rules/rig { Kind, Part, Rig }
 import ../rules/voyage { Start, Voyage }
 
 with test_tabs
@@ -18,6 +19,8 @@ fn promises(tab: BrowserTab) -> List<Text> { tab.texts(css(".order small")) }
 fn schedules(tab: BrowserTab) -> List<Text> { tab.texts(css(".schedule")) }
 
 fn forecast(tab: BrowserTab) -> Text { tab.texts(css(".forecast"))[0] }
+
+const second_sail = Order { deed: :add(:sail), day: 200 }
 
 const first_schedules: List<Text> = [
   "Open at launch, drops on day 24.",
@@ -142,6 +145,12 @@ test "and by touch on a phone, where the orders come into view between the chart
   tab.tap(button("Open a new sail"))
   expect_second_sail(tab)
   expect not tab.overflows_horizontally(css("html"))
+
+  // The tap leaves no faint course behind, for a third sail.
+  third = obey(obey(sailed(first_rig), second_sail), second_sail)
+  expect chart_color(tab, "#course", third.track[225]).a == 0
+  tab.hover(button("Open a new sail"))
+  expect chart_color(tab, "#course", third.track[225]).a > 0
 }
 
 fn move_to(tab: BrowserTab, change: Str, day: Str) {
@@ -225,4 +234,38 @@ test "a move's button keeps the focus when its part's letter changes, and a cap 
   tab.press_in(button("A day earlier"), "enter")
   tab.press("enter")
   expect schedules(tab) == ["Opens on day 59, and stays on."]
+}
+
+// The new parts of day 200 whose courses are drawn, each of which has to be faint.
+fn previewed(tab: BrowserTab) -> List<Kind> {
+  [(Kind.sail, 238), (Kind.weight, 300)].filter_map(((kind, day)) => {
+    course = obey(sailed(first_rig), Order { deed: :add(kind), day: 200 }).track
+    alpha = chart_color(tab, "#course", course[day]).a
+    expect alpha < 128
+    if alpha > 0 { some(kind) } else { none }
+  })
+}
+
+test "pointing at an order or focusing it draws its course faintly, and changes nothing" {
+  set_time_limit(2m)
+  tab = open_page()
+  tab.type("Day of the voyage", "200")
+  saved = tab.stored(:local, "logbook")
+  expect previewed(tab).is_empty()
+  tab.hover(button("Open a new sail"))
+  expect previewed(tab) == [Kind.sail]
+  tab.focus(button("Open a new weight"))
+  expect previewed(tab) == [Kind.weight]
+  tab.press("tab")
+  expect previewed(tab).is_empty()
+  tab.focus("Help")
+  expect previewed(tab) == [Kind.sail]
+  tab.hover("Help")
+  expect previewed(tab).is_empty() and tab.is_disabled("Undo")
+  expect tab.stored(:local, "logbook") == saved and schedules(tab) == first_schedules
+
+  // The button goes from under the pointer, and its course goes with it.
+  tab.hover(button("Open a new sail"))
+  tab.press_in("Launch the duck", "enter")
+  expect previewed(tab).is_empty()
 }
