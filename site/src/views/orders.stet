@@ -9,13 +9,18 @@ import ../rules/offers {
 import ../rules/orders { Deed, Order }
 import ../rules/rig { read_day }
 import ../rules/schedule { change_in_words }
+import ../rules/ties { Stage }
 import ../rules/voyage { Voyage }
 import ../state/plan
 import ../state/playback
 import ../state/preview
 
 pub view Orders() {
+  // This one is listed first, so that its buttons stay under the pointer as it passes another knot.
+  var last_moved: (Int, Stage)? = none
   live is_open = takes_orders(plan.voyage, playback.day)
+  live changes =
+    movable_changes(plan.voyage, playback.day).sorted_by(change => @last_moved != identity(change))
 
   <section id="orders" class="orders" aria-label="Orders" tabindex="-1">
     <header>
@@ -30,8 +35,8 @@ pub view Orders() {
         "Click or tap the course on the chart, and order a part to open or drop there."
       </p>
     }
-    for change in movable_changes(plan.voyage, playback.day) key (rank(change.part), change.stage) {
-      <Move change={change} day={playback.day}/>
+    for change in @changes key identity(change) {
+      <Move change={change} day={playback.day} on.move={@last_moved = identity(change)}/>
     }
     for deed in fresh_deeds(plan.voyage, playback.day) key "{deed}" {
       <FreshOrder deed={deed} day={playback.day}/>
@@ -40,7 +45,9 @@ pub view Orders() {
 }
 
 // A part's letter can change when a cap comes off. This doesn't, so its buttons keep the focus.
-fn rank(part: Int) -> Int { plan.rig.parts[..part].count(other => other.kind != :cap) }
+fn identity(change: Change) -> (Int, Stage) {
+  (plan.rig.parts[..change.part].count(other => other.kind != :cap), change.stage)
+}
 
 // This waits out a double tap, which zooms, and never scrolls the chart away (see style.css).
 pub action come_into_view() {
@@ -77,15 +84,20 @@ view FreshOrder(deed: Deed, day: Size) {
   </OrderButton>
 }
 
-view Move(change: Change, day: Size) {
+view Move(change: Change, day: Size, on.move) {
   var typed = ""
   live words = change_in_words(plan.voyage, change)
   live deed = deed_moving(change)
   live typed_order = read_day(@typed).map(chosen => Order { deed: @deed, day: chosen })
 
+  fn move(order: Order) {
+    on.move()
+    give(order)
+  }
+
   fn enter() {
     order = @typed_order else return toasts.show(ask_for_day, kind: :error)
-    give(order)
+    move(order)
     if playback.day == order.day { @typed = "" }
   }
 
@@ -93,7 +105,7 @@ view Move(change: Change, day: Size) {
     <h4>{@words}</h4>
     for (title, step) in [("A day earlier", -1), ("A day later", 1)] key step {
       order = Order { deed: @deed, day: day + step }
-      <OrderButton type="button" order={order} on.click={give(order)}>{title}</OrderButton>
+      <OrderButton type="button" order={order} on.click={move(order)}>{title}</OrderButton>
     }
     <input
       inputmode="numeric"

@@ -269,3 +269,17 @@ test "pointing at an order or focusing it draws its course faintly, and changes 
   tab.press_in("Launch the duck", "enter")
   expect previewed(tab).is_empty()
 }
+
+test "clicks in one place go on moving one part, though it passes another's knot" {
+  tab = open_page()
+  tab.type("Day of the voyage", "34")
+  move_to(tab, "Anchor B opens", "25")
+  tab.hover(button("A day earlier"))
+  for _ in 0..3 {
+    tab.pointer_down()
+    tab.pointer_up()
+    wait(1s)
+  }
+
+  expect schedules(tab) == ["Open at launch, drops on day 24.", "Opens on day 22, and stays on."]
+}
