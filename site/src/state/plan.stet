@@ -41,7 +41,7 @@ pub live can_redo = @history.can_redo()
 var last_saved: Plan? = none
 
 // Whether the latest step of the history is a slider's drag that's still going on.
-var is_sliding = false
+pub var is_sliding = false
 
 pub live rig = @draft.rig
 pub live start = @draft.start

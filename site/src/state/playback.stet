@@ -44,6 +44,30 @@ pub fn go_to(day: Int) {
   @is_playing = false
 }
 
+// Whether the timeline's cursor is held, and whether it's passing days too fast for them to be read.
+pub var is_dragging = false
+pub var is_rushing = false
+
+pub fn begin_drag() { @is_dragging = true }
+
+pub fn drag_to(day: Int) {
+  if day != @day {
+    @is_rushing = settle.running
+    settle()
+  }
+
+  go_to(day)
+}
+
+action settle() {
+  restart if running
+
+  await sleep(120ms)
+  @is_rushing = false
+}
+
+pub fn end_drag() { (@is_dragging, @is_rushing) = (false, false) }
+
 task play {
   run while @is_playing
 

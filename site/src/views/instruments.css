@@ -6,8 +6,11 @@ header { display: flex; flex-wrap: wrap; align-items: center; gap: 6px 8px }
 .changes { flex: 1; margin: 0; font-size: 12.5px; font-weight: 700; line-height: 1.15; color: var(--red-ink) }
 
 /* In a narrow strip the changes have a line of their own, which is kept so that the timeline stays still. */
-@media (max-width: 1180px) {
+@media (601px <= width <= 1180px) {
   .today { flex: 1; min-width: auto }
   .changes { flex-basis: 100%; order: 1; min-height: 1.15em }
 }
-@media (max-width: 600px) { .instruments { flex-direction: column-reverse } }
+@media (max-width: 600px) {
+  .instruments { flex-direction: column-reverse }
+  .changes { flex-basis: calc(100% - 14em) }
+}

@@ -1,4 +1,4 @@
-.orders { display: grid; gap: 4px; margin-bottom: 8px; padding: 3px 8px 8px; border: 1px solid #c99a0a; border-radius: 9px; background: #fff3c9; outline: none }
+.orders { display: grid; align-content: start; grid-auto-rows: max-content; gap: 4px; margin-bottom: 8px; padding: 3px 8px 8px; border: 1px solid #c99a0a; border-radius: 9px; background: #fff3c9; outline: none }
 header { display: flex; align-items: center }
 h3 { flex: 1; margin: 0 2px; font-size: 16px; line-height: 1.15 }
 .step { width: 40px; height: 30px; min-height: 0 }
@@ -25,3 +25,7 @@ h3 { flex: 1; margin: 0 2px; font-size: 16px; line-height: 1.15 }
 @media (max-width: 900px) and (min-height: 150vw) {
   .orders, .orders :is(button, input) { scroll-margin-block: calc(min(100vw, 680px) * 760 / 1200 + 48px) 96px }
 }
+
+/* The timeline is below the orders only in one column. */
+.over-ties { height: var(--height); overflow: hidden }
+@media (max-width: 900px) { .over-timeline { height: var(--height); overflow: hidden } }

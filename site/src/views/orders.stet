@@ -1,4 +1,5 @@
 // The orders that can be given on the chosen day.
+import browser
 import icons { Icon }
 import widgets/toasts
 import ../rules/journal { Change }
@@ -22,7 +23,19 @@ pub view Orders() {
   live changes =
     movable_changes(plan.voyage, playback.day).sorted_by(change => @last_moved != identity(change))
 
-  <section id="orders" class="orders" aria-label="Orders" tabindex="-1">
+  // The orders keep their height during a drag, or the slider below would jump from under it.
+  var height = 0
+
+  <section
+    id="orders"
+    class="orders"
+    class.over-ties={plan.is_sliding}
+    class.over-timeline={playback.is_dragging}
+    style.--height="{@height}px"
+    aria-label="Orders"
+    tabindex="-1"
+    on.mount={ResizeObserver(_ => @height = element.offset_height).observe(element)}
+  >
     <header>
       <h3>
         if @is_open { "Orders for day {playback.day}" } else { "Orders" }
@@ -132,14 +145,19 @@ fn give(order: Order) {
 
 // There's no order while a day is still to be typed.
 view OrderButton(order: Order?, children: view(), ...button) {
-  live outcome = order.map(given => outcome_of(plan.voyage, given))
+  // A promise takes a whole voyage to work out, so it waits for a quick drag to slow down.
+  live outcome = if playback.is_rushing {
+    none
+  } else {
+    order.map(given => outcome_of(plan.voyage, given))
+  }
   live promised: Voyage? = if @outcome is some(:sails(voyage)) { voyage } else { none }
   var is_pointed_at = false
   var is_focused = false
 
   task show_course {
     run while @is_pointed_at or @is_focused
-    restart on order, plan.draft, @is_pointed_at, @is_focused
+    restart on order, @promised?.rig, @is_pointed_at, @is_focused
 
     considered = order else return
     preview.begin(considered, @promised)
@@ -164,7 +182,8 @@ view OrderButton(order: Order?, children: view(), ...button) {
       match @outcome {
         some(:sails(voyage)) => "{promise_in_words(voyage, plan.goal)}"
         some(:refused(refusal)) => "Can't: {refusal_in_words(plan.rig, refusal)}"
-        none => "{ask_for_day}"
+        none if order is none => "{ask_for_day}"
+        none => "Working it out…"
       }
     </small>
   </button>

@@ -3,7 +3,7 @@ import ../browsing {
   chart_color, click_chart, open_page, open_phone, open_voyage, sail_to_the_end, tap_chart, today,
   white,
 }
-import ../rules/model { first_rig, pumice_rig }
+import ../rules/model { circling_rig, first_rig, pumice_rig }
 import ../rules/orders { Order, obey }
 import ../rules/rig { Kind, Part, Rig }
 import ../rules/voyage { Start, Voyage }
@@ -282,4 +282,46 @@ test "clicks in one place go on moving one part, though it passes another's knot
   }
 
   expect schedules(tab) == ["Open at launch, drops on day 24.", "Opens on day 22, and stays on."]
+}
+
+test "promises wait for a quick drag of the timeline, and are right once it rests or ends" {
+  set_time_limit(2m)
+  tab = open_voyage(sailed(circling_rig))
+  width = tab.bounding_box(css(".bars")).width
+  tab.point_at(css(".bars"), 0.1 * width, 10.0)
+  tab.pointer_down()
+  tab.point_at(css(".bars"), 0.2 * width, 10.0)
+  expect promises(tab).last() == "Working it out…"
+  wait(200ms)
+  rested = promises(tab)
+  expect not rested.has("Working it out…")
+  for share in [0.9, 0.2] { tab.point_at(css(".bars"), share * width, 10.0) }
+  tab.pointer_up()
+  expect promises(tab) == rested
+}
+
+test "a tie's slider stays still while it's dragged, though the orders above it change" {
+  tab = open_page()
+  tab.resize(1366, 900)
+  tab.type("Day of the voyage", "280")
+  slider = "Sail A: slide days held"
+  box = tab.bounding_box(slider)
+  tab.point_at(slider, box.width * 0.4, box.height / 2.0)
+  tab.pointer_down()
+  tab.point_at(slider, box.width * 0.7, box.height / 2.0)
+  expect tab.count(css(".order")) == 0 and tab.bounding_box(slider).y.is_near(box.y, 1.0)
+  tab.pointer_up()
+  expect tab.bounding_box(slider).y < box.y - 100.0
+}
+
+test "so does the timeline on a phone, over knots and from day 0" {
+  tab = open_phone()
+  width = tab.bounding_box(css(".bars")).width
+  tab.finger_down(css(".bars"), 1.0, 30.0)
+  top = tab.bounding_box(css(".bars")).y
+  height = tab.bounding_box(css(".orders")).height
+  tab.finger_move(css(".bars"), width * 96.0 / 406.0, 30.0)
+  expect today(tab) == "Day 24" and tab.bounding_box(css(".bars")).y.is_near(top, 1.0)
+  tab.finger_up()
+  expect tab.bounding_box(css(".orders")).height > height + 100.0
 }

@@ -5,8 +5,6 @@ import ../state/plan
 import ../state/playback
 
 pub view Timeline() {
-  var is_dragging = false
-
   <div class="timeline">
     <div class="names" aria-hidden="true">
       for at in 0..plan.rig.parts.size { <span>{plan.rig.name_of(at)}</span> }
@@ -15,18 +13,18 @@ pub view Timeline() {
       class="bars"
       on.pointerdown={
         if event.button != 0 { return }
-        @is_dragging = true
+        playback.begin_drag()
         Window.focus("day")
 
         // A finger may only be starting to scroll the page.
         if not event.touch { seek(event) }
       }
-      on.pointermove={if @is_dragging { seek(event) }}
+      on.pointermove={if playback.is_dragging { seek(event) }}
       on.pointerup={
-        if @is_dragging and event.touch { seek(event) }
-        @is_dragging = false
+        if playback.is_dragging and event.touch { seek(event) }
+        playback.end_drag()
       }
-      on.pointercancel={@is_dragging = false}
+      on.pointercancel={playback.end_drag()}
       on.mousedown={event.prevent_default()}
     >
       <div class="seasons">
@@ -82,7 +80,7 @@ fn ticks<T>(span: Span<T>) -> Int {
 
 fn percent_at(time: F64) -> F64 { 100.0 * plan.scale.share_at(time) }
 
-fn seek(event: PointerEvent) { playback.go_to(plan.scale.day_at(event.x / event.width)) }
+fn seek(event: PointerEvent) { playback.drag_to(plan.scale.day_at(event.x / event.width)) }
 
 view PartBar(at: Int) {
   part = plan.rig.parts.get(at) else return

@@ -140,6 +140,7 @@ view Tie(name: Str, job: Str, days: Days?, without: Str, on.choose: Days?, on.sl
         on.input={on.slide(value)}
         on.change={plan.finish_sliding()}
         on.pointerdown={plan.finish_sliding()}
+        on.pointerup={plan.finish_sliding()}
       />
       <input
         inputmode="numeric"
