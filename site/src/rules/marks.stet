@@ -135,19 +135,23 @@ fn knot_patches(voyage: Voyage, entries: [Entry]) -> List<Patch> {
 }
 
 // A place for a day's tag beside the course, as near as it can be, with its line across no name.
+// One that lies on the course would take its clicks, so those come second.
 // If there's none, as when the knot itself is on a name, it's the nearest that's free.
 fn free_spot(voyage: Voyage, day: Int, knots: [Patch], earlier: [Mark]) -> Point {
   claim is_free(result, voyage, knots, earlier)
 
   at = voyage.track[day]
   sideways = bearing(at - voyage.track[day - 1]) - tau / 4.0
-  for reach in 32..=farthest_tag by 26 {
-    for turn in [0.0, 0.5, 0.125, 0.625, 0.875, 0.375] {
-      way = heading(sideways + turn * tau)
-      spot = at + point(way.x * 1.6, way.y) * F64(reach)
-      if is_free(spot, voyage, knots, earlier)
-          and not names.any(name => line_patch(at, spot).touches(name.patch)) {
-        return spot
+  for may_hide_course in [false, true] {
+    for reach in 32..=farthest_tag by 26 {
+      for turn in [0.0, 0.5, 0.125, 0.625, 0.875, 0.375] {
+        way = heading(sideways + turn * tau)
+        spot = at + point(way.x * 1.6, way.y) * F64(reach)
+        if is_free(spot, voyage, knots, earlier)
+            and not names.any(name => line_patch(at, spot).touches(name.patch))
+            and (may_hide_course or not hides_course(spot, voyage)) {
+          return spot
+        }
       }
     }
   }
@@ -155,6 +159,13 @@ fn free_spot(voyage: Voyage, day: Int, knots: [Patch], earlier: [Mark]) -> Point
   nearest_first = grid.sorted_by(spot => distance(at, spot))
   nearest_first.first_where(spot => is_free(spot, voyage, knots, earlier))
     else panic("the grid has more spots than a voyage can take up")
+}
+
+fn hides_course(spot: Point, voyage: Voyage) -> Bool {
+  tag = tag_patch(spot)
+  voyage.track.any(
+    at => (at.x - spot.x).abs() < tag.width / 2.0 and (at.y - spot.y).abs() < tag.height / 2.0
+  )
 }
 
 fn is_free(spot: Point, voyage: Voyage, knots: [Patch], earlier: [Mark]) -> Bool {

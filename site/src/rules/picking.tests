@@ -48,3 +48,12 @@ test "what isn't drawn yet can't be picked" {
   expect picked(voyage, tag, drawn: 33.9) is none and picked(voyage, tag, drawn: 34.0) == 34
   expect picked(voyage, voyage.track[0], drawn: 0.0) == 0
 }
+
+test "no tag takes a click on the first rig's course" {
+  voyage = first_voyage()
+  all = marks(voyage)
+  for day, position in voyage.track {
+    is_on_knot = all.any(mark => mark.sign == :knot and distance(mark.at, position) <= 8.0)
+    expect is_on_knot or day_picked(voyage, all, 304.0, position, 12.0) == day
+  }
+}

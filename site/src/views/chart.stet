@@ -41,7 +41,16 @@ pub view Chart() {
       <Sheet id="land" subject={true} on.paint={paint_land(value)}/>
       <Sheet
         id="course"
-        subject={(plan.rig, plan.start, plan.goal, playback.time, playback.is_launched, preview.voyage?.rig)}
+        subject={
+          (
+            plan.rig,
+            plan.start,
+            plan.goal,
+            playback.time,
+            playback.is_launched,
+            preview.voyage?.rig,
+          )
+        }
         on.paint={
           if plan.goal is some(goal) { paint_goal(value, goal) }
           if preview.voyage is some(promised) { paint_preview(value, promised) }
