@@ -11,6 +11,7 @@ test "the help opens, and Escape closes it" {
     "A tie dissolves after the number of wet days that you choose, up to 60.",
   )
   expect tab.has_text(role(:dialog), "a covered part with no fold is open from the launch.")
+  expect tab.texts(css("dialog h3"))[2..] == ["Orders", "Shower caps"]
   tab.press("escape")
   expect tab.count(role(:dialog)) == 0 and tab.is_focused("Help")
 }

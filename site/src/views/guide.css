@@ -1,5 +1,5 @@
 p, ul, dl { margin: 0; line-height: 1.45 }
-ul + p { margin-top: 14px }
+p + p { margin-top: 14px }
 h3 { margin: 18px 0 7px; font: 700 19px var(--font-heading) }
 dl { display: grid; grid-template-columns: repeat(auto-fit, minmax(170px, 1fr)); gap: 12px }
 dl div { display: block; padding: 9px 11px; border-top: 3px solid var(--tint); border-radius: 5px; background: #fffdf7 }

@@ -43,6 +43,26 @@ pub view Guide() {
           "A cover doesn't hold a part shut, so a covered part with no fold is open from the launch."
         </li>
       </ul>
+      <h3>"Orders"</h3>
+      <ul>
+        <li>
+          "Before the launch, click or tap the course to pick a day, or use the timeline. A knot or its tag picks its own day."
+        </li>
+        <li>
+          "Then order a new part to open, or an open one to drop. At a knot, you can move what happens there to another day. "
+          "The page works out the ties and covers, and all the other gear keeps its days."
+        </li>
+        <li>
+          "Each button says where the duck would land, or why the order can't be given. Point at it or focus it to see "
+          "that course. Undo takes a whole order back."
+        </li>
+      </ul>
+      <h3>"Shower caps"</h3>
+      <p>
+        "A cap only covers ties, so that they can wait longer than {longest_tie} days. It's never folded and doesn't alter "
+        "the drift, but it takes one of the six places. You can add one by hand. An order adds, reties or removes caps, to "
+        "leave as few as will do."
+      </p>
       <p>"Drag along the timeline to see the duck and the weather on any day."</p>
     </Leaflet>
   }
