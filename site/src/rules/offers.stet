@@ -8,6 +8,9 @@ import ./voyage { Voyage }
 pub type Outcome = sails(Voyage) | refused(Refusal)
 
 pub fn outcome_of(voyage: Voyage, order: Order) -> Outcome {
+  // The voyage that's promised is the one that its rig makes.
+  claim if result is :sails(promised) { identical(promised, Voyage(promised.rig, voyage.start)) }
+
   Outcome.sails(obey(voyage, order)) catch refusal { :refused(refusal) }
 }
 
@@ -15,6 +18,18 @@ pub fn takes_orders(voyage: Voyage, day: Int) -> Bool { 0 < day < voyage.last_da
 
 // A new part of any kind but a cap, and the drop of any that's open today and was yesterday.
 pub fn fresh_deeds(voyage: Voyage, day: Int) -> List<Deed> {
+  claim every deed: Deed {
+    result.has(deed)
+      == (0 < day < voyage.last_day() and match deed {
+        :add(kind) => kind != :cap
+        :open(_) => false
+        :drop(at) => voyage.rig.parts.get(at) is some(part)
+          and part.kind != :cap
+          and voyage.stages[day][at] == :open
+          and voyage.stages[day - 1][at] == :open
+      })
+  }
+
   if not takes_orders(voyage, day) { return [] }
   var deeds: List<Deed> = [:add(:sail), :add(:anchor), :add(:weight)]
   for at, part in voyage.rig.parts {

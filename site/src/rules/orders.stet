@@ -1,8 +1,9 @@
 // An order says what's to happen on a day, and the rig is retied to suit.
+import ./drift { open_count }
 import ./journal { day_reaching }
 import ./rig { Kind, Rig, longest_tie }
 import ./rigging { Timing, retied }
-import ./voyage { Voyage }
+import ./voyage { Voyage, have_same_gear, same_gear_gives_same_course, share_a_course }
 
 // `open` and `drop` name a part by its position, and move any day that it has for that already.
 pub type Deed = add(Kind) | open(part: Int) | drop(part: Int)
@@ -19,7 +20,21 @@ pub type Refusal =
 pub fn obey(voyage: Voyage, order: Order) -> Voyage {
   require can_be_asked(voyage, order.deed)
 
+  // It's the voyage that anyone gets who sails the new rig, so its promise is kept.
+  claim if succeeds { identical(result, Voyage(result.rig, voyage.start)) }
+
+  // The ordered change has its day, and all the other gear keeps its days and its order.
+  claim if succeeds {
+    gear_among(timings(result)) == gear_among(stated_timings(voyage, order))
+  }
+
+  // Up to the first day that it affects, the course is exactly as it was.
+  claim if succeeds {
+    share_a_course(voyage, result, first_affected(voyage, order))
+  }
+
   wanted = amended(timings(voyage), order)
+  prove wanted == stated_timings(voyage, order)
   if order.deed is :open(part) | :drop(part)
       and wanted[part] is Timing { opens: some(opens), drops: some(drops), .. } {
     if drops <= opens { fail Refusal.drops_too_soon(part) }
@@ -37,7 +52,82 @@ pub fn obey(voyage: Voyage, order: Order) -> Voyage {
     panic("the new ties miss their days")
   }
 
+  proof earlier_course_is_kept(voyage, order, outcome)
   outcome
+}
+
+spec fn stated_timings(voyage: Voyage, order: Order) -> [Timing] {
+  before = timings(voyage)
+  match order.deed {
+    :add(kind) => before + [Timing { kind, opens: order.day, drops: none }]
+    :open(part) => before.with_item_at(part, Timing { ..before[part], opens: order.day })
+    :drop(part) => before.with_item_at(part, Timing { ..before[part], drops: order.day })
+  }
+}
+
+// The day that's ordered, or the one that the change is moved from, if that's earlier.
+spec fn first_affected(voyage: Voyage, order: Order) -> Int {
+  match order.deed {
+    :add(_) => order.day
+    :open(part) => min(order.day, day_reaching(voyage, part, :open) else order.day)
+    :drop(part) => min(order.day, day_reaching(voyage, part, :dropped) else order.day)
+  }
+}
+
+spec fn gear_among(all: [Timing]) -> [Timing] { all.filter(timing => timing.kind != :cap) }
+
+proof fn earlier_course_is_kept(voyage: Voyage, order: Order, outcome: Voyage) {
+  require can_be_asked(voyage, order.deed), outcome.start == voyage.start
+  require gear_among(timings(outcome)) == gear_among(stated_timings(voyage, order))
+  claim share_a_course(voyage, outcome, first_affected(voyage, order))
+
+  through = min(first_affected(voyage, order), 1081)
+  prove every day in 0..through { have_same_gear(voyage, outcome, day) } by {
+    timings_give_the_gear(voyage, day)
+    timings_give_the_gear(outcome, day)
+    earlier_gear_is_kept(voyage, order, day)
+  }
+
+  same_gear_gives_same_course(voyage, outcome, through)
+}
+
+proof fn earlier_gear_is_kept(voyage: Voyage, order: Order, day: Int) {
+  require can_be_asked(voyage, order.deed), 0 <= day < first_affected(voyage, order)
+  claim every kind: Kind {
+    open_on(gear_among(stated_timings(voyage, order)), day, kind)
+      == open_on(gear_among(timings(voyage)), day, kind)
+  }
+}
+
+// However many caps two ducks wear, and whenever those drop, the same gear takes them the same way.
+pub proof fn caps_never_alter_the_drift(one: Voyage, other: Voyage) {
+  require one.start == other.start, gear_among(timings(one)) == gear_among(timings(other))
+  claim identical(one.track, other.track) and one.beach == other.beach
+
+  prove every day in 0..1081 { have_same_gear(one, other, day) } by {
+    timings_give_the_gear(one, day)
+    timings_give_the_gear(other, day)
+  }
+
+  same_gear_gives_same_course(one, other, 1081)
+}
+
+spec fn open_on(all: [Timing], day: Int, kind: Kind) -> Int {
+  all.count(timing => {
+    timing.kind == kind
+      and timing.opens is some(opens)
+      and opens <= day
+      and (timing.drops is not some(drops) or day < drops)
+  })
+}
+
+proof fn timings_give_the_gear(voyage: Voyage, day: Int) {
+  require 0 <= day < voyage.stages.size
+  claim every kind: Kind {
+    kind == :cap
+      or open_count(voyage.rig.parts, voyage.stages[day], kind)
+        == open_on(gear_among(timings(voyage)), day, kind)
+  }
 }
 
 // An order is never about a cap or a part that never opens, and only moves an opening at sea.
@@ -56,6 +146,14 @@ fn opening_of_gear(voyage: Voyage, part: Int) -> Int? {
 
 // Each part's days, even those that come after the landing.
 fn timings(voyage: Voyage) -> List<Timing> {
+  claim result.map(timing => timing.kind) == voyage.rig.parts.map(part => part.kind)
+  claim every at, timing in result {
+    every day, stages in voyage.stages {
+      (stages[at] != :folded) == (timing.opens is some(opens) and opens <= day)
+        and (stages[at] == :dropped) == (timing.drops is some(drops) and drops <= day)
+    }
+  }
+
   List.filled_by(voyage.rig.parts.size, at => Timing {
     kind: voyage.rig.parts[at].kind,
     opens: day_reaching(voyage, at, :open),

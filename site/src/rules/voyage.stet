@@ -5,7 +5,7 @@ import ./coast { first_landfall }
 import ./drift { Deployed, deployed, open_count, stated_drift }
 import ./geometry { Point, distance }
 import ./places { Beach, Buoy }
-import ./rig { Part, Rig }
+import ./rig { Kind, Part, Rig }
 import ./ties { Stage, keeps_the_rules, never_goes_back, timetable }
 
 // The chart stops following a duck after three years. Any tie that can dissolve has by then.
@@ -123,4 +123,30 @@ pub fn Voyage.leagues_by(self, day: Int) -> Int {
   var leagues = 0.0
   for i in 0..day { leagues += distance(@track[i], @track[i + 1]) }
   leagues.round().to_int_clamped()
+}
+
+pub spec fn have_same_gear(one: Voyage, other: Voyage, day: Int) -> Bool {
+  every kind: Kind {
+    kind == :cap
+      or open_count(one.rig.parts, one.stages[day], kind)
+        == open_count(other.rig.parts, other.stages[day], kind)
+  }
+}
+
+// Through this day, two ducks are in the very same places, and if one has landed so has the other.
+pub spec fn share_a_course(one: Voyage, other: Voyage, through: Int) -> Bool {
+  min(through + 1, one.track.size) == min(through + 1, other.track.size)
+    and (every day in 0..min(through + 1, one.track.size) {
+      identical(one.track[day], other.track[day])
+    })
+    and (through + 1 < min(one.track.size, other.track.size)
+      or (one.track.size == other.track.size and one.beach == other.beach))
+}
+
+pub proof fn same_gear_gives_same_course(one: Voyage, other: Voyage, through: Int) {
+  require one.start == other.start, 0 <= through <= 1081
+  require every day in 0..through { have_same_gear(one, other, day) }
+  claim share_a_course(one, other, through)
+
+  if through > 0 { same_gear_gives_same_course(one, other, through - 1) }
 }

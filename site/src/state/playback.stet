@@ -44,7 +44,8 @@ pub fn go_to(day: Int) {
   @is_playing = false
 }
 
-// Whether the timeline's cursor is held, and whether it's passing days too fast for them to be read.
+// Whether the timeline's cursor is held, and whether it's passing days too fast for them to be
+// read.
 pub var is_dragging = false
 pub var is_rushing = false
 
