@@ -135,21 +135,21 @@ fn knot_patches(voyage: Voyage, entries: [Entry]) -> List<Patch> {
 }
 
 // A place for a day's tag beside the course, as near as it can be, with its line across no name.
-// One that lies on the course would take its clicks, so those come second.
+// One that's clear of the course, whose clicks it would take, and of other tags' lines comes first.
 // If there's none, as when the knot itself is on a name, it's the nearest that's free.
 fn free_spot(voyage: Voyage, day: Int, knots: [Patch], earlier: [Mark]) -> Point {
   claim is_free(result, voyage, knots, earlier)
 
   at = voyage.track[day]
   sideways = bearing(at - voyage.track[day - 1]) - tau / 4.0
-  for may_hide_course in [false, true] {
+  for may_hide_a_line in [false, true] {
     for reach in 32..=farthest_tag by 26 {
-      for turn in [0.0, 0.5, 0.125, 0.625, 0.875, 0.375] {
+      for turn in [0.0, 0.5, 0.125, 0.625, 0.875, 0.375, 0.75, 0.25] {
         way = heading(sideways + turn * tau)
         spot = at + point(way.x * 1.6, way.y) * F64(reach)
         if is_free(spot, voyage, knots, earlier)
             and not names.any(name => line_patch(at, spot).touches(name.patch))
-            and (may_hide_course or not hides_course(spot, voyage)) {
+            and (may_hide_a_line or not hides_a_line(at, spot, voyage, earlier)) {
           return spot
         }
       }
@@ -161,11 +161,15 @@ fn free_spot(voyage: Voyage, day: Int, knots: [Patch], earlier: [Mark]) -> Point
     else panic("the grid has more spots than a voyage can take up")
 }
 
-fn hides_course(spot: Point, voyage: Voyage) -> Bool {
+fn hides_a_line(knot: Point, spot: Point, voyage: Voyage, earlier: [Mark]) -> Bool {
   tag = tag_patch(spot)
-  voyage.track.any(
-    at => (at.x - spot.x).abs() < tag.width / 2.0 and (at.y - spot.y).abs() < tag.height / 2.0
-  )
+  earlier.any(other => {
+    line_patch(knot, spot).touches(tag_patch(other.tag))
+      or line_patch(other.at, other.tag).touches(tag)
+  })
+    or voyage.track.any(
+      at => (at.x - spot.x).abs() < tag.width / 2.0 and (at.y - spot.y).abs() < tag.height / 2.0
+    )
 }
 
 fn is_free(spot: Point, voyage: Voyage, knots: [Patch], earlier: [Mark]) -> Bool {

@@ -54,6 +54,13 @@ test "the first rig's last tag keeps off Sponge Atoll" {
   expect_legible(marks(Voyage(first_rig, Start { buoy: :west, season: :spring })))
 }
 
+test "and none of its lines runs under another tag" {
+  all = marks(Voyage(first_rig, Start { buoy: :west, season: :spring }))
+  for mark in all {
+    expect all.count(other => meets(line_patch(mark.at, mark.tag), tag_patch(other.tag))) == 1
+  }
+}
+
 test "a tag's line crosses no name either" {
   for (rig, buoy) in [
     (pumice_rig, Buoy.west),

@@ -440,10 +440,11 @@ test "at sea, a click only goes back along the course that's been sailed" {
   expect today(tab) == "Day 34" and tab.texts(css(".postcard h3"))[0] == "Anchor out!"
 }
 
-// Whether a mark's knot, line and tag are each red.
+// Whether a mark's knot, line and tag are each red. The rim is read where no other knot overlaps
+// it.
 fn reds(tab: BrowserTab, mark: Mark) -> List<Bool> {
   way = (mark.tag - mark.at).normalize_or_zero()
-  [mark.at - way * 9.0, mark.at + way * 15.0, mark.tag + point(20.0, -9.0)].map(
+  [mark.at - point(6.5, 6.5), mark.at + way * 15.0, mark.tag + point(20.0, -9.0)].map(
     at => chart_color(tab, "#course", at) == ink_red
   )
 }
