@@ -21,9 +21,10 @@ h3 { margin: 0; font-size: 16px; line-height: 1.15 }
 .cover { display: flex; align-items: center; gap: 8px; font-size: 13px }
 .cover select { width: auto; font-size: 13px }
 
-.chandlery { display: grid; grid-template-columns: 1fr 1fr; gap: 6px }
-.chandlery button { display: grid; grid-template-columns: auto auto; justify-content: center; gap: 0 4px; height: auto; padding: 5px 2px; border: 1px dashed #b9a570; background: none; box-shadow: none }
+.chandlery { display: grid; grid-template-columns: repeat(4, minmax(0, 1fr)); gap: 4px }
+.chandlery button { display: grid; grid-template-columns: auto auto; justify-content: center; align-content: start; gap: 0 2px; height: auto; padding: 5px 1px; font-size: 13px; border: 1px dashed #b9a570; background: none; box-shadow: none }
 .chandlery button:hover:enabled { background: #fffdf7 }
-.chandlery :global(.emblem) { width: 26px; justify-self: end }
+.chandlery :global(.emblem) { width: 20px; justify-self: end }
 .chandlery b { justify-self: start }
-.chandlery small { grid-column: 1 / -1; font-size: 11.5px; font-weight: 400; color: var(--faint-ink) }
+.chandlery small { grid-column: 1 / -1; font-size: 11.5px; font-weight: 400; padding: 0 4px; line-height: 1.15; white-space: normal; color: var(--faint-ink) }
+@media (max-width: 380px) { .chandlery { grid-template-columns: 1fr 1fr } }

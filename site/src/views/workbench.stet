@@ -14,7 +14,7 @@ table purpose(kind: Kind) -> Str {
   :sail   => "catches the wind"
   :anchor => "grips the surface"
   :weight => "sinks an anchor"
-  :cap    => "a shower cap, to cover ties"
+  :cap    => "a shower cap: covers ties"
 }
 
 pub view Workbench() {
