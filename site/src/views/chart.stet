@@ -48,7 +48,7 @@ pub view Chart() {
             plan.goal,
             playback.time,
             playback.is_launched,
-            preview.voyage?.rig,
+            preview.voyage?.track,
           )
         }
         on.paint={

@@ -157,7 +157,7 @@ view OrderButton(order: Order?, children: view(), ...button) {
 
   task show_course {
     run while @is_pointed_at or @is_focused
-    restart on order, @promised?.rig, @is_pointed_at, @is_focused
+    restart on order, @promised?.track, @is_pointed_at, @is_focused
 
     considered = order else return
     preview.begin(considered, @promised)

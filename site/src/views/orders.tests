@@ -1,4 +1,4 @@
-import test_tabs { BrowserTab, css, wait }
+import test_tabs { BrowserTab, css, role, wait }
 import ../browsing {
   chart_color, click_chart, open_page, open_phone, open_voyage, sail_to_the_end, tap_chart, today,
   white,
@@ -324,4 +324,26 @@ test "so does the timeline on a phone, over knots and from day 0" {
   expect today(tab) == "Day 24" and tab.bounding_box(css(".bars")).y.is_near(top, 1.0)
   tab.finger_up()
   expect tab.bounding_box(css(".orders")).height > height + 100.0
+}
+
+test "another tab's change reaches the orders on show, even if it takes off their part" {
+  set_time_limit(2m)
+  (tab, other) = (open_page(), open_page())
+  tab.type("Day of the voyage", "34")
+  tab.type("Anchor B opens: move to day", "40")
+  tab.hover(button("Move to that day"))
+  other.click("Remove Anchor B")
+  expect tab.count(css(".move")) == 0 and tab.count(role(:alert)) == 0
+  tab.click(button("Open a new anchor"))
+  expect schedules(other) == first_schedules
+}
+
+test "random clicking and typing at a crowded knot breaks nothing" {
+  set_time_limit(3m)
+  parts =
+    [Kind.sail, Kind.anchor, Kind.weight].map(kind => Part { kind, fold: 1, hold: 60, cover: 0 })
+  tab = open_voyage(sailed(Rig { parts: [Part { kind: :cap, hold: 60 }] + parts }))
+  tab.type("Day of the voyage", "61")
+  expect tab.count(css(".move")) == 3
+  tab.run_random_steps(40)
 }
