@@ -78,8 +78,9 @@ Decided here, where the brief is silent:
 - The chart has a knot for each transformation, a cross for a landing, and a red question mark for a duck
   that's given up. Their tags stay on the chart, and touch no place's name, no island, no other tag or
   mark, and not the duck at its start or its end. A tag's line crosses a name only if no place nearby
-  avoids that.
+  avoids that. Where it can, a tag also keeps off the course and the other tags' lines.
 - At sea, a click only picks a day that the duck has reached. The tag at the end picks the last day.
+- During a quick drag of the timeline, the orders' promises wait until it slows down or ends.
 - If an order has several faults, it's refused for the first in the list above.
 - A day earlier than an opening on day 1 is the launch, so that order takes the part's fold off.
 - An order leaves a sail's, anchor's or weight's dry ties on it, and dry. If a cap kept them dry, and a
@@ -117,10 +118,20 @@ These are proved for every rig, buoy and season, of calls that return. Each says
   other day's tag. After the marks it makes none of the strokes that the duck and the course are drawn
   with, so those can't cover them. That it's given the right marks, and what the pixels then show, are
   only tested.
-- **Tags.** No tag's rectangle touches a name's, the resting duck's or another tag's. That's because each
-  place is checked before it's used, on every call. That there always is such a place, the check that
-  two rectangles touch, that things are painted inside their rectangles, and that tags stay on the
-  chart and off the marks are only tested.
+- **Tags.** No tag's rectangle touches a name's, an island's, the resting duck's or another tag's. That's
+  because each place is checked before it's used, on every call. That there always is such a place, the
+  check that two rectangles touch, that things are painted inside their rectangles, and that tags stay
+  on the chart and off the marks are only tested.
+- **Picking a day** never gives one beyond the course that's drawn, and the search for the nearest
+  position finds it, the earlier if equal. The 12 pixels, and hitting a knot or a tag, are only tested.
+- **An order** that's accepted puts its change on its day, and leaves every other sail, anchor and weight
+  its days and its order. That's because the new rig's days are checked on every call. It follows that the
+  course is the same up to the first day affected. The voyage that it promises is the one that the new
+  rig makes, and a day offers just the new parts and drops that it should. Only tested are that the
+  check always passes, which orders are refused and why, that the caps are fewest and the covers kept,
+  the moves on offer, a promise's words, and that a button gives the order that it shows.
+- **Caps.** Two ducks with the same start, whose other gear has the same days, have the same course and
+  beach, whatever caps they wear.
 - **A postcard** has its entry's day. A transformation's card says of each part that changed whether
   it opened or dropped, and a landing's names the beach. The parts' names, the rest of the words, that
   a card says nothing false, and that every card reaches the rack are only tested.
@@ -142,15 +153,18 @@ These are proved for every rig, buoy and season, of calls that return. Each says
   asked about, and that two tabs agree are only tested. A browser has no lock on its storage, so of two
   tabs' saves within a few milliseconds, one may be lost.
 
-The limits of six parts and of 1 to 60 days, and that a cover is another of the parts, are checked at
-run time when a link or the logbook is read. A tie's days are also checked as they're typed.
+The limits of six parts and of 1 to 60 days, that a cover is another of the parts, and that no cap is
+folded, are checked at run time when a link or the logbook is read, or an order is worked out. A tie's
+days are also checked as they're typed.
 
 Everything else is only tested: that a duck never crosses land, that the rig can't be changed at sea,
 that every errand can be done and every beach reached, saving, links, Undo, the notices, and all
 that's drawn. Voyages, schedules and postcards are compared with a plain model of the rules, in
-site/src/rules/model.tests. Two tabs' steps are compared with one shared desk, in
-site/src/state/plan.tests. The page tests run in Chromium, and read back the figures and chosen pixels
-of the canvases. They can't read a tag's digits, so they only compare the widths of two tags.
+site/src/rules/model.tests, and orders with one in orders_model.tests beside it, which tries every day
+for up to two caps to see how many sails, anchors and weights could keep their covers. Two tabs' steps
+are compared with one shared desk, in site/src/state/plan.tests. The page tests run in Chromium, and read
+back the figures and chosen pixels of the canvases. They can't read a tag's digits, so they only compare
+the widths of two tags.
 
 ## The code
 
@@ -161,4 +175,4 @@ It uses Stet's look, icons, dialog, toasts, tooltips, shortcuts, extra/zoomable 
 leaves extra/sortable, since the order of the parts makes no difference, and tabs, since the errands
 are a row of buttons that change the whole page and not one panel. The timeline is a picture, and
 not a table. It takes the pointer itself, since a slider's scale is always even, and keeps a slider
-for keys.
+for keys. The orders are plain buttons beside the chart, since a menu on it would hide the course.
