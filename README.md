@@ -49,6 +49,9 @@ Settled by the owner:
 - Before the launch, on any day but the first and last, an order can open a new sail, anchor or weight,
   drop one that's open that day and the day before, or move an opening or a dropping that's on that day.
   Each button says first where and when the duck would land, and whether that does the errand.
+- Just above the new parts, in the rig's order, there's also a button to open each of the rig's sails,
+  anchors and weights that isn't open that day. The part keeps its holding tie, or its lack of one, so
+  its drop moves with it. Moving an opening from its knot leaves the drop on its day.
 - The ordered change comes on exactly its day. Every other opening and dropping of a sail, anchor or
   weight keeps its day, even after the landing, and those parts keep their order. Up to the first day
   that an order affects, the course is exactly as it was. Undo takes a whole order back.
@@ -58,6 +61,7 @@ Settled by the owner:
 - An order is refused for just four reasons: a part would drop on or before the day it opens, a part that
   opens at sea would drop over 60 days later, it would wet another part's tie that now stays dry for
   good, or the rig would need more than six parts. It then says why, and changes nothing.
+- Where there's room nearby, a tag keeps off the duck as it's drawn at that tag's own knot.
 
 Decided here, where the brief is silent:
 
@@ -81,6 +85,9 @@ Decided here, where the brief is silent:
   avoids that. Where it can, a tag also keeps off the course and the other tags' lines.
 - At sea, a click only picks a day that the duck has reached. The tag at the end picks the last day.
 - During a quick drag of the timeline, the orders' promises wait until it slows down or ends.
+- A part that has already dropped has its Open button too, but that's always refused, and says when it
+  dropped. Opening it would bring dropped gear back, or else change the earlier course. So its drop stays
+  where it is, which is on or before the day it would open: the first of the four reasons.
 - If an order has several faults, it's refused for the first in the list above.
 - A day earlier than an opening on day 1 is the launch, so that order takes the part's fold off.
 - An order leaves a sail's, anchor's or weight's dry ties on it, and dry. If a cap kept them dry, and a
