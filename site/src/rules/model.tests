@@ -67,6 +67,18 @@ pub const circling_rig = Rig {
   ],
 }
 
+// Six parts, of which the last four are folded. Sail D opens last, on day 120.
+pub const full_rig = Rig {
+  parts: [
+    Part { kind: :anchor },
+    Part { kind: :weight },
+    Part { kind: :anchor, fold: 40, hold: 30 },
+    Part { kind: :sail, fold: 50, cover: 2 },
+    Part { kind: :sail, fold: 45 },
+    Part { kind: :weight, fold: 55 },
+  ],
+}
+
 // The day that a part's ties get wet. Going through more covers than there are parts is a loop.
 pub fn exposure_day(rig: Rig, at: Int) -> Int? {
   var day = 0, inner = at

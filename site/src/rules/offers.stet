@@ -22,7 +22,7 @@ pub fn fresh_deeds(voyage: Voyage, day: Int) -> List<Deed> {
     result.has(deed)
       == (0 < day < voyage.last_day() and match deed {
         :add(kind) => kind != :cap
-        :open(_) => false
+        :unfold(_) | :open(_) => false
         :drop(at) => voyage.rig.parts.get(at) is some(part)
           and part.kind != :cap
           and voyage.stages[day][at] == :open
@@ -69,6 +69,8 @@ pub fn promise_in_words(voyage: Voyage, goal: Goal?) -> Text {
 pub fn refusal_in_words(rig: Rig, refusal: Refusal) -> Text {
   match refusal {
     :no_room => "The rig would need more than six parts."
+    :already_dropped(part, drops) =>
+      "{rig.name_of(part)} dropped on day {drops}, and dropped gear never returns."
     :drops_too_soon(part) => "{rig.name_of(part)} would drop on or before the day it opens."
     :held_too_long(part, opens) =>
       "{rig.name_of(part)} would drop over {longest_tie} days after opening on day {opens}."

@@ -5,12 +5,14 @@ import ./rig { Kind, Rig, longest_tie }
 import ./rigging { Timing, retied }
 import ./voyage { Voyage, have_same_gear, same_gear_gives_same_course, share_a_course }
 
-// `open` and `drop` name a part by its position, and move any day that it has for that already.
-pub type Deed = add(Kind) | open(part: Int) | drop(part: Int)
+// A part is named by its position. `open` and `drop` move any day that it has for that already, and
+// no other. `unfold` opens a part that isn't open and keeps its holding tie, so its drop moves too.
+pub type Deed = add(Kind) | unfold(part: Int) | open(part: Int) | drop(part: Int)
 
 pub data Order { deed: Deed, day: Size }
 
 pub type Refusal =
+  | already_dropped(part: Int, drops: Int)
   | drops_too_soon(part: Int)
   | held_too_long(part: Int, opens: Int)
   | wets(parts: List<Int>)
@@ -18,7 +20,7 @@ pub type Refusal =
 
 // The voyage that the duck would make once the order was given.
 pub fn obey(voyage: Voyage, order: Order) -> Voyage {
-  require can_be_asked(voyage, order.deed)
+  require can_be_asked(voyage, order)
 
   // It's the voyage that anyone gets who sails the new rig, so its promise is kept.
   claim if succeeds { identical(result, Voyage(result.rig, voyage.start)) }
@@ -33,7 +35,13 @@ pub fn obey(voyage: Voyage, order: Order) -> Voyage {
     share_a_course(voyage, result, first_affected(voyage, order))
   }
 
-  wanted = amended(timings(voyage), order)
+  if order.deed is :unfold(part)
+      and day_reaching(voyage, part, :dropped) is some(drops)
+      and drops <= order.day {
+    fail Refusal.already_dropped(part, drops)
+  }
+
+  wanted = amended(voyage, order)
   prove wanted == stated_timings(voyage, order)
   if order.deed is :open(part) | :drop(part)
       and wanted[part] is Timing { opens: some(opens), drops: some(drops), .. } {
@@ -41,7 +49,9 @@ pub fn obey(voyage: Voyage, order: Order) -> Voyage {
     if opens > 0 and drops - opens > longest_tie { fail Refusal.held_too_long(part, opens) }
   }
 
-  if order.deed is :drop(part) and day_reaching(voyage, part, :dropped) is none {
+  if order.deed is :unfold(part) | :drop(part)
+      and day_reaching(voyage, part, :dropped) is none
+      and wanted[part].drops is not none {
     wetted = kept_dry_by(voyage.rig, part)
     if not wetted.is_empty() { fail Refusal.wets(wetted) }
   }
@@ -60,6 +70,11 @@ spec fn stated_timings(voyage: Voyage, order: Order) -> [Timing] {
   before = timings(voyage)
   match order.deed {
     :add(kind) => before + [Timing { kind, opens: order.day, drops: none }]
+    :unfold(part) => before.with_item_at(part, Timing {
+      ..before[part],
+      opens: order.day,
+      drops: if voyage.rig.parts[part].hold is some(days) { order.day + days } else { none },
+    })
     :open(part) => before.with_item_at(part, Timing { ..before[part], opens: order.day })
     :drop(part) => before.with_item_at(part, Timing { ..before[part], drops: order.day })
   }
@@ -68,7 +83,7 @@ spec fn stated_timings(voyage: Voyage, order: Order) -> [Timing] {
 // The day that's ordered, or the one that the change is moved from, if that's earlier.
 spec fn first_affected(voyage: Voyage, order: Order) -> Int {
   match order.deed {
-    :add(_) => order.day
+    :add(_) | :unfold(_) => order.day
     :open(part) => min(order.day, day_reaching(voyage, part, :open) else order.day)
     :drop(part) => min(order.day, day_reaching(voyage, part, :dropped) else order.day)
   }
@@ -77,7 +92,7 @@ spec fn first_affected(voyage: Voyage, order: Order) -> Int {
 spec fn gear_among(all: [Timing]) -> [Timing] { all.filter(timing => timing.kind != :cap) }
 
 proof fn earlier_course_is_kept(voyage: Voyage, order: Order, outcome: Voyage) {
-  require can_be_asked(voyage, order.deed), outcome.start == voyage.start
+  require can_be_asked(voyage, order), outcome.start == voyage.start
   require gear_among(timings(outcome)) == gear_among(stated_timings(voyage, order))
   claim share_a_course(voyage, outcome, first_affected(voyage, order))
 
@@ -92,7 +107,7 @@ proof fn earlier_course_is_kept(voyage: Voyage, order: Order, outcome: Voyage) {
 }
 
 proof fn earlier_gear_is_kept(voyage: Voyage, order: Order, day: Int) {
-  require can_be_asked(voyage, order.deed), 0 <= day < first_affected(voyage, order)
+  require can_be_asked(voyage, order), 0 <= day < first_affected(voyage, order)
   claim every kind: Kind {
     open_on(gear_among(stated_timings(voyage, order)), day, kind)
       == open_on(gear_among(timings(voyage)), day, kind)
@@ -130,10 +145,15 @@ proof fn timings_give_the_gear(voyage: Voyage, day: Int) {
   }
 }
 
-// An order is never about a cap or a part that never opens, and only moves an opening at sea.
-pub fn can_be_asked(voyage: Voyage, deed: Deed) -> Bool {
-  match deed {
+// An order is never about a cap. It only unfolds a part that isn't open, at sea, only moves an
+// opening that's at sea, and never drops a part that never opens.
+pub fn can_be_asked(voyage: Voyage, order: Order) -> Bool {
+  match order.deed {
     :add(kind) => kind != :cap
+    :unfold(at) => 0 < order.day < voyage.last_day()
+      and voyage.rig.parts.get(at) is some(part)
+      and part.kind != :cap
+      and voyage.stages[order.day][at] != :open
     :open(part) => opening_of_gear(voyage, part) is some(day) and day > 0
     :drop(part) => opening_of_gear(voyage, part) is not none
   }
@@ -163,9 +183,14 @@ fn timings(voyage: Voyage) -> List<Timing> {
 
 fn without_caps(all: [Timing]) -> List<Timing> { all.filter(timing => timing.kind != :cap) }
 
-fn amended(take all: List<Timing>, order: Order) -> List<Timing> {
+fn amended(voyage: Voyage, order: Order) -> List<Timing> {
+  var all = timings(voyage)
   match order.deed {
     :add(kind) => all.push(Timing { kind, opens: order.day, drops: none })
+    :unfold(part) => {
+      all[part].opens = order.day
+      all[part].drops = voyage.rig.parts[part].hold.map(days => order.day + days)
+    }
     :open(part) => all[part].opens = order.day
     :drop(part) => all[part].drops = order.day
   }

@@ -1,8 +1,8 @@
 // A plain version of README.md's rules for orders, which goes by days alone and tries them all.
 import random
-import ./model { Fittings, dropping_day, exposure_day, opening_day, rig_of }
+import ./model { Fittings, dropping_day, exposure_day, opening_day, rig_of, stage_on }
 import ./orders { Deed, Order, Refusal, obey }
-import ./rig { Kind, Part, Rig }
+import ./rig { Days, Kind, Part, Rig }
 import ./voyage { Start, Voyage }
 
 // A sail, anchor or weight. `was` is its position before the order, unless it's new.
@@ -28,6 +28,11 @@ fn wanted_of(rig: Rig, order: Order) -> List<Gear> {
   var gear = gear_of(rig)
   for edit one in gear {
     if order.deed is :open(part) and one.was == part { one.opens = order.day }
+    if order.deed is :unfold(part) and one.was == part {
+      (one.opens, one.is_dry) = (order.day, false)
+      if rig.parts[part].hold is some(days) { one.drops = order.day + days }
+    }
+
     if order.deed is :drop(part) and one.was == part {
       (one.drops, one.is_dry) = (order.day, false)
     }
@@ -88,6 +93,10 @@ fn fewest_caps(rig: Rig, gear: [Gear]) -> Int {
 }
 
 fn stated_refusal(rig: Rig, order: Order) -> Refusal? {
+  if order.deed is :unfold(part) and stage_on(rig, part, order.day) == :dropped {
+    return Refusal.already_dropped(part, dropping_day(rig, part) else panic("it has dropped"))
+  }
+
   gear = wanted_of(rig, order)
   for one in gear {
     Gear { was: some(at), opens: some(opens), drops: some(drops), .. } = one else continue
@@ -95,12 +104,13 @@ fn stated_refusal(rig: Rig, order: Order) -> Refusal? {
     if opens > 0 and drops > opens + 60 { return Refusal.held_too_long(at, opens) }
   }
 
-  if order.deed is :drop(part) {
-    dropped = rig.with_replaced(part, Part { kind: :sail, hold: 1 })
+  if order.deed is :unfold(part) | :drop(part) {
+    hold = if order.deed is :drop(_) { some(Days(1)) } else { rig.parts[part].hold }
+    retied = rig.with_replaced(part, Part { kind: :sail, hold })
     wetted = gear
       .filter(one => one.is_dry)
       .filter_map(one => one.was)
-      .filter(at => exposure_day(dropped, at) is not none)
+      .filter(at => exposure_day(retied, at) is not none)
     if not wetted.is_empty() { return Refusal.wets(wetted) }
   }
 
@@ -178,6 +188,11 @@ fn expect_obedience(rig: Rig, start: Start, order: Order) -> Rig {
   expect stated_refusal(rig, order) is none and caps == fewest_caps(rig, wanted)
   expect got.map(one => Gear { ..one, was: none }) == wanted.map(one => Gear { ..one, was: none })
 
+  if order.deed is :unfold(part) {
+    now = got[wanted.find_where(one => one.was == part) else panic("it stays")].was
+    expect now.map(at => outcome.rig.parts[at].hold) == some(rig.parts[part].hold)
+  }
+
   var first = min(order.day, voyage.last_day())
   if order.deed is :open(part) { first = min(first, opening_day(rig, part) else first) }
   if order.deed is :drop(part) { first = min(first, dropping_day(rig, part) else first) }
@@ -222,5 +237,36 @@ test "a run of orders agrees with the model, from any rig" (
   while rig.parts.size > size % 7 { rig = rig.without(rng.below(rig.parts.size)) }
   for _ in 0..8 {
     rig = expect_obedience(rig, start, some_order(rig, edit rng))
+  }
+}
+
+// Opens a part that isn't open, on a day at sea that's often a tie's length from some other change.
+fn some_unfolding(voyage: Voyage, edit rng: random.Rng) -> Order? {
+  gear = gear_of(voyage.rig)
+  at = try (try gear.get(rng.below(max(1, gear.size)))).was
+  changes = [0] + gear.filter_map(one => one.opens) + gear.filter_map(one => one.drops)
+  near = changes[rng.below(changes.size)] + [-61, -60, -1, 0, 1, 60, 61][rng.below(7)]
+  day = match rng.below(3) {
+    0 => near
+    1 => near - (voyage.rig.parts[at].hold else 0)
+    else => rng.below(voyage.last_day())
+  }
+
+  if not (0 < day < voyage.last_day()) or stage_on(voyage.rig, at, day) == :open { return none }
+  Order { deed: :unfold(at), day }
+}
+
+test "so does a run that opens the parts that the rig has" (
+  fittings: Fittings,
+  size: u8,
+  start: Start,
+  seed: u32,
+) {
+  set_time_limit(2m)
+  var rig = rig_of(fittings), rng = random.new(seed)
+  while rig.parts.size > 1 + size % 6 { rig = rig.without(rng.below(rig.parts.size)) }
+  for _ in 0..12 {
+    order = some_unfolding(Voyage(rig, start), edit rng) else continue
+    rig = expect_obedience(rig, start, order)
   }
 }

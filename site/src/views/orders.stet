@@ -92,7 +92,8 @@ view FreshOrder(deed: Deed, day: Size) {
   <OrderButton order={@order} on.click={if event.click_count < 2 { give(@order) }}>
     match deed {
       :add(kind) => "Open a new {kind.name}"
-      :open(part) | :drop(part) => "Drop {plan.rig.name_of(part)}"
+      :unfold(part) | :open(part) => "Open {plan.rig.name_of(part)}"
+      :drop(part) => "Drop {plan.rig.name_of(part)}"
     }
   </OrderButton>
 }
