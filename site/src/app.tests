@@ -12,6 +12,7 @@ test "the help opens, and Escape closes it" {
   )
   expect tab.has_text(role(:dialog), "a covered part with no fold is open from the launch.")
   expect tab.texts(css("dialog h3"))[2..] == ["Orders", "Shower caps"]
+  expect tab.has_text(role(:dialog), "such as “Open Anchor B”")
   tab.press("escape")
   expect tab.count(role(:dialog)) == 0 and tab.is_focused("Help")
 }

@@ -16,13 +16,17 @@ pub fn outcome_of(voyage: Voyage, order: Order) -> Outcome {
 
 pub fn takes_orders(voyage: Voyage, day: Int) -> Bool { 0 < day < voyage.last_day() }
 
-// A new part of any kind but a cap, and the drop of any that's open today and was yesterday.
+// The opening of any part that isn't open today, a new part of any kind, and the drop of any that's
+// open today and was yesterday. Caps have none of these.
 pub fn fresh_deeds(voyage: Voyage, day: Int) -> List<Deed> {
   claim every deed: Deed {
     result.has(deed)
       == (0 < day < voyage.last_day() and match deed {
         :add(kind) => kind != :cap
-        :unfold(_) | :open(_) => false
+        :unfold(at) => voyage.rig.parts.get(at) is some(part)
+          and part.kind != :cap
+          and voyage.stages[day][at] != :open
+        :open(_) => false
         :drop(at) => voyage.rig.parts.get(at) is some(part)
           and part.kind != :cap
           and voyage.stages[day][at] == :open
@@ -31,7 +35,12 @@ pub fn fresh_deeds(voyage: Voyage, day: Int) -> List<Deed> {
   }
 
   if not takes_orders(voyage, day) { return [] }
-  var deeds: List<Deed> = [:add(:sail), :add(:anchor), :add(:weight)]
+  var deeds = List<Deed>()
+  for at, part in voyage.rig.parts {
+    if part.kind != :cap and voyage.stages[day][at] != :open { deeds.push(:unfold(at)) }
+  }
+
+  deeds += [Deed.add(:sail), Deed.add(:anchor), Deed.add(:weight)]
   for at, part in voyage.rig.parts {
     if part.kind != :cap
         and voyage.stages[day][at] == :open
@@ -70,7 +79,7 @@ pub fn refusal_in_words(rig: Rig, refusal: Refusal) -> Text {
   match refusal {
     :no_room => "The rig would need more than six parts."
     :already_dropped(part, drops) =>
-      "{rig.name_of(part)} dropped on day {drops}, and dropped gear never returns."
+      "{rig.name_of(part)} dropped on day {drops}, and never returns."
     :drops_too_soon(part) => "{rig.name_of(part)} would drop on or before the day it opens."
     :held_too_long(part, opens) =>
       "{rig.name_of(part)} would drop over {longest_tie} days after opening on day {opens}."

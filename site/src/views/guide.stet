@@ -53,6 +53,10 @@ pub view Guide() {
           "The page works out the ties and covers, and all the other gear keeps its days."
         </li>
         <li>
+          "A part that the rig already has gets a button too, such as “Open Anchor B”, on any day when it isn't open. "
+          "It keeps its holding tie, so one that's held 40 days is out for 40 days from then. One that has dropped can't come back."
+        </li>
+        <li>
           "Each button says where the duck would land, or why the order can't be given. Point at it or focus it to see "
           "that course. Undo takes a whole order back."
         </li>

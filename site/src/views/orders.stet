@@ -51,15 +51,20 @@ pub view Orders() {
     for change in @changes key identity(change) {
       <Move change={change} day={playback.day} on.move={@last_moved = identity(change)}/>
     }
-    for deed in fresh_deeds(plan.voyage, playback.day) key "{deed}" {
+    for deed in fresh_deeds(plan.voyage, playback.day) key "{steady(deed)}" {
       <FreshOrder deed={deed} day={playback.day}/>
     }
   </section>
 }
 
-// A part's letter can change when a cap comes off. This doesn't, so its buttons keep the focus.
-fn identity(change: Change) -> (Int, Stage) {
-  (plan.rig.parts[..change.part].count(other => other.kind != :cap), change.stage)
+// A part's letter can change when a cap comes off. This doesn't, so its buttons keep the focus, and
+// never pass it to another part's.
+fn rank(part: Int) -> Int { plan.rig.parts[..part].count(other => other.kind != :cap) }
+
+fn identity(change: Change) -> (Int, Stage) { (rank(change.part), change.stage) }
+
+fn steady(deed: Deed) -> Deed {
+  if deed is :unfold(part) { :unfold(rank(part)) } else { deed }
 }
 
 // This waits out a double tap, which zooms, and never scrolls the chart away (see style.css).

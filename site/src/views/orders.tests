@@ -3,7 +3,7 @@ import ../browsing {
   chart_color, click_chart, open_page, open_phone, open_voyage, sail_to_the_end, tap_chart, today,
   white,
 }
-import ../rules/model { circling_rig, first_rig, pumice_rig }
+import ../rules/model { circling_rig, first_rig, full_rig, pumice_rig }
 import ../rules/orders { Order, obey }
 import ../rules/rig { Kind, Part, Rig }
 import ../rules/voyage { Start, Voyage }
@@ -41,7 +41,7 @@ fn expect_second_sail(tab: BrowserTab) {
 test "the first screen points to orders, and there are none on the first or last day, or at sea" {
   tab = open_page()
   expect tab.has_text(css(".orders"), "Click or tap the course on the chart")
-  for (day, orders) in [(0, 0), (1, 4), (303, 4), (304, 0)] {
+  for (day, orders) in [(0, 0), (1, 5), (303, 5), (304, 0)] {
     tab.type("Day of the voyage", "{day}")
     expect tab.count(css(".order")) == orders
   }
@@ -56,8 +56,9 @@ test "a sail that's ordered for day 200 fetches the soap, just as it promised" {
   (tab, track) = (open_page(), sailed(first_rig).track)
   click_chart(tab, track[200])
   expect tab.texts(css(".order b"))
-    == ["Open a new sail", "Open a new anchor", "Open a new weight", "Drop Anchor B"]
+    == ["Open Sail A", "Open a new sail", "Open a new anchor", "Open a new weight", "Drop Anchor B"]
   expect promises(tab) == [
+    "Can't: Sail A dropped on day 24, and never returns.",
     "Soap Dish Island on day 248. Does the errand.",
     "Sponge Atoll on day 309. Doesn't do the errand.",
     "No beach in three years. Doesn't do the errand.",
@@ -91,7 +92,7 @@ test "a drop that would wet a dry tie names its part, and a new weight leaves th
   parts = [Part { kind: :sail }, Part { kind: :anchor, fold: 10, cover: 0 }]
   tab = open_voyage(sailed(Rig { parts }))
   tab.type("Day of the voyage", "10")
-  expect promises(tab)[3] == "Can't: It would wet ties that now stay dry for good, on Anchor B."
+  expect promises(tab)[4] == "Can't: It would wet ties that now stay dry for good, on Anchor B."
   tab.click(button("Open a new weight"))
   expect schedules(tab)[1..] == ["Never opens.", "Opens on day 10, and stays on."]
 }
@@ -99,7 +100,7 @@ test "a drop that would wet a dry tie names its part, and a new weight leaves th
 test "a drop that's ordered early leaves the part under it on its day" {
   tab = open_voyage(sailed(pumice_rig))
   tab.type("Day of the voyage", "70")
-  expect promises(tab)[3] == "Bathmat Flats on day 311."
+  expect promises(tab)[5] == "Bathmat Flats on day 311."
   tab.click(button("Drop Anchor B"))
   expect tab.value("Anchor B: days held") == "17" and tab.value("Weight C: days folded") == "43"
   expect forecast(tab) == "On course for Bathmat Flats, day 311."
@@ -346,4 +347,148 @@ test "random clicking and typing at a crowded knot breaks nothing" {
   tab.type("Day of the voyage", "61")
   expect tab.count(css(".move")) == 3
   tab.run_random_steps(40)
+}
+
+fn titles(tab: BrowserTab) -> List<Text> { tab.texts(css(".order b")) }
+
+fn promise(tab: BrowserTab, title: Str) -> Text {
+  promises(tab)[titles(tab).find(title) else panic("there's no such order")]
+}
+
+fn expect_early_anchor(tab: BrowserTab) {
+  expect tab.texts(css(".part h3")) == ["Sail A", "Anchor B"] and today(tab) == "Day 10"
+  expect schedules(tab) == [first_schedules[0], "Opens on day 10, and stays on."]
+  expect tab.value("Anchor B: days folded") == "10" and tab.value("Anchor B: ties covered by") == ""
+  expect forecast(tab) == "On course for Towel Bay, day 231."
+}
+
+test "an anchor that the rig has is opened on day 10, just as it promised" {
+  set_time_limit(2m)
+  tab = open_page()
+  expect titles(tab).is_empty()
+  tab.type("Day of the voyage", "10")
+  expect titles(tab)
+    == ["Open Anchor B", "Open a new sail", "Open a new anchor", "Open a new weight", "Drop Sail A"]
+  expect promise(tab, "Open Anchor B") == "Towel Bay on day 231. Doesn't do the errand."
+
+  on_its_way = obey(sailed(first_rig), Order { deed: :unfold(1), day: 10 }).track[222]
+  expect chart_color(tab, "#course", on_its_way).a == 0
+  tab.hover(button("Open Anchor B"))
+  expect 0 < chart_color(tab, "#course", on_its_way).a < 128
+
+  tab.click(button("Open Anchor B"))
+  expect_early_anchor(tab)
+  expect not titles(tab).has("Open Anchor B")
+  tab.click("Undo")
+  expect schedules(tab) == first_schedules and tab.is_disabled("Undo")
+  tab.click("Launch the duck")
+  tab.type("Day of the voyage", "10")
+  expect titles(tab).is_empty()
+}
+
+test "it's opened by keyboard alone, and the focus stays among the orders" {
+  set_time_limit(2m)
+  tab = open_page()
+  tab_to(tab, "Day of the voyage")
+  for _ in 0..10 { tab.press("right") }
+  tab_to(tab, button("Open Anchor B"))
+  tab.press("enter")
+  expect tab.is_focused(css(".orders"))
+  tab.press("enter")
+  expect_early_anchor(tab)
+}
+
+test "and by touch on a phone, where a double tap gives it once" {
+  set_time_limit(2m)
+  tab = open_phone()
+  tap_chart(tab, sailed(first_rig).track[10])
+  box = tab.bounding_box(button("Open Anchor B"))
+  for _ in 0..each(1, 2) {
+    page = tab.bounding_box(css("body"))
+    tab.finger_down(css("body"), box.x + 40.0 - page.x, box.y + box.height - 6.0 - page.y)
+    tab.finger_up()
+  }
+
+  wait(1s)
+  expect_early_anchor(tab)
+  expect not tab.overflows_horizontally(css("html"))
+}
+
+test "a double click opens it once, though a move's button comes under the pointer" {
+  set_time_limit(2m)
+  tab = open_page()
+  tab.type("Day of the voyage", "10")
+  (x, successor) = each((0.25, "A day earlier"), (0.75, "A day later"))
+  tab.hover(button("Open Anchor B"))
+  box = tab.bounding_box(button("Open Anchor B"))
+  tab.point_at(button("Open Anchor B"), x * box.width, box.height - 6.0)
+  tab.double_click(button("Open Anchor B"))
+  expect tab.texts(css(".order:hover b")) == [successor]
+  expect_early_anchor(tab)
+  tab.click("Undo")
+  expect schedules(tab) == first_schedules and tab.is_disabled("Undo")
+}
+
+test "a second Enter doesn't open the part that takes over the letter" {
+  parts = [
+    Part { kind: :cap, hold: 20 },
+    Part { kind: :anchor, fold: 50, cover: 0 },
+    Part { kind: :sail, fold: 40 },
+  ]
+  tab = open_voyage(sailed(Rig { parts }))
+  tab.type("Day of the voyage", "10")
+  tab.press_in(button("Open Anchor B"), "enter")
+  tab.press("enter")
+  expect titles(tab).has("Open Sail B")
+  expect schedules(tab) == ["Opens on day 10, and stays on.", "Opens on day 40, and stays on."]
+}
+
+test "an opening that was moved past the landing is fetched back" {
+  tab = open_page()
+  tab.type("Day of the voyage", "34")
+  move_to(tab, "Anchor B opens", "200")
+  expect today(tab) == "Day 183"
+  tab.type("Day of the voyage", "34")
+  tab.click(button("Open Anchor B"))
+  expect schedules(tab) == first_schedules
+    and forecast(tab) == "On course for Sponge Atoll, day 304."
+}
+
+test "a full rig offers the parts that it has" {
+  tab = open_voyage(sailed(full_rig))
+  tab.type("Day of the voyage", "20")
+  expect titles(tab)[..5]
+    == ["Open Anchor C", "Open Sail D", "Open Sail E", "Open Weight F", "Open a new sail"]
+  expect promise(tab, "Open Sail D") == "The Knees on day 76."
+  for title in ["Open Anchor C", "Open a new sail"] {
+    expect promise(tab, title) == "Can't: The rig would need more than six parts."
+  }
+
+  tab.type("Day of the voyage", "30")
+  tab.click(button("Open Anchor C"))
+  expect tab.value("Anchor C: days held") == "30" and tab.value("Sail D: days folded") == "60"
+  expect forecast(tab) == "On course for Tap Point, day 260."
+}
+
+test "an opening that would wet a dry tie names its part, and changes nothing" {
+  parts = [
+    Part { kind: :sail },
+    Part { kind: :anchor, fold: 10, hold: 5, cover: 0 },
+    Part { kind: :weight, fold: 3, cover: 1 },
+  ]
+  tab = open_voyage(sailed(Rig { parts }))
+  tab.type("Day of the voyage", "25")
+  tab.click(button("Open Anchor B"))
+  expect tab.has_text(css(".toast"), "It would wet ties that now stay dry for good, on Weight C.")
+  expect schedules(tab)[1..] == ["Never opens.", "Never opens."]
+  tab.click(button("Open Weight C"))
+  expect schedules(tab)[1..] == ["Never opens.", "Opens on day 25, and stays on."]
+}
+
+test "a part that has dropped says so, and stays dropped" {
+  tab = open_page()
+  tab.type("Day of the voyage", "24")
+  tab.click(button("Open Sail A"))
+  expect tab.has_text(css(".toast"), "Sail A dropped on day 24, and never returns.")
+  expect schedules(tab) == first_schedules and tab.is_disabled("Undo")
 }
