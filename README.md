@@ -81,8 +81,9 @@ Decided here, where the brief is silent:
   launched with. Undo only takes back this tab's steps, and none from before another tab's change.
 - The chart has a knot for each transformation, a cross for a landing, and a red question mark for a duck
   that's given up. Their tags stay on the chart, and touch no place's name, no island, no other tag or
-  mark, and not the duck at its start or its end. A tag's line crosses a name only if no place nearby
-  avoids that. Where it can, a tag also keeps off the course and the other tags' lines.
+  mark, and not the duck at its start, at its end or at the tag's own knot. In a crowd, a tag takes the
+  nearest room that's left, and never the duck's. A tag's line crosses a name only if no such place
+  nearby avoids that. Where it can, a tag also keeps off the course and the other tags' lines.
 - At sea, a click only picks a day that the duck has reached. The tag at the end picks the last day.
 - During a quick drag of the timeline, the orders' promises wait until it slows down or ends.
 - A part that has already dropped has its Open button too, but that's always refused, and says when it

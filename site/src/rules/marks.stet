@@ -64,6 +64,11 @@ pub fn marks(voyage: Voyage) -> List<Mark> {
         .touches(duck_patch(voyage.track[last] + perch, voyage.gear_on(last)))
   }
 
+  // Nor the duck as it's drawn at the tag's own knot.
+  claim every mark in result {
+    mark.is_last() or not tag_patch(mark.tag).touches(duck_patch(mark.at, voyage.gear_on(mark.day)))
+  }
+
   // Nor another tag.
   claim every later, mark in result {
     every other in result[..later] { not tag_patch(mark.tag).touches(tag_patch(other.tag)) }
@@ -138,7 +143,7 @@ fn knot_patches(voyage: Voyage, entries: [Entry]) -> List<Patch> {
 // One that's clear of the course, whose clicks it would take, and of other tags' lines comes first.
 // If there's none, as when the knot itself is on a name, it's the nearest that's free.
 fn free_spot(voyage: Voyage, day: Int, knots: [Patch], earlier: [Mark]) -> Point {
-  claim is_free(result, voyage, knots, earlier)
+  claim is_free(result, voyage, day, knots, earlier)
 
   at = voyage.track[day]
   sideways = bearing(at - voyage.track[day - 1]) - tau / 4.0
@@ -147,7 +152,7 @@ fn free_spot(voyage: Voyage, day: Int, knots: [Patch], earlier: [Mark]) -> Point
       for turn in [0.0, 0.5, 0.125, 0.625, 0.875, 0.375, 0.75, 0.25] {
         way = heading(sideways + turn * tau)
         spot = at + point(way.x * 1.6, way.y) * F64(reach)
-        if is_free(spot, voyage, knots, earlier)
+        if is_free(spot, voyage, day, knots, earlier)
             and not names.any(name => line_patch(at, spot).touches(name.patch))
             and (may_hide_a_line or not hides_a_line(at, spot, voyage, earlier)) {
           return spot
@@ -157,7 +162,7 @@ fn free_spot(voyage: Voyage, day: Int, knots: [Patch], earlier: [Mark]) -> Point
   }
 
   nearest_first = grid.sorted_by(spot => distance(at, spot))
-  nearest_first.first_where(spot => is_free(spot, voyage, knots, earlier))
+  nearest_first.first_where(spot => is_free(spot, voyage, day, knots, earlier))
     else panic("the grid has more spots than a voyage can take up")
 }
 
@@ -172,10 +177,11 @@ fn hides_a_line(knot: Point, spot: Point, voyage: Voyage, earlier: [Mark]) -> Bo
     )
 }
 
-fn is_free(spot: Point, voyage: Voyage, knots: [Patch], earlier: [Mark]) -> Bool {
+fn is_free(spot: Point, voyage: Voyage, day: Int, knots: [Patch], earlier: [Mark]) -> Bool {
   (tag, last) = (tag_patch(spot), voyage.last_day())
   45.0 < spot.x < 1155.0
     and 15.0 < spot.y < 745.0
+    and (day == last or not tag.touches(duck_patch(voyage.track[day], voyage.gear_on(day))))
     and earlier.all(other => not tag.touches(tag_patch(other.tag)))
     and knots.all(knot => not tag.touches(knot))
     and names.all(name => not tag.touches(name.patch))

@@ -2,7 +2,7 @@ import ./coast { islands }
 import ./model { Fittings, busiest_rig, circling_rig, first_rig, pumice_rig, rig_of }
 import ./patch { meets }
 import ./places { Buoy }
-import ./rig { Part, Rig }
+import ./rig { Days, Part, Rig }
 import ./voyage { Start }
 
 test "a voyage is marked at its transformations and its landing, and not at its launch or sights" {
@@ -85,9 +85,34 @@ test "a knot that's itself on a name still gets a tag close by" {
   expect_legible(all)
 }
 
+fn expect_off_the_duck(voyage: Voyage) {
+  for mark in marks(voyage) {
+    duck = duck_patch(mark.at, voyage.gear_on(mark.day))
+    expect mark.is_last() or not meets(Patch { middle: mark.tag, width: 74.0, height: 24.0 }, duck)
+    expect distance(mark.at, mark.tag) < 260.0
+  }
+}
+
+test "a tag keeps off the duck at its own knot, and stays nearby" (
+  fittings: Fittings,
+  start: Start,
+) {
+  expect_off_the_duck(Voyage(rig_of(fittings), start))
+}
+
+test "even in a crowd, where the only room is on the grid" {
+  ties: List<(Days, Days)> = [(26, 24), (18, 4), (1, 27), (6, 13), (19, 3), (24, 22)]
+  parts = ties.map(((fold, hold)) => Part { kind: :anchor, fold, hold })
+  voyage = Voyage(Rig { parts }, Start { buoy: :west, season: :winter })
+  expect marks(voyage).any(mark => mark.day == 28 and grid.has(mark.tag))
+  expect_off_the_duck(voyage)
+  expect_legible(marks(voyage))
+}
+
 test "the grid has a spot for the last tag, wherever the rest may be" (start: Start) {
-  clear = grid.count(spot => is_free(spot, Voyage(Rig {}, start), [], []))
+  clear = grid.count(spot => is_free(spot, Voyage(Rig {}, start), 0, [], []))
 
   // Twelve tags, twelve knots and the end's mark can spoil four spots each, and each duck eighteen.
-  expect clear > 25 * 4 + 2 * 18
+  // Those are at the start, at the end and at the tag's own knot.
+  expect clear > 25 * 4 + 3 * 18
 }

@@ -1,10 +1,13 @@
 import test_tabs { BrowserTab, css, role, wait }
 import ../browsing {
   chart_color, click_chart, open_page, open_phone, open_voyage, sail_to_the_end, tap_chart, today,
-  white,
+  ink_red, white, wind_orange,
 }
+import ../rules/geometry { distance_to_line, point }
+import ../rules/marks { marks }
 import ../rules/model { circling_rig, first_rig, full_rig, pumice_rig }
 import ../rules/orders { Order, obey }
+import ../rules/patch { Patch, rim }
 import ../rules/rig { Kind, Part, Rig }
 import ../rules/voyage { Start, Voyage }
 
@@ -77,6 +80,29 @@ test "a sail that's ordered for day 200 fetches the soap, just as it promised" {
   for day in [84, 144] {
     expect chart_color(tab, "#course", track[day]) == white
     expect tab.has_text(css(".postcard", showing: "Day {day}"), "Cap away!")
+  }
+}
+
+test "the tag of a sail that's ordered on day 200 touches neither the duck nor its sail" {
+  set_time_limit(2m)
+  tab = open_page()
+  tab.resize(1280, 800, pixel_ratio: 2.0)
+  tab.type("Day of the voyage", "200")
+  tab.click(button("Open a new sail"))
+  tab.hover("Help")
+  voyage = obey(sailed(first_rig), second_sail)
+  mark = marks(voyage).first_where(it => it.day == 200) else panic("it has no knot")
+  expect chart_color(tab, "#course", mark.tag + point(20.0, -9.0)) == ink_red
+
+  // The duck's head and its sail's stripe both show.
+  head = chart_color(tab, "#course", mark.at + point(6.0, -18.0))
+  expect (head.r, head.g, head.b) == (0xff, 0xd2, 0x3e)
+  expect chart_color(tab, "#course", mark.at + point(-12.0, -30.0)) == wind_orange
+
+  // Only its own line comes up to the tag.
+  around = rim(Patch { middle: mark.tag, width: 80.0, height: 30.0 }).chunks(4).map(run => run[0])
+  for at in around.filter(it => distance_to_line(it, mark.at, mark.tag) > 4.0) {
+    expect chart_color(tab, "#course", at).a == 0
   }
 }
 
