@@ -35,21 +35,17 @@ pub fn fresh_deeds(voyage: Voyage, day: Int) -> List<Deed> {
   }
 
   if not takes_orders(voyage, day) { return [] }
-  var deeds = List<Deed>()
+  var openings = List<Deed>(), drops = List<Deed>()
   for at, part in voyage.rig.parts {
-    if part.kind != :cap and voyage.stages[day][at] != :open { deeds.push(:unfold(at)) }
-  }
-
-  deeds += [Deed.add(:sail), Deed.add(:anchor), Deed.add(:weight)]
-  for at, part in voyage.rig.parts {
-    if part.kind != :cap
-        and voyage.stages[day][at] == :open
-        and voyage.stages[day - 1][at] == :open {
-      deeds.push(:drop(at))
+    if part.kind == :cap { continue }
+    if voyage.stages[day][at] != :open {
+      openings.push(:unfold(at))
+    } else if voyage.stages[day - 1][at] == :open {
+      drops.push(:drop(at))
     }
   }
 
-  deeds
+  openings + [Deed.add(:sail), Deed.add(:anchor), Deed.add(:weight)] + drops
 }
 
 // The openings and droppings at this day's knot, apart from those of caps.

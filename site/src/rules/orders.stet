@@ -35,6 +35,9 @@ pub fn obey(voyage: Voyage, order: Order) -> Voyage {
     share_a_course(voyage, result, first_affected(voyage, order))
   }
 
+  // No order brings back gear that has dropped.
+  claim if succeeds { not revives_gear(voyage, order) }
+
   if order.deed is :unfold(part)
       and day_reaching(voyage, part, :dropped) is some(drops)
       and drops <= order.day {
@@ -89,10 +92,16 @@ spec fn first_affected(voyage: Voyage, order: Order) -> Int {
   }
 }
 
+spec fn revives_gear(voyage: Voyage, order: Order) -> Bool {
+  order.deed is :unfold(part) and voyage.stages[order.day][part] == :dropped
+}
+
 spec fn gear_among(all: [Timing]) -> [Timing] { all.filter(timing => timing.kind != :cap) }
 
 proof fn earlier_course_is_kept(voyage: Voyage, order: Order, outcome: Voyage) {
-  require can_be_asked(voyage, order), outcome.start == voyage.start
+  require can_be_asked(voyage, order),
+    not revives_gear(voyage, order),
+    outcome.start == voyage.start
   require gear_among(timings(outcome)) == gear_among(stated_timings(voyage, order))
   claim share_a_course(voyage, outcome, first_affected(voyage, order))
 
@@ -107,7 +116,8 @@ proof fn earlier_course_is_kept(voyage: Voyage, order: Order, outcome: Voyage) {
 }
 
 proof fn earlier_gear_is_kept(voyage: Voyage, order: Order, day: Int) {
-  require can_be_asked(voyage, order), 0 <= day < first_affected(voyage, order)
+  require can_be_asked(voyage, order), not revives_gear(voyage, order)
+  require 0 <= day < first_affected(voyage, order)
   claim every kind: Kind {
     open_on(gear_among(stated_timings(voyage, order)), day, kind)
       == open_on(gear_among(timings(voyage)), day, kind)
