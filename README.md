@@ -126,18 +126,21 @@ These are proved for every rig, buoy and season, of calls that return. Each says
   other day's tag. After the marks it makes none of the strokes that the duck and the course are drawn
   with, so those can't cover them. That it's given the right marks, and what the pixels then show, are
   only tested.
-- **Tags.** No tag's rectangle touches a name's, an island's, the resting duck's or another tag's. That's
-  because each place is checked before it's used, on every call. That there always is such a place, the
-  check that two rectangles touch, that things are painted inside their rectangles, and that tags stay
-  on the chart and off the marks are only tested.
+- **Tags.** No tag's rectangle touches a name's, an island's, another tag's, or the duck's at rest or at
+  that tag's own knot. That's because each place is checked before it's used, on every call. That there
+  always is such a place nearby, the check that two rectangles touch, that things are painted inside their
+  rectangles, and that tags stay on the chart and off the marks are only tested.
 - **Picking a day** never gives one beyond the course that's drawn, and the search for the nearest
   position finds it, the earlier if equal. The 12 pixels, and hitting a knot or a tag, are only tested.
 - **An order** that's accepted puts its change on its day, and leaves every other sail, anchor and weight
-  its days and its order. That's because the new rig's days are checked on every call. It follows that the
-  course is the same up to the first day affected. The voyage that it promises is the one that the new
-  rig makes, and a day offers just the new parts and drops that it should. Only tested are that the
-  check always passes, which orders are refused and why, that the caps are fewest and the covers kept,
-  the moves on offer, a promise's words, and that a button gives the order that it shows.
+  its days and its order. A part that's opened by its Open button drops as many days later as it was
+  held, or stays on. That's because the new rig's days are checked on every call. It follows that the
+  course is the same up to the first day affected, which for an Open button is the chosen day. No such
+  button opens a part that has dropped. The voyage that an order promises is the one that the new rig
+  makes, and a day offers just the openings, new parts and drops that it should. Only tested are that the
+  check always passes, which other orders are refused and why, that the caps are fewest and the covers
+  kept, the moves on offer, the buttons' order, a promise's words, and that a button gives the order that
+  it shows, once.
 - **Caps.** Two ducks with the same start, whose other gear has the same days, have the same course and
   beach, whatever caps they wear.
 - **A postcard** has its entry's day. A transformation's card says of each part that changed whether
