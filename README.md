@@ -106,63 +106,61 @@ Decided here, where the brief is silent:
 
 ## What's proved, and what's only tested
 
-These are proved for every rig, buoy and season, of calls that return. Each says where its proof stops.
+These are proved for every rig, buoy and season, unless the code stops with an error. Most share one gap:
+the proofs are about what the page works out. That it works from what you chose, and then shows, draws
+and saves the answer, is only tested. REVIEWS.md lists the known faults there.
 
 - **Ties.** Rules 1, 2 and 3 hold for every part on every day, and nothing folds itself up again. A
   duck on a beach has the gear of its last day at sea.
-- **Drift.** Each day's run is the weighted average above, of that day's open gear, at the duck's
-  position and on that day's date. It goes by the velocity at noon. The voyage ends at the first run
-  that finds land, or after three years. The three flows, and how a run finds land, are only tested.
+- **Drift.** Each day the duck moves by the weighted average above, for that day's open gear, place and
+  date, taken at noon. The voyage ends on the first day that it meets land, or after three years. The
+  wind and currents themselves, and finding where it meets land, are only tested.
 - **Gear.** Every further sail adds to the wind's hold and every further anchor to the water's, and a
   further weight adds to the deep's just when there's an anchor left to sink. With a sail and no anchor
   the wind has the most hold, and with no sail the water does.
-- **The journal** has one entry for the launch, one for each day at sea when a part opens or drops,
-  and one for the first day within 36 leagues of each sight. It has no others but the last, which
-  names the voyage's beach if there is one, and it's in order of days. Measuring a distance is only
-  tested.
-- **The chart** has a mark at the duck's position for each transformation and for the end, and no
-  other. The last is a cross just when the duck has landed. Given the marks and the time, its painter
-  asks for each due mark's own sign and for a tag with that mark's day, and for no other cross and no
-  other day's tag. After the marks it makes none of the strokes that the duck and the course are drawn
-  with, so those can't cover them. That it's given the right marks, and what the pixels then show, are
-  only tested.
-- **Tags.** No tag's rectangle touches a name's, an island's, another tag's, or the duck's at rest or at
-  that tag's own knot. That's because each place is checked before it's used, on every call. That there
-  always is such a place nearby, the check that two rectangles touch, that things are painted inside their
-  rectangles, and that tags stay on the chart and off the marks are only tested.
-- **Picking a day** never gives one beyond the course that's drawn, and the search for the nearest
-  position finds it, the earlier if equal. The 12 pixels, and hitting a knot or a tag, are only tested.
-- **An order** that's accepted puts its change on its day, and leaves every other sail, anchor and weight
-  its days and its order. A part that's opened by its Open button drops as many days later as it was
-  held, or stays on. That's because the new rig's days are checked on every call. It follows that the
-  course is the same up to the first day affected, which for an Open button is the chosen day. No such
-  button opens a part that has dropped. The voyage that an order promises is the one that the new rig
-  makes, and a day offers just the openings, new parts and drops that it should. Only tested are that the
-  check always passes, which other orders are refused and why, that the caps are fewest and the covers
-  kept, the moves on offer, the buttons' order, a promise's words, and that a button gives the order that
-  it shows, once.
 - **Caps.** Two ducks with the same start, whose other gear has the same days, have the same course and
   beach, whatever caps they wear.
-- **A postcard** has its entry's day. A transformation's card says of each part that changed whether
-  it opened or dropped, and a landing's names the beach. The parts' names, the rest of the words, that
-  a card says nothing false, and that every card reaches the rack are only tested.
-- **The side view** is given its day's gear and season, a beach only at the end, and no more parts of a
-  kind adrift than have dropped. **The timeline's bars** cover the whole voyage, and give each day's
-  season, stages and dry ties. Drawing either is only tested.
-- **The timeline's scale** finds the last transformation, gives the days up to it their share, and is even
-  just when an even one would do. That the bars, the cursor and dragging follow it is only tested.
-- **Editing a rig.** Adding or changing a part leaves the others alone. Removing one leaves their ties
-  and covers as they were, apart from baring those it covered.
-- **Errands and the album.** A goal is met just when the duck lands on its beach and has passed all its
-  sights, and a saved draft can't move an errand's start. Logging an arrival adds its errand if the
-  goal was met, makes it the album's voyage for its beach, and changes nothing else. That the page
-  logs the right arrival, at the right time, is only tested.
-- **Saved rigs.** Changing one errand's rig leaves the others' alone, and putting a whole plan on a
-  desk loses none that the logbook had there or had set aside. Discarding takes just that rig off the
-  list and changes nothing else, and the page never does it without a yes. That links, the album and the
-  answers all set rigs aside, that the album lists them, that the rig discarded is the one that was
-  asked about, and that two tabs agree are only tested. A browser has no lock on its storage, so of two
-  tabs' saves within a few milliseconds, one may be lost.
+- **Postcards.** There's one for the launch, one for each day at sea when a part opens or drops, one for the
+  first day within 36 leagues of each sight, and one for the end. There are no others, and they're in order
+  of days. A transformation's card says of each part that changed whether it opened or dropped, and a
+  landing's names the beach. Measuring a distance, the parts' names, the rest of the words, that a card
+  says nothing false, and that every card reaches the rack are only tested.
+- **The chart** has a mark at the duck's position for each transformation and for the end, and no
+  other. The last is a cross just when the duck has landed. Each mark is painted after the duck and the
+  course, with a tag that gives its day. At sea, no tag is painted before its day.
+- **Tags.** Before a tag is placed, it's checked on every call that its rectangle touches no name, island or
+  other tag, and not the duck at its start, at its end or at that tag's own knot. Only tested are the check
+  itself, that it always finds room, that things fit their rectangles, and that tags stay on the chart and
+  off the marks. Nothing keeps a tag from under the zoom buttons.
+- **Picking a day** never gives one beyond the course that's drawn. The search for the nearest day is right,
+  and takes the earlier if two are equal. When a click uses that search, and when it hits a knot, a tag or
+  nothing, is only tested.
+- **The orders on offer.** A day has just the Open, new-part and Drop buttons that it should. Their order in
+  the list, and the moves at a knot, are only tested.
+- **An order that's accepted** puts its change on its day, and leaves every other sail, anchor and weight its
+  days and its order. A part that's opened by its Open button is held as long as before. Those days are
+  checked on every call, and that the check always passes is only tested. It's proved from them that the
+  course is the same up to the first day affected, which for an Open button is the chosen day.
+- **Promises and refusals.** The voyage that's worked out for an order is the one that its new rig makes, and
+  no Open button opens a part that has dropped. That a press gives the rig that its button promised, and
+  only once, isn't proved, and can fail after typing a tie's days without Enter. Which other orders are
+  refused and why, and that the caps are fewest and the covers kept, are only tested.
+- **The side view** has its day's gear and season, a beach only at the end, and no more parts of a kind
+  adrift than have dropped.
+- **The timeline's** bars cover the whole voyage, and give each day's season, and whether each part is
+  folded, open or dropped and its tie dry. The days up to the last transformation get their share of the
+  width, and the scale is even just when an even one would do.
+- **Editing a rig.** Adding, changing or removing a part leaves the others' ties and covers as they were,
+  except that a removed part covers nothing. Their days can still move, if it covered them.
+- **Errands and the album.** An errand is done just when the duck lands on its beach and has passed all its
+  sights, and a saved rig can't move an errand's start. Logging an arrival stamps its errand if that was
+  done, makes it the album's voyage for its beach, and changes nothing else.
+- **Saved rigs.** Changing one errand's rig leaves the others' alone. Putting a duck from a link, the album
+  or an answer on the desk loses no rig that was saved there or set aside. That leaves out an errand's first
+  rig, which isn't saved until it's edited. Discarding takes one rig off the list and changes nothing else,
+  and the page never does it without a yes. That it's the rig that was asked about, and that two tabs agree,
+  are only tested. A browser has no lock on its storage, so of two tabs' saves within a few milliseconds,
+  one may be lost.
 
 The limits of six parts and of 1 to 60 days, that a cover is another of the parts, and that no cap is
 folded, are checked at run time when a link or the logbook is read, or an order is worked out. A tie's
