@@ -64,3 +64,74 @@ Each was seen in the released site, in Chromium. Undo takes back the first two, 
 - Double clicks at a shared knot, Ctrl+Z in a field and on a slider, a drag that leaves the timeline, huge
   and Arabic-digit days, broken links, the same link twice, Back, taking a rig back, and blocked storage.
 - I didn't try another browser, a real phone or a screen reader.
+
+## 2027-01-09, a second look, at c37ad1c
+
+The code is the same as above, so those four bugs stand. This review looked at gestures, the album, playing
+and small screens, and found four more.
+
+### Bugs, worst first
+
+Each was seen in the built site, in Chromium, with touch emulated.
+
+**5. The second half of a double click can change a tie, so an order breaks its promise.**
+- Input: in errand 1 with its first rig, in a window of 1366 by 768, pick day 34 and type 200 as the day for
+  "Anchor B opens". "Move to that day" says "The Suds on day 183". Double-click the middle of the button's
+  lower line, with 120 ms between the clicks.
+- Right: what one click does. Anchor B opens on day 200, and Sail A still drops on day 24. The ticket says
+  that the promise is kept and that every other part keeps its days, and has a double click do no more than
+  a single one.
+- Seen: the second click lands on Sail A's slider, and its tie goes from 24 days to 54, with no notice.
+  Anchor B opens on day 230, and the duck is bound for The Knees on day 89. It takes one Undo to get the
+  promised rig. A double tap at 390 by 800 makes the tie 50 days.
+- Other buttons do it too, if a slider comes under the pointer. I saw it with "Open a new anchor" and
+  "+ Weight". A double click on the album's fourth "Rig this duck again" turned a tie of 24 days into 33.
+
+**6. Looking back over an old voyage overwrites a later one in the album.**
+- Input: launch errand 1's first rig and skip to the end, which is Sponge Atoll on day 304. In a second tab,
+  take errand 3's answer and sail it to Sponge Atoll on day 111. In the first tab, drag the timeline back a
+  little and then to the end again. Left and then Right on the timeline does the same.
+- Right: the album still has day 111. README.md says that it "keeps the latest voyage to each beach", and
+  that "dragging the timeline back only shows an earlier day". No duck was launched.
+- Seen: the album has day 304 again, in both tabs, with no notice. The later voyage isn't set aside, so if
+  its rig has since been edited, it's gone.
+
+**7. On a phone, scrolling the page changes a tie.**
+- Input: in errand 1 with its first rig, at 390 by 800, put a finger on Sail A's slider, four fifths of the
+  way along, and swipe straight up or down to scroll.
+- Right: the page scrolls and the rig stays as it was, as the day does when such a swipe starts on the
+  timeline. The sliders fill the middle of the column that has to be scrolled.
+- Seen: the page scrolls, and the tie goes from 24 days to 50 and is saved. The duck is bound for Pumice Rock
+  and not Sponge Atoll. Undo takes it back, if it's noticed. A plain slider does this in Chromium too, so
+  it's worth trying on a real phone.
+
+**8. On a large phone held sideways, the postcards, orders and rig get only a slit.**
+- Input: a touch screen of 915 by 332, which stands for a 915 by 412 phone less its browser's bars. Turn to
+  errand 7, and launch.
+- Right: a postcard or an order can be read, and the errands' buttons are clear. At 844 by 340 the page is
+  one column, and they have their full height.
+- Seen: they all scroll in a strip 38 pixels high, which shows only the top edge of a postcard. The strip is
+  118 pixels with the whole 412. The page's title is also printed over the buttons for errands 1 and 2. It
+  overlaps from 901 pixels wide to at least 960 with touch, and to at least 930 with a mouse.
+
+### For the owner to decide
+
+- **With dark high-contrast colors forced, the timeline's bars and key are blank.** The sea is black too, and
+  the names of the sights and islands can hardly be read. Ordinary dark mode is fine.
+- **In a window 390 pixels wide, Tab can put the focus on a tie's control that's hidden behind the helm,** as
+  with "Anchor B: held by a tie" in errand 1. With three parts, Shift+Tab puts it behind the chart.
+- **A slider that's dragged away and back counts as a step.** It clears Redo, and the next Undo does nothing.
+
+### What I tried
+
+- 942 double clicks and taps on random orders and "+" buttons, at three window sizes. Three changed a tie, as
+  in bug 5. None gave a second, different order. Of 15 on the album's buttons, one changed a tie.
+- 3,325 random steps by keyboard in two tabs: edits, orders, Undo, errands, answers, the album and launches.
+  After each, both tabs' controls agreed with what was saved, each part's days with a separate model, and
+  no rig had left the set-aside list. On 927 postcards, each opening, drop and bared tie was true, and none
+  was missing. 133 times, the course, side view and promises matched those of a freshly loaded page.
+- All seven errands played through at their own speed, pinching and panning, held keys, Ctrl+Z in Help, and
+  the orders on each of 399 days of a full rig, which took at most 28 ms.
+- A tab that's frozen, or left and brought back with Back, while another edits. Storage that fills up or is
+  cleared, a logbook that's damaged twice, and links with extra text. I found no fault in those.
+- I didn't try another browser, a real phone or a screen reader.
