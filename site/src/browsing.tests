@@ -43,6 +43,8 @@ pub fn tap_chart(tab: BrowserTab, at: Point) {
 
 pub fn today(tab: BrowserTab) -> Text { tab.texts(css(".today b"))[0] }
 
+pub fn forecast(tab: BrowserTab) -> Text { tab.texts(css(".forecast"))[0] }
+
 pub fn open_phone() -> BrowserTab {
   tab = open_blank_tab()
   tab.add_touch_screen()

@@ -1,6 +1,6 @@
 import test_tabs { BrowserTab, css, role, wait }
 import ../browsing {
-  chart_color, click_chart, open_page, open_phone, open_voyage, sail_to_the_end, tap_chart, today,
+  chart_color, click_chart, forecast, open_page, open_phone, open_voyage, sail_to_the_end, tap_chart, today,
   ink_red, white, wind_orange,
 }
 import ../rules/geometry { distance_to_line, point }
@@ -20,8 +20,6 @@ fn button(title: Str) -> Text { css(".order", showing: title) }
 fn promises(tab: BrowserTab) -> List<Text> { tab.texts(css(".order small")) }
 
 fn schedules(tab: BrowserTab) -> List<Text> { tab.texts(css(".schedule")) }
-
-fn forecast(tab: BrowserTab) -> Text { tab.texts(css(".forecast"))[0] }
 
 const second_sail = Order { deed: :add(:sail), day: 200 }
 

@@ -1,5 +1,8 @@
-import test_tabs { BrowserTab, css, role }
-import ../browsing { chart_color, open_page, open_voyage, sail_to_the_end, white }
+import test_tabs { BrowserTab, css, role, wait }
+import ../browsing {
+  chart_color, forecast, open_page, open_phone, open_voyage, sail_to_the_end, white,
+}
+import ../rules/geometry { Point, point }
 import ../rules/rig { Rig, letter }
 import ../rules/voyage { Start, Voyage }
 
@@ -197,4 +200,41 @@ test "a cap is added by hand, has no fold, and its drop has a knot, a postcard a
   sail_to_the_end(tab)
   expect tab.is_visible("Washed up at Flannel Head on day 152.")
   expect tab.has_text(css(".postcard", showing: "Cap away!"), "Day 30")
+}
+
+// Where a point is in a control, given as a share of its width, once that's between the phone's
+// chart and its helm.
+fn reach_for(tab: BrowserTab, control: Str, share: F64) -> Point {
+  tab.scroll_by(css(".helm"), 0.0, tab.bounding_box(control).y - 480.0)
+  box = tab.bounding_box(control)
+  point(box.width * share, box.height / 2.0)
+}
+
+// Returns whether the page scrolled.
+fn swipe(tab: BrowserTab, control: Str, share: F64, by: Point) -> Bool {
+  from = reach_for(tab, control, share)
+  top = tab.bounding_box(css("body")).y
+  tab.finger_down(control, from.x, from.y)
+  tab.finger_move(control, from.x + by.x, from.y + by.y)
+  has_scrolled = tab.bounding_box(css("body")).y != top
+  tab.finger_up()
+  wait(1s)
+  has_scrolled
+}
+
+test "a swipe that scrolls from a tie's slider leaves the tie, and a sideways one sets it" {
+  set_time_limit(2m)
+  (tab, other, slider) = (open_phone(), open_page(), "Sail A: slide days held")
+  tab.click("Add weight")
+  tab.click("Undo")
+  for down in [-100.0, 100.0] {
+    expect swipe(tab, slider, 0.8, point(0.0, down))
+    expect tab.value(slider) == "24" and other.value(slider) == "24"
+    expect tab.is_disabled("Undo") and tab.is_enabled("Redo")
+  }
+
+  expect not swipe(tab, slider, 0.4, point(0.4 * tab.bounding_box(slider).width, 0.0))
+  expect other.value(slider) == "50" and forecast(tab) == "On course for Pumice Rock, day 156."
+  tab.click("Undo")
+  expect tab.value(slider) == "24" and tab.is_disabled("Undo")
 }
