@@ -1,3 +1,4 @@
+import random
 import test_tabs { BrowserTab, css, role, wait }
 import ../browsing {
   chart_color, forecast, open_page, open_phone, open_voyage, sail_to_the_end, white,
@@ -236,5 +237,73 @@ test "a swipe that scrolls from a tie's slider leaves the tie, and a sideways on
   expect not swipe(tab, slider, 0.4, point(0.4 * tab.bounding_box(slider).width, 0.0))
   expect other.value(slider) == "50" and forecast(tab) == "On course for Pumice Rock, day 156."
   tab.click("Undo")
+  expect tab.value(slider) == "24" and tab.is_disabled("Undo")
+}
+
+const sliders: List<Text> = ["Sail A: slide days held", "Anchor B: slide days folded"]
+
+// How far a swipe goes across for each pixel up or down.
+const slants: List<F64> = [0.0, 0.5, 0.9, 1.0, 1.1, 2.0, 9.0]
+
+// All that a scroll has to leave alone.
+fn desk(tab: BrowserTab) -> (Text?, List<Text>, Bool, Bool) {
+  ties = sliders.map(slider => tab.value(slider))
+  (tab.stored(:local, "logbook"), ties, tab.is_enabled("Undo"), tab.is_enabled("Redo"))
+}
+
+test "from any control and at any slant, a swipe scrolls or else drags a slider, and never both" {
+  set_time_limit(3m)
+  var rng = random.new(1)
+  tab = open_phone()
+  tab.click("Add weight")
+  tab.click("Undo")
+  others: List<Text> = [
+    "Sail A: held by a tie",
+    "Anchor B: ties covered by",
+    "Remove Sail A",
+    "Add sail",
+  ]
+  for control in sliders + others {
+    is_slider = sliders.has(control)
+    for slant in if is_slider { slants[..] } else { slants[1..2] } {
+      share = if is_slider { 0.05 + 0.9 * rng.float() } else { 0.5 }
+      way = point(
+        if share < 0.5 { slant } else { -slant },
+        if rng.chance(0.5) { 1.0 } else { -1.0 },
+      )
+      by = way * (F64(rng.between(5, 9)) * 8.0 / max(slant, 1.0))
+      before = desk(tab)
+      expect (control, by, swipe(tab, control, share, by)) == (control, by, slant <= 1.0)
+      if slant <= 1.0 {
+        expect (control, by, desk(tab)) == (control, by, before)
+        continue
+      }
+
+      // The thumb is under the finger, to within its own width.
+      ended = 1.0 + 59.0 * (share + by.x / tab.bounding_box(control).width)
+      expect (tab.value(control).to_float() else 0.0).is_near(ended, 4.0)
+      expect tab.value(control.replace("slide ", "")) == tab.value(control)
+      tab.press("ctrl+z")
+      expect desk(tab) == before
+    }
+  }
+}
+
+test "a tap sets a tie, even if the finger wobbles, but a touch that's interrupted doesn't" {
+  set_time_limit(2m)
+  (tab, slider) = (open_phone(), "Sail A: slide days held")
+  at = reach_for(tab, slider, 0.8)
+  before = desk(tab)
+  tab.finger_down(slider, at.x, at.y)
+  tab.cancel_touch()
+  expect desk(tab) == before
+  wait(1s)
+  tab.finger_down(slider, at.x, at.y)
+  tab.finger_move(slider, at.x, at.y + each(0.0, 5.0))
+  tab.finger_up()
+  expect tab.value("Sail A: days held") == "50"
+  tab.press_in(slider, "right")
+  expect tab.value("Sail A: days held") == "51"
+  for _ in 0..2 { tab.click("Undo") }
   expect tab.value(slider) == "24" and tab.is_disabled("Undo")
 }
