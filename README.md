@@ -62,6 +62,8 @@ Settled by the owner:
   opens at sea would drop over 60 days later, it would wet another part's tie that now stays dry for
   good, or the rig would need more than six parts. It then says why, and changes nothing.
 - Where there's room nearby, a tag keeps off the duck as it's drawn at that tag's own knot.
+- A swipe that scrolls the page leaves the rig, Undo and Redo alone. A tap on a tie's slider, or a sideways
+  drag, sets the tie.
 
 Decided here, where the brief is silent:
 
@@ -99,6 +101,9 @@ Decided here, where the brief is silent:
   if that's less. If an even scale doesn't give them that, each is a whole number of times as wide as a
   later day, and a dashed red line shows where the scale changes. A season's name that doesn't fit is
   cut to three letters, or left out.
+- A swipe from a tie's slider goes by the way it sets out. If that's more sideways than up or down, it's a
+  drag to its end. Any other is a scroll. A tap counts when the finger lifts, unless it moved over 10 pixels
+  up or down, or only stopped a page that was still scrolling.
 - Anything but a whole number from 1 to 60 that's typed for a tie, even a blank, is refused with a notice.
 - If the saved logbook can't be read, a new one is started, and a notice says so until it's dismissed.
   The old text stays where it is until the next save, which moves it to the key "logbook.unread". So a

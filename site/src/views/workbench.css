@@ -15,7 +15,6 @@ h3 { margin: 0; font-size: 16px; line-height: 1.15 }
 .tie [type=checkbox] { margin: 0 }
 .tie small { font-size: 12px; color: var(--faint-ink); white-space: nowrap }
 .tie .untied { grid-column: 2 / -1 }
-.tie [type=range] { width: 100%; min-width: 0; margin: 0 }
 .tie [inputmode], .cover select { height: 28px; min-height: 0; padding-block: 0 }
 .tie [inputmode] { width: 100%; min-width: 0; padding-inline: 0; text-align: center }
 .cover { display: flex; align-items: center; gap: 8px; font-size: 13px }

@@ -7,6 +7,7 @@ import ../rules/rig { Days, Kind, Part, longest_tie, most_parts, read_days }
 import ../rules/schedule { schedule_in_words, warning }
 import ../state/plan
 import ./easel { Easel }
+import ./slider { Slider }
 
 const usual_tie = 20
 
@@ -57,7 +58,9 @@ view PartCard(at: Int, part: Part) {
   live name = plan.rig.name_of(at)
   live covers = plan.rig.possible_covers(at)
 
-  <article class="part" aria-label={@name}>
+  // A slider also gets the taps that just miss it. Unless something listens there, they can't be
+  // canceled, and it would take them for brakes.
+  <article class="part" aria-label={@name} on.touchstart={}>
     <header>
       <Emblem kind={part.kind}/>
       <div>
@@ -131,17 +134,7 @@ view Tie(name: Str, job: Str, days: Days?, without: Str, on.choose: Days?, on.sl
       <span>{job}</span>
     </label>
     if days is some(length) {
-      <input
-        type="range"
-        aria-label="{name}: slide days {job}"
-        min="1"
-        max={longest_tie}
-        value={length}
-        on.input={on.slide(value)}
-        on.change={plan.finish_sliding()}
-        on.pointerdown={plan.finish_sliding()}
-        on.pointerup={plan.finish_sliding()}
-      />
+      <Slider aria-label="{name}: slide days {job}" days={length} on.slide={on.slide(value)}/>
       <input
         inputmode="numeric"
         aria-label="{name}: days {job}"

@@ -1,0 +1,72 @@
+// A slider for a tie's days. The browser's own jumps to a finger at once, and may follow it while
+// the page scrolls, so this one holds those days back until the finger has shown what it means.
+import browser
+import ../rules/geometry { Point, point }
+import ../rules/rig { Days, longest_tie }
+import ../state/plan
+
+// How far a tap may wander, in pixels.
+const wobble = 10.0
+
+// What a finger seems to be doing. A tap has the days that it would set if it lifted now, and a
+// brake came down while the page was still scrolling.
+type Touch = tap(Days?) | brake | drag | ignored
+
+// The browser may round an exact diagonal either way, so a swipe within a pixel of one is neither
+// of these. It counts when it lifts, if it hasn't scrolled.
+fn is_sideways(moved: Point) -> Bool { moved.x.abs() > max(moved.y.abs() + 1.0, wobble) }
+
+fn is_upright(moved: Point) -> Bool { moved.y.abs() > max(moved.x.abs() + 1.0, wobble) }
+
+pub view Slider(days: Days, on.slide: Days, ...input) {
+  // There's none for a mouse or a key.
+  var touch: Touch? = none
+  var pressed_at = point(0.0, 0.0)
+  var moved = point(0.0, 0.0)
+  var slider: HTMLInputElement? = none
+
+  fn offer(offered: Days) {
+    touching = @touch else return on.slide(offered)
+    @touch = match touching {
+      :tap(_) | :brake if is_sideways(@moved) => Touch.drag
+      :tap(_) => Touch.tap(offered)
+      else => touching
+    }
+
+    if @touch == Touch.drag { return on.slide(offered) }
+    if @slider is some(shown) { shown.value = "{days}" }
+  }
+
+  fn lift() {
+    if @touch is some(:tap(some(tapped))) and not is_upright(@moved) { on.slide(tapped) }
+    plan.finish_sliding()
+  }
+
+  <input
+    type="range"
+    min="1"
+    max={longest_tie}
+    value={days}
+    on.mount={@slider = element}
+    on.input={offer(value)}
+    on.change={plan.finish_sliding()}
+    on.pointerdown={
+      plan.finish_sliding()
+      @pressed_at = position(event)
+    }
+    on.pointermove={@moved = position(event) - @pressed_at}
+    on.pointerup={lift()}
+    on.pointercancel={if @touch is not none { @touch = Touch.ignored }}
+    on.touchstart={
+      // A touch can't be canceled if it comes while the page is still scrolling.
+      is_brake = browser.event_of(event.handle)?.cancelable == false
+      @touch = if is_brake { Touch.brake } else { Touch.tap(none) }
+      @moved = point(0.0, 0.0)
+    }
+    on.touchend={@touch = none}
+    on.touchcancel={@touch = none}
+    ...
+  />
+}
+
+fn position(event: PointerEvent) -> Point { point(event.client_x, event.client_y) }
