@@ -1,7 +1,7 @@
 import test_tabs { BrowserTab, css, role, wait }
 import ../browsing {
-  chart_color, click_chart, forecast, open_page, open_phone, open_voyage, sail_to_the_end, tap_chart, today,
-  ink_red, white, wind_orange,
+  chart_color, click_chart, forecast, open_page, open_phone, open_voyage, sail_to_the_end,
+  tap_chart, today, ink_red, white, wind_orange,
 }
 import ../rules/geometry { distance_to_line, point }
 import ../rules/marks { marks }
@@ -515,4 +515,45 @@ test "a part that has dropped says so, and stays dropped" {
   tab.click(button("Open Sail A"))
   expect tab.has_text(css(".toast"), "Sail A dropped on day 24, and never returns.")
   expect schedules(tab) == first_schedules and tab.is_disabled("Undo")
+}
+
+test "an order keeps its promise, and drops the days that were typed for a tie but not entered" {
+  set_time_limit(2m)
+  is_tap = each(false, true)
+  tab = if is_tap { open_phone() } else { open_page() }
+  tab.type("Day of the voyage", "10")
+  tab.type("Sail A: days held", "44")
+  expect promise(tab, "Open Anchor B") == "Towel Bay on day 231. Doesn't do the errand."
+  if is_tap { tab.tap(button("Open Anchor B")) } else { tab.click(button("Open Anchor B")) }
+  expect_early_anchor(tab)
+  expect tab.value("Sail A: days held") == "24"
+  tab.press_in("Undo", "enter")
+  expect schedules(tab) == first_schedules and tab.is_disabled("Undo")
+}
+
+test "days that are entered first change the promise, and that's kept" {
+  set_time_limit(2m)
+  tab = open_page()
+  tab.type("Day of the voyage", "10")
+  tab.type("Sail A: days held", "44")
+  match each("tab", "enter", "click") {
+    "click" => tab.click(css(".orders h3"))
+    key => tab.press(key)
+  }
+
+  expect promise(tab, "Open Anchor B").starts_with("Sponge Atoll on day 271.")
+  tab.click(button("Open Anchor B"))
+  expect forecast(tab) == "On course for Sponge Atoll, day 271."
+}
+
+test "an order that says it can't be given isn't, whatever has been typed for a tie" {
+  tab = open_page()
+  tab.type("Day of the voyage", "100")
+  tab.type("Anchor B: days folded", "40")
+  expect promise(tab, "Drop Anchor B").starts_with("Can't")
+  tab.click(button("Drop Anchor B"))
+  expect schedules(tab) == first_schedules and tab.is_disabled("Undo")
+  expect tab.has_text(css(".toast"), "Anchor B would drop over 60 days after opening on day 34.")
+  expect tab.value("Anchor B: days folded") == "10"
+  expect forecast(tab) == "On course for Sponge Atoll, day 304."
 }
