@@ -1,3 +1,4 @@
+import random
 import test_tabs { BrowserTab, css, role, wait }
 import ../browsing {
   chart_color, click_chart, forecast, open_page, open_phone, open_voyage, sail_to_the_end,
@@ -556,4 +557,70 @@ test "an order that says it can't be given isn't, whatever has been typed for a 
   expect tab.has_text(css(".toast"), "Anchor B would drop over 60 days after opening on day 34.")
   expect tab.value("Anchor B: days folded") == "10"
   expect forecast(tab) == "On course for Sponge Atoll, day 304."
+}
+
+// A screen reader moves the focus to a button, and then presses it.
+type Way = mouse | finger | reader
+
+const tie_fields: List<Text> = ["Sail A: days held", "Anchor B: days folded"]
+
+test "whatever is half typed, and however an order is pressed, the duck does what it said" {
+  set_time_limit(3m)
+  way = each(Way.mouse, Way.finger, Way.reader)
+  var rng = random.new(Int(way))
+  tab = open_page()
+  tab.resize(1280, 1100)
+  for _ in 0..12 {
+    day = [24, 34, rng.between(1, 60), rng.between(61, 140)][rng.below(4)]
+    tab.type("Day of the voyage", "{day}")
+    for change in tab.texts(css(".move h4")) {
+      tab.type("{change}: move to day", "{rng.between(1, 99)}")
+    }
+
+    // One number in seven is too large for a tie.
+    tab.type(tie_fields[rng.below(2)], "{rng.between(1, 70)}")
+    at = rng.below(titles(tab).size)
+    (order, said) = (button(titles(tab)[at]), promises(tab)[at])
+    match way {
+      :mouse => tab.click(order)
+      :finger => tab.tap(order)
+      :reader => tab.press_in(order, "enter")
+    }
+
+    wait(1s)
+    for field in tie_fields {
+      slider = field.replace(": ", ": slide ")
+      if tab.is_visible(slider) { expect tab.value(field) == tab.value(slider) }
+    }
+
+    if said.strip_prefix("Can't: ") is some(reason) {
+      expect tab.count(css(".toast")) == 1 and tab.has_text(css(".toast"), reason)
+      tab.press_in("Dismiss", "enter")
+    } else {
+      expect forecast(tab) == forecast_for(said) and tab.count(css(".toast")) == 0
+      tab.press_in("Undo", "enter")
+    }
+
+    expect schedules(tab) == first_schedules and tab.is_disabled("Undo")
+  }
+}
+
+fn forecast_for(promised: Str) -> Text {
+  (beach, day) = promised.cut('.').0.cut_text(" on day ")
+  "On course for {beach}, day {day else return "This course finds no beach in three years."}."
+}
+
+test "an order isn't given if its promise changes while the button is down" {
+  set_time_limit(2m)
+  (tab, other) = (open_page(), open_page())
+  tab.type("Day of the voyage", "10")
+  tab.hover(button("Open Anchor B"))
+  tab.pointer_down()
+  other.type("Sail A: slide days held", "44")
+  tab.pointer_up()
+  expect schedules(tab) == ["Open at launch, drops on day 44.", "Opens on day 54, and stays on."]
+  expect tab.has_text(css(".toast"), "That order changed while you pressed it")
+  wait(1s)
+  tab.click(button("Open Anchor B"))
+  expect forecast(tab) == "On course for Sponge Atoll, day 271."
 }
