@@ -64,6 +64,8 @@ Settled by the owner:
 - Where there's room nearby, a tag keeps off the duck as it's drawn at that tag's own knot.
 - A swipe that scrolls the page leaves the rig, Undo and Redo alone. A tap on a tie's slider, or a sideways
   drag, sets the tie.
+- An order's button does just what it said when it was pressed. Days that were typed for a tie but not
+  entered are dropped, and the field shows the real ones. Enter, Tab or a click anywhere else enters them.
 
 Decided here, where the brief is silent:
 
@@ -91,6 +93,8 @@ Decided here, where the brief is silent:
 - A part that has already dropped has its Open button too, but that's always refused, and says when it
   dropped. Opening it would bring dropped gear back, or else change the earlier course. So its drop stays
   where it is, which is on or before the day it would open: the first of the four reasons.
+- If the rig or the day changes while an order's button is held down, as by another tab, the order isn't
+  given, and a notice says so.
 - If an order has several faults, it's refused for the first in the list above.
 - A day earlier than an opening on day 1 is the launch, so that order takes the part's fold off.
 - An order leaves a sail's, anchor's or weight's dry ties on it, and dry. If a cap kept them dry, and a
@@ -148,8 +152,8 @@ and saves the answer, is only tested. REVIEWS.md lists the known faults there.
   course is the same up to the first day affected, which for an Open button is the chosen day.
 - **Promises and refusals.** The voyage that's worked out for an order is the one that its new rig makes, and
   no Open button opens a part that has dropped. That a press gives the rig that its button promised, and
-  only once, isn't proved, and can fail after typing a tie's days without Enter. Which other orders are
-  refused and why, and that the caps are fewest and the covers kept, are only tested.
+  only once, is only tested. So are which other orders are refused and why, and that the caps are fewest and
+  the covers kept.
 - **The side view** has its day's gear and season, a beach only at the end, and no more parts of a kind
   adrift than have dropped.
 - **The timeline's** bars cover the whole voyage, and give each day's season, and whether each part is

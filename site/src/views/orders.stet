@@ -3,6 +3,7 @@ import browser
 import icons { Icon }
 import widgets/toasts
 import ../rules/journal { Change }
+import ../rules/logbook { Plan }
 import ../rules/offers {
   deed_moving, fresh_deeds, movable_changes, outcome_of, promise_in_words, refusal_in_words,
   takes_orders,
@@ -94,7 +95,7 @@ view FreshOrder(deed: Deed, day: Size) {
   live order = Order { deed, day }
 
   // The second half of a double click would add a second part.
-  <OrderButton order={@order} on.click={if event.click_count < 2 { give(@order) }}>
+  <OrderButton order={@order} on.press={if value < 2 { give(@order) }}>
     match deed {
       :add(kind) => "Open a new {kind.name}"
       :unfold(part) | :open(part) => "Open {plan.rig.name_of(part)}"
@@ -124,7 +125,7 @@ view Move(change: Change, day: Size, on.move) {
     <h4>{@words}</h4>
     for (title, step) in [("A day earlier", -1), ("A day later", 1)] key step {
       order = Order { deed: @deed, day: day + step }
-      <OrderButton type="button" order={order} on.click={move(order)}>{title}</OrderButton>
+      <OrderButton type="button" order={order} on.press={move(order)}>{title}</OrderButton>
     }
     <input
       inputmode="numeric"
@@ -132,7 +133,7 @@ view Move(change: Change, day: Size, on.move) {
       placeholder="Day"
       value={edit @typed}
     />
-    <OrderButton order={@typed_order}>"Move to that day"</OrderButton>
+    <OrderButton order={@typed_order} on.press={}>"Move to that day"</OrderButton>
   </form>
 }
 
@@ -150,7 +151,7 @@ fn give(order: Order) {
 }
 
 // There's no order while a day is still to be typed.
-view OrderButton(order: Order?, children: view(), ...button) {
+view OrderButton(order: Order?, on.press: Int, children: view(), ...button) {
   // A promise takes a whole voyage to work out, so it waits for a quick drag to slow down.
   live outcome = if playback.is_rushing {
     none
@@ -160,6 +161,19 @@ view OrderButton(order: Order?, children: view(), ...button) {
   live promised: Voyage? = if @outcome is some(:sails(voyage)) { voyage } else { none }
   var is_pointed_at = false
   var is_focused = false
+
+  // What the promise was worked out from when the button went down. Another tab can change that.
+  var pressed_for: (Order?, Plan)? = none
+
+  fn click(event: PointerEvent) {
+    if event.click_count == 0 { return on.press(0) }
+
+    // A click or a tap leaves the focus here, which would draw the same order given twice.
+    @is_focused = false
+    if @pressed_for == (order, plan.draft) { return on.press(event.click_count) }
+    event.prevent_default()
+    toasts.show("That order changed while you pressed it, so it wasn't given.", kind: :error)
+  }
 
   task show_course {
     run while @is_pointed_at or @is_focused
@@ -173,14 +187,16 @@ view OrderButton(order: Order?, children: view(), ...button) {
 
   <button
     class="order"
+    // Without this, Safari wouldn't give it the focus, by which a tie's field knows of the press.
+    tabindex="0"
     class.refused={@outcome is some(:refused(_))}
     class.winning={@promised is some(voyage) and plan.goal is some(goal) and goal.is_met_by(voyage)}
     on.pointerenter={@is_pointed_at = true}
     on.pointerleave={@is_pointed_at = false}
     on.focus={@is_focused = true}
     on.blur={@is_focused = false}
-    // A click or a tap leaves the focus here, which would draw the same order given twice.
-    on.click={if event.click_count > 0 { @is_focused = false }}
+    on.mousedown={@pressed_for = (order, plan.draft)}
+    on.click={click(event)}
     ...
   >
     <b>children()</b>

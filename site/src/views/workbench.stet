@@ -1,6 +1,7 @@
 // Where the navigator ties gear to the duck.
 import browser
 import icons { Icon }
+import page
 import widgets/toasts
 import ../paint/duck { paint_emblem }
 import ../rules/rig { Days, Kind, Part, longest_tie, most_parts, read_days }
@@ -113,16 +114,6 @@ view PartCard(at: Int, part: Part) {
 }
 
 view Tie(name: Str, job: Str, days: Days?, without: Str, on.choose: Days?, on.slide: Days) {
-  // The field holds text, since one for a number says no more of a mistake than that it isn't
-  // valid.
-  fn enter(typed: Str) {
-    if read_days(typed) is some(entered) {
-      on.choose(entered)
-    } else {
-      toasts.show("A tie lasts a whole number of days from 1 to {longest_tie}.", kind: :error)
-    }
-  }
-
   <div class="tie">
     <label>
       <input
@@ -135,12 +126,7 @@ view Tie(name: Str, job: Str, days: Days?, without: Str, on.choose: Days?, on.sl
     </label>
     if days is some(length) {
       <Slider aria-label="{name}: slide days {job}" days={length} on.slide={on.slide(value)}/>
-      <input
-        inputmode="numeric"
-        aria-label="{name}: days {job}"
-        value="{length}"
-        on.change={enter(value)}
-      />
+      <DaysField aria-label="{name}: days {job}" days={length} on.enter={on.choose(value)}/>
       <small>
         if length == 1 { "wet day" } else { "wet days" }
       </small>
@@ -148,4 +134,41 @@ view Tie(name: Str, job: Str, days: Days?, without: Str, on.choose: Days?, on.sl
       <small class="untied">{without}</small>
     }
   </div>
+}
+
+// Days that are left here for an order's button are dropped, since its promise didn't count them.
+view DaysField(days: Days, on.enter: Days, ...input) {
+  // A change that comes as the focus leaves waits for the blur, which says where it's going.
+  var awaits_blur = false
+  var left: Text? = none
+
+  // The field holds text, since one for a number says no more of a mistake than that it isn't
+  // valid.
+  fn enter(typed: Str) {
+    if read_days(typed) is some(entered) {
+      on.enter(entered)
+    } else {
+      toasts.show("A tie lasts a whole number of days from 1 to {longest_tie}.", kind: :error)
+    }
+  }
+
+  <input
+    inputmode="numeric"
+    value="{days}"
+    on.focus={@awaits_blur = true}
+    on.change={
+      is_leaving = @awaits_blur and not page.exists("input:focus")
+      if is_leaving { @left = value } else { enter(value) }
+    }
+    on.blur={
+      @awaits_blur = false
+      if @left.take() is some(typed) and not goes_to_order(event.handle) { enter(typed) }
+    }
+    ...
+  />
+}
+
+fn goes_to_order(blur: EventHandle) -> Bool {
+  next = browser.event_of(blur)?.as<FocusEvent>()?.related_target?.as<browser.Element>()
+  next?.matches(".order") == true
 }
