@@ -41,6 +41,19 @@ pub fn tap_chart(tab: BrowserTab, at: Point) {
   wait(1s)
 }
 
+// Clicks or taps whatever is at this point of the window.
+pub fn press_at(tab: BrowserTab, at: Point, is_finger: Bool = false) {
+  page = tab.bounding_box(css("html"))
+  if is_finger {
+    tab.finger_down(css("html"), at.x - page.x, at.y - page.y)
+    tab.finger_up()
+  } else {
+    tab.point_at(css("html"), at.x - page.x, at.y - page.y)
+    tab.pointer_down()
+    tab.pointer_up()
+  }
+}
+
 pub fn today(tab: BrowserTab) -> Text { tab.texts(css(".today b"))[0] }
 
 pub fn forecast(tab: BrowserTab) -> Text { tab.texts(css(".forecast"))[0] }

@@ -1,7 +1,7 @@
 import random
-import test_tabs { BrowserTab, css, role, wait }
+import test_tabs { BoundingBox, BrowserTab, css, role, wait }
 import ../browsing {
-  chart_color, click_chart, forecast, open_page, open_phone, open_voyage, sail_to_the_end,
+  chart_color, click_chart, forecast, open_page, open_phone, open_voyage, press_at, sail_to_the_end,
   tap_chart, today, ink_red, white, wind_orange,
 }
 import ../rules/geometry { distance_to_line, point }
@@ -623,4 +623,53 @@ test "an order isn't given if its promise changes while the button is down" {
   wait(1s)
   tab.click(button("Open Anchor B"))
   expect forecast(tab) == "On course for Sponge Atoll, day 271."
+}
+
+type Double = at_once | with_a_pause | by_finger
+
+test "a double click on Move to that day gives its order, and leaves the slider that comes under it" {
+  set_time_limit(2m)
+  double = each(Double.at_once, Double.with_a_pause, Double.by_finger)
+  tab = if double == :by_finger { open_phone() } else { open_page() }
+  (order, slider) = (button("Move to that day"), "Sail A: slide days held")
+  if double != :by_finger { tab.resize(1366, 768) }
+  tab.type("Day of the voyage", "34")
+  tab.type("Anchor B opens: move to day", "200")
+  expect promise(tab, "Move to that day").starts_with("The Suds on day 183.")
+  tab.scroll_by(order, 0.0, 150.0)
+  box = tab.bounding_box(order)
+  down = if double == :by_finger { box.height - 2.0 } else { 10.0 }
+  at = point(box.x + box.width / 2.0, box.y + down)
+  match double {
+    :at_once => {
+      tab.point_at(order, at.x - box.x, at.y - box.y)
+      tab.double_click(order)
+    }
+    :with_a_pause | :by_finger => {
+      press_at(tab, at, is_finger: double == :by_finger)
+      wait(120ms)
+      press_at(tab, at, is_finger: double == :by_finger)
+    }
+  }
+
+  under = tab.bounding_box(slider)
+  expect under.overlaps(BoundingBox { x: at.x, y: at.y, width: 1.0, height: 1.0 })
+  expect schedules(tab)[..2] == [first_schedules[0], "Opens on day 200, and stays on."]
+  expect tab.texts(css(".part h3")) == ["Sail A", "Anchor B", "Cap C", "Cap D"]
+  expect forecast(tab) == "On course for The Suds, day 183." and tab.value(slider) == "24"
+
+  // A later press is a new one.
+  wait(1s)
+  press_at(tab, at, is_finger: double == :by_finger)
+  expect tab.value("Sail A: days held") != "24"
+  for _ in 0..2 { tab.press_in("Undo", "enter") }
+  expect schedules(tab) == first_schedules and tab.is_disabled("Undo")
+}
+
+test "two quick clicks on A day later move two days" {
+  tab = open_page()
+  tab.type("Day of the voyage", "34")
+  tab.double_click(button("A day later"))
+  expect schedules(tab)[1] == "Opens on day 36, and stays on."
+  expect forecast(tab) == "On course for Sponge Atoll, day 302."
 }
