@@ -43,12 +43,13 @@ pub fn tap_chart(tab: BrowserTab, at: Point) {
 
 // Clicks or taps whatever is at this point of the window.
 pub fn press_at(tab: BrowserTab, at: Point, is_finger: Bool = false) {
-  page = tab.bounding_box(css("html"))
+  top = if tab.count(css("dialog")) > 0 { css("dialog") } else { css("html") }
+  page = tab.bounding_box(top)
   if is_finger {
-    tab.finger_down(css("html"), at.x - page.x, at.y - page.y)
+    tab.finger_down(top, at.x - page.x, at.y - page.y)
     tab.finger_up()
   } else {
-    tab.point_at(css("html"), at.x - page.x, at.y - page.y)
+    tab.point_at(top, at.x - page.x, at.y - page.y)
     tab.pointer_down()
     tab.pointer_up()
   }
