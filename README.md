@@ -66,6 +66,8 @@ Settled by the owner:
   drag, sets the tie.
 - An order's button does just what it said when it was pressed. Days that were typed for a tie but not
   entered are dropped, and the field shows the real ones. Enter, Tab or a click anywhere else enters them.
+- The second half of a double click or tap never works a control that the first half brought under the
+  pointer. Two quick clicks on "A day later" move two days, and a press over half a second later is a new one.
 
 Decided here, where the brief is silent:
 
@@ -108,6 +110,9 @@ Decided here, where the brief is silent:
 - A swipe from a tie's slider goes by the way it sets out. If that's more sideways than up or down, it's a
   drag to its end. Any other is a scroll. A tap counts when the finger lifts, unless it moved over 10 pixels
   up or down, or only stopped a page that was still scrolling.
+- A second half is a press within half a second of the first's end, and within 10 pixels of it, or 30 for a
+  finger. It does nothing on any other control. Nor does it repeat an Open or Drop order, or Launch and the
+  buttons that take its place. After an option is clicked in a list, it can be anywhere.
 - Anything but a whole number from 1 to 60 that's typed for a tie, even a blank, is refused with a notice.
 - If the saved logbook can't be read, a new one is started, and a notice says so until it's dismissed.
   The old text stays where it is until the next save, which moves it to the key "logbook.unread". So a

@@ -75,7 +75,5 @@ fn status() -> Text {
 
 // These buttons change under the pointer, so the second half of a double click is ignored.
 view Press(on.press, children: view(), ...button) {
-  <button on.click={if event.click_count < 2 { on.press() }} ...>
-    children()
-  </button>
+  <button data-once="" on.click={on.press()} ...>children()</button>
 }

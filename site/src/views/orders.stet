@@ -94,8 +94,8 @@ view DayStep(label: Str, by: Int, children: view()) {
 view FreshOrder(deed: Deed, day: Size) {
   live order = Order { deed, day }
 
-  // The second half of a double click would add a second part.
-  <OrderButton order={@order} on.press={if value < 2 { give(@order) }}>
+  // The second half of a double click would add a second part, or drop another.
+  <OrderButton order={@order} data-once="" on.press={give(@order)}>
     match deed {
       :add(kind) => "Open a new {kind.name}"
       :unfold(part) | :open(part) => "Open {plan.rig.name_of(part)}"
@@ -151,7 +151,7 @@ fn give(order: Order) {
 }
 
 // There's no order while a day is still to be typed.
-view OrderButton(order: Order?, on.press: Int, children: view(), ...button) {
+view OrderButton(order: Order?, on.press, children: view(), ...button) {
   // A promise takes a whole voyage to work out, so it waits for a quick drag to slow down.
   live outcome = if playback.is_rushing {
     none
@@ -166,11 +166,11 @@ view OrderButton(order: Order?, on.press: Int, children: view(), ...button) {
   var pressed_for: (Order?, Plan)? = none
 
   fn click(event: PointerEvent) {
-    if event.click_count == 0 { return on.press(0) }
+    if event.click_count == 0 { return on.press() }
 
     // A click or a tap leaves the focus here, which would draw the same order given twice.
     @is_focused = false
-    if @pressed_for == (order, plan.draft) { return on.press(event.click_count) }
+    if @pressed_for == (order, plan.draft) { return on.press() }
     event.prevent_default()
     toasts.show("That order changed while you pressed it, so it wasn't given.", kind: :error)
   }

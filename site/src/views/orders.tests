@@ -662,7 +662,7 @@ test "a double click on Move to that day gives its order, and leaves the slider 
   wait(1s)
   press_at(tab, at, is_finger: double == :by_finger)
   expect tab.value("Sail A: days held") != "24"
-  for _ in 0..2 { tab.press_in("Undo", "enter") }
+  for _ in 0..2 { tab.press("ctrl+z") }
   expect schedules(tab) == first_schedules and tab.is_disabled("Undo")
 }
 

@@ -4,6 +4,7 @@ import browser
 import ../rules/geometry { Point, point }
 import ../rules/rig { Days, longest_tie }
 import ../state/plan
+import ../state/presses
 
 // How far a tap may wander, in pixels.
 const wobble = 10.0
@@ -24,6 +25,13 @@ pub view Slider(days: Days, on.slide: Days, ...input) {
   var pressed_at = point(0.0, 0.0)
   var moved = point(0.0, 0.0)
   var slider: HTMLInputElement? = none
+
+  fn land(touchstart: EventHandle) {
+    // A touch can't be canceled if it comes while the page is still scrolling.
+    is_brake = browser.event_of(touchstart)?.cancelable == false
+    @touch = if presses.is_stray { Touch.ignored } else if is_brake { :brake } else { :tap(none) }
+    @moved = point(0.0, 0.0)
+  }
 
   fn offer(offered: Days) {
     touching = @touch else return on.slide(offered)
@@ -57,12 +65,7 @@ pub view Slider(days: Days, on.slide: Days, ...input) {
     on.pointermove={@moved = position(event) - @pressed_at}
     on.pointerup={lift()}
     on.pointercancel={if @touch is not none { @touch = Touch.ignored }}
-    on.touchstart={
-      // A touch can't be canceled if it comes while the page is still scrolling.
-      is_brake = browser.event_of(event.handle)?.cancelable == false
-      @touch = if is_brake { Touch.brake } else { Touch.tap(none) }
-      @moved = point(0.0, 0.0)
-    }
+    on.touchstart={land(event.handle)}
     on.touchend={@touch = none}
     on.touchcancel={@touch = none}
     ...

@@ -92,6 +92,7 @@ test "removing a cover bares the ties under it" {
   tab.click("Remove Sail A")
   expect tab.texts(css(".part h3")) == ["Anchor A"]
   expect schedules(tab) == ["Opens on day 10, and stays on."]
+  wait(1s)
   tab.click("Remove Anchor A")
   expect tab.has_text(css(".workbench"), "A bare duck")
 }

@@ -1,0 +1,66 @@
+// Keeps the second half of a double click or tap from a control that the first half brought under
+// the pointer. Stet only drops its click, and a slider or the timeline acts before there's one.
+import browser
+import ../rules/geometry { Point, distance, point }
+
+// What takes a press as a whole, whichever part of it is hit.
+const controls = "button, label, .bars, .chart"
+
+// How far apart the halves can be, in pixels.
+const mouse_slip = 10.0
+const finger_slip = 30.0
+
+// The page isn't told where an option was chosen in a select's list.
+data Press { control: browser.Element, at: Point? }
+
+// The latest press that counted.
+var latest: Press? = none
+
+// Whether the latest press of all is a second half that mustn't do anything.
+pub var is_stray = false
+
+// This runs for as long as the next press could be a second half.
+action linger() {
+  restart if running
+
+  await sleep(500ms)
+}
+
+task listen {
+  window.on_pointerdown(event => begin(event), capture: true)
+  window.on_pointerup(_ => if not @is_stray { linger() }, capture: true)
+  window.on_change(event => note_choice(event), capture: true)
+  window.on_mousedown(event => if @is_stray { drop(event) }, capture: true)
+  window.on_dblclick(event => if @is_stray { drop(event) }, capture: true)
+
+  // A key's click has a count of 0.
+  window.on_click(event => if @is_stray and event.detail > 0 { drop(event) }, capture: true)
+  await sleep(forever)
+}
+
+fn begin(event: browser.PointerEvent) {
+  target = event.target?.as<browser.Element>() else return
+  control = target.closest(controls) else target
+  at = point(event.client_x, event.client_y)
+  slip = if event.pointer_type == "mouse" { mouse_slip } else { finger_slip }
+  @is_stray = linger.running
+    and @latest is some(first)
+    and (first.at is not some(first_at) or distance(first_at, at) <= slip)
+    and (not control.is_same_node(first.control) or control.has_attribute("data-once"))
+  if @is_stray { return event.stop_propagation() }
+  linger.stop()
+  @latest = Press { control, at }
+}
+
+fn note_choice(event: Event) {
+  list = event.target?.as<HTMLSelectElement>() else return
+  if @latest is some(opening) and opening.control.contains(list) {
+    @latest = Press { control: opening.control, at: none }
+    linger()
+  }
+}
+
+fn drop(event: Event) {
+  event.prevent_default()
+  event.stop_propagation()
+}
