@@ -47,6 +47,35 @@ test "a later voyage to a beach takes the earlier one's place, even from another
   expect second.value("Sail A: days held") == "43"
 }
 
+// The day on each of the album's cards.
+fn album_days(tab: BrowserTab) -> List<Text> {
+  tab.press_in(css(".tools button", showing: "Album"), "enter")
+  days = tab.texts(css("dialog .postmark b"))
+  tab.press("escape")
+  days
+}
+
+test "looking back over a voyage leaves a later one in the album, and a new launch doesn't" {
+  set_time_limit(2m)
+  (first, second) = (open_page(), open_page())
+  sail_to_the_end(first)
+  expect album_days(second) == ["Day 304"]
+  second.click("Against the tide")
+  second.click("Show me a rig that works")
+  sail_to_the_end(second)
+
+  for key in ["left", "right"] { first.press_in("Day of the voyage", key) }
+  for tab in [first, second] { expect album_days(tab) == ["Day 111"] }
+  for button in ["Watch again", "Skip to the end"] { first.press_in(button, "enter") }
+  for tab in [first, second] {
+    expect album_days(tab) == ["Day 111"] and tab.is_visible("Against the tide, done")
+  }
+
+  first.press_in("Refit", "enter")
+  sail_to_the_end(first)
+  for tab in [first, second] { expect album_days(tab) == ["Day 304"] }
+}
+
 test "rigging an album's duck calls back the one at sea, and doesn't refit it there" {
   set_time_limit(2m)
   tab = open_page()
