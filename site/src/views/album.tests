@@ -1,6 +1,7 @@
 import json
-import test_tabs { BrowserTab, css }
-import ../browsing { open_page, open_voyage, sail_to_the_end }
+import random
+import test_tabs { BrowserTab, css, wait }
+import ../browsing { open_page, open_voyage, sail_to_the_end, today }
 import ../rules/logbook { Logbook, Plan }
 import ../rules/places { Beach }
 import ../rules/rig { Part, Rig }
@@ -74,6 +75,48 @@ test "looking back over a voyage leaves a later one in the album, and a new laun
   first.press_in("Refit", "enter")
   sail_to_the_end(first)
   for tab in [first, second] { expect album_days(tab) == ["Day 304"] }
+}
+
+// A tab whose duck lands on Sponge Atoll on this day.
+data Sailor { tab: BrowserTab, lands_on: Int, is_launched: Bool = false, has_landed: Bool = false }
+
+test "whatever two tabs do at sea, the album has the voyage whose first landing was the latest" {
+  set_time_limit(3m)
+  var rng = random.new(each(0..2)), latest = List<Text>()
+  var sailors = [304, 111].map(lands_on => Sailor { tab: open_page(), lands_on })
+  for button in ["Against the tide", "Show me a rig that works"] { sailors[1].tab.click(button) }
+  for _ in 0..30 {
+    edit sailor = sailors[rng.below(2)]
+    (tab, end) = (sailor.tab, sailor.lands_on)
+    match rng.below(8) {
+      _ if not sailor.is_launched => {
+        for button in ["Launch the duck", "Pause"] { tab.press_in(button, "enter") }
+        sailor.is_launched = true
+      }
+      0 => {
+        tab.press_in("Refit", "enter")
+        sailor = Sailor { tab, lands_on: end }
+      }
+      1 | 2 if tab.is_visible("Watch again") => {
+        for button in ["Watch again", "Pause"] { tab.press_in(button, "enter") }
+      }
+      1 | 2 => tab.type("Day of the voyage", "{rng.below(end)}")
+      3 | 4 if tab.is_visible("Skip to the end") => tab.press_in("Skip to the end", "enter")
+      3 | 4 | 5 => for day in [end - 1, end] { tab.type("Day of the voyage", "{day}") }
+      else => {
+        tab.type("Day of the voyage", "{end - 1}")
+        tab.press_in("Sail on", "enter")
+        wait(2s)
+      }
+    }
+
+    if today(tab) == "Day {end}" and not sailor.has_landed {
+      sailor.has_landed = true
+      latest = ["Day {end}"]
+    }
+
+    expect album_days(sailors[rng.below(2)].tab) == latest
+  }
 }
 
 test "rigging an album's duck calls back the one at sea, and doesn't refit it there" {
