@@ -68,6 +68,8 @@ Settled by the owner:
   entered are dropped, and the field shows the real ones. Enter, Tab or a click anywhere else enters them.
 - The second half of a double click or tap never works a control that the first half brought under the
   pointer. Two quick clicks on "A day later" move two days, and a press over half a second later is a new one.
+- A voyage goes into the album once, when the duck first lands. Neither the timeline nor "Watch again" logs
+  it again. Refit and Launch make a new voyage.
 
 Decided here, where the brief is silent:
 
@@ -168,7 +170,8 @@ and saves the answer, is only tested. REVIEWS.md lists the known faults there.
   except that a removed part covers nothing. Their days can still move, if it covered them.
 - **Errands and the album.** An errand is done just when the duck lands on its beach and has passed all its
   sights, and a saved rig can't move an errand's start. Logging an arrival stamps its errand if that was
-  done, makes it the album's voyage for its beach, and changes nothing else.
+  done, makes it the album's voyage for its beach, and changes nothing else. That a voyage is logged just
+  once is only tested.
 - **Saved rigs.** Changing one errand's rig leaves the others' alone. Putting a duck from a link, the album
   or an answer on the desk loses no rig that was saved there or set aside. That leaves out an errand's first
   rig, which isn't saved until it's edited. Discarding takes one rig off the list and changes nothing else,

@@ -33,6 +33,9 @@ var at_sea: Plan? = none
 pub live is_launched = @at_sea is not none
 pub live draft = @at_sea else @logbook.draft_for(@errand)
 
+// Whether the duck at sea has been logged. Its last day may be shown again, after a later voyage.
+var is_logged = false
+
 var history = undo.History<Plan>.new()
 pub live can_undo = @history.can_undo()
 pub live can_redo = @history.can_redo()
@@ -57,7 +60,7 @@ pub live meets_goal = @goal is some(wanted) and wanted.is_met_by(@voyage)
 
 pub fn cast_off() { @at_sea = @draft }
 
-pub fn call_back() { @at_sea = none }
+pub fn call_back() { (@at_sea, @is_logged) = (none, false) }
 
 pub fn turn_to(chosen: Errand) {
   @errand = chosen
@@ -148,6 +151,8 @@ fn save_draft(plan: Plan) {
 }
 
 pub fn log_arrival() {
+  if @is_logged { return }
+  @is_logged = true
   (current, plan, beach, met_goal) = (@errand, @draft, @voyage.beach, @meets_goal)
   @saved.change(book => book.log_arrival(current, plan, beach, met_goal))
 }
