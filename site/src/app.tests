@@ -1,5 +1,7 @@
+import random
 import test_tabs { BoundingBox, BrowserTab, css, role }
 import ./browsing { open_page, open_phone, sail_to_the_end }
+import ./rules/errands { Errand }
 
 with test_tabs
 
@@ -39,17 +41,15 @@ fn strip(tab: BrowserTab) -> (F64, F64) {
 
 // Scrolls until this begins at the top of that strip, or as near as it goes.
 fn scroll_to(tab: BrowserTab, target: Str) {
-  is_beside = tab.bounding_box(css(".chart")).x < tab.bounding_box(css(".scroll")).x - 1.0
-  for _ in 0..2 {
-    covered = if is_beside {
-      strip(tab).0
-    } else {
-      max(0.0, bottom(tab.bounding_box(css(".chart"))))
-    }
-
-    wheel = css(if is_beside { ".scroll" } else { ".forecast" })
-    tab.scroll_by(wheel, 0.0, (tab.bounding_box(target).y - covered).floor())
+  column = tab.bounding_box(css(".scroll"))
+  if tab.bounding_box(css(".chart")).x + 1.0 < column.x {
+    return tab.scroll_by(css(".scroll"), 0.0, (tab.bounding_box(target).y - column.y).floor())
   }
+
+  // In one column, the chart may stay at the top of the window.
+  tab.scroll_by(css(".forecast"), 0.0, tab.bounding_box(target).y.floor())
+  covered = max(0.0, bottom(tab.bounding_box(css(".chart"))))
+  tab.scroll_by(css(".forecast"), 0.0, (tab.bounding_box(target).y - covered).floor())
 }
 
 fn expect_room(tab: BrowserTab, width: Int, height: Int) {
@@ -59,7 +59,8 @@ fn expect_room(tab: BrowserTab, width: Int, height: Int) {
     and not tab.bounding_boxes(css("button")).any(box => box.overlaps(tab.bounding_box(title)))
   scroll_to(tab, css(".scroll > :first-child"))
   (top, foot) = strip(tab)
-  expect (width, height, min(foot - top, 200.0), is_clear) == (width, height, 200.0, true)
+  found = "{width} by {height} gives {min(foot - top, 200.0).floor()}"
+  expect found == "{width} by {height} gives 200" and is_clear
   expect bottom(tab.bounding_box(css(".lead"))) <= F64(height)
   expect not tab.overflows_horizontally(css("html"))
 }
@@ -82,6 +83,31 @@ test "on a large phone held sideways, the orders, the rig and the postcards can 
   tab.tap("Launch the duck")
   expect_room(tab, width, height)
   for part in [".postmark", "h3", ".message"] { expect_in_reach(tab, css(".postcard {part}")) }
+}
+
+// The corners, and each side of the sizes at which the layout changes.
+const telling_windows: List<(Int, Int)> = [
+  (360, 330), (360, 540), (360, 566), (385, 582), (390, 585), (601, 330), (900, 330), (901, 330),
+  (901, 519), (901, 520), (1040, 520), (1041, 520), (1181, 519), (1181, 520), (2560, 330),
+]
+
+test "in any window from 360 by 330 up, they have 200 pixels, and the title touches no button" {
+  set_time_limit(3m)
+  (is_touch, is_launched) = (each(true, false), each(false, true))
+  var rng = random.new(2 * Int(is_touch) + Int(is_launched))
+  tab = if is_touch { open_phone() } else { open_page() }
+  windows =
+    telling_windows + List.filled_by(8, _ => (rng.between(360, 1400), rng.between(330, 800)))
+  for at, (width, height) in windows {
+    // Errand 7 has the longest brief.
+    errand = if at < telling_windows.size { Errand.tour } else { Errand.all[at % Errand.all.size] }
+    tab.press_in(errand.title, "enter")
+    if is_launched and tab.is_visible("Launch the duck") {
+      for button in ["Launch the duck", "Skip to the end"] { tab.press_in(button, "enter") }
+    }
+
+    expect_room(tab, width, height)
+  }
 }
 
 test "on a laptop, the chart and the rig are side by side" {
