@@ -70,6 +70,8 @@ Settled by the owner:
   pointer. Two quick clicks on "A day later" move two days, and a press over half a second later is a new one.
 - A voyage goes into the album once, when the duck first lands. Neither the timeline nor "Watch again" logs
   it again. Refit and Launch make a new voyage.
+- In any window from 360 by 330 up, the postcards, orders and rig have at least 200 pixels of height to
+  scroll through, and the title touches no button.
 
 Decided here, where the brief is silent:
 
@@ -115,6 +117,7 @@ Decided here, where the brief is silent:
 - A second half is a press within half a second of the first's end, and within 10 pixels of it, or 30 for a
   finger. It does nothing on any other control. Nor does it repeat an Open or Drop order, or Launch and the
   buttons that take its place. After an option is clicked in a list, it can be anywhere.
+- The page has one column if the window is up to 900 pixels wide, or under 520 high.
 - Anything but a whole number from 1 to 60 that's typed for a tie, even a blank, is refused with a notice.
 - If the saved logbook can't be read, a new one is started, and a notice says so until it's dismissed.
   The old text stays where it is until the next save, which moves it to the key "logbook.unread". So a

@@ -27,7 +27,7 @@ canvas { display: block; width: 100% }
 .desk { max-width: max(1130px, (100dvh - 69px) / 0.8467 + 422px); margin: 0 auto; padding: 0 14px 14px; color: var(--ink); background: none }
 .masthead { display: flex; align-items: center; gap: 8px 14px; min-height: 54px; color: var(--paper) }
 .masthead hgroup { display: block; padding-left: 48px; background: url(/duck.svg) left center / 40px no-repeat }
-.masthead h1 { margin: 0; font-size: 22px; line-height: 1.1; color: inherit; white-space: nowrap }
+.masthead h1 { margin: 0; font-size: 22px; line-height: 1.1; color: inherit }
 .masthead hgroup p { margin: 0; font: italic 14px/1.1 var(--font-heading); color: #b9cbd6 }
 
 .chart-table { background: var(--paper); border-radius: 10px; overflow: hidden }
@@ -36,7 +36,7 @@ canvas { display: block; width: 100% }
 .sheets canvas { grid-area: 1 / 1 }
 
 /* On a small chart the zoom buttons would cover the coast, so they get a strip of sand below it. */
-@media (max-width: 1100px) {
+@media (max-width: 1100px), (height < 520px) {
   .chart { padding-bottom: 40px; background: #efdfb4 }
 }
 
@@ -65,8 +65,15 @@ main { display: grid; grid-template-columns: minmax(0, 1fr) 380px; gap: 14px; al
 /* Toasts keep clear of the launch button. */
 .toasts { --toasts-inset: 66px auto auto 26px }
 
-/* In one column, the chart stays at the top and the helm at the bottom, and the rest scrolls between. */
-@media (max-width: 900px) {
+/* Where the masthead's row is tight, the title takes two lines. */
+@media (900px < width <= 1040px) and (height >= 520px) {
+  .masthead hgroup p { display: none }
+  .tool { padding-inline: 8px }
+}
+
+/* A window that's too narrow or too low for the cabin has one column, with the helm at the bottom. The chart
+   stays at the top if the window is tall, and that leaves 200 pixels for the rest to scroll between. */
+@media (max-width: 900px), (height < 520px) {
   .desk { max-width: 680px; padding: 0 }
   .masthead { flex-wrap: wrap; justify-content: space-between; gap: 8px 4px; padding: 8px 10px 2px }
   .tool { padding-inline: 8px }
@@ -76,7 +83,7 @@ main { display: grid; grid-template-columns: minmax(0, 1fr) 380px; gap: 14px; al
   .instruments { order: 1 }
   .helm { order: 2; position: sticky; bottom: 0; z-index: 2 }
 }
-@media (max-width: 900px) and (min-height: 150vw) {
+@media (max-width: 900px) and (min-height: max(150vw, 64vw + 335px)) {
   .chart { position: sticky; top: 0; z-index: 2 }
 }
 @media (max-width: 600px) {

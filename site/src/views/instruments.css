@@ -6,7 +6,7 @@ header { display: flex; flex-wrap: wrap; align-items: center; gap: 6px 8px }
 .changes { flex: 1; margin: 0; font-size: 12.5px; font-weight: 700; line-height: 1.15; color: var(--red-ink) }
 
 /* In a narrow strip the changes have a line of their own, which is kept so that the timeline stays still. */
-@media (601px <= width <= 1180px) {
+@media (601px <= width <= 1180px), (width > 1180px) and (height < 520px) {
   .today { flex: 1; min-width: auto }
   .changes { flex-basis: 100%; order: 1; min-height: 1.15em }
 }

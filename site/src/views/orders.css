@@ -21,11 +21,11 @@ h3 { flex: 1; margin: 0 2px; font-size: 16px; line-height: 1.15 }
 
 /* In one column, the chart and the helm lie over the top and the foot of the window. */
 .orders { scroll-margin-block: 8px }
-@media (max-width: 900px) { .orders { scroll-margin-bottom: 96px } }
-@media (max-width: 900px) and (min-height: 150vw) {
+@media (max-width: 900px), (height < 520px) { .orders { scroll-margin-bottom: 96px } }
+@media (max-width: 900px) and (min-height: max(150vw, 64vw + 335px)) {
   .orders, .orders :is(button, input) { scroll-margin-block: calc(min(100vw, 680px) * 760 / 1200 + 48px) 96px }
 }
 
 /* The timeline is below the orders only in one column. */
 .over-ties { height: var(--height); overflow: hidden }
-@media (max-width: 900px) { .over-timeline { height: var(--height); overflow: hidden } }
+@media (max-width: 900px), (height < 520px) { .over-timeline { height: var(--height); overflow: hidden } }

@@ -73,7 +73,8 @@ pub action come_into_view() {
   restart if running
 
   await sleep(350ms)
-  if Window.matches_media("(min-width: 901px), (min-height: 150vw)") {
+  has_two_columns = Window.matches_media("(min-width: 901px) and (min-height: 520px)")
+  if has_two_columns or Window.matches_media("(min-height: max(150vw, 64vw + 335px))") {
     Window.scroll_into_view("orders")
   }
 }

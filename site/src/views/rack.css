@@ -23,7 +23,7 @@ h3 { margin: 9px 76px 3px 5px; font: 700 19px/1.15 var(--font-heading); color: v
 }
 @keyframes arrive { from { opacity: 0; translate: 0 -40px; scale: 1.06 } }
 
-@media (max-width: 900px) {
+@media (max-width: 900px), (height < 520px) {
   .rack { flex-direction: row; align-items: start; margin: -8px -12px; padding: 14px; overflow-x: auto }
   .rack .postcard { flex: none; width: 250px }
   .message { font-size: 14.5px }
