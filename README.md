@@ -52,6 +52,9 @@ Settled by the owner:
 - Just above the new parts, in the rig's order, there's also a button to open each of the rig's sails,
   anchors and weights that isn't open that day. The part keeps its holding tie, or its lack of one, so
   its drop moves with it. Moving an opening from its knot leaves the drop on its day.
+- A part that has already dropped has its Open button too, but that's always refused, and says when it
+  dropped. Opening it would bring dropped gear back, or else change the earlier course. So its drop stays
+  where it is, which is on or before the day it would open: the first of the four reasons.
 - The ordered change comes on exactly its day. Every other opening and dropping of a sail, anchor or
   weight keeps its day, even after the landing, and those parts keep their order. Up to the first day
   that an order affects, the course is exactly as it was. Undo takes a whole order back.
@@ -84,7 +87,8 @@ Decided here, where the brief is silent:
 - A year is four seasons of 90 days. Nothing is random, so a plan always gives the same voyage.
 - The album keeps the latest voyage to each beach.
 - When a link, the album or an errand's answer puts a duck on the desk, the rig that was there is set
-  aside at the back of the album, where it can be taken back. That leaves it in the list.
+  aside at the back of the album, where it can be taken back. That leaves it in the list. An errand's
+  untouched first rig isn't set aside.
 - The rig can't be changed at sea. Refit starts again from the buoy, and dragging the timeline back
   only shows an earlier day.
 - An errand has one rig, which is the same in every tab, though a duck at sea keeps the one that it was
@@ -96,9 +100,6 @@ Decided here, where the brief is silent:
   nearby avoids that. Where it can, a tag also keeps off the course and the other tags' lines.
 - At sea, a click only picks a day that the duck has reached. The tag at the end picks the last day.
 - During a quick drag of the timeline, the orders' promises wait until it slows down or ends.
-- A part that has already dropped has its Open button too, but that's always refused, and says when it
-  dropped. Opening it would bring dropped gear back, or else change the earlier course. So its drop stays
-  where it is, which is on or before the day it would open: the first of the four reasons.
 - If the rig or the day changes while an order's button is held down, as by another tab, the order isn't
   given, and a notice says so.
 - If an order has several faults, it's refused for the first in the list above.
@@ -127,7 +128,7 @@ Decided here, where the brief is silent:
 
 These are proved for every rig, buoy and season, unless the code stops with an error. Most share one gap:
 the proofs are about what the page works out. That it works from what you chose, and then shows, draws
-and saves the answer, is only tested. REVIEWS.md lists the known faults there.
+and saves the answer, is only tested.
 
 - **Ties.** Rules 1, 2 and 3 hold for every part on every day, and nothing folds itself up again. A
   duck on a beach has the gear of its last day at sea.
@@ -187,21 +188,34 @@ folded, are checked at run time when a link or the logbook is read, or an order 
 days are also checked as they're typed.
 
 Everything else is only tested: that a duck never crosses land, that the rig can't be changed at sea,
-that every errand can be done and every beach reached, saving, links, Undo, the notices, and all
-that's drawn. Voyages, schedules and postcards are compared with a plain model of the rules, in
-site/src/rules/model.tests, and orders with one in orders_model.tests beside it, which tries every day
-for up to two caps to see how many sails, anchors and weights could keep their covers. Two tabs' steps
-are compared with one shared desk, in site/src/state/plan.tests. The page tests run in Chromium, and read
-back the figures and chosen pixels of the canvases. They can't read a tag's digits, so they only compare
-the widths of two tags.
+that every errand can be done and every beach reached, saving, links, Undo, the notices, swipes, double
+clicks, the layout, and all that's drawn. Voyages, schedules and postcards are compared with a plain
+model of the rules, in site/src/rules/model.tests, and orders with one in orders_model.tests beside it,
+which tries every day for up to two caps to see how many sails, anchors and weights could keep their
+covers. Two tabs' steps are compared with one shared desk, in site/src/state/plan.tests. The page tests
+run in Chromium, and read back the figures and chosen pixels of the canvases. They can't read a tag's
+digits, so they only compare the widths of two tags. Touch has only been emulated, and a touch that stops
+a scrolling page has no test.
+
+## Known faults
+
+- A second Enter on a Drop button drops another part, if the first took a cap off.
+- Rarely, a tag lies under the zoom buttons.
+- A tie's slider that's dragged away and back counts as a step of Undo, and clears Redo.
+- In one column, Tab can put the focus behind the helm or the chart.
+- With dark high-contrast colors forced, the timeline's bars and key are blank, and the chart is hard to read.
+- On a touch screen just over 900 pixels wide, the edge of the Deep button is cut off.
+
+REVIEWS.md says how to see the first five, among others that have since been fixed.
 
 ## The code
 
-In site/src, rules/ has the ocean and the duck, with no vars or views. state/ has the plan and the
-moment being shown, paint/ draws on canvases, and views/ has the markup.
+In site/src, rules/ has the ocean and the duck, with no vars or views. state/ has the plan, the
+moment being shown and the latest press, paint/ draws on canvases, and views/ has the markup.
 
 It uses Stet's look, icons, dialog, toasts, tooltips, shortcuts, extra/zoomable and extra/undo. It
 leaves extra/sortable, since the order of the parts makes no difference, and tabs, since the errands
 are a row of buttons that change the whole page and not one panel. The timeline is a picture, and
 not a table. It takes the pointer itself, since a slider's scale is always even, and keeps a slider
 for keys. The orders are plain buttons beside the chart, since a menu on it would hide the course.
+A tie's slider is the browser's, since widgets/range_slider has two thumbs.

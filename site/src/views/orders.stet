@@ -134,6 +134,7 @@ view Move(change: Change, day: Size, on.move) {
       placeholder="Day"
       value={edit @typed}
     />
+    // This one submits the form.
     <OrderButton order={@typed_order} on.press={}>"Move to that day"</OrderButton>
   </form>
 }
