@@ -1,7 +1,7 @@
 import json
 import random
 import test_tabs { BrowserTab, css, wait }
-import ../browsing { open_page, open_voyage, sail_to_the_end, today }
+import ../browsing { forecast, open_page, open_voyage, sail_to_the_end, today }
 import ../rules/logbook { Logbook, Plan }
 import ../rules/places { Beach }
 import ../rules/rig { Part, Rig }
@@ -282,4 +282,19 @@ fn hold_enter(tab: BrowserTab, button: Str) {
   tab.key_down("enter")
   for _ in 0..3 { tab.key_repeat("enter") }
   tab.key_up("enter")
+}
+
+test "an answer doesn't set an untouched first rig aside, and Undo gives that back" {
+  tab = open_page()
+  tab.click("Show me a rig that works")
+  expect forecast(tab) == "On course for Soap Dish Island, day 223."
+  expect tab.count(css(".toast")) == 0
+  tab.click("Album, 0 of 14")
+  expect tab.count(css("dialog")) == 1 and listed(tab).is_empty()
+  tab.click("Close")
+  tab.click("Undo")
+  expect parts(tab) == ["Sail A", "Anchor B"] and tab.value("Sail A: days held") == "24"
+  expect tab.value("Anchor B: days folded") == "10"
+    and tab.value("Anchor B: ties covered by") == "0"
+  expect forecast(tab) == "On course for Sponge Atoll, day 304." and tab.is_disabled("Undo")
 }

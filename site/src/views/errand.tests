@@ -1,5 +1,5 @@
 import test_tabs { BrowserTab, css }
-import ../browsing { chart_color, open_page, sail_to_the_end }
+import ../browsing { chart_color, forecast, open_page, sail_to_the_end, today }
 import ../rules/geometry { point }
 
 with test_tabs
@@ -104,4 +104,43 @@ test "the page works with a damaged logbook, and with no room to save one" {
   tab.type("Sail A: slide days held", "43")
   sail_to_the_end(tab)
   expect tab.texts(css(".stamp")) == ["Errand done"]
+}
+
+test "after the last errand comes the open sea, with a bare duck on day 0" {
+  set_time_limit(2m)
+  tab = open_page()
+  tab.click("The grand tour")
+  tab.click("Show me a rig that works")
+  sail_to_the_end(tab)
+  expect forecast(tab) == "Washed up at Sponge Atoll on day 257."
+  tab.click("Next errand")
+  expect tab.texts(css("h2")) == ["The open sea"] and today(tab) == "Day 0"
+  expect tab.value("Launch from") == "west" and tab.value("At the start of") == "spring"
+  expect tab.count(css(".part")) == 0 and forecast(tab) == "On course for Flannel Head, day 152."
+  expect tab.texts(css("nav .done")) == ["7"]
+}
+
+test "Undo takes back a change of season, and then a change of buoy" {
+  tab = open_page()
+  tab.click("The open sea")
+  tab.type("Launch from", "Towel Bay")
+  expect forecast(tab) == "On course for Towel Bay, day 13."
+  tab.type("At the start of", "Winter")
+  expect forecast(tab) == "On course for Towel Bay, day 19."
+  tab.click("Undo")
+  expect forecast(tab) == "On course for Towel Bay, day 13."
+  tab.click("Undo")
+  expect forecast(tab) == "On course for Flannel Head, day 152."
+  expect tab.is_disabled("Undo") and tab.is_enabled("Redo")
+}
+
+test "the present errand's own button neither forgets Undo nor calls the duck back" {
+  tab = open_page()
+  tab.click("Add sail")
+  tab.click("Fetch the soap")
+  expect tab.is_enabled("Undo")
+  tab.click("Launch the duck")
+  tab.type("Day of the voyage", "50")
+  tab.click("Fetch the soap")
+  expect forecast(tab) == "The duck is at sea." and today(tab) == "Day 50"
 }

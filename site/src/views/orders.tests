@@ -673,3 +673,17 @@ test "two quick clicks on A day later move two days" {
   expect schedules(tab)[1] == "Opens on day 36, and stays on."
   expect forecast(tab) == "On course for Sponge Atoll, day 302."
 }
+
+test "a drop that would wet two parts' dry ties names both, on its button and in its notice" {
+  parts = [
+    Part { kind: :sail },
+    Part { kind: :anchor, fold: 10, cover: 0 },
+    Part { kind: :weight, hold: 5, cover: 0 },
+  ]
+  reason = "It would wet ties that now stay dry for good, on Anchor B and Weight C."
+  tab = open_voyage(sailed(Rig { parts }))
+  tab.type("Day of the voyage", "10")
+  expect promise(tab, "Drop Sail A") == "Can't: {reason}"
+  tab.click(button("Drop Sail A"))
+  expect tab.has_text(css(".toast"), reason) and forecast(tab) == "On course for The Suds, day 152."
+}

@@ -1,5 +1,5 @@
 import test_tabs { css, open_tab }
-import ../browsing { open_page }
+import ../browsing { forecast, open_page }
 
 with test_tabs
 
@@ -61,4 +61,15 @@ test "two parts that cover each other, as only a link can make them, can be free
   expect tab.value("Anchor B: ties covered by") == "0"
   tab.type("Anchor B: ties covered by", "nothing")
   expect tab.texts(css(".schedule"))[0] == "Opens on day 10, and stays on."
+}
+
+test "a link that holds no voyage gets one notice, and leaves the desk as it was" {
+  tab = open_page()
+  tab.click("Add sail")
+  tab.visit("/?voyage=quack")
+  expect tab.has_text(css(".toast"), "That link doesn't hold a voyage that can be sailed.")
+  tab.reload()
+  expect tab.count(css(".toast")) == 0 and tab.texts(css("h2")) == ["Fetch the soap"]
+  expect tab.texts(css(".part h3")) == ["Sail A", "Anchor B", "Sail C"]
+  expect forecast(tab) == "On course for Pumice Rock, day 134."
 }

@@ -189,3 +189,15 @@ test "in any window, each season's name is whole, shortened or left out, and the
     }
   }
 }
+
+test "the day's steps stop at each end of the voyage, and a right click doesn't move the cursor" {
+  tab = open_page()
+  tab.click("Previous day")
+  expect today(tab) == "Day 0"
+  tab.right_click(css(".bars"))
+  expect today(tab) == "Day 0"
+  tab.type("Day of the voyage", "303")
+  expect tab.count(css(".order")) == 5
+  for _ in 0..2 { tab.click("Next day") }
+  expect today(tab) == "Day 304" and tab.count(css(".order")) == 0 and tab.is_disabled("Undo")
+}

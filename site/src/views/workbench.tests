@@ -323,3 +323,13 @@ test "so does a tap that just misses the slider" {
   tab.finger_up()
   expect tab.value("Sail A: days held") == "50"
 }
+
+test "days that are left in a field for another errand's button are entered in their own errand" {
+  tab = open_page()
+  tab.type("Sail A: days held", "44")
+  tab.click("Wake the serpent")
+  expect tab.texts(css("h2")) == ["Wake the serpent"] and tab.count(css(".part")) == 0
+  tab.click("Fetch the soap")
+  expect schedules(tab) == ["Open at launch, drops on day 44.", "Opens on day 54, and stays on."]
+  expect forecast(tab) == "On course for Soap Dish Island, day 223."
+}
