@@ -4,26 +4,18 @@ h3 { flex: 1; margin: 0 2px; font-size: 16px; line-height: 1.15 }
 .step { width: 40px; height: 30px; min-height: 0 }
 .pointer { margin: -4px 2px 0; font-size: 13.5px; line-height: 1.3 }
 
-.order { display: grid; justify-content: stretch; align-content: start; gap: 0; height: auto; padding: 4px 9px; border: 1px solid var(--rule); background: #fffdf7; text-align: left; white-space: normal; line-height: 1.25 }
-.order:hover { border-color: var(--ink) }
-.order small { font-size: 12.5px; font-weight: 400; color: var(--faint-ink) }
-.winning { border-color: #7fae5a; background: #dcedc8 }
-.winning small { color: #1c5c33; font-weight: 600 }
-.refused { border-style: dashed; background: none; box-shadow: none; color: var(--faint-ink); cursor: not-allowed }
-.refused small { color: #a52d22 }
-
 .move { display: grid; grid-template-columns: 62px 1fr calc(50% - 2px); gap: 4px; margin: 0; padding-bottom: 7px; border-bottom: 1px solid #e3cd85; max-width: none }
 .move h4 { grid-column: 1 / -1; margin: 0 2px; font-size: 14px; color: var(--red-ink) }
-.move .order { width: auto; margin: 0; justify-self: stretch }
-.move h4 + .order { grid-column: 1 / 3 }
+.move :global(.order) { width: auto; margin: 0; justify-self: stretch }
+.move h4 + :global(.order) { grid-column: 1 / 3 }
 .move input { width: 100%; min-width: 0; height: auto; margin: 0; padding-inline: 4px; text-align: center }
-.move input + .order { grid-column: 2 / -1 }
+.move input + :global(.order) { grid-column: 2 / -1 }
 
 /* In one column, the chart and the helm lie over the top and the foot of the window. */
 .orders { scroll-margin-block: 8px }
 @media (max-width: 900px), (height < 520px) { .orders { scroll-margin-bottom: 96px } }
 @media (max-width: 900px) and (min-height: max(150vw, 64vw + 335px)) {
-  .orders, .orders :is(button, input) { scroll-margin-block: calc(min(100vw, 680px) * 760 / 1200 + 48px) 96px }
+  .orders, .orders :global(:is(button, input)) { scroll-margin-block: calc(min(100vw, 680px) * 760 / 1200 + 48px) 96px }
 }
 
 /* The timeline is below the orders only in one column. */

@@ -3,19 +3,16 @@ import browser
 import icons { Icon }
 import widgets/toasts
 import ../rules/journal { Change }
-import ../rules/logbook { Plan }
 import ../rules/offers {
-  deed_moving, fresh_deeds, movable_changes, outcome_of, promise_in_words, refusal_in_words,
-  takes_orders,
+  deed_moving, fresh_deeds, movable_changes, outcome_of, refusal_in_words, takes_orders,
 }
 import ../rules/orders { Deed, Order }
 import ../rules/rig { read_day }
 import ../rules/schedule { change_in_words }
 import ../rules/ties { Stage }
-import ../rules/voyage { Voyage }
 import ../state/plan
 import ../state/playback
-import ../state/preview
+import ./order_button { OrderButton, ask_for_day }
 
 pub view Orders() {
   // This one is listed first, so that its buttons stay under the pointer as it passes another knot.
@@ -139,8 +136,6 @@ view Move(change: Change, day: Size, on.move) {
   </form>
 }
 
-const ask_for_day = "Type a whole day, from 1 up."
-
 // The cursor follows the order, as far as the new voyage goes.
 fn give(order: Order) {
   match outcome_of(plan.voyage, order) {
@@ -150,65 +145,4 @@ fn give(order: Order) {
     }
     :refused(refusal) => toasts.show(refusal_in_words(plan.rig, refusal), kind: :error)
   }
-}
-
-// There's no order while a day is still to be typed.
-view OrderButton(order: Order?, on.press, children: view(), ...button) {
-  // A promise takes a whole voyage to work out, so it waits for a quick drag to slow down.
-  live outcome = if playback.is_rushing {
-    none
-  } else {
-    order.map(given => outcome_of(plan.voyage, given))
-  }
-  live promised: Voyage? = if @outcome is some(:sails(voyage)) { voyage } else { none }
-  var is_pointed_at = false
-  var is_focused = false
-
-  // What the promise was worked out from when the button went down. Another tab can change that.
-  var pressed_for: (Order?, Plan)? = none
-
-  fn click(event: PointerEvent) {
-    if event.click_count == 0 { return on.press() }
-
-    // A click or a tap leaves the focus here, which would draw the same order given twice.
-    @is_focused = false
-    if @pressed_for == (order, plan.draft) { return on.press() }
-    event.prevent_default()
-    toasts.show("That order changed while you pressed it, so it wasn't given.", kind: :error)
-  }
-
-  task show_course {
-    run while @is_pointed_at or @is_focused
-    restart on order, @promised?.track, @is_pointed_at, @is_focused
-
-    considered = order else return
-    preview.begin(considered, @promised)
-    on_exit(() => preview.end(considered))
-    await sleep(forever)
-  }
-
-  <button
-    class="order"
-    // Without this, Safari wouldn't give it the focus, by which a tie's field knows of the press.
-    tabindex="0"
-    class.refused={@outcome is some(:refused(_))}
-    class.winning={@promised is some(voyage) and plan.goal is some(goal) and goal.is_met_by(voyage)}
-    on.pointerenter={@is_pointed_at = true}
-    on.pointerleave={@is_pointed_at = false}
-    on.focus={@is_focused = true}
-    on.blur={@is_focused = false}
-    on.mousedown={@pressed_for = (order, plan.draft)}
-    on.click={click(event)}
-    ...
-  >
-    <b>children()</b>
-    <small>
-      match @outcome {
-        some(:sails(voyage)) => "{promise_in_words(voyage, plan.goal)}"
-        some(:refused(refusal)) => "Can't: {refusal_in_words(plan.rig, refusal)}"
-        none if order is none => "{ask_for_day}"
-        none => "Working it out…"
-      }
-    </small>
-  </button>
 }
