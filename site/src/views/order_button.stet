@@ -1,4 +1,5 @@
 // An order's button, which says beforehand what the order would do, and then does just that.
+import browser
 import widgets/toasts
 import ../rules/logbook { Plan }
 import ../rules/offers { outcome_of, promise_in_words, refusal_in_words }
@@ -18,7 +19,7 @@ pub view OrderButton(order: Order?, on.press, children: view(), ...button) {
 
   <button
     class="order"
-    // Without this, Safari wouldn't give it the focus, by which a tie's field knows of the press.
+    // Without this, Safari wouldn't give it the focus, by which DaysField knows of the press.
     tabindex="0"
     class.refused={@promise.is_refusal}
     class.winning={@promise.does_the_errand}
@@ -38,6 +39,8 @@ pub view OrderButton(order: Order?, on.press, children: view(), ...button) {
     <small>{@promise.words}</small>
   </button>
 }
+
+pub fn is_order_button(element: browser.Element) -> Bool { element.matches(".order") }
 
 // What an order would do, as things stand.
 helper promise_of(order: Order?) {

@@ -15,10 +15,8 @@ h3 { margin: 0; font-size: 16px; line-height: 1.15 }
 .tie [type=checkbox] { margin: 0 }
 .tie small { font-size: 12px; color: var(--faint-ink); white-space: nowrap }
 .tie .untied { grid-column: 2 / -1 }
-.tie [inputmode], .cover select { height: 28px; min-height: 0; padding-block: 0 }
-.tie [inputmode] { width: 100%; min-width: 0; padding-inline: 0; text-align: center }
 .cover { display: flex; align-items: center; gap: 8px; font-size: 13px }
-.cover select { width: auto; font-size: 13px }
+.cover select { width: auto; height: 28px; min-height: 0; padding-block: 0; font-size: 13px }
 
 .chandlery { display: grid; grid-template-columns: repeat(4, minmax(0, 1fr)); gap: 4px }
 .chandlery button { display: grid; grid-template-columns: auto auto; justify-content: center; align-content: start; gap: 0 2px; height: auto; padding: 5px 1px; font-size: 13px; border: 1px dashed #b9a570; background: none; box-shadow: none }

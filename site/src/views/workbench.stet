@@ -1,12 +1,11 @@
 // Where the navigator ties gear to the duck.
 import browser
 import icons { Icon }
-import page
-import widgets/toasts
 import ../paint/duck { paint_emblem }
-import ../rules/rig { Days, Kind, Part, longest_tie, most_parts, read_days }
+import ../rules/rig { Days, Kind, Part, most_parts }
 import ../rules/schedule { schedule_in_words, warning }
 import ../state/plan
+import ./days_field { DaysField }
 import ./easel { Easel }
 import ./slider { Slider }
 
@@ -134,41 +133,4 @@ view Tie(name: Str, job: Str, days: Days?, without: Str, on.choose: Days?, on.sl
       <small class="untied">{without}</small>
     }
   </div>
-}
-
-// Days that are left here for an order's button are dropped, since its promise didn't count them.
-view DaysField(days: Days, on.enter: Days, ...input) {
-  // A change that comes as the focus leaves waits for the blur, which says where it's going.
-  var awaits_blur = false
-  var left: Text? = none
-
-  // The field holds text, since one for a number says no more of a mistake than that it isn't
-  // valid.
-  fn enter(typed: Str) {
-    if read_days(typed) is some(entered) {
-      on.enter(entered)
-    } else {
-      toasts.show("A tie lasts a whole number of days from 1 to {longest_tie}.", kind: :error)
-    }
-  }
-
-  <input
-    inputmode="numeric"
-    value="{days}"
-    on.focus={@awaits_blur = true}
-    on.change={
-      is_leaving = @awaits_blur and not page.exists("input:focus")
-      if is_leaving { @left = value } else { enter(value) }
-    }
-    on.blur={
-      @awaits_blur = false
-      if @left.take() is some(typed) and not goes_to_order(event.handle) { enter(typed) }
-    }
-    ...
-  />
-}
-
-fn goes_to_order(blur: EventHandle) -> Bool {
-  next = browser.event_of(blur)?.as<FocusEvent>()?.related_target?.as<browser.Element>()
-  next?.matches(".order") == true
 }
