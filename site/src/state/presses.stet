@@ -1,5 +1,7 @@
-// Keeps the second half of a double click or tap from a control that the first half brought under
-// the pointer. Stet only drops its click, and a slider or the timeline acts before there's one.
+// Keeps the second half of a double click or tap from doing what nobody meant. Such a half is a
+// stray if it's on a control that the first half brought under the pointer, or on one that has
+// asked for `ignore_repeats`. Stet only drops its click, and a slider or the timeline acts before
+// there's one.
 import browser
 import ../rules/geometry { Point, distance, point }
 
@@ -18,6 +20,11 @@ var latest: Press? = none
 
 // Whether the latest press of all is a second half that mustn't do anything.
 pub var is_stray = false
+
+// A button calls this as it's mounted, if a double press on it is to count as a single one.
+pub fn ignore_repeats(button: browser.Element) { _ = button.toggle_attribute(no_repeats, true) }
+
+const no_repeats = "data-no-repeats"
 
 // This runs for as long as the next press could be a second half.
 action linger() {
@@ -43,13 +50,22 @@ fn begin(event: browser.PointerEvent) {
   control = target.closest(controls) else target
   at = point(event.client_x, event.client_y)
   slip = if event.pointer_type == "mouse" { mouse_slip } else { finger_slip }
-  @is_stray = linger.running
-    and @latest is some(first)
-    and (first.at is not some(first_at) or distance(first_at, at) <= slip)
-    and (not control.is_same_node(first.control) or control.has_attribute("data-once"))
+  @is_stray = is_second_half(at, slip) and not may_repeat(control)
   if @is_stray { return event.stop_propagation() }
   linger.stop()
   @latest = Press { control, at }
+}
+
+// Whether a press comes soon enough after the latest one, and near enough to it.
+fn is_second_half(at: Point, slip: F64) -> Bool {
+  first = @latest else return false
+  linger.running and (first.at is not some(first_at) or distance(first_at, at) <= slip)
+}
+
+// Whether a second half may work this control, as it does "A day later".
+fn may_repeat(control: browser.Element) -> Bool {
+  first = @latest else return false
+  control.is_same_node(first.control) and not control.has_attribute(no_repeats)
 }
 
 fn note_choice(event: Event) {

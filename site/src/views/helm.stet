@@ -1,16 +1,22 @@
 // Where the voyage is expected to end, and the buttons that launch and follow it.
+import browser
 import icons { Icon }
 import ../state/plan
 import ../state/playback
+import ../state/presses
 
 pub view Helm() {
   <footer class="helm">
     <p class="forecast" role="status">{status()}</p>
     <div class="buttons">
       if playback.is_launched {
-        <Press on.press={playback.back_to_planning()}><Icon name={icons.wrench}/>"Refit"</Press>
+        <HelmButton on.press={playback.back_to_planning()}>
+          <Icon name={icons.wrench}/>"Refit"
+        </HelmButton>
         if not playback.has_arrived {
-          <Press on.press={playback.go_to(plan.voyage.last_day())}>"Skip to the end"</Press>
+          <HelmButton on.press={playback.go_to(plan.voyage.last_day())}>
+            "Skip to the end"
+          </HelmButton>
         }
       } else {
         <button
@@ -33,7 +39,7 @@ pub view Helm() {
         </button>
       }
       // This is one button throughout, so that it keeps the keyboard's focus.
-      <Press class="lead" on.press={take_step(@next_step)}>{@next_step.label}</Press>
+      <HelmButton class="lead" on.press={take_step(@next_step)}>{@next_step.label}</HelmButton>
     </div>
   </footer>
 }
@@ -74,6 +80,6 @@ fn status() -> Text {
 }
 
 // These buttons change under the pointer, so the second half of a double click is ignored.
-view Press(on.press, children: view(), ...button) {
-  <button data-once="" on.click={on.press()} ...>children()</button>
+view HelmButton(on.press, children: view(), ...button) {
+  <button on.mount={presses.ignore_repeats(element)} on.click={on.press()} ...>children()</button>
 }

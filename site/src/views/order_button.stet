@@ -53,6 +53,7 @@ helper promise_of(order: Order?) {
 
   pub live voyage: Voyage? = if @outcome is some(:sails(promised)) { promised } else { none }
   pub live is_refusal = @outcome is some(:refused(_))
+
   pub live does_the_errand =
     @voyage is some(promised) and plan.goal is some(goal) and goal.is_met_by(promised)
 

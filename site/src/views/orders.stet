@@ -12,6 +12,7 @@ import ../rules/schedule { change_in_words }
 import ../rules/ties { Stage }
 import ../state/plan
 import ../state/playback
+import ../state/presses
 import ./order_button { OrderButton, ask_for_day }
 
 pub view Orders() {
@@ -93,7 +94,7 @@ view FreshOrder(deed: Deed, day: Size) {
   live order = Order { deed, day }
 
   // The second half of a double click would add a second part, or drop another.
-  <OrderButton order={@order} data-once="" on.press={give(@order)}>
+  <OrderButton order={@order} on.mount={presses.ignore_repeats(element)} on.press={give(@order)}>
     match deed {
       :add(kind) => "Open a new {kind.name}"
       :unfold(part) | :open(part) => "Open {plan.rig.name_of(part)}"

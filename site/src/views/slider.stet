@@ -72,4 +72,10 @@ pub view Slider(days: Days, on.slide: Days, ...input) {
   />
 }
 
+// What sliders have to stand in. The browser gives a slider the taps that just miss it, but they
+// can't be canceled unless something listens where they land, so `land` would take them for brakes.
+pub view SliderCard(children: view(), ...article) {
+  <article on.touchstart={} ...>children()</article>
+}
+
 fn position(event: PointerEvent) -> Point { point(event.client_x, event.client_y) }

@@ -7,7 +7,7 @@ import ../rules/schedule { schedule_in_words, warning }
 import ../state/plan
 import ./days_field { DaysField }
 import ./easel { Easel }
-import ./slider { Slider }
+import ./slider { Slider, SliderCard }
 
 const usual_tie = 20
 
@@ -58,9 +58,7 @@ view PartCard(at: Int, part: Part) {
   live name = plan.rig.name_of(at)
   live covers = plan.rig.possible_covers(at)
 
-  // A slider also gets the taps that just miss it. Unless something listens there, they can't be
-  // canceled, and it would take them for brakes.
-  <article class="part" aria-label={@name} on.touchstart={}>
+  <SliderCard class="part" aria-label={@name}>
     <header>
       <Emblem kind={part.kind}/>
       <div>
@@ -109,7 +107,7 @@ view PartCard(at: Int, part: Part) {
       </label>
     }
     if warning(plan.voyage, at) is some(words) { <p class="caution">{words}</p> }
-  </article>
+  </SliderCard>
 }
 
 view Tie(name: Str, job: Str, days: Days?, without: Str, on.choose: Days?, on.slide: Days) {
