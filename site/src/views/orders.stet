@@ -20,7 +20,7 @@ pub view Orders() {
   var last_moved: (Int, Stage)? = none
   live is_open = takes_orders(plan.voyage, playback.day)
   live changes =
-    movable_changes(plan.voyage, playback.day).sorted_by(change => @last_moved != identity(change))
+    movable_changes(plan.voyage, playback.day).sorted_by(change => @last_moved != move_key(change))
 
   // The orders keep their height during a drag, or the slider below would jump from under it.
   var height = 0
@@ -47,23 +47,25 @@ pub view Orders() {
         "Click or tap the course on the chart, and order a part to open or drop there."
       </p>
     }
-    for change in @changes key identity(change) {
-      <Move change={change} day={playback.day} on.move={@last_moved = identity(change)}/>
+    for change in @changes key move_key(change) {
+      <Move change={change} day={playback.day} on.move={@last_moved = move_key(change)}/>
     }
-    for deed in fresh_deeds(plan.voyage, playback.day) key "{steady(deed)}" {
+    for deed in fresh_deeds(plan.voyage, playback.day) key button_key(deed) {
       <FreshOrder deed={deed} day={playback.day}/>
     }
   </section>
 }
 
-// A part's letter can change when a cap comes off. This doesn't, so its buttons keep the focus, and
-// never pass it to another part's.
-fn rank(part: Int) -> Int { plan.rig.parts[..part].count(other => other.kind != :cap) }
+// A part's position and letter can change when an order takes a cap off, but this can't. So buttons
+// that are keyed by it stay with their part, and so does the focus.
+fn place_among_gear(part: Int) -> Int { plan.rig.parts[..part].count(other => other.kind != :cap) }
 
-fn identity(change: Change) -> (Int, Stage) { (rank(change.part), change.stage) }
+fn move_key(change: Change) -> (Int, Stage) { (place_among_gear(change.part), change.stage) }
 
-fn steady(deed: Deed) -> Deed {
-  if deed is :unfold(part) { :unfold(rank(part)) } else { deed }
+// A Drop button is keyed by its part's position, so when a cap comes off, it and the focus can pass
+// to another part. README.md lists that as a known fault.
+fn button_key(deed: Deed) -> Text {
+  if deed is :unfold(part) { "{Deed.unfold(place_among_gear(part))}" } else { "{deed}" }
 }
 
 // This waits out a double tap, which zooms, and never scrolls the chart away (see style.css).
