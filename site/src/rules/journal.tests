@@ -1,16 +1,14 @@
 import ./rig { Part, Rig }
+import ./samples { sailed }
 import ./voyage { Start }
-
-fn sailed(parts: [Part]) -> Voyage {
-  Voyage(Rig { parts }, Start { buoy: :west, season: :spring })
-}
 
 fn transformation_days(voyage: Voyage) -> List<Int> {
   journal(voyage).filter(entry => entry.event == :transformation).map(entry => entry.day)
 }
 
 test "ties that go on the same day make one transformation, with a change for each" {
-  voyage = sailed([Part { kind: :sail, hold: 8 }, Part { kind: :anchor, fold: 8, hold: 3 }])
+  voyage =
+    sailed(Rig { parts: [Part { kind: :sail, hold: 8 }, Part { kind: :anchor, fold: 8, hold: 3 }] })
   expect transformation_days(voyage) == [8, 11]
   expect changes_on(voyage, 8)
     == [Change { part: 0, stage: :dropped }, Change { part: 1, stage: :open }]
@@ -25,7 +23,7 @@ test "a tie that's due after the landing never goes" {
 }
 
 test "a sight is noted once, however long the duck stays by it" {
-  voyage = sailed([Part { kind: :anchor }, Part { kind: :weight }])
+  voyage = sailed(Rig { parts: [Part { kind: :anchor }, Part { kind: :weight }] })
   expect journal(voyage).count(entry => entry.event == :sighting(:plughole)) == 1
   expect journal(voyage).last() == Entry { day: 1080, event: :given_up }
   day = first_sighting(voyage, :plughole) else panic("it wasn't seen")

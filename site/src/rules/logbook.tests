@@ -1,4 +1,5 @@
 import ./rig { Part }
+import ./samples { tap_point_in_spring }
 
 fn plan_with(hold: Int) -> Plan {
   Plan {
@@ -21,8 +22,7 @@ test "the album keeps the latest voyage to each beach, whether or not it did its
 test "a saved draft can't move an errand's start, but the open sea's is the navigator's" {
   var book = Logbook {}
   for errand in Errand.all { book.drafts[errand] = plan_with(5) }
-  expect book.draft_for(:soap)
-    == Plan { ..plan_with(5), start: Start { buoy: :west, season: :spring } }
+  expect book.draft_for(:soap) == Plan { ..plan_with(5), start: tap_point_in_spring }
   expect book.draft_for(:open_sea) == plan_with(5)
 }
 

@@ -1,13 +1,13 @@
 import ./coast { islands }
-import ./model { Fittings, busiest_rig, circling_rig, first_rig, pumice_rig, rig_of }
 import ./patch { meets }
 import ./places { Buoy }
 import ./rig { Days, Part, Rig }
+import ./samples { Fittings, busiest_rig, circling_rig, first_voyage, pumice_rig, rig_of, sailed }
 import ./voyage { Start }
 
 test "a voyage is marked at its transformations and its landing, and not at its launch or sights" {
   parts = [Part { kind: :sail, hold: 43 }, Part { kind: :anchor, fold: 10, cover: 0 }]
-  voyage = Voyage(Rig { parts }, Start { buoy: :west, season: :spring })
+  voyage = sailed(Rig { parts })
   expect marks(voyage).map(mark => (mark.day, mark.sign))
     == [(43, Sign.knot), (53, Sign.knot), (224, Sign.cross)]
 }
@@ -50,12 +50,10 @@ test "nor on any other voyage" (fittings: Fittings, start: Start) {
   expect_legible(marks(Voyage(rig_of(fittings), start)))
 }
 
-test "the first rig's last tag keeps off Sponge Atoll" {
-  expect_legible(marks(Voyage(first_rig, Start { buoy: :west, season: :spring })))
-}
+test "the first rig's last tag keeps off Sponge Atoll" { expect_legible(marks(first_voyage())) }
 
 test "and none of its lines runs under another tag" {
-  all = marks(Voyage(first_rig, Start { buoy: :west, season: :spring }))
+  all = marks(first_voyage())
   for mark in all {
     expect all.count(other => meets(line_patch(mark.at, mark.tag), tag_patch(other.tag))) == 1
   }

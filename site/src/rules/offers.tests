@@ -1,8 +1,5 @@
-import ./model { first_rig }
 import ./rig { Part }
-import ./voyage { Start }
-
-fn sailed(rig: Rig) -> Voyage { Voyage(rig, Start { buoy: :west, season: :spring }) }
+import ./samples { first_rig, first_voyage, sailed }
 
 test "a part can be dropped only if it's open that day and the day before, and a cap never" {
   voyage = sailed(first_rig.with_part(Part { kind: :cap }))
@@ -26,7 +23,7 @@ test "the parts that aren't open come first, in the rig's order, but not a cap t
 }
 
 test "a promise counts the errand's sights, and on the open sea has no errand" {
-  voyage = sailed(first_rig)
+  voyage = first_voyage()
   expect promise_in_words(voyage, none) == "Sponge Atoll on day 304."
   expect promise_in_words(voyage, Goal { beach: :sponge }).ends_with(". Does the errand.")
   expect promise_in_words(voyage, Goal { beach: :sponge, sights: [:plughole] })

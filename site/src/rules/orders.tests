@@ -1,11 +1,7 @@
-import ./model {
-  Fittings, dropping_day, exposure_day, first_rig, full_rig, opening_day, pumice_rig, rig_of,
-}
+import ./model { dropping_day, opening_day }
 import ./places { Beach }
-import ./rig { Part, letter }
-import ./voyage { Start }
-
-fn sailed(rig: Rig) -> Voyage { Voyage(rig, Start { buoy: :west, season: :spring }) }
+import ./rig { Part }
+import ./samples { first_rig, first_voyage, full_rig, pumice_rig, sailed }
 
 fn after(rig: Rig, deed: Deed, day: Size) -> Voyage { obey(sailed(rig), Order { deed, day }) }
 
@@ -18,7 +14,7 @@ test "on day 200, a sail fetches the soap, and leaves the course alone until the
   expect ending(voyage) == (Beach.soap_dish, 248)
   expect voyage.rig.parts.size == 5 and caps(voyage.rig) == 2
   expect voyage.rig.parts[..2] == first_rig.parts
-  expect voyage.track[..=200] == sailed(first_rig).track[..=200]
+  expect voyage.track[..=200] == first_voyage().track[..=200]
   expect ending(after(first_rig, :add(:anchor), 200)) == (Beach.sponge, 309)
   expect after(first_rig, :add(:weight), 200).beach is none
   expect after(first_rig, :drop(1), 200) fails Refusal.held_too_long(1, 34)
@@ -81,7 +77,7 @@ test "a part that the rig has is opened on the day, and nothing is added" {
   voyage = after(first_rig, :unfold(1), 10)
   expect voyage.rig.parts == [first_rig.parts[0], Part { kind: :anchor, fold: 10 }]
   expect ending(voyage) == (Beach.towel, 231)
-  expect voyage.track[..=10] == sailed(first_rig).track[..=10]
+  expect voyage.track[..=10] == first_voyage().track[..=10]
 }
 
 test "an opening that comes after the landing can be fetched back, and its caps come off" {

@@ -1,8 +1,9 @@
 // A plain version of README.md's rules for orders, which goes by days alone and tries them all.
 import random
-import ./model { Fittings, dropping_day, exposure_day, opening_day, rig_of, stage_on }
+import ./model { dropping_day, exposure_day, opening_day, stage_on }
 import ./orders { Deed, Order, Refusal, obey }
 import ./rig { Days, Kind, Part, Rig }
+import ./samples { Fittings, rig_of }
 import ./voyage { Start, Voyage }
 
 // A sail, anchor or weight. `was` is its position before the order, unless it's new.

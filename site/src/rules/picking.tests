@@ -1,9 +1,7 @@
 import ./marks { marks }
-import ./model { Fittings, first_rig, rig_of }
 import ./ocean { plughole }
+import ./samples { Fittings, first_voyage, rig_of }
 import ./voyage { Start }
-
-fn first_voyage() -> Voyage { Voyage(first_rig, Start { buoy: :west, season: :spring }) }
 
 fn picked(voyage: Voyage, click: Point, drawn: F64 = 1080.0) -> Int? {
   day_picked(voyage, marks(voyage), drawn, click, 12.0)

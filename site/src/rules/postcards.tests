@@ -1,10 +1,11 @@
 import ./journal { journal }
-import ./model { Fittings, busiest_rig, dropping_day, opening_day, rig_of, weights_on }
+import ./model { dropping_day, opening_day, weights_on }
 import ./rig { Kind, Part, Rig }
+import ./samples { Fittings, busiest_rig, rig_of, sailed, tap_point_in_spring }
 import ./voyage { Start }
 
 fn cards(parts: [Part]) -> List<Postcard> {
-  voyage = Voyage(Rig { parts }, Start { buoy: :west, season: :spring })
+  voyage = sailed(Rig { parts })
   journal(voyage).map(entry => postcard(voyage, entry))
 }
 
@@ -125,7 +126,7 @@ test "a card says what happened on its day, and nothing that didn't" (
 
 test "the busiest voyage has a true card for each of its twelve transformations" {
   expect cards(busiest_rig.parts)[1..13].map(card => card.day) == List.filled_by(12, i => i + 1)
-  expect_true_cards(busiest_rig, Start { buoy: :west, season: :spring })
+  expect_true_cards(busiest_rig, tap_point_in_spring)
 }
 
 test "a card is dated from the season of the launch, and pictures the sight that it names" {

@@ -1,4 +1,5 @@
-import ./model { dropping_day, first_rig, opening_day }
+import ./model { dropping_day, opening_day }
+import ./samples { first_rig }
 
 fn timings_of(rig: Rig) -> List<Timing> {
   List.filled_by(rig.parts.size, at => Timing {

@@ -1,8 +1,8 @@
-import ./model { Fittings, circling_rig, pumice_rig, rig_of }
 import ./rig { Rig }
+import ./samples { Fittings, circling_rig, pumice_rig, rig_of, sailed }
 import ./voyage { Start }
 
-fn scale_of(rig: Rig) -> Scale { Scale(Voyage(rig, Start { buoy: :west, season: :spring })) }
+fn scale_of(rig: Rig) -> Scale { Scale(sailed(rig)) }
 
 test "the later days are squeezed only when the earlier ones need it, and by no more than that" {
   expect scale_of(pumice_rig) == Scale { last_change: 113, last_day: 143, stretch: 1 }

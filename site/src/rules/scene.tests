@@ -1,9 +1,10 @@
 import ./rig { Rig }
+import ./samples { sailed }
 import ./voyage { Start }
 
 fn soap_run() -> Voyage {
   parts = [Part { kind: :sail, hold: 43 }, Part { kind: :anchor, fold: 10, cover: 0 }]
-  Voyage(Rig { parts }, Start { buoy: :west, season: :spring })
+  sailed(Rig { parts })
 }
 
 test "a dropped part drifts out of view, and isn't seen again" {

@@ -1,14 +1,13 @@
-import ./model { Fittings, dropping_day, exposure_day, opening_day, rig_of, slowest_rig }
+import ./model { dropping_day, exposure_day, opening_day }
 import ./rig { Part, Rig }
+import ./samples { Fittings, rig_of, sailed, slowest_rig }
 import ./voyage { Start }
 
-fn sailed(parts: [Part]) -> Voyage {
-  Voyage(Rig { parts }, Start { buoy: :west, season: :spring })
-}
-
 test "a part's days are counted from the launch" {
-  voyage =
-    sailed([Part { kind: :sail, hold: 12 }, Part { kind: :anchor, fold: 5, hold: 7, cover: 0 }])
+  voyage = sailed(Rig {
+    parts: [Part { kind: :sail, hold: 12 }, Part { kind: :anchor, fold: 5, hold: 7, cover: 0 }],
+  })
+
   expect schedule(voyage, 1) == Schedule { exposed: 12, opens: 17, drops: 24 }
   expect schedule_in_words(voyage, 0) == "Open at launch, drops on day 12."
   expect schedule_in_words(voyage, 1) == "Opens on day 17, drops on day 24."
@@ -16,7 +15,7 @@ test "a part's days are counted from the launch" {
 }
 
 test "a tie under a part that stays on gets a warning" {
-  voyage = sailed([Part { kind: :sail }, Part { kind: :anchor, fold: 5, cover: 0 }])
+  voyage = sailed(Rig { parts: [Part { kind: :sail }, Part { kind: :anchor, fold: 5, cover: 0 }] })
   expect schedule_in_words(voyage, 0) == "Open at launch, and stays on."
   expect schedule_in_words(voyage, 1) == "Never opens."
   expect warning(voyage, 1) == "Its ties stay dry, because Sail A never drops."
@@ -46,7 +45,7 @@ test "each part's days are the sums of the ties over it" (fittings: Fittings, st
 }
 
 test "the slowest tie that there can be still has its day" {
-  expect schedule_in_words(sailed(slowest_rig.parts), 5) == "Opens on day 660, drops on day 720."
+  expect schedule_in_words(sailed(slowest_rig), 5) == "Opens on day 660, drops on day 720."
 }
 
 test "a part that's due to open on the day of the landing gets a warning" {
@@ -56,7 +55,7 @@ test "a part that's due to open on the day of the landing gets a warning" {
 }
 
 test "a knot's changes are put in words, but not one that's due on the day of the landing" {
-  voyage = sailed([Part { kind: :sail, hold: 34 }, Part { kind: :anchor, fold: 34 }])
+  voyage = sailed(Rig { parts: [Part { kind: :sail, hold: 34 }, Part { kind: :anchor, fold: 34 }] })
   expect knot_in_words(voyage, 34) == "Sail A drops, Anchor B opens."
   expect [0, 33, 35].all(day => knot_in_words(voyage, day) is none)
   landing = blown_back(60).last_day()

@@ -2,8 +2,7 @@ import ./coast { is_at_sea }
 import ./geometry { compass_point }
 import ./ocean { Layer, flow, plughole }
 import ./rig { Kind, Part }
-
-const from_the_west = Start { buoy: :west, season: :spring }
+import ./samples { sailed }
 
 // How far a day's run is from what one layer alone would have made it, as a part of that.
 fn straying(voyage: Voyage, day: Int, layer: Layer) -> F64 {
@@ -20,7 +19,7 @@ test "the duck changes currents on the very day that a tie goes" {
     ],
   }
 
-  voyage = Voyage(rig, from_the_west)
+  voyage = sailed(rig)
   expect straying(voyage, 19, :wind) < 0.25 and straying(voyage, 20, :wind) > 0.5
   expect straying(voyage, 20, :surface) < 0.25 and straying(voyage, 34, :surface) < 0.25
   expect straying(voyage, 35, :deep) < 0.4 and straying(voyage, 35, :surface) > 1.0
@@ -31,7 +30,7 @@ test "gear that never opens leaves the duck on a bare duck's course" {
     parts: [Part { kind: :sail, fold: 1, cover: 1 }, Part { kind: :anchor, fold: 1, cover: 0 }],
   }
 
-  expect Voyage(rig, from_the_west).track == Voyage(Rig {}, from_the_west).track
+  expect sailed(rig).track == sailed(Rig {}).track
 }
 
 test "the season of the launch changes where a sail goes" {
@@ -39,11 +38,11 @@ test "the season of the launch changes where a sail goes" {
   expect Voyage(rig, Start { buoy: :west, season: :autumn }).beach == Beach.tap_point
 
   // Early in spring, the wind is still on its way round from south to east.
-  expect compass_point(Voyage(rig, from_the_west).track[30] - Buoy.west.at) == "southeast"
+  expect compass_point(sailed(rig).track[30] - Buoy.west.at) == "southeast"
 }
 
 test "a duck that never leaves the deep circles the Plughole until it's given up" {
-  voyage = Voyage(Rig { parts: [Part { kind: :anchor }, Part { kind: :weight }] }, from_the_west)
+  voyage = sailed(Rig { parts: [Part { kind: :anchor }, Part { kind: :weight }] })
   expect voyage.beach is none and voyage.last_day() == 1080
   expect distance(voyage.track[1080], plughole) < 60.0
 }
@@ -76,14 +75,14 @@ test "a duck never crosses land" (rig: Rig, start: Start) {
 }
 
 test "the distance is the sum of the days' runs" {
-  voyage = Voyage(Rig { parts: [Part { kind: :sail }] }, from_the_west)
+  voyage = sailed(Rig { parts: [Part { kind: :sail }] })
   expect voyage.leagues_by(0) == 0
   expect (F64(voyage.leagues_by(10)) - distance(voyage.track[0], voyage.track[10])).abs() < 1.5
   expect distance(voyage.position_at(2.5), (voyage.track[2] + voyage.track[3]) / 2.0) < 1e-9
 }
 
 test "a cap leaves the duck where a bare one is on every day" {
-  capped = Voyage(Rig { parts: [Part { kind: :cap, hold: 30 }] }, from_the_west)
-  expect capped.track == Voyage(Rig {}, from_the_west).track
+  capped = sailed(Rig { parts: [Part { kind: :cap, hold: 30 }] })
+  expect capped.track == sailed(Rig {}).track
   expect capped.beach == Beach.flannel and capped.last_day() == 152
 }

@@ -5,6 +5,7 @@ import ../browsing { forecast, open_page, open_voyage, sail_to_the_end, today }
 import ../rules/logbook { Logbook, Plan }
 import ../rules/places { Beach }
 import ../rules/rig { Part, Rig }
+import ../rules/samples { tap_point_in_spring }
 import ../rules/voyage { Start }
 
 with test_tabs
@@ -202,10 +203,9 @@ test "nor does looking at an errand's answer" {
 // Opens the album of a logbook that has these rigs set aside from the open sea, the oldest first.
 // It also has a stamp, a beach, and a weight on the open sea's desk.
 fn open_album(set_aside: [List<Part>]) -> BrowserTab {
-  start = Start { buoy: :west, season: :spring }
   var book = Logbook()
   for parts in set_aside + [[Part { kind: :weight }]] {
-    _ = book.swap_in(:open_sea, Plan { start, rig: Rig { parts } })
+    _ = book.swap_in(:open_sea, Plan { start: tap_point_in_spring, rig: Rig { parts } })
   }
 
   book.log_arrival(:soap, book.draft_for(:soap), Beach.sponge, true)

@@ -1,23 +1,20 @@
 import test_tabs { BoundingBox, BrowserTab, css, open_tab, wait }
 import ../browsing {
-  chart_color, deep_violet, ink_blue, ink_red, open_page, open_voyage, paper_cream, sail_to_the_end,
-  click_chart, in_frame, open_phone, tap_chart, today, surface_teal, white, wind_orange,
+  chart_color, click_chart, deep_violet, in_frame, ink_blue, ink_red, open_page, open_phone,
+  open_voyage, paper_cream, sail_to_the_end, surface_teal, tap_chart, today, white, wind_orange,
 }
 import ../rules/coast { islands, mainland }
 import ../rules/errands { Errand }
 import ../rules/geometry { Point, point }
 import ../rules/marks { Mark, duck_patch, marks }
-import ../rules/model { busiest_rig, circling_rig, first_rig, pumice_rig }
 import ../rules/names { names }
 import ../rules/patch { Patch, rim }
 import ../rules/places { Beach, Buoy, Sight }
 import ../rules/rig { Kind, Part, Rig }
+import ../rules/samples { busiest_rig, circling_rig, first_voyage, pumice_rig, sailed }
 import ../rules/voyage { Start, Voyage }
 
 with test_tabs
-
-// The voyage that a first visit shows.
-fn first_voyage() -> Voyage { Voyage(first_rig, Start { buoy: :west, season: :spring }) }
 
 test "the chart has land at its edge and on an island, and sea between" {
   tab = open_page()
@@ -45,7 +42,7 @@ fn eventful_voyage() -> Voyage {
     Part { kind: :weight, fold: 60, hold: 10 },
     Part { kind: :anchor, fold: 10, hold: 20, cover: 1 },
   ]
-  Voyage(Rig { parts }, Start { buoy: :west, season: :spring })
+  sailed(Rig { parts })
 }
 
 test "each of twelve transformations has a knot, from its own day on" {
@@ -114,7 +111,7 @@ test "the course is inked as far as the chosen day, in the color of what carries
 
 test "the course turns violet when the deep takes the duck" {
   parts = [Part { kind: :anchor }, Part { kind: :weight, fold: 40 }]
-  voyage = Voyage(Rig { parts }, Start { buoy: :west, season: :spring })
+  voyage = sailed(Rig { parts })
   tab = open_voyage(voyage)
   tab.type("Day of the voyage", "150")
   expect chart_color(tab, "#course", voyage.track[15]) == surface_teal
@@ -122,8 +119,7 @@ test "the course turns violet when the deep takes the duck" {
 }
 
 test "the duck on the chart loses its sail on the day that it drops" {
-  voyage =
-    Voyage(Rig { parts: [Part { kind: :sail, hold: 10 }] }, Start { buoy: :west, season: :spring })
+  voyage = sailed(Rig { parts: [Part { kind: :sail, hold: 10 }] })
   tab = open_voyage(voyage)
   for day in [9, 10] {
     tab.type("Day of the voyage", "{day}")
@@ -133,8 +129,7 @@ test "the duck on the chart loses its sail on the day that it drops" {
 }
 
 test "it wears a pink cap until that drops" {
-  voyage =
-    Voyage(Rig { parts: [Part { kind: :cap, hold: 10 }] }, Start { buoy: :west, season: :spring })
+  voyage = sailed(Rig { parts: [Part { kind: :cap, hold: 10 }] })
   tab = open_voyage(voyage)
   tab.resize(1280, 800, pixel_ratio: 2.0)
   for day in [9, 10] {
@@ -210,8 +205,7 @@ fn shows_cross(tab: BrowserTab, at: Point) -> Bool {
 }
 
 test "a duck that lands gets a cross, and one that's given up at sea a red disc" {
-  start = Start { buoy: :west, season: :spring }
-  (landed, given_up) = (Voyage(pumice_rig, start), Voyage(circling_rig, start))
+  (landed, given_up) = (sailed(pumice_rig), sailed(circling_rig))
   tab = open_voyage(landed)
   tab.resize(1280, 800, pixel_ratio: 2.0)
   expect shows_cross(tab, landed.track[143])
@@ -291,7 +285,7 @@ fn is_marked_over(tab: BrowserTab, from: Point, to: Point) -> Bool {
 
 test "the name of the beach that the duck reaches can be read" {
   set_time_limit(2m)
-  voyage = Voyage(pumice_rig, Start { buoy: :west, season: :spring })
+  voyage = sailed(pumice_rig)
   expect marks(voyage).map(mark => mark.day) == [43, 53, 93, 113, 143]
   expect voyage.beach == Beach.pumice
   expect not is_marked_over(open_voyage(voyage), point(386.0, 272.0), point(478.0, 272.0))
@@ -299,7 +293,7 @@ test "the name of the beach that the duck reaches can be read" {
 
 test "so can the names of the sights beside a crowd of tags, and by the voyage's end" {
   set_time_limit(2m)
-  voyage = Voyage(circling_rig, Start { buoy: :west, season: :spring })
+  voyage = sailed(circling_rig)
   expect marks(voyage).map(mark => mark.day) == [2, 3, 5, 7, 10, 11, 12, 14, 1080]
   tab = open_voyage(voyage)
   expect not is_marked_over(tab, point(280.0, 385.0), point(380.0, 385.0))
@@ -323,7 +317,7 @@ test "and Towel Bay and The Knees, in the sixth errand's answer" {
 }
 
 test "no tag lies over the anchor of a duck that has come to rest" {
-  voyage = Voyage(circling_rig, Start { buoy: :west, season: :spring })
+  voyage = sailed(circling_rig)
   tab = open_voyage(voyage)
   tab.resize(1280, 800, pixel_ratio: 2.0)
   sail_to_the_end(tab)
@@ -345,8 +339,7 @@ test "the duck is painted inside the patch that the tags keep off, whatever gear
     + List.filled(anchors, Kind.anchor)
     + List.filled(weights, Kind.weight)
     + List.filled(caps, Kind.cap)
-  voyage =
-    Voyage(Rig { parts: kinds.map(kind => Part { kind }) }, Start { buoy: :west, season: :spring })
+  voyage = sailed(Rig { parts: kinds.map(kind => Part { kind }) })
   tab = open_voyage(voyage)
   tab.click("Launch the duck")
   tab.type("Day of the voyage", "0")

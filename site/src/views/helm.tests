@@ -1,7 +1,6 @@
 import test_tabs { BrowserTab, becomes_true, css, wait }
 import ../browsing { open_page, open_voyage, sail_to_the_end, today }
-import ../rules/model { busiest_rig }
-import ../rules/voyage { Start, Voyage }
+import ../rules/samples { busiest_rig, sailed }
 
 with test_tabs
 
@@ -64,7 +63,7 @@ test "at sea, no control and no key can change the rig or the start" {
 
 test "the rack gets a card for each of twelve transformations, on its day" {
   set_time_limit(2m)
-  tab = open_voyage(Voyage(busiest_rig, Start { buoy: :west, season: :spring }))
+  tab = open_voyage(sailed(busiest_rig))
   tab.click("Launch the duck")
   tab.type("Day of the voyage", "12")
   expect tab.texts(css(".postmark b")) == List.filled_by(13, i => "Day {12 - i}")

@@ -1,20 +1,17 @@
 import random
 import test_tabs { BoundingBox, BrowserTab, css, role, wait }
 import ../browsing {
-  chart_color, click_chart, forecast, open_page, open_phone, open_voyage, press_at, sail_to_the_end,
-  tap_chart, today, ink_red, white, wind_orange,
+  chart_color, click_chart, forecast, ink_red, open_page, open_phone, open_voyage, press_at,
+  sail_to_the_end, tap_chart, today, white, wind_orange,
 }
 import ../rules/geometry { distance_to_line, point }
 import ../rules/marks { marks }
-import ../rules/model { circling_rig, first_rig, full_rig, pumice_rig }
 import ../rules/orders { Order, obey }
 import ../rules/patch { Patch, rim }
 import ../rules/rig { Kind, Part, Rig }
-import ../rules/voyage { Start, Voyage }
+import ../rules/samples { circling_rig, first_voyage, full_rig, pumice_rig, sailed }
 
 with test_tabs
-
-fn sailed(rig: Rig) -> Voyage { Voyage(rig, Start { buoy: :west, season: :spring }) }
 
 fn button(title: Str) -> Text { css(".order", showing: title) }
 
@@ -55,7 +52,7 @@ test "the first screen points to orders, and there are none on the first or last
 
 test "a sail that's ordered for day 200 fetches the soap, just as it promised" {
   set_time_limit(2m)
-  (tab, track) = (open_page(), sailed(first_rig).track)
+  (tab, track) = (open_page(), first_voyage().track)
   click_chart(tab, track[200])
   expect tab.texts(css(".order b"))
     == ["Open Sail A", "Open a new sail", "Open a new anchor", "Open a new weight", "Drop Anchor B"]
@@ -89,7 +86,7 @@ test "the tag of a sail that's ordered on day 200 touches neither the duck nor i
   tab.type("Day of the voyage", "200")
   tab.click(button("Open a new sail"))
   tab.hover("Help")
-  voyage = obey(sailed(first_rig), second_sail)
+  voyage = obey(first_voyage(), second_sail)
   mark = marks(voyage).first_where(it => it.day == 200) else panic("it has no knot")
   expect chart_color(tab, "#course", mark.tag + point(20.0, -9.0)) == ink_red
 
@@ -154,7 +151,7 @@ fn tab_to(tab: BrowserTab, target: Str) {
 test "and by touch on a phone, where the orders come into view between the chart and the helm" {
   set_time_limit(2m)
   tab = open_phone()
-  tap_chart(tab, sailed(first_rig).track[198])
+  tap_chart(tab, first_voyage().track[198])
   (chart, orders, helm) = (
     tab.bounding_box(css(".chart")),
     tab.bounding_box(css(".orders")),
@@ -173,7 +170,7 @@ test "and by touch on a phone, where the orders come into view between the chart
   expect not tab.overflows_horizontally(css("html"))
 
   // The tap leaves no faint course behind, for a third sail.
-  third = obey(obey(sailed(first_rig), second_sail), second_sail)
+  third = obey(obey(first_voyage(), second_sail), second_sail)
   expect chart_color(tab, "#course", third.track[225]).a == 0
   tab.hover(button("Open a new sail"))
   expect chart_color(tab, "#course", third.track[225]).a > 0
@@ -265,7 +262,7 @@ test "a move's button keeps the focus when its part's letter changes, and a cap 
 // The new parts of day 200 whose courses are drawn, each of which has to be faint.
 fn previewed(tab: BrowserTab) -> List<Kind> {
   [(Kind.sail, 238), (Kind.weight, 300)].filter_map(((kind, day)) => {
-    course = obey(sailed(first_rig), Order { deed: :add(kind), day: 200 }).track
+    course = obey(first_voyage(), Order { deed: :add(kind), day: 200 }).track
     alpha = chart_color(tab, "#course", course[day]).a
     expect alpha < 128
     if alpha > 0 { some(kind) } else { none }
@@ -396,7 +393,7 @@ test "an anchor that the rig has is opened on day 10, just as it promised" {
     == ["Open Anchor B", "Open a new sail", "Open a new anchor", "Open a new weight", "Drop Sail A"]
   expect promise(tab, "Open Anchor B") == "Towel Bay on day 231. Doesn't do the errand."
 
-  on_its_way = obey(sailed(first_rig), Order { deed: :unfold(1), day: 10 }).track[222]
+  on_its_way = obey(first_voyage(), Order { deed: :unfold(1), day: 10 }).track[222]
   expect chart_color(tab, "#course", on_its_way).a == 0
   tab.hover(button("Open Anchor B"))
   expect 0 < chart_color(tab, "#course", on_its_way).a < 128
@@ -426,7 +423,7 @@ test "it's opened by keyboard alone, and the focus stays among the orders" {
 test "and by touch on a phone, where a double tap gives it once" {
   set_time_limit(2m)
   tab = open_phone()
-  tap_chart(tab, sailed(first_rig).track[10])
+  tap_chart(tab, first_voyage().track[10])
   box = tab.bounding_box(button("Open Anchor B"))
   for _ in 0..each(1, 2) {
     page = tab.bounding_box(css("body"))

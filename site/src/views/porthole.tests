@@ -2,7 +2,7 @@ import test_tabs { BrowserTab, TestColor, css }
 import ../browsing { open_page, open_voyage, sail_to_the_end, wind_orange }
 import ../rules/geometry { point }
 import ../rules/rig { Part, Rig }
-import ../rules/voyage { Start, Voyage }
+import ../rules/samples { sailed }
 
 with test_tabs
 
@@ -104,9 +104,7 @@ fn duck_color(tab: BrowserTab, x: F64, y: F64) -> TestColor {
   tab.color_at(css("#porthole"), at.x * scale, at.y * scale)
 }
 
-fn open_rig(parts: [Part]) -> BrowserTab {
-  open_voyage(Voyage(Rig { parts }, Start { buoy: :west, season: :spring }))
-}
+fn open_rig(parts: [Part]) -> BrowserTab { open_voyage(sailed(Rig { parts })) }
 
 test "each sail is pictured as a bundle, then open, and then not at all" {
   tab = open_rig(List.filled_by(3, at => Part { kind: :sail, fold: at + 1, hold: 3 }))

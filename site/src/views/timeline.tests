@@ -1,9 +1,8 @@
 import test_tabs { BrowserTab, css, open_blank_tab, role }
 import ../browsing { open_page, open_voyage, today }
 import ../rules/calendar { Season }
-import ../rules/model { busiest_rig, circling_rig, pumice_rig, slowest_rig }
 import ../rules/rig { Part, Rig }
-import ../rules/voyage { Start, Voyage }
+import ../rules/samples { busiest_rig, circling_rig, pumice_rig, sailed, slowest_rig }
 
 with test_tabs
 
@@ -61,7 +60,7 @@ test "a click on the timeline puts the cursor there, on the day that lies under 
 }
 
 fn open_on_laptop(rig: Rig) -> BrowserTab {
-  tab = open_voyage(Voyage(rig, Start { buoy: :west, season: :spring }))
+  tab = open_voyage(sailed(rig))
   tab.resize(1366, 768)
   tab
 }

@@ -5,7 +5,7 @@ import ../browsing {
 }
 import ../rules/geometry { Point, point }
 import ../rules/rig { Rig, letter }
-import ../rules/voyage { Start, Voyage }
+import ../rules/samples { sailed }
 
 with test_tabs
 
@@ -161,7 +161,7 @@ type Slip = double_click | held_key
 test "however long or often a part's Remove is pressed at one go, only that part goes" {
   set_time_limit(2m)
   parts = List.filled_by(4, at => Part { kind: :sail, hold: at + 1 })
-  tab = open_voyage(Voyage(Rig { parts }, Start { buoy: :west, season: :spring }))
+  tab = open_voyage(sailed(Rig { parts }))
   whole = schedules(tab)
   for slip in Slip.all {
     for at in 0..4 {
@@ -185,7 +185,7 @@ test "however long or often a part's Remove is pressed at one go, only that part
 
 test "a cap is added by hand, has no fold, and its drop has a knot, a postcard and a link" {
   set_time_limit(2m)
-  bare = Voyage(Rig {}, Start { buoy: :west, season: :spring })
+  bare = sailed(Rig {})
   tab = open_voyage(bare)
   tab.click("Add cap")
   tab.click("Cap A: held by a tie")
