@@ -1,6 +1,6 @@
 import random
 import test_tabs { BoundingBox, BrowserTab, css, role }
-import ./browsing { open_page, open_phone, sail_to_the_end }
+import ./browsing { open_page, open_phone, order_button, order_titles, sail_to_the_end }
 import ./rules/errands { Errand }
 
 with test_tabs
@@ -79,7 +79,7 @@ test "on a large phone held sideways, the orders, the rig and the postcards can 
   tab.click("Show me a rig that works")
   tab.type("Day of the voyage", "58")
   expect_room(tab, width, height)
-  for title in tab.texts(css(".order b")) { expect_in_reach(tab, css(".order", showing: title)) }
+  for title in order_titles(tab) { expect_in_reach(tab, order_button(title)) }
   tab.tap("Launch the duck")
   expect_room(tab, width, height)
   for part in [".postmark", "h3", ".message"] { expect_in_reach(tab, css(".postcard {part}")) }

@@ -3,6 +3,8 @@ import json
 import test_tabs { BrowserTab, TestColor, css, open_blank_tab, wait }
 import ./rules/geometry { Point, point }
 import ./rules/logbook { Plan }
+import ./rules/rig { Rig }
+import ./rules/samples { sailed }
 import ./rules/voyage { Voyage }
 
 pub const wind_orange = TestColor { r: 210, g: 96, b: 26, a: 255 }
@@ -25,19 +27,26 @@ pub fn in_frame(tab: BrowserTab, at: Point) -> Point {
   point(sheet.x - frame.x, sheet.y - frame.y) + at * (sheet.width / 1200.0)
 }
 
-// `aside` is in pixels. The wait keeps two clicks from being a double one, which zooms.
-pub fn click_chart(tab: BrowserTab, at: Point, aside: Point = point(0.0, 0.0)) {
-  pixel = in_frame(tab, at) + aside
-  tab.point_at(css(".chart"), pixel.x, pixel.y)
+// Clicks a point of an element, in pixels from its corner.
+pub fn click_at(tab: BrowserTab, target: Str, at: Point) {
+  tab.point_at(target, at.x, at.y)
   tab.pointer_down()
   tab.pointer_up()
+}
+
+pub fn tap_at(tab: BrowserTab, target: Str, at: Point) {
+  tab.finger_down(target, at.x, at.y)
+  tab.finger_up()
+}
+
+// `aside` is in pixels. The wait keeps two clicks from being a double one, which zooms.
+pub fn click_chart(tab: BrowserTab, at: Point, aside: Point = point(0.0, 0.0)) {
+  click_at(tab, css(".chart"), in_frame(tab, at) + aside)
   wait(1s)
 }
 
 pub fn tap_chart(tab: BrowserTab, at: Point) {
-  pixel = in_frame(tab, at)
-  tab.finger_down(css(".chart"), pixel.x, pixel.y)
-  tab.finger_up()
+  tap_at(tab, css(".chart"), in_frame(tab, at))
   wait(1s)
 }
 
@@ -45,39 +54,69 @@ pub fn tap_chart(tab: BrowserTab, at: Point) {
 pub fn press_at(tab: BrowserTab, at: Point, is_finger: Bool = false) {
   top = if tab.count(css("dialog")) > 0 { css("dialog") } else { css("html") }
   page = tab.bounding_box(top)
-  if is_finger {
-    tab.finger_down(top, at.x - page.x, at.y - page.y)
-    tab.finger_up()
-  } else {
-    tab.point_at(top, at.x - page.x, at.y - page.y)
-    tab.pointer_down()
-    tab.pointer_up()
-  }
+  within = at - point(page.x, page.y)
+  if is_finger { tap_at(tab, top, within) } else { click_at(tab, top, within) }
+}
+
+pub fn hold_enter(tab: BrowserTab, button: Str) {
+  tab.focus(button)
+  tab.key_down("enter")
+  for _ in 0..3 { tab.key_repeat("enter") }
+  tab.key_up("enter")
+}
+
+// Presses Share, and returns the link as an address that a tab can visit.
+pub fn share(tab: BrowserTab) -> Text {
+  tab.click("Share")
+  link = tab.copied() else panic("nothing was copied")
+  "/?{link.cut('?').1 else ""}"
 }
 
 pub fn today(tab: BrowserTab) -> Text { tab.texts(css(".today b"))[0] }
 
 pub fn forecast(tab: BrowserTab) -> Text { tab.texts(css(".forecast"))[0] }
 
-pub fn open_phone() -> BrowserTab {
-  tab = open_blank_tab()
-  tab.add_touch_screen()
-  tab.resize(390, 800)
-  tab.set_reduced_motion(true)
-  tab.set_frame_rate(4)
-  tab.visit("/")
-  tab
+// These are read off the timeline, which has them at sea too.
+pub fn part_names(tab: BrowserTab) -> List<Text> { tab.texts(css(".names span")) }
+
+pub fn schedules(tab: BrowserTab) -> List<Text> { tab.texts(css(".schedule")) }
+
+// What the workbench says of errand 1's first rig.
+pub const first_schedules: List<Text> = [
+  "Open at launch, drops on day 24.",
+  "Opens on day 34, and stays on.",
+]
+
+pub fn postcard_titles(tab: BrowserTab) -> List<Text> { tab.texts(css(".postcard h3")) }
+
+pub fn order_button(title: Str) -> Text { css(".order", showing: title) }
+
+pub fn order_titles(tab: BrowserTab) -> List<Text> { tab.texts(css(".order b")) }
+
+pub fn promises(tab: BrowserTab) -> List<Text> { tab.texts(css(".order small")) }
+
+pub fn promise(tab: BrowserTab, title: Str) -> Text {
+  promises(tab)[order_titles(tab).find(title) else panic("there's no such order")]
 }
 
 // Opens the page with its waves stilled and few frames a second, since a test has to paint them
-// all.
-pub fn open_page(address: Str = "/") -> BrowserTab {
-  tab = open_blank_tab()
+// all. Tabs of one `browser` share a logbook.
+pub fn open_page(
+  address: Str = "/",
+  browser: Str = "tab",
+  has_touch: Bool = false,
+  size: (Int, Int)? = none,
+) -> BrowserTab {
+  tab = open_blank_tab(browser: browser)
+  if has_touch { tab.add_touch_screen() }
+  if size is some((width, height)) { tab.resize(width, height) }
   tab.set_reduced_motion(true)
   tab.set_frame_rate(4)
   tab.visit(address)
   tab
 }
+
+pub fn open_phone() -> BrowserTab { open_page(has_touch: true, size: (390, 800)) }
 
 // Opens the page on the open sea, with this voyage on the desk.
 pub fn open_voyage(voyage: Voyage) -> BrowserTab {
@@ -85,6 +124,8 @@ pub fn open_voyage(voyage: Voyage) -> BrowserTab {
     "/?voyage={json.encode(Plan { start: voyage.start, rig: voyage.rig }).percent_encode()}"
   )
 }
+
+pub fn open_rig(rig: Rig) -> BrowserTab { open_voyage(sailed(rig)) }
 
 pub fn sail_to_the_end(tab: BrowserTab) {
   tab.click("Launch the duck")

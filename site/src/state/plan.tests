@@ -1,11 +1,9 @@
 import random
 import test_tabs { BrowserTab, css, wait }
-import ../browsing { open_page }
+import ../browsing { open_page, part_names }
 import ../rules/rig { letter }
 
 with test_tabs
-
-fn parts(tab: BrowserTab) -> List<Text> { tab.texts(css(".names span")) }
 
 test "a change in a tab that was left open keeps what was rigged in another meanwhile" {
   set_time_limit(2m)
@@ -14,7 +12,7 @@ test "a change in a tab that was left open keeps what was rigged in another mean
   other.close()
   left_open.type("Sail A: slide days held", "30")
   left_open.reload()
-  expect parts(left_open) == ["Sail A", "Anchor B", "Weight C"]
+  expect part_names(left_open) == ["Sail A", "Anchor B", "Weight C"]
   expect left_open.value("Sail A: days held") == "30"
 }
 
@@ -27,7 +25,7 @@ test "Undo in one tab doesn't erase what was rigged in another" {
   second.close()
   first.press("ctrl+z")
   first.reload()
-  expect parts(first) == ["Sail A", "Anchor B", "Sail C", "Weight D"]
+  expect part_names(first) == ["Sail A", "Anchor B", "Sail C", "Weight D"]
 }
 
 test "a tab keeps its Undo when another only turns to a different errand, and rigs that" {
@@ -37,7 +35,7 @@ test "a tab keeps its Undo when another only turns to a different errand, and ri
   second.click("The open sea")
   second.click("Add weight")
   first.click("Undo")
-  expect parts(first) == ["Sail A", "Anchor B"] and parts(second) == ["Weight A"]
+  expect part_names(first) == ["Sail A", "Anchor B"] and part_names(second) == ["Weight A"]
 }
 
 test "with no room to save, a rig can still be changed, undone and come back to" {
@@ -47,7 +45,7 @@ test "with no room to save, a rig can still be changed, undone and come back to"
     tab.click(button)
   }
 
-  expect parts(tab) == ["Sail A", "Anchor B", "Weight C"]
+  expect part_names(tab) == ["Sail A", "Anchor B", "Weight C"]
 }
 
 fn notices(tab: BrowserTab) -> Int {
@@ -75,7 +73,7 @@ test "a logbook that can't be read gets a notice that stays, and its text is kep
   tab.click("Add sail")
   expect notices(tab) == 0
   tab.reload()
-  expect parts(tab) == ["Sail A", "Anchor B", "Sail C"] and tab.count(css(".toast")) == 0
+  expect part_names(tab) == ["Sail A", "Anchor B", "Sail C"] and tab.count(css(".toast")) == 0
   expect keeps(tab, "\{broken")
 }
 
@@ -162,7 +160,8 @@ test "two tabs that take turns work on one rig for each errand, and undo only th
     if other.errand == chosen and rigs.get(chosen) != before { other.undoable.clear() }
     for seen in visitors {
       kinds = seen.at_sea else rigs.get(seen.errand) else []
-      expect parts(seen.tab) == List.filled_by(kinds.size, at => "{kinds[at].title} {letter(at)}")
+      expect part_names(seen.tab)
+        == List.filled_by(kinds.size, at => "{kinds[at].title} {letter(at)}")
     }
   }
 }

@@ -1,6 +1,6 @@
 import random
 import test_tabs { BrowserTab, css, role, wait }
-import ../browsing { open_page, press_at }
+import ../browsing { open_page, order_button, press_at }
 import ../rules/geometry { Point, point }
 
 with test_tabs
@@ -64,8 +64,7 @@ test "wherever a button that changes the page is pressed twice, it's as if it we
   tab = open_page()
   tab.resize(1366, 1000)
   tab.type("Day of the voyage", "10")
-  orders =
-    ["Open Anchor B", "Open a new anchor", "Drop Sail A"].map(it => css(".order", showing: it))
+  orders = ["Open Anchor B", "Open a new anchor", "Drop Sail A"].map(order_button)
   for button in orders + ["Add weight", "Remove Sail A", "Show me a rig that works"] {
     expect_one_press_of(tab, edit rng, button, is_finger)
     tab.press("ctrl+z")

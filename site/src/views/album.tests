@@ -1,7 +1,9 @@
 import json
 import random
 import test_tabs { BrowserTab, css, wait }
-import ../browsing { forecast, open_page, open_voyage, sail_to_the_end, today }
+import ../browsing {
+  forecast, hold_enter, open_page, open_voyage, part_names, sail_to_the_end, today,
+}
 import ../rules/logbook { Logbook, Plan }
 import ../rules/places { Beach }
 import ../rules/rig { Part, Rig }
@@ -142,8 +144,6 @@ test "a duck that's called back, or never lands, leaves the album empty" {
   expect tab.is_visible("Album, 0 of 14")
 }
 
-fn parts(tab: BrowserTab) -> List<Text> { tab.texts(css(".names span")) }
-
 // A reload forgets Undo, so what's found after it has been saved.
 fn take_back(tab: BrowserTab, description: Str) {
   tab.reload()
@@ -161,14 +161,14 @@ test "opening a friend's link doesn't cost the navigator their own duck" {
 
   weighted = Rig { parts: [Part { kind: :weight }] }
   linked = open_voyage(Voyage(weighted, Start { buoy: :west, season: :winter }))
-  expect parts(linked) == ["Weight A"]
+  expect part_names(linked) == ["Weight A"]
   linked.click("Add anchor")
   take_back(linked, "The open sea: sail, from Towel Bay in spring")
-  expect parts(linked) == ["Sail A"] and linked.value("Launch from") == "east"
+  expect part_names(linked) == ["Sail A"] and linked.value("Launch from") == "east"
 
   // Nor does taking it back cost them what they made of the friend's.
   take_back(linked, "The open sea: weight, anchor, from Tap Point in winter")
-  expect parts(linked) == ["Weight A", "Anchor B"]
+  expect part_names(linked) == ["Weight A", "Anchor B"]
 }
 
 test "nor does rigging one from the album" {
@@ -183,7 +183,7 @@ test "nor does rigging one from the album" {
   }
 
   take_back(tab, "The open sea: weight, from Tap Point in spring")
-  expect parts(tab) == ["Weight A"]
+  expect part_names(tab) == ["Weight A"]
 }
 
 test "nor does looking at an errand's answer" {
@@ -197,7 +197,7 @@ test "nor does looking at an errand's answer" {
     "Fetch the soap: sail A held 24, anchor folded 10 covered by sail A, weight, from Tap Point in spring",
   )
   expect tab.texts(css("h2")) == ["Fetch the soap"] and tab.value("Sail A: days held") == "24"
-  expect parts(tab) == ["Sail A", "Anchor B", "Weight C"]
+  expect part_names(tab) == ["Sail A", "Anchor B", "Weight C"]
 }
 
 // Opens the album of a logbook that has these rigs set aside from the open sea, the oldest first.
@@ -243,7 +243,7 @@ test "Discard asks first, and then removes that rig alone, for good" {
   tab.double_click("Discard it")
   expect listed(tab) == [bare] and tab.count(css("dialog.confirm")) == 0
   tab.reload()
-  expect parts(tab) == ["Weight A"] and tab.is_visible("Fetch the soap, done")
+  expect part_names(tab) == ["Weight A"] and tab.is_visible("Fetch the soap, done")
   tab.click("Album, 1 of 14")
   expect listed(tab) == [bare] and tab.texts(css("dialog li h3")) == ["Greetings from Sponge Atoll"]
 }
@@ -277,13 +277,6 @@ test "a held key can't both ask and answer, or go on to the next rig" {
   expect tab.count(css("dialog.confirm")) == 0
 }
 
-fn hold_enter(tab: BrowserTab, button: Str) {
-  tab.focus(button)
-  tab.key_down("enter")
-  for _ in 0..3 { tab.key_repeat("enter") }
-  tab.key_up("enter")
-}
-
 test "an answer doesn't set an untouched first rig aside, and Undo gives that back" {
   tab = open_page()
   tab.click("Show me a rig that works")
@@ -293,7 +286,7 @@ test "an answer doesn't set an untouched first rig aside, and Undo gives that ba
   expect tab.count(css("dialog")) == 1 and listed(tab).is_empty()
   tab.click("Close")
   tab.click("Undo")
-  expect parts(tab) == ["Sail A", "Anchor B"] and tab.value("Sail A: days held") == "24"
+  expect part_names(tab) == ["Sail A", "Anchor B"] and tab.value("Sail A: days held") == "24"
   expect tab.value("Anchor B: days folded") == "10"
     and tab.value("Anchor B: ties covered by") == "0"
   expect forecast(tab) == "On course for Sponge Atoll, day 304." and tab.is_disabled("Undo")

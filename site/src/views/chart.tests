@@ -1,7 +1,8 @@
 import test_tabs { BoundingBox, BrowserTab, css, open_tab, wait }
 import ../browsing {
   chart_color, click_chart, deep_violet, in_frame, ink_blue, ink_red, open_page, open_phone,
-  open_voyage, paper_cream, sail_to_the_end, surface_teal, tap_chart, today, white, wind_orange,
+  open_voyage, paper_cream, postcard_titles, sail_to_the_end, surface_teal, tap_chart, today, white,
+  wind_orange,
 }
 import ../rules/coast { islands, mainland }
 import ../rules/errands { Errand }
@@ -430,7 +431,7 @@ test "at sea, a click only goes back along the course that's been sailed" {
   click_chart(tab, voyage.track[200])
   expect today(tab) == "Day 100"
   click_chart(tab, marks(voyage)[1].tag)
-  expect today(tab) == "Day 34" and tab.texts(css(".postcard h3"))[0] == "Anchor out!"
+  expect today(tab) == "Day 34" and postcard_titles(tab)[0] == "Anchor out!"
 }
 
 // Whether a mark's knot, line and tag are each red. The rim is read where no other knot overlaps

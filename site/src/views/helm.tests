@@ -1,10 +1,8 @@
-import test_tabs { BrowserTab, becomes_true, css, wait }
-import ../browsing { open_page, open_voyage, sail_to_the_end, today }
-import ../rules/samples { busiest_rig, sailed }
+import test_tabs { becomes_true, css, wait }
+import ../browsing { open_page, open_rig, part_names, postcard_titles, sail_to_the_end, today }
+import ../rules/samples { busiest_rig }
 
 with test_tabs
-
-fn titles(tab: BrowserTab) -> List<Text> { tab.texts(css(".postcard h3")) }
 
 test "postcards arrive as the duck sails, and the last is from the beach that was forecast" {
   set_time_limit(2m)
@@ -12,11 +10,11 @@ test "postcards arrive as the duck sails, and the last is from the beach that wa
   tab.type("Sail A: slide days held", "43")
   expect tab.is_visible("On course for Soap Dish Island, day 224.")
   tab.click("Launch the duck")
-  expect titles(tab) == ["Off from Tap Point"] and tab.is_visible("The duck is at sea.")
-  expect becomes_true(6s, () => titles(tab) == ["Sail away!", "Off from Tap Point"])
+  expect postcard_titles(tab) == ["Off from Tap Point"] and tab.is_visible("The duck is at sea.")
+  expect becomes_true(6s, () => postcard_titles(tab) == ["Sail away!", "Off from Tap Point"])
   wait(25s)
   expect tab.is_visible("Washed up at Soap Dish Island on day 224.")
-  expect titles(tab) == [
+  expect postcard_titles(tab) == [
     "Greetings from Soap Dish Island",
     "Passing the Whale Road",
     "Anchor out!",
@@ -35,7 +33,7 @@ test "the rig is out of reach at sea, and a refit starts again from the buoy" {
   wait(1s)
   tab.click("Refit")
   wait(1s)
-  expect today(tab) == "Day 0" and titles(tab).is_empty() and tab.count(css(".part")) == 2
+  expect today(tab) == "Day 0" and postcard_titles(tab).is_empty() and tab.count(css(".part")) == 2
 }
 
 test "at sea, no control and no key can change the rig or the start" {
@@ -51,19 +49,19 @@ test "at sea, no control and no key can change the rig or the start" {
   expect tab.texts(controls) == ["Refit", "Skip to the end", "Pause"]
   for key in ["ctrl+z", "ctrl+shift+z"] {
     tab.press(key)
-    expect tab.texts(css(".names span")) == ["Sail A", "Anchor B"]
+    expect part_names(tab) == ["Sail A", "Anchor B"]
   }
 
   tab.click("Skip to the end")
   expect tab.texts(controls) == ["Refit", "Watch again"]
   tab.click("Refit")
   tab.press("ctrl+shift+z")
-  expect tab.texts(css(".names span")) == ["Sail A", "Anchor B", "Weight C"]
+  expect part_names(tab) == ["Sail A", "Anchor B", "Weight C"]
 }
 
 test "the rack gets a card for each of twelve transformations, on its day" {
   set_time_limit(2m)
-  tab = open_voyage(sailed(busiest_rig))
+  tab = open_rig(busiest_rig)
   tab.click("Launch the duck")
   tab.type("Day of the voyage", "12")
   expect tab.texts(css(".postmark b")) == List.filled_by(13, i => "Day {12 - i}")
@@ -85,23 +83,23 @@ test "a pause holds the duck still, and so does dragging the day" {
   expect today(tab) != paused_on
   tab.type("Day of the voyage", "24")
   wait(1s)
-  expect today(tab) == "Day 24" and titles(tab) == ["Sail away!", "Off from Tap Point"]
+  expect today(tab) == "Day 24" and postcard_titles(tab) == ["Sail away!", "Off from Tap Point"]
 }
 
 test "a double click launches once, from day 0, and doesn't pause" {
   tab = open_page()
   tab.type("Day of the voyage", "200")
   tab.double_click("Launch the duck")
-  expect tab.is_visible("Pause") and titles(tab) == ["Off from Tap Point"]
+  expect tab.is_visible("Pause") and postcard_titles(tab) == ["Off from Tap Point"]
 }
 
 test "a duck that finds no beach says so" {
   tab = open_page()
   tab.click("Add weight")
   expect tab.is_visible("This course finds no beach in three years.")
-  tab.click("Launch the duck")
-  tab.click("Skip to the end")
-  expect tab.is_visible("Still at sea after three years.") and titles(tab)[0] == "Still at sea"
+  sail_to_the_end(tab)
+  expect tab.is_visible("Still at sea after three years.")
+    and postcard_titles(tab)[0] == "Still at sea"
 }
 
 test "the last card gives the length of the voyage, and pictures the beach" {

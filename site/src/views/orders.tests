@@ -1,30 +1,20 @@
 import random
 import test_tabs { BoundingBox, BrowserTab, css, role, wait }
 import ../browsing {
-  chart_color, click_chart, forecast, ink_red, open_page, open_phone, open_voyage, press_at,
-  sail_to_the_end, tap_chart, today, white, wind_orange,
+  chart_color, click_chart, first_schedules, forecast, ink_red, open_page, open_phone, open_rig,
+  order_button, order_titles, press_at, promise, promises, sail_to_the_end, schedules, tap_chart,
+  today, white, wind_orange,
 }
 import ../rules/geometry { distance_to_line, point }
 import ../rules/marks { marks }
 import ../rules/orders { Order, obey }
 import ../rules/patch { Patch, rim }
 import ../rules/rig { Kind, Part, Rig }
-import ../rules/samples { circling_rig, first_voyage, full_rig, pumice_rig, sailed }
+import ../rules/samples { circling_rig, first_voyage, full_rig, pumice_rig }
 
 with test_tabs
 
-fn button(title: Str) -> Text { css(".order", showing: title) }
-
-fn promises(tab: BrowserTab) -> List<Text> { tab.texts(css(".order small")) }
-
-fn schedules(tab: BrowserTab) -> List<Text> { tab.texts(css(".schedule")) }
-
 const second_sail = Order { deed: :add(:sail), day: 200 }
-
-const first_schedules: List<Text> = [
-  "Open at launch, drops on day 24.",
-  "Opens on day 34, and stays on.",
-]
 
 fn expect_second_sail(tab: BrowserTab) {
   expect tab.texts(css(".part h3")) == ["Sail A", "Anchor B", "Sail C", "Cap D", "Cap E"]
@@ -54,7 +44,7 @@ test "a sail that's ordered for day 200 fetches the soap, just as it promised" {
   set_time_limit(2m)
   (tab, track) = (open_page(), first_voyage().track)
   click_chart(tab, track[200])
-  expect tab.texts(css(".order b"))
+  expect order_titles(tab)
     == ["Open Sail A", "Open a new sail", "Open a new anchor", "Open a new weight", "Drop Anchor B"]
   expect promises(tab) == [
     "Can't: Sail A dropped on day 24, and never returns.",
@@ -63,7 +53,7 @@ test "a sail that's ordered for day 200 fetches the soap, just as it promised" {
     "No beach in three years. Doesn't do the errand.",
     "Can't: Anchor B would drop over 60 days after opening on day 34.",
   ]
-  tab.double_click(button("Open a new sail"))
+  tab.double_click(order_button("Open a new sail"))
   expect_second_sail(tab)
   tab.click("Undo")
   expect schedules(tab) == first_schedules and tab.is_disabled("Undo")
@@ -84,7 +74,7 @@ test "the tag of a sail that's ordered on day 200 touches neither the duck nor i
   tab = open_page()
   tab.resize(1280, 800, pixel_ratio: 2.0)
   tab.type("Day of the voyage", "200")
-  tab.click(button("Open a new sail"))
+  tab.click(order_button("Open a new sail"))
   tab.hover("Help")
   voyage = obey(first_voyage(), second_sail)
   mark = marks(voyage).first_where(it => it.day == 200) else panic("it has no knot")
@@ -105,25 +95,25 @@ test "the tag of a sail that's ordered on day 200 touches neither the duck nor i
 test "a refused order says why, and changes nothing" {
   tab = open_page()
   tab.type("Day of the voyage", "265")
-  tab.click(button("Open a new sail"))
+  tab.click(order_button("Open a new sail"))
   expect tab.has_text(css(".toast"), "The rig would need more than six parts.")
   expect schedules(tab) == first_schedules and tab.is_disabled("Undo")
 }
 
 test "a drop that would wet a dry tie names its part, and a new weight leaves that dry" {
   parts = [Part { kind: :sail }, Part { kind: :anchor, fold: 10, cover: 0 }]
-  tab = open_voyage(sailed(Rig { parts }))
+  tab = open_rig(Rig { parts })
   tab.type("Day of the voyage", "10")
   expect promises(tab)[4] == "Can't: It would wet ties that now stay dry for good, on Anchor B."
-  tab.click(button("Open a new weight"))
+  tab.click(order_button("Open a new weight"))
   expect schedules(tab)[1..] == ["Never opens.", "Opens on day 10, and stays on."]
 }
 
 test "a drop that's ordered early leaves the part under it on its day" {
-  tab = open_voyage(sailed(pumice_rig))
+  tab = open_rig(pumice_rig)
   tab.type("Day of the voyage", "70")
   expect promises(tab)[5] == "Bathmat Flats on day 311."
-  tab.click(button("Drop Anchor B"))
+  tab.click(order_button("Drop Anchor B"))
   expect tab.value("Anchor B: days held") == "17" and tab.value("Weight C: days folded") == "43"
   expect forecast(tab) == "On course for Bathmat Flats, day 311."
 }
@@ -134,7 +124,7 @@ test "an order can be given by keyboard alone" {
   tab_to(tab, "Day of the voyage")
   for _ in 0..6 { tab.press("pageup") }
   while today(tab) != "Day 200" { tab.press("right") }
-  tab_to(tab, button("Open a new sail"))
+  tab_to(tab, order_button("Open a new sail"))
   tab.press("enter")
   expect_second_sail(tab)
 }
@@ -165,14 +155,14 @@ test "and by touch on a phone, where the orders come into view between the chart
     wait(1s)
   }
 
-  tab.tap(button("Open a new sail"))
+  tab.tap(order_button("Open a new sail"))
   expect_second_sail(tab)
   expect not tab.overflows_horizontally(css("html"))
 
   // The tap leaves no faint course behind, for a third sail.
   third = obey(obey(first_voyage(), second_sail), second_sail)
   expect chart_color(tab, "#course", third.track[225]).a == 0
-  tab.hover(button("Open a new sail"))
+  tab.hover(order_button("Open a new sail"))
   expect chart_color(tab, "#course", third.track[225]).a > 0
 }
 
@@ -184,9 +174,9 @@ fn move_to(tab: BrowserTab, change: Str, day: Str) {
 test "a sail that's moved a day earlier loses its cap, and the cursor follows" {
   tab = open_page()
   tab.type("Day of the voyage", "85")
-  tab.click(button("Open a new sail"))
+  tab.click(order_button("Open a new sail"))
   expect tab.count(css(".part")) == 4 and promises(tab)[0].starts_with("The Suds on day 143.")
-  tab.press_in(button("A day earlier"), "enter")
+  tab.press_in(order_button("A day earlier"), "enter")
   expect tab.count(css(".part")) == 3 and today(tab) == "Day 84"
   expect tab.value("Sail C: days folded") == "60" and tab.value("Sail C: ties covered by") == "0"
   expect forecast(tab) == "On course for The Suds, day 143."
@@ -198,7 +188,7 @@ test "a drop is moved up to another part's opening, onto its knot, and past it" 
   tab.type("Day of the voyage", "24")
   move_to(tab, "Sail A drops", "33")
   expect tab.value("Anchor B: days folded") == "1" and tab.value("Anchor B: ties covered by") == "0"
-  tab.click(button("A day later"))
+  tab.click(order_button("A day later"))
   expect tab.value("Anchor B: days folded") == "34" and tab.value("Anchor B: ties covered by") == ""
   expect tab.texts(css(".move h4")) == ["Sail A drops", "Anchor B opens"]
   expect tab.texts(css(".changes")) == ["Sail A drops, Anchor B opens."]
@@ -212,7 +202,7 @@ test "a drop is moved up to another part's opening, onto its knot, and past it" 
 
 test "a move that's refused, or mistyped, gets its own notice and no step of Undo" {
   set_time_limit(2m)
-  tab = open_voyage(sailed(pumice_rig))
+  tab = open_rig(pumice_rig)
   tab.press_in("Dismiss", "enter")
   tab.type("Day of the voyage", "53")
   move_to(tab, "Anchor B opens", "33")
@@ -250,11 +240,11 @@ test "the cursor stops where the voyage does, and a move can be given past that"
 
 test "a move's button keeps the focus when its part's letter changes, and a cap has none" {
   parts = [Part { kind: :cap, hold: 60 }, Part { kind: :anchor, fold: 1, cover: 0 }]
-  tab = open_voyage(sailed(Rig { parts }))
+  tab = open_rig(Rig { parts })
   tab.type("Day of the voyage", "60")
   expect tab.count(css(".move")) == 0 and tab.texts(css(".changes")) == ["Cap A drops."]
   tab.click("Next day")
-  tab.press_in(button("A day earlier"), "enter")
+  tab.press_in(order_button("A day earlier"), "enter")
   tab.press("enter")
   expect schedules(tab) == ["Opens on day 59, and stays on."]
 }
@@ -275,9 +265,9 @@ test "pointing at an order or focusing it draws its course faintly, and changes 
   tab.type("Day of the voyage", "200")
   saved = tab.stored(:local, "logbook")
   expect previewed(tab).is_empty()
-  tab.hover(button("Open a new sail"))
+  tab.hover(order_button("Open a new sail"))
   expect previewed(tab) == [Kind.sail]
-  tab.focus(button("Open a new weight"))
+  tab.focus(order_button("Open a new weight"))
   expect previewed(tab) == [Kind.weight]
   tab.press("tab")
   expect previewed(tab).is_empty()
@@ -288,7 +278,7 @@ test "pointing at an order or focusing it draws its course faintly, and changes 
   expect tab.stored(:local, "logbook") == saved and schedules(tab) == first_schedules
 
   // The button goes from under the pointer, and its course goes with it.
-  tab.hover(button("Open a new sail"))
+  tab.hover(order_button("Open a new sail"))
   tab.press_in("Launch the duck", "enter")
   expect previewed(tab).is_empty()
 }
@@ -297,7 +287,7 @@ test "clicks in one place go on moving one part, though it passes another's knot
   tab = open_page()
   tab.type("Day of the voyage", "34")
   move_to(tab, "Anchor B opens", "25")
-  tab.hover(button("A day earlier"))
+  tab.hover(order_button("A day earlier"))
   for _ in 0..3 {
     tab.pointer_down()
     tab.pointer_up()
@@ -309,7 +299,7 @@ test "clicks in one place go on moving one part, though it passes another's knot
 
 test "promises wait for a quick drag of the timeline, and are right once it rests or ends" {
   set_time_limit(2m)
-  tab = open_voyage(sailed(circling_rig))
+  tab = open_rig(circling_rig)
   width = tab.bounding_box(css(".bars")).width
   tab.point_at(css(".bars"), 0.1 * width, 10.0)
   tab.pointer_down()
@@ -354,10 +344,10 @@ test "another tab's change reaches the orders on show, even if it takes off thei
   (tab, other) = (open_page(), open_page())
   tab.type("Day of the voyage", "34")
   tab.type("Anchor B opens: move to day", "40")
-  tab.hover(button("Move to that day"))
+  tab.hover(order_button("Move to that day"))
   other.click("Remove Anchor B")
   expect tab.count(css(".move")) == 0 and tab.count(role(:alert)) == 0
-  tab.click(button("Open a new anchor"))
+  tab.click(order_button("Open a new anchor"))
   expect schedules(other) == first_schedules
 }
 
@@ -365,16 +355,10 @@ test "random clicking and typing at a crowded knot breaks nothing" {
   set_time_limit(3m)
   parts =
     [Kind.sail, Kind.anchor, Kind.weight].map(kind => Part { kind, fold: 1, hold: 60, cover: 0 })
-  tab = open_voyage(sailed(Rig { parts: [Part { kind: :cap, hold: 60 }] + parts }))
+  tab = open_rig(Rig { parts: [Part { kind: :cap, hold: 60 }] + parts })
   tab.type("Day of the voyage", "61")
   expect tab.count(css(".move")) == 3
   tab.run_random_steps(40)
-}
-
-fn titles(tab: BrowserTab) -> List<Text> { tab.texts(css(".order b")) }
-
-fn promise(tab: BrowserTab, title: Str) -> Text {
-  promises(tab)[titles(tab).find(title) else panic("there's no such order")]
 }
 
 fn expect_early_anchor(tab: BrowserTab) {
@@ -387,25 +371,25 @@ fn expect_early_anchor(tab: BrowserTab) {
 test "an anchor that the rig has is opened on day 10, just as it promised" {
   set_time_limit(2m)
   tab = open_page()
-  expect titles(tab).is_empty()
+  expect order_titles(tab).is_empty()
   tab.type("Day of the voyage", "10")
-  expect titles(tab)
+  expect order_titles(tab)
     == ["Open Anchor B", "Open a new sail", "Open a new anchor", "Open a new weight", "Drop Sail A"]
   expect promise(tab, "Open Anchor B") == "Towel Bay on day 231. Doesn't do the errand."
 
   on_its_way = obey(first_voyage(), Order { deed: :unfold(1), day: 10 }).track[222]
   expect chart_color(tab, "#course", on_its_way).a == 0
-  tab.hover(button("Open Anchor B"))
+  tab.hover(order_button("Open Anchor B"))
   expect 0 < chart_color(tab, "#course", on_its_way).a < 128
 
-  tab.click(button("Open Anchor B"))
+  tab.click(order_button("Open Anchor B"))
   expect_early_anchor(tab)
-  expect not titles(tab).has("Open Anchor B")
+  expect not order_titles(tab).has("Open Anchor B")
   tab.click("Undo")
   expect schedules(tab) == first_schedules and tab.is_disabled("Undo")
   tab.click("Launch the duck")
   tab.type("Day of the voyage", "10")
-  expect titles(tab).is_empty()
+  expect order_titles(tab).is_empty()
 }
 
 test "it's opened by keyboard alone, and the focus stays among the orders" {
@@ -413,7 +397,7 @@ test "it's opened by keyboard alone, and the focus stays among the orders" {
   tab = open_page()
   tab_to(tab, "Day of the voyage")
   for _ in 0..10 { tab.press("right") }
-  tab_to(tab, button("Open Anchor B"))
+  tab_to(tab, order_button("Open Anchor B"))
   tab.press("enter")
   expect tab.is_focused(css(".orders"))
   tab.press("enter")
@@ -424,11 +408,9 @@ test "and by touch on a phone, where a double tap gives it once" {
   set_time_limit(2m)
   tab = open_phone()
   tap_chart(tab, first_voyage().track[10])
-  box = tab.bounding_box(button("Open Anchor B"))
+  box = tab.bounding_box(order_button("Open Anchor B"))
   for _ in 0..each(1, 2) {
-    page = tab.bounding_box(css("body"))
-    tab.finger_down(css("body"), box.x + 40.0 - page.x, box.y + box.height - 6.0 - page.y)
-    tab.finger_up()
+    press_at(tab, point(box.x + 40.0, box.y + box.height - 6.0), is_finger: true)
   }
 
   wait(1s)
@@ -441,10 +423,10 @@ test "a double click opens it once, though a move's button comes under the point
   tab = open_page()
   tab.type("Day of the voyage", "10")
   (x, successor) = each((0.25, "A day earlier"), (0.75, "A day later"))
-  tab.hover(button("Open Anchor B"))
-  box = tab.bounding_box(button("Open Anchor B"))
-  tab.point_at(button("Open Anchor B"), x * box.width, box.height - 6.0)
-  tab.double_click(button("Open Anchor B"))
+  tab.hover(order_button("Open Anchor B"))
+  box = tab.bounding_box(order_button("Open Anchor B"))
+  tab.point_at(order_button("Open Anchor B"), x * box.width, box.height - 6.0)
+  tab.double_click(order_button("Open Anchor B"))
   expect tab.texts(css(".order:hover b")) == [successor]
   expect_early_anchor(tab)
   tab.click("Undo")
@@ -457,11 +439,11 @@ test "a second Enter doesn't open the part that takes over the letter" {
     Part { kind: :anchor, fold: 50, cover: 0 },
     Part { kind: :sail, fold: 40 },
   ]
-  tab = open_voyage(sailed(Rig { parts }))
+  tab = open_rig(Rig { parts })
   tab.type("Day of the voyage", "10")
-  tab.press_in(button("Open Anchor B"), "enter")
+  tab.press_in(order_button("Open Anchor B"), "enter")
   tab.press("enter")
-  expect titles(tab).has("Open Sail B")
+  expect order_titles(tab).has("Open Sail B")
   expect schedules(tab) == ["Opens on day 10, and stays on.", "Opens on day 40, and stays on."]
 }
 
@@ -471,15 +453,15 @@ test "an opening that was moved past the landing is fetched back" {
   move_to(tab, "Anchor B opens", "200")
   expect today(tab) == "Day 183"
   tab.type("Day of the voyage", "34")
-  tab.click(button("Open Anchor B"))
+  tab.click(order_button("Open Anchor B"))
   expect schedules(tab) == first_schedules
     and forecast(tab) == "On course for Sponge Atoll, day 304."
 }
 
 test "a full rig offers the parts that it has" {
-  tab = open_voyage(sailed(full_rig))
+  tab = open_rig(full_rig)
   tab.type("Day of the voyage", "20")
-  expect titles(tab)[..5]
+  expect order_titles(tab)[..5]
     == ["Open Anchor C", "Open Sail D", "Open Sail E", "Open Weight F", "Open a new sail"]
   expect promise(tab, "Open Sail D") == "The Knees on day 76."
   for title in ["Open Anchor C", "Open a new sail"] {
@@ -487,7 +469,7 @@ test "a full rig offers the parts that it has" {
   }
 
   tab.type("Day of the voyage", "30")
-  tab.click(button("Open Anchor C"))
+  tab.click(order_button("Open Anchor C"))
   expect tab.value("Anchor C: days held") == "30" and tab.value("Sail D: days folded") == "60"
   expect forecast(tab) == "On course for Tap Point, day 260."
 }
@@ -498,19 +480,19 @@ test "an opening that would wet a dry tie names its part, and changes nothing" {
     Part { kind: :anchor, fold: 10, hold: 5, cover: 0 },
     Part { kind: :weight, fold: 3, cover: 1 },
   ]
-  tab = open_voyage(sailed(Rig { parts }))
+  tab = open_rig(Rig { parts })
   tab.type("Day of the voyage", "25")
-  tab.click(button("Open Anchor B"))
+  tab.click(order_button("Open Anchor B"))
   expect tab.has_text(css(".toast"), "It would wet ties that now stay dry for good, on Weight C.")
   expect schedules(tab)[1..] == ["Never opens.", "Never opens."]
-  tab.click(button("Open Weight C"))
+  tab.click(order_button("Open Weight C"))
   expect schedules(tab)[1..] == ["Never opens.", "Opens on day 25, and stays on."]
 }
 
 test "a part that has dropped says so, and stays dropped" {
   tab = open_page()
   tab.type("Day of the voyage", "24")
-  tab.click(button("Open Sail A"))
+  tab.click(order_button("Open Sail A"))
   expect tab.has_text(css(".toast"), "Sail A dropped on day 24, and never returns.")
   expect schedules(tab) == first_schedules and tab.is_disabled("Undo")
 }
@@ -522,7 +504,12 @@ test "an order keeps its promise, and drops the days that were typed for a tie b
   tab.type("Day of the voyage", "10")
   tab.type("Sail A: days held", "44")
   expect promise(tab, "Open Anchor B") == "Towel Bay on day 231. Doesn't do the errand."
-  if is_tap { tab.tap(button("Open Anchor B")) } else { tab.click(button("Open Anchor B")) }
+  if is_tap {
+    tab.tap(order_button("Open Anchor B"))
+  } else {
+    tab.click(order_button("Open Anchor B"))
+  }
+
   expect_early_anchor(tab)
   expect tab.value("Sail A: days held") == "24"
   tab.press_in("Undo", "enter")
@@ -540,7 +527,7 @@ test "days that are entered first change the promise, and that's kept" {
   }
 
   expect promise(tab, "Open Anchor B").starts_with("Sponge Atoll on day 271.")
-  tab.click(button("Open Anchor B"))
+  tab.click(order_button("Open Anchor B"))
   expect forecast(tab) == "On course for Sponge Atoll, day 271."
 }
 
@@ -549,7 +536,7 @@ test "an order that says it can't be given isn't, whatever has been typed for a 
   tab.type("Day of the voyage", "100")
   tab.type("Anchor B: days folded", "40")
   expect promise(tab, "Drop Anchor B").starts_with("Can't")
-  tab.click(button("Drop Anchor B"))
+  tab.click(order_button("Drop Anchor B"))
   expect schedules(tab) == first_schedules and tab.is_disabled("Undo")
   expect tab.has_text(css(".toast"), "Anchor B would drop over 60 days after opening on day 34.")
   expect tab.value("Anchor B: days folded") == "10"
@@ -576,8 +563,8 @@ test "whatever is half typed, and however an order is pressed, the duck does wha
 
     // One number in seven is too large for a tie.
     tab.type(tie_fields[rng.below(2)], "{rng.between(1, 70)}")
-    at = rng.below(titles(tab).size)
-    (order, said) = (button(titles(tab)[at]), promises(tab)[at])
+    at = rng.below(order_titles(tab).size)
+    (order, said) = (order_button(order_titles(tab)[at]), promises(tab)[at])
     match way {
       :mouse => tab.click(order)
       :finger => tab.tap(order)
@@ -611,14 +598,14 @@ test "an order isn't given if its promise changes while the button is down" {
   set_time_limit(2m)
   (tab, other) = (open_page(), open_page())
   tab.type("Day of the voyage", "10")
-  tab.hover(button("Open Anchor B"))
+  tab.hover(order_button("Open Anchor B"))
   tab.pointer_down()
   other.type("Sail A: slide days held", "44")
   tab.pointer_up()
   expect schedules(tab) == ["Open at launch, drops on day 44.", "Opens on day 54, and stays on."]
   expect tab.has_text(css(".toast"), "That order changed while you pressed it")
   wait(1s)
-  tab.click(button("Open Anchor B"))
+  tab.click(order_button("Open Anchor B"))
   expect forecast(tab) == "On course for Sponge Atoll, day 271."
 }
 
@@ -628,7 +615,7 @@ test "a double click on Move to that day gives its order, and leaves the slider 
   set_time_limit(2m)
   double = each(Double.at_once, Double.with_a_pause, Double.by_finger)
   tab = if double == :by_finger { open_phone() } else { open_page() }
-  (order, slider) = (button("Move to that day"), "Sail A: slide days held")
+  (order, slider) = (order_button("Move to that day"), "Sail A: slide days held")
   if double != :by_finger { tab.resize(1366, 768) }
   tab.type("Day of the voyage", "34")
   tab.type("Anchor B opens: move to day", "200")
@@ -666,7 +653,7 @@ test "a double click on Move to that day gives its order, and leaves the slider 
 test "two quick clicks on A day later move two days" {
   tab = open_page()
   tab.type("Day of the voyage", "34")
-  tab.double_click(button("A day later"))
+  tab.double_click(order_button("A day later"))
   expect schedules(tab)[1] == "Opens on day 36, and stays on."
   expect forecast(tab) == "On course for Sponge Atoll, day 302."
 }
@@ -678,9 +665,9 @@ test "a drop that would wet two parts' dry ties names both, on its button and in
     Part { kind: :weight, hold: 5, cover: 0 },
   ]
   reason = "It would wet ties that now stay dry for good, on Anchor B and Weight C."
-  tab = open_voyage(sailed(Rig { parts }))
+  tab = open_rig(Rig { parts })
   tab.type("Day of the voyage", "10")
   expect promise(tab, "Drop Sail A") == "Can't: {reason}"
-  tab.click(button("Drop Sail A"))
+  tab.click(order_button("Drop Sail A"))
   expect tab.has_text(css(".toast"), reason) and forecast(tab) == "On course for The Suds, day 152."
 }

@@ -1,8 +1,7 @@
 import test_tabs { BrowserTab, TestColor, css }
-import ../browsing { open_page, open_voyage, sail_to_the_end, wind_orange }
+import ../browsing { open_page, open_rig, sail_to_the_end, wind_orange }
 import ../rules/geometry { point }
 import ../rules/rig { Part, Rig }
-import ../rules/samples { sailed }
 
 with test_tabs
 
@@ -104,10 +103,11 @@ fn duck_color(tab: BrowserTab, x: F64, y: F64) -> TestColor {
   tab.color_at(css("#porthole"), at.x * scale, at.y * scale)
 }
 
-fn open_rig(parts: [Part]) -> BrowserTab { open_voyage(sailed(Rig { parts })) }
-
 test "each sail is pictured as a bundle, then open, and then not at all" {
-  tab = open_rig(List.filled_by(3, at => Part { kind: :sail, fold: at + 1, hold: 3 }))
+  tab = open_rig(Rig {
+    parts: List.filled_by(3, at => Part { kind: :sail, fold: at + 1, hold: 3 }),
+  })
+
   stripes = [(-23.0, -58.0), (-48.0, -49.0), (-63.0, -37.0)]
   bundles = [(-19.0, -20.0), (-7.0, -20.0), (5.0, -20.0)]
   cloth = TestColor { r: 0xf7, g: 0xcf, b: 0xa8, a: 255 }
@@ -120,7 +120,7 @@ test "each sail is pictured as a bundle, then open, and then not at all" {
 
 test "each weight in the picture sinks one anchor" {
   weights = List.filled_by(3, at => Part { kind: :weight, fold: at + 1 })
-  tab = open_rig(List.filled(3, Part { kind: :anchor }) + weights)
+  tab = open_rig(Rig { parts: List.filled(3, Part { kind: :anchor }) + weights })
   cloths = [-50.5, -16.5, -84.5]
   for day in 0..=3 {
     tab.type("Day of the voyage", "{day}")

@@ -1,5 +1,5 @@
-import test_tabs { css, open_tab }
-import ../browsing { forecast, open_page }
+import test_tabs { css }
+import ../browsing { forecast, open_page, postcard_titles, schedules, share }
 
 with test_tabs
 
@@ -7,10 +7,7 @@ test "a link gives a friend the same voyage, and a reload then keeps their chang
   set_time_limit(2m)
   tab = open_page()
   tab.type("Sail A: slide days held", "43")
-  tab.click("Share")
-  link = tab.copied() else panic("nothing was copied")
-
-  friend = open_tab("/?{link.cut('?').1 else ""}", browser: "friend")
+  friend = open_page(share(tab), browser: "friend")
   expect friend.texts(css("h2")) == ["The open sea"]
   expect friend.is_visible("On course for Soap Dish Island, day 224.")
   friend.click("Remove Anchor B")
@@ -23,13 +20,12 @@ test "a link carries the buoy and the season" {
   tab.click("The open sea")
   tab.type("Launch from", "Towel Bay")
   tab.type("At the start of", "Winter")
-  tab.click("Share")
-  link = tab.copied() else panic("nothing was copied")
+  link = share(tab)
   tab.click("Fetch the soap")
-  tab.visit("/?{link.cut('?').1 else ""}")
+  tab.visit(link)
   tab.click("Launch the duck")
   expect tab.is_visible("From Towel Bay, on the first day of winter")
-  expect tab.texts(css(".postcard h3")) == ["Off from Towel Bay"]
+  expect postcard_titles(tab) == ["Off from Towel Bay"]
 }
 
 fn link_to(parts: Str) -> Text {
@@ -57,10 +53,10 @@ test "two parts that cover each other, as only a link can make them, can be free
   tab = open_page(
     link_to(`{"kind":"sail","fold":5,"cover":1},{"kind":"anchor","hold":5,"cover":0}`)
   )
-  expect tab.texts(css(".schedule")) == ["Never opens.", "Open at launch, and stays on."]
+  expect schedules(tab) == ["Never opens.", "Open at launch, and stays on."]
   expect tab.value("Anchor B: ties covered by") == "0"
   tab.type("Anchor B: ties covered by", "nothing")
-  expect tab.texts(css(".schedule"))[0] == "Opens on day 10, and stays on."
+  expect schedules(tab)[0] == "Opens on day 10, and stays on."
 }
 
 test "a link that holds no voyage gets one notice, and leaves the desk as it was" {

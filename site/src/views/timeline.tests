@@ -1,8 +1,9 @@
-import test_tabs { BrowserTab, css, open_blank_tab, role }
-import ../browsing { open_page, open_voyage, today }
+import test_tabs { BrowserTab, css, role }
+import ../browsing { click_at, open_page, open_rig, tap_at, today }
 import ../rules/calendar { Season }
+import ../rules/geometry { point }
 import ../rules/rig { Part, Rig }
-import ../rules/samples { busiest_rig, circling_rig, pumice_rig, sailed, slowest_rig }
+import ../rules/samples { busiest_rig, circling_rig, pumice_rig, slowest_rig }
 
 with test_tabs
 
@@ -49,9 +50,7 @@ test "an open part's tie is shown as dry for as long as it's covered" {
 test "a click on the timeline puts the cursor there, on the day that lies under it" {
   tab = open_page()
   bars = tab.bounding_box(css(".bars"))
-  tab.point_at(css(".bars"), first_share(228) * bars.width, 40.0)
-  tab.pointer_down()
-  tab.pointer_up()
+  click_at(tab, css(".bars"), point(first_share(228) * bars.width, 40.0))
   expect tab.texts(css(".today b")) == ["Day 228"]
   expect (tab.bounding_box(css(".cursor")).x + 1.0 - bars.x).is_near(
     first_share(228) * bars.width,
@@ -60,7 +59,7 @@ test "a click on the timeline puts the cursor there, on the day that lies under 
 }
 
 fn open_on_laptop(rig: Rig) -> BrowserTab {
-  tab = open_voyage(sailed(rig))
+  tab = open_rig(rig)
   tab.resize(1366, 768)
   tab
 }
@@ -142,17 +141,12 @@ test "the cursor is dragged along the bars' own scale, and then an arrow key mov
 }
 
 test "a finger can tap or drag it too, but one that scrolls the page leaves the day alone" {
-  tab = open_blank_tab()
-  tab.add_touch_screen()
-  tab.set_reduced_motion(true)
-  tab.set_frame_rate(4)
-  tab.visit("/")
+  tab = open_page(has_touch: true)
   width = tab.bounding_box(css(".bars")).width
   tab.finger_down(css(".bars"), first_share(200) * width, 40.0)
   tab.cancel_touch()
   expect today(tab) == "Day 0"
-  tab.finger_down(css(".bars"), first_share(10) * width, 40.0)
-  tab.finger_up()
+  tap_at(tab, css(".bars"), point(first_share(10) * width, 40.0))
   expect today(tab) == "Day 10"
   tab.finger_down(css(".bars"), first_share(10) * width, 40.0)
   tab.finger_move(css(".bars"), first_share(30) * width, 40.0)

@@ -1,7 +1,8 @@
 import random
 import test_tabs { BrowserTab, css, role, wait }
 import ../browsing {
-  chart_color, forecast, open_page, open_phone, open_voyage, sail_to_the_end, white,
+  chart_color, first_schedules, forecast, hold_enter, open_page, open_phone, open_rig, open_voyage,
+  part_names, press_at, sail_to_the_end, schedules, share, white,
 }
 import ../rules/geometry { Point, point }
 import ../rules/rig { Rig, letter }
@@ -9,11 +10,9 @@ import ../rules/samples { sailed }
 
 with test_tabs
 
-fn schedules(tab: BrowserTab) -> List<Text> { tab.texts(css(".schedule")) }
-
 test "a longer tie delays the part that it covers" {
   tab = open_page()
-  expect schedules(tab) == ["Open at launch, drops on day 24.", "Opens on day 34, and stays on."]
+  expect schedules(tab) == first_schedules
   tab.type("Sail A: slide days held", "40")
   expect tab.value("Sail A: days held") == "40"
   expect schedules(tab) == ["Open at launch, drops on day 40.", "Opens on day 50, and stays on."]
@@ -127,7 +126,7 @@ test "Undo takes back a whole drag, and then a removal, and Redo repeats them" {
   tab.press("ctrl+z")
   expect schedules(tab) == ["Open at launch, drops on day 24."]
   tab.click("Undo")
-  expect schedules(tab) == ["Open at launch, drops on day 24.", "Opens on day 34, and stays on."]
+  expect schedules(tab) == first_schedules
   tab.click("Redo")
   tab.reload()
   expect schedules(tab) == ["Open at launch, drops on day 24."]
@@ -138,7 +137,7 @@ test "Undo reaches neither a duck at sea nor another errand's rig" {
   tab.click("Remove Sail A")
   tab.click("Launch the duck")
   tab.press("ctrl+z")
-  expect tab.texts(css(".names span")) == ["Anchor A"]
+  expect part_names(tab) == ["Anchor A"]
   tab.click("Wake the serpent")
   expect tab.is_disabled("Undo")
 }
@@ -161,19 +160,14 @@ type Slip = double_click | held_key
 test "however long or often a part's Remove is pressed at one go, only that part goes" {
   set_time_limit(2m)
   parts = List.filled_by(4, at => Part { kind: :sail, hold: at + 1 })
-  tab = open_voyage(sailed(Rig { parts }))
+  tab = open_rig(Rig { parts })
   whole = schedules(tab)
   for slip in Slip.all {
     for at in 0..4 {
       button = "Remove Sail {letter(at)}"
       match slip {
         :double_click => tab.double_click(button)
-        :held_key => {
-          tab.focus(button)
-          tab.key_down("enter")
-          for _ in 0..3 { tab.key_repeat("enter") }
-          tab.key_up("enter")
-        }
+        :held_key => hold_enter(tab, button)
       }
 
       expect schedules(tab) == whole[..at] + whole[at + 1..]
@@ -194,10 +188,9 @@ test "a cap is added by hand, has no fold, and its drop has a knot, a postcard a
   expect tab.count(role(:img, "Cap A: open, days 0 to 30")) == 1
   expect chart_color(tab, "#course", bare.track[30]) == white
 
-  tab.click("Share")
-  link = tab.copied() else panic("nothing was copied")
+  link = share(tab)
   tab.click("Remove Cap A")
-  tab.visit("/?{link.cut('?').1 else ""}")
+  tab.visit(link)
   expect schedules(tab) == ["Worn at launch, drops on day 30."]
   sail_to_the_end(tab)
   expect tab.is_visible("Washed up at Flannel Head on day 152.")
@@ -318,9 +311,8 @@ test "a tap sets a tie, even if the finger wobbles, but a touch that's interrupt
 test "so does a tap that just misses the slider" {
   (tab, slider) = (open_phone(), "Sail A: slide days held")
   at = reach_for(tab, slider, 0.8)
-  (box, page) = (tab.bounding_box(slider), tab.bounding_box(css("body")))
-  tab.finger_down(css("body"), box.x + at.x - page.x, box.y - 1.5 - page.y)
-  tab.finger_up()
+  box = tab.bounding_box(slider)
+  press_at(tab, point(box.x + at.x, box.y - 1.5), is_finger: true)
   expect tab.value("Sail A: days held") == "50"
 }
 
