@@ -91,7 +91,7 @@ const telling_windows: List<(Int, Int)> = [
   (901, 519), (901, 520), (1040, 520), (1041, 520), (1181, 519), (1181, 520), (2560, 330),
 ]
 
-test "in any window from 360 by 330 up, they have 200 pixels, and the title touches no button" {
+test "from 360 by 330 up, the orders, rig and postcards get 200 pixels, and the title is clear" {
   set_time_limit(3m)
   (is_touch, is_launched) = (each(true, false), each(false, true))
   var rng = random.new(2 * Int(is_touch) + Int(is_launched))

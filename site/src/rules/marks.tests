@@ -39,27 +39,27 @@ test "no tag is hidden, though twelve transformations come on twelve days" (star
   expect_legible(marks(Voyage(busiest_rig, start)))
 }
 
-test "nor when they come off Towel Bay, by the edge of the chart, and the duck barely moves" {
+test "no tag is hidden when twelve knots crowd the edge of the chart, off Towel Bay" {
   parts = busiest_rig.parts.map(part => Part { ..part, kind: :weight })
   crowded = marks(Voyage(Rig { parts }, Start { buoy: :east, season: :spring }))
   expect crowded.size == 13
   expect_legible(crowded)
 }
 
-test "nor on any other voyage" (fittings: Fittings, start: Start) {
+test "no tag is hidden on any voyage" (fittings: Fittings, start: Start) {
   expect_legible(marks(Voyage(rig_of(fittings), start)))
 }
 
 test "the first rig's last tag keeps off Sponge Atoll" { expect_legible(marks(first_voyage())) }
 
-test "and none of its lines runs under another tag" {
+test "on the first rig's course, no tag's line runs under another tag" {
   all = marks(first_voyage())
   for mark in all {
     expect all.count(other => meets(line_patch(mark.at, mark.tag), tag_patch(other.tag))) == 1
   }
 }
 
-test "a tag's line crosses no name either" {
+test "a tag's line crosses no name" {
   for (rig, buoy) in [
     (pumice_rig, Buoy.west),
     (circling_rig, Buoy.west),
@@ -98,7 +98,7 @@ test "a tag keeps off the duck at its own knot, and stays nearby" (
   expect_off_the_duck(Voyage(rig_of(fittings), start))
 }
 
-test "even in a crowd, where the only room is on the grid" {
+test "a tag keeps off the duck even in a crowd, where the only room is on the grid" {
   ties: List<(Days, Days)> = [(26, 24), (18, 4), (1, 27), (6, 13), (19, 3), (24, 22)]
   parts = ties.map(((fold, hold)) => Part { kind: :anchor, fold, hold })
   voyage = Voyage(Rig { parts }, Start { buoy: :west, season: :winter })

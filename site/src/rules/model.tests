@@ -102,7 +102,7 @@ test "every day of a voyage agrees with the model" (fittings: Fittings, start: S
   expect_agreement(rig_of(fittings), start)
 }
 
-test "so do the longest voyages, to the last date that there can be" {
+test "the longest voyages agree with the model, to the last date that there can be" {
   pair: List<Part> = [Part { kind: :anchor }, Part { kind: :weight }]
   for parts in [pair, pair + pair + [Part { kind: :weight }]] {
     start = Start { buoy: :west, season: :winter }
@@ -111,7 +111,7 @@ test "so do the longest voyages, to the last date that there can be" {
   }
 }
 
-test "so do the busiest rig and the slowest" (start: Start) {
+test "the voyages of the busiest rig and the slowest agree with the model" (start: Start) {
   expect_agreement(busiest_rig, start)
   expect_agreement(slowest_rig, start)
 }

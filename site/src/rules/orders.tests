@@ -117,7 +117,7 @@ test "a part that would never open can be opened" {
   expect ending(voyage) == (Beach.pumice, 116)
 }
 
-test "but not if it would then drop, and wet a tie that's dry for good" {
+test "a part can't be opened if it would then drop, and wet a tie that's dry for good" {
   sail = Part { kind: :sail }
   anchor = Part { kind: :anchor, fold: 10, hold: 5, cover: 0 }
   weight = Part { kind: :weight, fold: 3, cover: 1 }

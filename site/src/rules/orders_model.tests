@@ -257,7 +257,7 @@ fn some_unfolding(voyage: Voyage, edit rng: random.Rng) -> Order? {
   Order { deed: :unfold(at), day }
 }
 
-test "so does a run that opens the parts that the rig has" (
+test "a run of orders that open the rig's own parts agrees with the model" (
   fittings: Fittings,
   size: u8,
   start: Start,

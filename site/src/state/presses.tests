@@ -83,7 +83,7 @@ test "wherever a button that changes the page is pressed twice, it's as if it we
   }
 }
 
-test "so is an option that's chosen from a list, which lay over the controls below" {
+test "a double click on a list's option leaves alone the control that lay under the list" {
   tab = open_page()
   (list, slider) = ("Sail A: ties covered by", "Anchor B: slide days folded")
   tab.click("Add weight")
@@ -108,7 +108,7 @@ test "a quick press counts if it's on the same control or elsewhere, and so does
   expect tab.count(css(".part")) == 0
 }
 
-test "half a second is counted from the press that did something" {
+test "a double press's half second is counted from the press that did something" {
   tab = open_page()
   tab.hover("Launch the duck")
   box = tab.bounding_box("Launch the duck")

@@ -171,7 +171,7 @@ test "opening a friend's link doesn't cost the navigator their own duck" {
   expect part_names(linked) == ["Weight A", "Anchor B"]
 }
 
-test "nor does rigging one from the album" {
+test "rigging a duck from the album doesn't cost the navigator their own" {
   set_time_limit(2m)
   tab = open_page()
   sail_to_the_end(tab)
@@ -186,7 +186,7 @@ test "nor does rigging one from the album" {
   expect part_names(tab) == ["Weight A"]
 }
 
-test "nor does looking at an errand's answer" {
+test "looking at an errand's answer doesn't cost the navigator their own duck" {
   set_time_limit(2m)
   tab = open_page()
   tab.click("Add weight")

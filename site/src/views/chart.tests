@@ -129,7 +129,7 @@ test "the duck on the chart loses its sail on the day that it drops" {
   }
 }
 
-test "it wears a pink cap until that drops" {
+test "the duck on the chart wears a pink cap until that drops" {
   voyage = sailed(Rig { parts: [Part { kind: :cap, hold: 10 }] })
   tab = open_voyage(voyage)
   tab.resize(1280, 800, pixel_ratio: 2.0)
@@ -227,7 +227,7 @@ test "the duck on the beach doesn't hide the cross" {
   expect chart_color(tab, "#course", voyage.track[voyage.last_day()]) == ink_blue
 }
 
-test "nor the knot of a last-minute change" {
+test "the duck on the beach doesn't hide the knot of a last-minute change" {
   parts = [Part { kind: :sail }, Part { kind: :weight, fold: 6 }]
   voyage = Voyage(Rig { parts }, Start { buoy: :south, season: :winter })
   tab = open_voyage(voyage)
@@ -292,7 +292,7 @@ test "the name of the beach that the duck reaches can be read" {
   expect not is_marked_over(open_voyage(voyage), point(386.0, 272.0), point(478.0, 272.0))
 }
 
-test "so can the names of the sights beside a crowd of tags, and by the voyage's end" {
+test "the sights' names can be read beside a crowd of tags, and by the voyage's end" {
   set_time_limit(2m)
   voyage = sailed(circling_rig)
   expect marks(voyage).map(mark => mark.day) == [2, 3, 5, 7, 10, 11, 12, 14, 1080]
@@ -306,7 +306,7 @@ test "so can the names of the sights beside a crowd of tags, and by the voyage's
   expect rim(letters).chunks(3).all(run => chart_color(tab, "#course", run[0]).a == 0)
 }
 
-test "and Towel Bay and The Knees, in the sixth errand's answer" {
+test "Towel Bay and The Knees can be read on the chart of the sixth errand's answer" {
   set_time_limit(2m)
   puzzle = Errand.knees.puzzle() else panic("it has no puzzle")
   expect marks(Voyage(puzzle.answer, puzzle.start)).map(mark => mark.day) == [11, 52, 114]
@@ -369,7 +369,7 @@ test "on a phone, the zoom buttons don't hide a landing at Talcum Dunes" {
   expect under_the_buttons(tab, [point(940.0, 688.0)]).is_empty()
 }
 
-test "nor any other part of the coast, in a window of any width" {
+test "the zoom buttons hide no part of the coast, in a window of any width" {
   set_time_limit(2m)
   tab = open_page()
   coast = (mainland + islands).flat_map(shore => shore.points)
@@ -418,7 +418,7 @@ test "zoomed in, a drag only pans, and a click still counts within 12 pixels" {
   expect today(tab) == "Day 200"
 }
 
-test "a finger picks a day too" {
+test "a tap on a tag picks its day" {
   (tab, voyage) = (open_phone(), first_voyage())
   tap_chart(tab, marks(voyage)[0].tag)
   expect today(tab) == "Day 24"

@@ -138,7 +138,7 @@ fn tab_to(tab: BrowserTab, target: Str) {
   panic("Tab never reaches it")
 }
 
-test "and by touch on a phone, where the orders come into view between the chart and the helm" {
+test "an order can be given by touch on a phone, where it comes into view between chart and helm" {
   set_time_limit(2m)
   tab = open_phone()
   tap_chart(tab, first_voyage().track[198])
@@ -327,7 +327,7 @@ test "a tie's slider stays still while it's dragged, though the orders above it 
   expect tab.bounding_box(slider).y < box.y - 100.0
 }
 
-test "so does the timeline on a phone, over knots and from day 0" {
+test "a phone's timeline stays still while it's dragged, though the orders above it change" {
   tab = open_phone()
   width = tab.bounding_box(css(".bars")).width
   tab.finger_down(css(".bars"), 1.0, 30.0)
@@ -392,7 +392,7 @@ test "an anchor that the rig has is opened on day 10, just as it promised" {
   expect order_titles(tab).is_empty()
 }
 
-test "it's opened by keyboard alone, and the focus stays among the orders" {
+test "a part is opened by keyboard alone, and the focus stays among the orders" {
   set_time_limit(2m)
   tab = open_page()
   tab_to(tab, "Day of the voyage")
@@ -404,7 +404,7 @@ test "it's opened by keyboard alone, and the focus stays among the orders" {
   expect_early_anchor(tab)
 }
 
-test "and by touch on a phone, where a double tap gives it once" {
+test "on a phone, a tap opens a part, and a double tap does no more" {
   set_time_limit(2m)
   tab = open_phone()
   tap_chart(tab, first_voyage().track[10])
@@ -418,7 +418,7 @@ test "and by touch on a phone, where a double tap gives it once" {
   expect not tab.overflows_horizontally(css("html"))
 }
 
-test "a double click opens it once, though a move's button comes under the pointer" {
+test "a double click opens a part once, though a move's button comes under the pointer" {
   set_time_limit(2m)
   tab = open_page()
   tab.type("Day of the voyage", "10")
@@ -516,7 +516,7 @@ test "an order keeps its promise, and drops the days that were typed for a tie b
   expect schedules(tab) == first_schedules and tab.is_disabled("Undo")
 }
 
-test "days that are entered first change the promise, and that's kept" {
+test "days that are entered before an order change its promise, which is then kept" {
   set_time_limit(2m)
   tab = open_page()
   tab.type("Day of the voyage", "10")

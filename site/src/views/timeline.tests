@@ -140,7 +140,7 @@ test "the cursor is dragged along the bars' own scale, and then an arrow key mov
   expect today(tab) == "Day 499"
 }
 
-test "a finger can tap or drag it too, but one that scrolls the page leaves the day alone" {
+test "a finger can tap or drag the timeline, but one that scrolls the page leaves the day alone" {
   tab = open_page(has_touch: true)
   width = tab.bounding_box(css(".bars")).width
   tab.finger_down(css(".bars"), first_share(200) * width, 40.0)

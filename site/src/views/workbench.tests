@@ -308,7 +308,7 @@ test "a tap sets a tie, even if the finger wobbles, but a touch that's interrupt
   expect tab.value(slider) == "24" and tab.is_disabled("Undo")
 }
 
-test "so does a tap that just misses the slider" {
+test "a tap that just misses a slider still sets its tie" {
   (tab, slider) = (open_phone(), "Sail A: slide days held")
   at = reach_for(tab, slider, 0.8)
   box = tab.bounding_box(slider)
