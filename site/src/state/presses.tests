@@ -1,7 +1,15 @@
+// Double clicks and double taps, on every kind of control.
 import random
-import test_tabs { BrowserTab, css, role, wait }
-import ../browsing { open_page, order_button, press_at }
+import test_tabs { BoundingBox, BrowserTab, css, role, wait }
+import ../browsing {
+  first_schedules, forecast, hold_enter, open_page, open_phone, open_rig, order_button,
+  postcard_titles, press_at, promise, schedules, tap_chart,
+}
 import ../rules/geometry { Point, point }
+import ../rules/rig { Part, Rig, letter }
+import ../rules/samples { first_voyage }
+import ../views/album { open_album, rigs_set_aside, set_aside_line }
+import ../views/orders { expect_early_anchor, expect_second_sail }
 
 with test_tabs
 
@@ -117,4 +125,134 @@ test "a double press's half second is counted from the press that did something"
     expect tab.texts(css(".lead")) == [label]
     wait(260ms)
   }
+}
+
+test "a double click launches once, from day 0, and doesn't pause" {
+  tab = open_page()
+  tab.type("Day of the voyage", "200")
+  tab.double_click("Launch the duck")
+  expect tab.is_visible("Pause") and postcard_titles(tab) == ["Off from Tap Point"]
+}
+
+test "a double click on Remove takes off that part, and not the next one too" {
+  tab = open_page()
+  tab.double_click("Remove Sail A")
+  expect tab.texts(css(".part h3")) == ["Anchor A"]
+}
+
+type Slip = double_click | held_key
+
+test "however long or often a part's Remove is pressed at one go, only that part goes" {
+  set_time_limit(2m)
+  parts = List.filled_by(4, at => Part { kind: :sail, hold: at + 1 })
+  tab = open_rig(Rig { parts })
+  whole = schedules(tab)
+  for slip in Slip.all {
+    for at in 0..4 {
+      button = "Remove Sail {letter(at)}"
+      match slip {
+        :double_click => tab.double_click(button)
+        :held_key => hold_enter(tab, button)
+      }
+
+      expect schedules(tab) == whole[..at] + whole[at + 1..]
+      tab.click("Undo")
+      expect schedules(tab) == whole
+    }
+  }
+}
+
+test "a double click on a new part's order adds one part" {
+  tab = open_page()
+  tab.type("Day of the voyage", "200")
+  tab.double_click(order_button("Open a new sail"))
+  expect_second_sail(tab)
+  tab.click("Undo")
+  expect schedules(tab) == first_schedules and tab.is_disabled("Undo")
+}
+
+test "on a phone, a tap opens a part, and a double tap does no more" {
+  set_time_limit(2m)
+  tab = open_phone()
+  tap_chart(tab, first_voyage().track[10])
+  box = tab.bounding_box(order_button("Open Anchor B"))
+  for _ in 0..each(1, 2) {
+    press_at(tab, point(box.x + 40.0, box.y + box.height - 6.0), is_finger: true)
+  }
+
+  wait(1s)
+  expect_early_anchor(tab)
+  expect not tab.overflows_horizontally(css("html"))
+}
+
+test "a double click opens a part once, though a move's button comes under the pointer" {
+  set_time_limit(2m)
+  tab = open_page()
+  tab.type("Day of the voyage", "10")
+  (x, successor) = each((0.25, "A day earlier"), (0.75, "A day later"))
+  tab.hover(order_button("Open Anchor B"))
+  box = tab.bounding_box(order_button("Open Anchor B"))
+  tab.point_at(order_button("Open Anchor B"), x * box.width, box.height - 6.0)
+  tab.double_click(order_button("Open Anchor B"))
+  expect tab.texts(css(".order:hover b")) == [successor]
+  expect_early_anchor(tab)
+  tab.click("Undo")
+  expect schedules(tab) == first_schedules and tab.is_disabled("Undo")
+}
+
+type Double = at_once | with_a_pause | by_finger
+
+test "a double click on Move to that day gives its order, and leaves the slider that comes under it" {
+  set_time_limit(2m)
+  double = each(Double.at_once, Double.with_a_pause, Double.by_finger)
+  tab = if double == :by_finger { open_phone() } else { open_page() }
+  (order, slider) = (order_button("Move to that day"), "Sail A: slide days held")
+  if double != :by_finger { tab.resize(1366, 768) }
+  tab.type("Day of the voyage", "34")
+  tab.type("Anchor B opens: move to day", "200")
+  expect promise(tab, "Move to that day").starts_with("The Suds on day 183.")
+  tab.scroll_by(order, 0.0, 150.0)
+  box = tab.bounding_box(order)
+  down = if double == :by_finger { box.height - 2.0 } else { 10.0 }
+  at = point(box.x + box.width / 2.0, box.y + down)
+  match double {
+    :at_once => {
+      tab.point_at(order, at.x - box.x, at.y - box.y)
+      tab.double_click(order)
+    }
+    :with_a_pause | :by_finger => {
+      press_at(tab, at, is_finger: double == :by_finger)
+      wait(120ms)
+      press_at(tab, at, is_finger: double == :by_finger)
+    }
+  }
+
+  under = tab.bounding_box(slider)
+  expect under.overlaps(BoundingBox { x: at.x, y: at.y, width: 1.0, height: 1.0 })
+  expect schedules(tab)[..2] == [first_schedules[0], "Opens on day 200, and stays on."]
+  expect tab.texts(css(".part h3")) == ["Sail A", "Anchor B", "Cap C", "Cap D"]
+  expect forecast(tab) == "On course for The Suds, day 183." and tab.value(slider) == "24"
+
+  // A later press is a new one.
+  wait(1s)
+  press_at(tab, at, is_finger: double == :by_finger)
+  expect tab.value("Sail A: days held") != "24"
+  for _ in 0..2 { tab.press("ctrl+z") }
+  expect schedules(tab) == first_schedules and tab.is_disabled("Undo")
+}
+
+test "two quick clicks on A day later move two days" {
+  tab = open_page()
+  tab.type("Day of the voyage", "34")
+  tab.double_click(order_button("A day later"))
+  expect schedules(tab)[1] == "Opens on day 36, and stays on."
+  expect forecast(tab) == "On course for Sponge Atoll, day 302."
+}
+
+test "a double click on Discard it discards one rig, and doesn't ask about the next" {
+  tab = open_album([1, 2].map(hold => [Part { kind: :sail, hold }]))
+  tab.click("Discard {set_aside_line("sail held 2")}")
+  tab.double_click("Discard it")
+  expect rigs_set_aside(tab) == [set_aside_line("sail held 1")]
+  expect tab.count(css("dialog.confirm")) == 0
 }

@@ -202,7 +202,7 @@ test "looking at an errand's answer doesn't cost the navigator their own duck" {
 
 // Opens the album of a logbook that has these rigs set aside from the open sea, the oldest first.
 // It also has a stamp, a beach, and a weight on the open sea's desk.
-fn open_album(set_aside: [List<Part>]) -> BrowserTab {
+pub fn open_album(set_aside: [List<Part>]) -> BrowserTab {
   var book = Logbook()
   for parts in set_aside + [[Part { kind: :weight }]] {
     _ = book.swap_in(:open_sea, Plan { start: tap_point_in_spring, rig: Rig { parts } })
@@ -217,9 +217,9 @@ fn open_album(set_aside: [List<Part>]) -> BrowserTab {
   tab
 }
 
-fn line(gear: Str) -> Text { "The open sea: {gear}, from Tap Point in spring" }
+pub fn set_aside_line(gear: Str) -> Text { "The open sea: {gear}, from Tap Point in spring" }
 
-fn listed(tab: BrowserTab) -> List<Text> {
+pub fn rigs_set_aside(tab: BrowserTab) -> List<Text> {
   tab.texts(css(".set-aside p")).map(row => Text(row.cut('.').0))
 }
 
@@ -227,25 +227,26 @@ test "Discard asks first, and then removes that rig alone, for good" {
   set_time_limit(2m)
   (sail, anchor) = (Part { kind: :sail, hold: 24 }, Part { kind: :anchor, fold: 10 })
   tab = open_album([[sail, anchor], [sail, Part { ..anchor, cover: 0 }]])
-  bare = line("sail held 24, anchor folded 10")
-  covered = line("sail A held 24, anchor folded 10 covered by sail A")
-  expect listed(tab) == [covered, bare]
+  bare = set_aside_line("sail held 24, anchor folded 10")
+  covered = set_aside_line("sail A held 24, anchor folded 10 covered by sail A")
+  expect rigs_set_aside(tab) == [covered, bare]
 
   tab.click("Discard {covered}")
   expect tab.has_text(css("dialog.confirm"), covered)
   tab.click("Keep it")
-  expect listed(tab) == [covered, bare]
+  expect rigs_set_aside(tab) == [covered, bare]
   tab.click("Discard {covered}")
   tab.press("escape")
-  expect listed(tab) == [covered, bare]
+  expect rigs_set_aside(tab) == [covered, bare]
 
   tab.click("Discard {covered}")
-  tab.double_click("Discard it")
-  expect listed(tab) == [bare] and tab.count(css("dialog.confirm")) == 0
+  tab.click("Discard it")
+  expect rigs_set_aside(tab) == [bare] and tab.count(css("dialog.confirm")) == 0
   tab.reload()
   expect part_names(tab) == ["Weight A"] and tab.is_visible("Fetch the soap, done")
   tab.click("Album, 1 of 14")
-  expect listed(tab) == [bare] and tab.texts(css("dialog li h3")) == ["Greetings from Sponge Atoll"]
+  expect rigs_set_aside(tab) == [bare]
+    and tab.texts(css("dialog li h3")) == ["Greetings from Sponge Atoll"]
 }
 
 test "a yes is about the rig that was asked about, whichever one another tab discards meanwhile" {
@@ -253,27 +254,27 @@ test "a yes is about the rig that was asked about, whichever one another tab dis
   first = open_album([1, 2, 3].map(hold => [Part { kind: :sail, hold }]))
   second = open_page()
   second.click("Album, 1 of 14")
-  first.click("Discard {line("sail held 2")}")
+  first.click("Discard {set_aside_line("sail held 2")}")
   gone = each(1, 2, 3)
-  second.click("Discard {line("sail held {gone}")}")
+  second.click("Discard {set_aside_line("sail held {gone}")}")
   second.click("Discard it")
   first.click("Discard it")
-  left = [3, 1].filter(hold => hold != gone).map(hold => line("sail held {hold}"))
-  expect listed(first) == left and listed(second) == left
+  left = [3, 1].filter(hold => hold != gone).map(hold => set_aside_line("sail held {hold}"))
+  expect rigs_set_aside(first) == left and rigs_set_aside(second) == left
 
   // Nor does the other tab's next save bring it back.
   second.click("Close")
   second.click("Add sail")
-  expect listed(first) == left
+  expect rigs_set_aside(first) == left
 }
 
 test "a held key can't both ask and answer, or go on to the next rig" {
   set_time_limit(2m)
   tab = open_album([1, 2, 3].map(hold => [Part { kind: :sail, hold }]))
-  hold_enter(tab, "Discard {line("sail held 2")}")
-  expect listed(tab).size == 3
+  hold_enter(tab, "Discard {set_aside_line("sail held 2")}")
+  expect rigs_set_aside(tab).size == 3
   hold_enter(tab, "Discard it")
-  expect listed(tab) == [line("sail held 3"), line("sail held 1")]
+  expect rigs_set_aside(tab) == [set_aside_line("sail held 3"), set_aside_line("sail held 1")]
   expect tab.count(css("dialog.confirm")) == 0
 }
 
@@ -283,7 +284,7 @@ test "an answer doesn't set an untouched first rig aside, and Undo gives that ba
   expect forecast(tab) == "On course for Soap Dish Island, day 223."
   expect tab.count(css(".toast")) == 0
   tab.click("Album, 0 of 14")
-  expect tab.count(css("dialog")) == 1 and listed(tab).is_empty()
+  expect tab.count(css("dialog")) == 1 and rigs_set_aside(tab).is_empty()
   tab.click("Close")
   tab.click("Undo")
   expect part_names(tab) == ["Sail A", "Anchor B"] and tab.value("Sail A: days held") == "24"

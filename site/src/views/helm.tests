@@ -86,13 +86,6 @@ test "a pause holds the duck still, and so does dragging the day" {
   expect today(tab) == "Day 24" and postcard_titles(tab) == ["Sail away!", "Off from Tap Point"]
 }
 
-test "a double click launches once, from day 0, and doesn't pause" {
-  tab = open_page()
-  tab.type("Day of the voyage", "200")
-  tab.double_click("Launch the duck")
-  expect tab.is_visible("Pause") and postcard_titles(tab) == ["Off from Tap Point"]
-}
-
 test "a duck that finds no beach says so" {
   tab = open_page()
   tab.click("Add weight")

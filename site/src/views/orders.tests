@@ -1,9 +1,9 @@
 import random
-import test_tabs { BoundingBox, BrowserTab, css, role, wait }
+import test_tabs { BrowserTab, css, role, wait }
 import ../browsing {
   chart_color, click_chart, first_schedules, forecast, ink_red, open_page, open_phone, open_rig,
-  order_button, order_titles, press_at, promise, promises, sail_to_the_end, schedules, tap_chart,
-  today, white, wind_orange,
+  order_button, order_titles, promise, promises, sail_to_the_end, schedules, tap_chart, today,
+  white, wind_orange,
 }
 import ../rules/geometry { distance_to_line, point }
 import ../rules/marks { marks }
@@ -16,7 +16,7 @@ with test_tabs
 
 const second_sail = Order { deed: :add(:sail), day: 200 }
 
-fn expect_second_sail(tab: BrowserTab) {
+pub fn expect_second_sail(tab: BrowserTab) {
   expect tab.texts(css(".part h3")) == ["Sail A", "Anchor B", "Sail C", "Cap D", "Cap E"]
   expect schedules(tab)
     == first_schedules + [
@@ -53,7 +53,7 @@ test "a sail that's ordered for day 200 fetches the soap, just as it promised" {
     "No beach in three years. Doesn't do the errand.",
     "Can't: Anchor B would drop over 60 days after opening on day 34.",
   ]
-  tab.double_click(order_button("Open a new sail"))
+  tab.click(order_button("Open a new sail"))
   expect_second_sail(tab)
   tab.click("Undo")
   expect schedules(tab) == first_schedules and tab.is_disabled("Undo")
@@ -361,7 +361,7 @@ test "random clicking and typing at a crowded knot breaks nothing" {
   tab.run_random_steps(40)
 }
 
-fn expect_early_anchor(tab: BrowserTab) {
+pub fn expect_early_anchor(tab: BrowserTab) {
   expect tab.texts(css(".part h3")) == ["Sail A", "Anchor B"] and today(tab) == "Day 10"
   expect schedules(tab) == [first_schedules[0], "Opens on day 10, and stays on."]
   expect tab.value("Anchor B: days folded") == "10" and tab.value("Anchor B: ties covered by") == ""
@@ -402,35 +402,6 @@ test "a part is opened by keyboard alone, and the focus stays among the orders" 
   expect tab.is_focused(css(".orders"))
   tab.press("enter")
   expect_early_anchor(tab)
-}
-
-test "on a phone, a tap opens a part, and a double tap does no more" {
-  set_time_limit(2m)
-  tab = open_phone()
-  tap_chart(tab, first_voyage().track[10])
-  box = tab.bounding_box(order_button("Open Anchor B"))
-  for _ in 0..each(1, 2) {
-    press_at(tab, point(box.x + 40.0, box.y + box.height - 6.0), is_finger: true)
-  }
-
-  wait(1s)
-  expect_early_anchor(tab)
-  expect not tab.overflows_horizontally(css("html"))
-}
-
-test "a double click opens a part once, though a move's button comes under the pointer" {
-  set_time_limit(2m)
-  tab = open_page()
-  tab.type("Day of the voyage", "10")
-  (x, successor) = each((0.25, "A day earlier"), (0.75, "A day later"))
-  tab.hover(order_button("Open Anchor B"))
-  box = tab.bounding_box(order_button("Open Anchor B"))
-  tab.point_at(order_button("Open Anchor B"), x * box.width, box.height - 6.0)
-  tab.double_click(order_button("Open Anchor B"))
-  expect tab.texts(css(".order:hover b")) == [successor]
-  expect_early_anchor(tab)
-  tab.click("Undo")
-  expect schedules(tab) == first_schedules and tab.is_disabled("Undo")
 }
 
 test "a second Enter doesn't open the part that takes over the letter" {
@@ -607,55 +578,6 @@ test "an order isn't given if its promise changes while the button is down" {
   wait(1s)
   tab.click(order_button("Open Anchor B"))
   expect forecast(tab) == "On course for Sponge Atoll, day 271."
-}
-
-type Double = at_once | with_a_pause | by_finger
-
-test "a double click on Move to that day gives its order, and leaves the slider that comes under it" {
-  set_time_limit(2m)
-  double = each(Double.at_once, Double.with_a_pause, Double.by_finger)
-  tab = if double == :by_finger { open_phone() } else { open_page() }
-  (order, slider) = (order_button("Move to that day"), "Sail A: slide days held")
-  if double != :by_finger { tab.resize(1366, 768) }
-  tab.type("Day of the voyage", "34")
-  tab.type("Anchor B opens: move to day", "200")
-  expect promise(tab, "Move to that day").starts_with("The Suds on day 183.")
-  tab.scroll_by(order, 0.0, 150.0)
-  box = tab.bounding_box(order)
-  down = if double == :by_finger { box.height - 2.0 } else { 10.0 }
-  at = point(box.x + box.width / 2.0, box.y + down)
-  match double {
-    :at_once => {
-      tab.point_at(order, at.x - box.x, at.y - box.y)
-      tab.double_click(order)
-    }
-    :with_a_pause | :by_finger => {
-      press_at(tab, at, is_finger: double == :by_finger)
-      wait(120ms)
-      press_at(tab, at, is_finger: double == :by_finger)
-    }
-  }
-
-  under = tab.bounding_box(slider)
-  expect under.overlaps(BoundingBox { x: at.x, y: at.y, width: 1.0, height: 1.0 })
-  expect schedules(tab)[..2] == [first_schedules[0], "Opens on day 200, and stays on."]
-  expect tab.texts(css(".part h3")) == ["Sail A", "Anchor B", "Cap C", "Cap D"]
-  expect forecast(tab) == "On course for The Suds, day 183." and tab.value(slider) == "24"
-
-  // A later press is a new one.
-  wait(1s)
-  press_at(tab, at, is_finger: double == :by_finger)
-  expect tab.value("Sail A: days held") != "24"
-  for _ in 0..2 { tab.press("ctrl+z") }
-  expect schedules(tab) == first_schedules and tab.is_disabled("Undo")
-}
-
-test "two quick clicks on A day later move two days" {
-  tab = open_page()
-  tab.type("Day of the voyage", "34")
-  tab.double_click(order_button("A day later"))
-  expect schedules(tab)[1] == "Opens on day 36, and stays on."
-  expect forecast(tab) == "On course for Sponge Atoll, day 302."
 }
 
 test "a drop that would wet two parts' dry ties names both, on its button and in its notice" {

@@ -1,11 +1,11 @@
 import random
 import test_tabs { BrowserTab, css, role, wait }
 import ../browsing {
-  chart_color, first_schedules, forecast, hold_enter, open_page, open_phone, open_rig, open_voyage,
-  part_names, press_at, sail_to_the_end, schedules, share, white,
+  chart_color, first_schedules, forecast, open_page, open_phone, open_voyage, part_names, press_at,
+  sail_to_the_end, schedules, share, white,
 }
 import ../rules/geometry { Point, point }
-import ../rules/rig { Rig, letter }
+import ../rules/rig { Rig }
 import ../rules/samples { sailed }
 
 with test_tabs
@@ -147,34 +147,6 @@ test "days that are typed but not yet entered are used by the launch" {
   tab.type("Sail A: days held", "43")
   sail_to_the_end(tab)
   expect tab.is_visible("Washed up at Soap Dish Island on day 224.")
-}
-
-test "a double click on Remove takes off that part, and not the next one too" {
-  tab = open_page()
-  tab.double_click("Remove Sail A")
-  expect tab.texts(css(".part h3")) == ["Anchor A"]
-}
-
-type Slip = double_click | held_key
-
-test "however long or often a part's Remove is pressed at one go, only that part goes" {
-  set_time_limit(2m)
-  parts = List.filled_by(4, at => Part { kind: :sail, hold: at + 1 })
-  tab = open_rig(Rig { parts })
-  whole = schedules(tab)
-  for slip in Slip.all {
-    for at in 0..4 {
-      button = "Remove Sail {letter(at)}"
-      match slip {
-        :double_click => tab.double_click(button)
-        :held_key => hold_enter(tab, button)
-      }
-
-      expect schedules(tab) == whole[..at] + whole[at + 1..]
-      tab.click("Undo")
-      expect schedules(tab) == whole
-    }
-  }
 }
 
 test "a cap is added by hand, has no fold, and its drop has a knot, a postcard and a link" {
