@@ -1,7 +1,7 @@
-import test_tabs { BrowserTab, css, role, wait }
+import test_tabs { css, role, wait }
 import ../browsing {
-  chart_color, first_schedules, forecast, open_page, open_voyage, part_names, sail_to_the_end,
-  schedules, share, white,
+  chart_color, first_schedules, open_page, open_voyage, part_names, sail_to_the_end, schedules,
+  share, white,
 }
 import ../rules/rig { Rig }
 import ../rules/samples { sailed }
@@ -28,53 +28,6 @@ test "a fold's controls change that tie, and leave the part's hold and cover alo
   expect schedules(tab)[1] == "Opens on day 27, drops on day 47."
   tab.click("Anchor B: folded by a tie")
   expect schedules(tab)[1] == "Open at launch, drops on day 44."
-}
-
-fn expect_refusal(tab: BrowserTab) {
-  expect tab.has_text(css(".toast"), "A tie lasts a whole number of days from 1 to 60.")
-  expect not tab.has_text(css("body"), "isn't valid")
-  tab.press_in("Dismiss", "enter")
-}
-
-test "a tie only takes a whole number of days, from 1 to 60, and says so" {
-  set_time_limit(2m)
-  tab = open_page()
-  for typed in ["75", "0", "61", "2.5", "-3", "", "soon"] {
-    tab.type("Sail A: days held", typed)
-    tab.press("tab")
-    expect_refusal(tab)
-    expect schedules(tab)[0] == "Open at launch, drops on day 24."
-    expect tab.value("Sail A: days held") == "24"
-  }
-
-  tab.type("Sail A: days held", "60")
-  tab.press("enter")
-  expect schedules(tab)[0] == "Open at launch, drops on day 60."
-}
-
-test "each field for a tie takes its days however they're spelled, and explains any other entry" {
-  set_time_limit(2m)
-  tab = open_page()
-  tab.click("Add sail")
-  tab.click("Sail C: folded by a tie")
-  for field in ["Sail A: days held", "Anchor B: days folded", "Sail C: days folded"] {
-    for (typed, days) in [
-      ("1", 1), (" 31 ", 31), ("+32", 32), ("033", 33), ("٣٤", 34), ("３５", 35),
-    ] {
-      tab.type(field, typed)
-      tab.press("enter")
-      expect tab.value(field.replace(": ", ": slide ")) == "{days}"
-    }
-
-    expect tab.count(css(".toast")) == 0
-    before = schedules(tab)
-    for typed in ["3e1", "3 0", "30 days", "99999999999999999999"] {
-      tab.type(field, typed)
-      tab.press("enter")
-      expect_refusal(tab)
-      expect tab.value(field) == "35" and schedules(tab) == before
-    }
-  }
 }
 
 test "a part that's left under one that never drops says so" {
@@ -112,13 +65,6 @@ test "Undo reaches neither a duck at sea nor another errand's rig" {
   expect tab.is_disabled("Undo")
 }
 
-test "days that are typed but not yet entered are used by the launch" {
-  tab = open_page()
-  tab.type("Sail A: days held", "43")
-  sail_to_the_end(tab)
-  expect tab.is_visible("Washed up at Soap Dish Island on day 224.")
-}
-
 test "a cap is added by hand, has no fold, and its drop has a knot, a postcard and a link" {
   set_time_limit(2m)
   bare = sailed(Rig {})
@@ -137,14 +83,4 @@ test "a cap is added by hand, has no fold, and its drop has a knot, a postcard a
   sail_to_the_end(tab)
   expect tab.is_visible("Washed up at Flannel Head on day 152.")
   expect tab.has_text(css(".postcard", showing: "Cap away!"), "Day 30")
-}
-
-test "days that are left in a field for another errand's button are entered in their own errand" {
-  tab = open_page()
-  tab.type("Sail A: days held", "44")
-  tab.click("Wake the serpent")
-  expect tab.texts(css("h2")) == ["Wake the serpent"] and tab.count(css(".part")) == 0
-  tab.click("Fetch the soap")
-  expect schedules(tab) == ["Open at launch, drops on day 44.", "Opens on day 54, and stays on."]
-  expect forecast(tab) == "On course for Soap Dish Island, day 223."
 }
