@@ -65,6 +65,22 @@ pub fn hold_enter(tab: BrowserTab, button: Str) {
   tab.key_up("enter")
 }
 
+// Presses Tab until the target has the focus.
+pub fn tab_to(tab: BrowserTab, target: Str) {
+  for _ in 0..30 {
+    if tab.is_focused(target) { return }
+    tab.press("tab")
+  }
+
+  panic("Tab never reaches it")
+}
+
+// Types a day for a change at today's knot, such as "Sail A drops", and enters it.
+pub fn move_to(tab: BrowserTab, change: Str, day: Str) {
+  tab.type("{change}: move to day", day)
+  tab.press("enter")
+}
+
 // Presses Share, and returns the link as an address that a tab can visit.
 pub fn share(tab: BrowserTab) -> Text {
   tab.click("Share")

@@ -9,7 +9,8 @@ import ../rules/geometry { Point, point }
 import ../rules/rig { Part, Rig, letter }
 import ../rules/samples { first_voyage }
 import ../views/album { open_album, rigs_set_aside, set_aside_line }
-import ../views/orders { expect_early_anchor, expect_second_sail }
+import ../views/orders_add { expect_second_sail }
+import ../views/orders_open { expect_early_anchor }
 
 with test_tabs
 

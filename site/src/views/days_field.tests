@@ -4,7 +4,7 @@ import ../browsing {
   first_schedules, forecast, open_page, open_phone, order_button, order_titles, promise, promises,
   sail_to_the_end, schedules,
 }
-import ./orders { expect_early_anchor }
+import ./orders_open { expect_early_anchor }
 
 with test_tabs
 
