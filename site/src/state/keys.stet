@@ -3,9 +3,9 @@ import widgets/shortcuts { Command, Listener }
 import ./plan
 import ./playback
 
-type Order = undo | redo
+type Shortcut = undo | redo
 
-const planning_commands: List<Command<Order>> = [
+const planning_commands: List<Command<Shortcut>> = [
   Command { id: :undo, label: "Undo", keys: "mod+z" },
   Command { id: :redo, label: "Redo", keys: "mod+shift+z" },
 ]
@@ -15,8 +15,8 @@ var listener = Listener()
 pub fn press(event: KeyEvent) {
   // Undo would change the rig of a duck that's at sea.
   if playback.is_launched { return }
-  order = @listener.press(event, planning_commands) else return
-  match order {
+  shortcut = @listener.press(event, planning_commands) else return
+  match shortcut {
     :undo => plan.undo_change()
     :redo => plan.redo_change()
   }

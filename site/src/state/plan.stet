@@ -1,6 +1,5 @@
 // The voyage that's on the desk, and the logbook that it's saved in.
 import storage
-import extra/undo
 import widgets/dialog
 import widgets/toasts
 import ../rules/errands { Errand }
@@ -10,6 +9,7 @@ import ../rules/marks { marks }
 import ../rules/rig { Kind, Part, Rig, most_parts }
 import ../rules/scale { Scale }
 import ../rules/voyage { Start, Voyage }
+import ./history { Way }
 
 live saved = storage.slot("logbook", Logbook(), on.outside_change: forget_stale_steps())
 pub live logbook = @saved.value
@@ -36,16 +36,6 @@ pub live draft = @at_sea else @logbook.draft_for(@errand)
 // Whether the duck at sea has been logged. Its last day may be shown again, after a later voyage.
 var is_logged = false
 
-var history = undo.History<Plan>.new()
-pub live can_undo = @history.can_undo()
-pub live can_redo = @history.can_redo()
-
-// The draft that the history leads up to.
-var last_saved: Plan? = none
-
-// Whether the latest step of the history is a slider's drag that's still going on.
-pub var is_sliding = false
-
 pub live rig = @draft.rig
 pub live start = @draft.start
 pub live voyage = Voyage(@rig, @start)
@@ -64,7 +54,7 @@ pub fn call_back() { (@at_sea, @is_logged) = (none, false) }
 
 pub fn turn_to(chosen: Errand) {
   @errand = chosen
-  forget_steps()
+  history.forget()
   @saved.change(book => book.last_errand = chosen)
 }
 
@@ -76,29 +66,25 @@ pub fn remove_part(at: Int) { refit(@rig.without(at)) }
 
 pub fn replace_part(at: Int, part: Part) { refit(@rig.with_replaced(at, part)) }
 
-// However many days a slider passes through, Undo takes it back in one step.
 pub fn slide_part(at: Int, part: Part) {
-  if not @is_sliding { @history.record(@draft) }
-  @is_sliding = true
-  save_draft(Plan { start: @start, rig: @rig.with_replaced(at, part) })
+  plan = Plan { start: @start, rig: @rig.with_replaced(at, part) }
+  history.record_slide(@draft, plan)
+  save_draft(plan)
 }
-
-pub fn finish_sliding() { @is_sliding = false }
 
 pub fn refit(new_rig: Rig) { redraft(Plan { start: @start, rig: new_rig }) }
 
 pub fn start_from(new_start: Start) { redraft(Plan { start: new_start, rig: @rig }) }
 
 fn redraft(plan: Plan) {
-  record_step_to(plan)
+  history.record(@draft, plan)
   save_draft(plan)
 }
 
 // This is the only way for another file to put a whole plan on the desk.
 pub fn swap_in(plan: Plan) {
-  record_step_to(plan)
+  history.record(@draft, plan)
   current = @errand
-  @last_saved = plan
   if @saved.change(book => book.swap_in(current, plan)) {
     toasts.show("The rig that was here has been set aside, at the back of the album.")
   }
@@ -117,36 +103,18 @@ pub action ask_to_discard(unwanted: SetAside) {
   if is_sure { @saved.change(book => book.discard(unwanted)) }
 }
 
-pub fn undo_change() {
-  var plan = copy @draft
-  if @history.undo(edit plan) { save_draft(plan) }
-  finish_sliding()
+pub fn undo_change() { retrace(:back) }
+
+pub fn redo_change() { retrace(:forward) }
+
+fn retrace(way: Way) {
+  if history.retrace(way, @draft) is some(plan) { save_draft(plan) }
 }
 
-pub fn redo_change() {
-  var plan = copy @draft
-  if @history.redo(edit plan) { save_draft(plan) }
-  finish_sliding()
-}
-
-fn record_step_to(plan: Plan) {
-  if plan != @draft { @history.record(@draft) }
-  finish_sliding()
-}
-
-fn forget_steps() {
-  @history.clear()
-  finish_sliding()
-}
-
-// Once another tab has changed this draft, Undo would erase that tab's work.
-fn forget_stale_steps() {
-  if @last_saved != @logbook.draft_for(@errand) { forget_steps() }
-}
+fn forget_stale_steps() { history.forget_unless_at(@logbook.draft_for(@errand)) }
 
 fn save_draft(plan: Plan) {
   current = @errand
-  @last_saved = plan
   @saved.change(book => book.revise(current, plan))
 }
 

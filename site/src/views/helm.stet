@@ -1,6 +1,7 @@
 // Where the voyage is expected to end, and the buttons that launch and follow it.
 import browser
 import icons { Icon }
+import ../state/history
 import ../state/plan
 import ../state/playback
 import ../state/presses
@@ -23,7 +24,7 @@ pub view Helm() {
           class="icon"
           aria-label="Undo"
           data-tip="Undo"
-          disabled={not plan.can_undo}
+          disabled={not history.can_undo}
           on.click={plan.undo_change()}
         >
           <Icon name={icons.undo_2}/>
@@ -32,7 +33,7 @@ pub view Helm() {
           class="icon"
           aria-label="Redo"
           data-tip="Redo"
-          disabled={not plan.can_redo}
+          disabled={not history.can_redo}
           on.click={plan.redo_change()}
         >
           <Icon name={icons.redo_2}/>

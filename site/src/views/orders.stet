@@ -10,6 +10,7 @@ import ../rules/orders { Deed, Order }
 import ../rules/rig { read_day }
 import ../rules/schedule { change_in_words }
 import ../rules/ties { Stage }
+import ../state/history
 import ../state/plan
 import ../state/playback
 import ../state/presses
@@ -28,7 +29,7 @@ pub view Orders() {
   <section
     id="orders"
     class="orders"
-    class.over-ties={plan.is_sliding}
+    class.over-ties={history.is_sliding}
     class.over-timeline={playback.is_dragging}
     style.--height="{@height}px"
     aria-label="Orders"

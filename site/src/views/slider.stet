@@ -3,7 +3,6 @@
 import browser
 import ../rules/geometry { Point, point }
 import ../rules/rig { Days, longest_tie }
-import ../state/plan
 import ../state/presses
 
 // How far a tap may wander, in pixels.
@@ -19,7 +18,8 @@ fn is_sideways(moved: Point) -> Bool { moved.x.abs() > max(moved.y.abs() + 1.0, 
 
 fn is_upright(moved: Point) -> Bool { moved.y.abs() > max(moved.x.abs() + 1.0, wobble) }
 
-pub view Slider(days: Days, on.slide: Days, ...input) {
+// `on.settle` says that the days so far make one slide, and that any more begin another.
+pub view Slider(days: Days, on.slide: Days, on.settle, ...input) {
   // There's none for a mouse or a key.
   var touch: Touch? = none
   var pressed_at = point(0.0, 0.0)
@@ -47,7 +47,7 @@ pub view Slider(days: Days, on.slide: Days, ...input) {
 
   fn lift() {
     if @touch is some(:tap(some(tapped))) and not is_upright(@moved) { on.slide(tapped) }
-    plan.finish_sliding()
+    on.settle()
   }
 
   <input
@@ -57,9 +57,10 @@ pub view Slider(days: Days, on.slide: Days, ...input) {
     value={days}
     on.mount={@slider = element}
     on.input={offer(value)}
-    on.change={plan.finish_sliding()}
+    // A key only brings a change, and a drag that was interrupted only ends at the next press.
+    on.change={on.settle()}
     on.pointerdown={
-      plan.finish_sliding()
+      on.settle()
       @pressed_at = position(event)
     }
     on.pointermove={@moved = position(event) - @pressed_at}

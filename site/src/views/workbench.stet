@@ -4,6 +4,7 @@ import icons { Icon }
 import ../paint/duck { paint_emblem }
 import ../rules/rig { Days, Kind, Part, most_parts }
 import ../rules/schedule { schedule_in_words, warning }
+import ../state/history
 import ../state/plan
 import ./days_field { DaysField }
 import ./easel { Easel }
@@ -122,7 +123,7 @@ view Tie(name: Str, job: Str, days: Days?, without: Str, on.choose: Days?, on.sl
       <span>{job}</span>
     </label>
     if days is some(length) {
-      <Slider aria-label="{name}: slide days {job}" days={length} on.slide={on.slide(value)}/>
+      <Slider aria-label="{name}: slide days {job}" days={length} on.slide={on.slide(value)} on.settle={history.finish_sliding()}/>
       <DaysField aria-label="{name}: days {job}" days={length} on.enter={on.choose(value)}/>
       <small>
         if length == 1 { "wet day" } else { "wet days" }
