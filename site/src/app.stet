@@ -2,8 +2,8 @@ import widgets/dialog
 import widgets/toasts
 import widgets/tooltips
 import ./rules/logbook { Logbook }
+import ./state/desk
 import ./state/keys
-import ./state/plan
 import ./state/playback
 import ./views/album { Album }
 import ./views/chart { Chart }
@@ -33,7 +33,7 @@ view Page() {
       <section class="chart-table" aria-label="Chart"><Chart/><Instruments/></section>
       <aside class="cabin">
         <Brief/>
-        <div class="scroll" key={(plan.errand, playback.is_launched)}>
+        <div class="scroll" key={(desk.errand, playback.is_launched)}>
           if playback.is_launched {
             <Rack/>
           } else {

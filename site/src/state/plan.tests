@@ -2,6 +2,7 @@ import random
 import test_tabs { BrowserTab, css, wait }
 import ../browsing { open_page, part_names }
 import ../rules/rig { letter }
+import ../rules/errands { Errand }
 
 with test_tabs
 

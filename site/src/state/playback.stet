@@ -1,6 +1,7 @@
 // Which moment of the voyage is being shown, and whether the duck has been launched.
 import ../rules/errands { Errand }
 import ../rules/logbook { Plan }
+import ./desk
 import ./plan
 
 // Until the launch, the voyage is only a pencilled plan. After it, the rig is out of reach.
@@ -29,7 +30,7 @@ pub fn back_to_planning() {
 
 pub fn turn_to(errand: Errand) {
   back_to_planning()
-  plan.turn_to(errand)
+  desk.open_at(errand)
 }
 
 pub fn take_to(errand: Errand, crossing: Plan) {

@@ -6,14 +6,14 @@ import ../rules/logbook { Plan }
 import ../rules/places { Beach }
 import ../rules/postcards { postcard }
 import ../rules/voyage { Voyage }
-import ../state/plan
+import ../state/desk
 import ../state/playback
 import ./rack { Card }
 import ./leaflet { Leaflet }
 
 pub view Album() {
   var is_open = false
-  live tally = "{plan.logbook.album.size} of {Beach.all.size}"
+  live tally = "{desk.logbook.album.size} of {Beach.all.size}"
 
   fn reopen(errand: Errand, crossing: Plan) {
     @is_open = false
@@ -26,9 +26,9 @@ pub view Album() {
   if @is_open {
     <Leaflet title="Postcards from {@tally} beaches" is_broad={true} on.close={@is_open = false}>
       <ul>
-        for beach in Beach.all.sorted_by(it => not plan.logbook.album.has(it)) {
+        for beach in Beach.all.sorted_by(it => not desk.logbook.album.has(it)) {
           <li>
-            if plan.logbook.album.get(beach) is some(crossing) {
+            if desk.logbook.album.get(beach) is some(crossing) {
               <Keepsake crossing={crossing}/>
               <button
                 class="link"
@@ -43,11 +43,11 @@ pub view Album() {
           </li>
         }
       </ul>
-      if not plan.logbook.set_aside.is_empty() {
+      if not desk.logbook.set_aside.is_empty() {
         <section class="set-aside" aria-label="Rigs set aside" tabindex="-1">
           <h3>"Rigs set aside"</h3>
           // A row's buttons never pass to another rig, so neither does the focus.
-          for i, aside in reverse plan.logbook.set_aside key (i, aside.in_words()) {
+          for i, aside in reverse desk.logbook.set_aside key (i, aside.in_words()) {
             <p>
               "{aside.in_words()}. "
               <button
@@ -60,7 +60,7 @@ pub view Album() {
               <button
                 class="link discard"
                 aria-label="Discard {aside.in_words()}"
-                on.click={plan.ask_to_discard(aside)}
+                on.click={desk.ask_to_discard(aside)}
               >
                 "Discard"
               </button>

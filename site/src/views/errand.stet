@@ -6,6 +6,7 @@ import ../rules/journal { first_sighting }
 import ../rules/logbook { Plan }
 import ../rules/places { Buoy }
 import ../rules/voyage { Start }
+import ../state/desk
 import ../state/plan
 import ../state/playback
 
@@ -13,14 +14,14 @@ pub view ErrandPicker() {
   <nav aria-label="Errands">
     <span class="caption" aria-hidden="true">"Errands"</span>
     for errand in Errand.all {
-      is_done = plan.logbook.done.has(errand)
+      is_done = desk.logbook.done.has(errand)
       <button
         class="plain"
         class.done={is_done}
         aria-label="{errand.title}{if is_done { ", done" } else { "" }}"
-        aria-current={errand == plan.errand}
+        aria-current={errand == desk.errand}
         data-tip={errand.title}
-        on.click={if errand != plan.errand { playback.turn_to(errand) }}
+        on.click={if errand != desk.errand { playback.turn_to(errand) }}
       >
         if errand == :open_sea { "Open sea" } else { "{Int(errand) + 1}" }
       </button>
@@ -31,7 +32,7 @@ pub view ErrandPicker() {
 pub view Brief() {
   <section class="brief" aria-label="Errand">
     <header>
-      <h2>{plan.errand.title}</h2>
+      <h2>{desk.errand.title}</h2>
       if playback.has_arrived and plan.goal is not none {
         <strong class="stamp" class.missed={not plan.meets_goal}>
           if plan.meets_goal { "Errand done" } else { "Not this time" }

@@ -1,6 +1,7 @@
 // Where the voyage is expected to end, and the buttons that launch and follow it.
 import browser
 import icons { Icon }
+import ../state/desk
 import ../state/history
 import ../state/plan
 import ../state/playback
@@ -64,7 +65,7 @@ live next_step: Step = match (playback.is_launched, playback.has_arrived, playba
 fn take_step(step: Step) {
   match step {
     :launch | :replay => playback.launch()
-    :onward => playback.turn_to(plan.errand.next())
+    :onward => playback.turn_to(desk.errand.next())
     :pause | :resume => playback.pause_or_resume()
   }
 }

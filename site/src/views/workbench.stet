@@ -123,7 +123,12 @@ view Tie(name: Str, job: Str, days: Days?, without: Str, on.choose: Days?, on.sl
       <span>{job}</span>
     </label>
     if days is some(length) {
-      <Slider aria-label="{name}: slide days {job}" days={length} on.slide={on.slide(value)} on.settle={history.finish_sliding()}/>
+      <Slider
+        aria-label="{name}: slide days {job}"
+        days={length}
+        on.slide={on.slide(value)}
+        on.settle={history.finish_sliding()}
+      />
       <DaysField aria-label="{name}: days {job}" days={length} on.enter={on.choose(value)}/>
       <small>
         if length == 1 { "wet day" } else { "wet days" }
