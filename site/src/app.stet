@@ -4,7 +4,7 @@ import widgets/tooltips
 import ./rules/logbook { Logbook }
 import ./state/desk
 import ./state/keys
-import ./state/playback
+import ./state/sailing
 import ./views/album { Album }
 import ./views/chart { Chart }
 import ./views/errand { Advice, Brief, ErrandPicker }
@@ -33,8 +33,8 @@ view Page() {
       <section class="chart-table" aria-label="Chart"><Chart/><Instruments/></section>
       <aside class="cabin">
         <Brief/>
-        <div class="scroll" key={(desk.errand, playback.is_launched)}>
-          if playback.is_launched {
+        <div class="scroll" key={(desk.errand, sailing.is_launched)}>
+          if sailing.is_launched {
             <Rack/>
           } else {
             <Advice/>

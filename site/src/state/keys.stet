@@ -1,7 +1,7 @@
 // The keyboard's shortcuts.
 import widgets/shortcuts { Command, Listener }
 import ./plan
-import ./playback
+import ./sailing
 
 type Shortcut = undo | redo
 
@@ -14,7 +14,7 @@ var listener = Listener()
 
 pub fn press(event: KeyEvent) {
   // Undo would change the rig of a duck that's at sea.
-  if playback.is_launched { return }
+  if sailing.is_launched { return }
   shortcut = @listener.press(event, planning_commands) else return
   match shortcut {
     :undo => plan.undo_change()

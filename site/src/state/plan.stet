@@ -7,14 +7,10 @@ import ../rules/scale { Scale }
 import ../rules/voyage { Start, Voyage }
 import ./desk
 import ./history { Way }
+import ./sailing
 
-// The plan that the duck was launched with, which no change to the logbook can reach.
-var at_sea: Plan? = none
-pub live is_launched = @at_sea is not none
-pub live draft = @at_sea else desk.draft
-
-// Whether the duck at sea has been logged. Its last day may be shown again, after a later voyage.
-var is_logged = false
+// A duck at sea keeps its own plan, whatever another tab saves.
+pub live draft = sailing.launched_plan else desk.draft
 
 pub live rig = @draft.rig
 pub live start = @draft.start
@@ -27,10 +23,6 @@ pub live has_room = @rig.parts.size < most_parts
 pub live puzzle = desk.errand.puzzle()
 pub live goal = @puzzle?.goal
 pub live meets_goal = @goal is some(wanted) and wanted.is_met_by(@voyage)
-
-pub fn cast_off() { @at_sea = @draft }
-
-pub fn call_back() { (@at_sea, @is_logged) = (none, false) }
 
 pub fn add_part(kind: Kind) {
   if @has_room { refit(@rig.with_part(Part { kind })) }
@@ -55,7 +47,7 @@ fn redraft(plan: Plan) {
   desk.save_draft(plan)
 }
 
-// This is the only way for another file to put a whole plan on the desk.
+// A plan from a link, the album or an errand's answer comes this way, so that the old one is kept.
 pub fn swap_in(plan: Plan) {
   history.record(@draft, plan)
   desk.save_setting_aside(plan)
@@ -67,10 +59,4 @@ pub fn redo_change() { retrace(:forward) }
 
 fn retrace(way: Way) {
   if history.retrace(way, @draft) is some(plan) { desk.save_draft(plan) }
-}
-
-pub fn log_arrival() {
-  if @is_logged { return }
-  @is_logged = true
-  desk.save_arrival(@draft, @voyage.beach, @meets_goal)
 }

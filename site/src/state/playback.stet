@@ -1,11 +1,6 @@
-// Which moment of the voyage is being shown, and whether the duck has been launched.
-import ../rules/errands { Errand }
-import ../rules/logbook { Plan }
-import ./desk
+// Which moment of the voyage is being shown.
 import ./plan
 
-// Until the launch, the voyage is only a pencilled plan. After it, the rig is out of reach.
-pub live is_launched = plan.is_launched
 pub var is_playing = false
 
 // In days since the launch. A change of plan may have ended the voyage sooner than this.
@@ -14,28 +9,11 @@ pub live time = min(@chosen_time, F64(plan.voyage.last_day()))
 pub live day = @time.floor().to_int_clamped()
 pub live date = plan.voyage.date_on(@day)
 pub live grip = plan.voyage.gear_on(@day).grip()
-pub live has_arrived = @is_launched and @day == plan.voyage.last_day()
+pub live is_at_end = @day == plan.voyage.last_day()
 
-pub fn launch() {
-  plan.cast_off()
+pub fn play_from_start() {
   @chosen_time = 0.0
   @is_playing = true
-}
-
-pub fn back_to_planning() {
-  plan.call_back()
-  @chosen_time = 0.0
-  @is_playing = false
-}
-
-pub fn turn_to(errand: Errand) {
-  back_to_planning()
-  desk.open_at(errand)
-}
-
-pub fn take_to(errand: Errand, crossing: Plan) {
-  turn_to(errand)
-  plan.swap_in(crossing)
 }
 
 pub fn pause_or_resume() { @is_playing = not @is_playing }
@@ -74,7 +52,7 @@ task play {
   run while @is_playing
 
   var last_frame = await Window.next_frame()
-  while not @has_arrived {
+  while not @is_at_end {
     now = await Window.next_frame()
 
     // A hidden tab gets no frames, so a long gap counts as a short one.
@@ -83,12 +61,6 @@ task play {
   }
 
   @is_playing = false
-}
-
-task log_arrival {
-  run while @has_arrived
-
-  plan.log_arrival()
 }
 
 // Time slows after each postcard, so that it can be read. A long voyage hurries between them.

@@ -7,7 +7,7 @@ import ../rules/places { Beach }
 import ../rules/postcards { postcard }
 import ../rules/voyage { Voyage }
 import ../state/desk
-import ../state/playback
+import ../state/sailing
 import ./rack { Card }
 import ./leaflet { Leaflet }
 
@@ -17,7 +17,7 @@ pub view Album() {
 
   fn reopen(errand: Errand, crossing: Plan) {
     @is_open = false
-    playback.take_to(errand, crossing)
+    sailing.take_to(errand, crossing)
   }
 
   <button class="tool" on.click={@is_open = true}>

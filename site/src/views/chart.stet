@@ -13,6 +13,7 @@ import ../state/ambience
 import ../state/plan
 import ../state/playback
 import ../state/preview
+import ../state/sailing
 import ./easel { Easel }
 import ./orders
 
@@ -47,7 +48,7 @@ pub view Chart() {
             plan.start,
             plan.goal,
             playback.time,
-            playback.is_launched,
+            sailing.is_launched,
             preview.voyage?.track,
           )
         }
@@ -59,7 +60,7 @@ pub view Chart() {
             plan.voyage,
             plan.chart_marks,
             playback.time,
-            shows_ahead: not playback.is_launched,
+            shows_ahead: not sailing.is_launched,
           )
         }
       />
@@ -72,10 +73,10 @@ fn pick_day(event: PointerEvent) {
   sheet = page.rect("#course") else return
   leagues_a_pixel = chart_width / sheet.width
   click = point(event.client_x - sheet.x, event.client_y - sheet.y) * leagues_a_pixel
-  drawn = if playback.is_launched { playback.time } else { F64(plan.voyage.last_day()) }
+  drawn = if sailing.is_launched { playback.time } else { F64(plan.voyage.last_day()) }
   reach = reach_in_pixels * leagues_a_pixel
   playback.go_to(day_picked(plan.voyage, plan.chart_marks, drawn, click, reach) else return)
-  if not playback.is_launched { orders.come_into_view() }
+  if not sailing.is_launched { orders.come_into_view() }
 }
 
 view Sheet<T: Equal + Copy + Owned>(id: HtmlName, subject: T, on.paint: Pen) {

@@ -9,6 +9,7 @@ import ../rules/voyage { Start }
 import ../state/desk
 import ../state/plan
 import ../state/playback
+import ../state/sailing
 
 pub view ErrandPicker() {
   <nav aria-label="Errands">
@@ -21,7 +22,7 @@ pub view ErrandPicker() {
         aria-label="{errand.title}{if is_done { ", done" } else { "" }}"
         aria-current={errand == desk.errand}
         data-tip={errand.title}
-        on.click={if errand != desk.errand { playback.turn_to(errand) }}
+        on.click={if errand != desk.errand { sailing.turn_to(errand) }}
       >
         if errand == :open_sea { "Open sea" } else { "{Int(errand) + 1}" }
       </button>
@@ -33,13 +34,13 @@ pub view Brief() {
   <section class="brief" aria-label="Errand">
     <header>
       <h2>{desk.errand.title}</h2>
-      if playback.has_arrived and plan.goal is not none {
+      if sailing.has_arrived and plan.goal is not none {
         <strong class="stamp" class.missed={not plan.meets_goal}>
           if plan.meets_goal { "Errand done" } else { "Not this time" }
         </strong>
       }
     </header>
-    if plan.goal is none and not playback.is_launched {
+    if plan.goal is none and not sailing.is_launched {
       <StartPicker/>
     } else {
       <p class="start">
@@ -53,7 +54,7 @@ pub view Brief() {
 // A plan is ticked off by its whole pencilled course, and a launched duck by what it has done so
 // far.
 view Checklist(goal: Goal) {
-  live through = if playback.is_launched { playback.day } else { plan.voyage.last_day() }
+  live through = if sailing.is_launched { playback.day } else { plan.voyage.last_day() }
 
   <ul>
     for sight in goal.sights {

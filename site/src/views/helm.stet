@@ -6,16 +6,17 @@ import ../state/history
 import ../state/plan
 import ../state/playback
 import ../state/presses
+import ../state/sailing
 
 pub view Helm() {
   <footer class="helm">
     <p class="forecast" role="status">{status()}</p>
     <div class="buttons">
-      if playback.is_launched {
-        <HelmButton on.press={playback.back_to_planning()}>
+      if sailing.is_launched {
+        <HelmButton on.press={sailing.back_to_planning()}>
           <Icon name={icons.wrench}/>"Refit"
         </HelmButton>
-        if not playback.has_arrived {
+        if not sailing.has_arrived {
           <HelmButton on.press={playback.go_to(plan.voyage.last_day())}>
             "Skip to the end"
           </HelmButton>
@@ -54,7 +55,7 @@ table Step | label: Str {
   replay   | "Watch again"
 }
 
-live next_step: Step = match (playback.is_launched, playback.has_arrived, playback.is_playing) {
+live next_step: Step = match (sailing.is_launched, sailing.has_arrived, playback.is_playing) {
   (false, _, _) => :launch
   (true, true, _) if plan.meets_goal => :onward
   (true, true, _) => :replay
@@ -64,16 +65,17 @@ live next_step: Step = match (playback.is_launched, playback.has_arrived, playba
 
 fn take_step(step: Step) {
   match step {
-    :launch | :replay => playback.launch()
-    :onward => playback.turn_to(desk.errand.next())
+    :launch => sailing.launch()
+    :replay => playback.play_from_start()
+    :onward => sailing.turn_to(desk.errand.next())
     :pause | :resume => playback.pause_or_resume()
   }
 }
 
 fn status() -> Text {
-  if playback.is_launched and not playback.has_arrived { return "The duck is at sea." }
+  if sailing.is_launched and not sailing.has_arrived { return "The duck is at sea." }
   day = plan.voyage.last_day()
-  match (plan.voyage.beach, playback.has_arrived) {
+  match (plan.voyage.beach, sailing.has_arrived) {
     (some(beach), true) => "Washed up at {beach.title} on day {day}."
     (some(beach), false) => "On course for {beach.title}, day {day}."
     (none, true) => "Still at sea after three years."

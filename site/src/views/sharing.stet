@@ -6,7 +6,7 @@ import router
 import widgets/toasts
 import ../rules/logbook { Plan }
 import ../state/plan
-import ../state/playback
+import ../state/sailing
 
 pub view ShareButton() {
   <button class="tool" on.click={copy_link()}><Icon name={icons.link}/>"Share"</button>
@@ -26,7 +26,7 @@ action copy_link() {
 task open_link {
   text = router.query("voyage") else return
   if json.try_decode<Plan>(text) is some(shared) {
-    playback.take_to(:open_sea, shared)
+    sailing.take_to(:open_sea, shared)
     toasts.show("Someone has rigged this duck for you. Launch it!")
   } else {
     toasts.show("That link doesn't hold a voyage that can be sailed.", kind: :error)
