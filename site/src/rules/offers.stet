@@ -23,10 +23,10 @@ pub fn fresh_deeds(voyage: Voyage, day: Int) -> List<Deed> {
     result.has(deed)
       == (0 < day < voyage.last_day() and match deed {
         :add(kind) => kind != :cap
-        :unfold(at) => voyage.rig.parts.get(at) is some(part)
+        :open(at) => voyage.rig.parts.get(at) is some(part)
           and part.kind != :cap
           and voyage.stages[day][at] != :open
-        :open(_) => false
+        :move_opening(_) => false
         :drop(at) => voyage.rig.parts.get(at) is some(part)
           and part.kind != :cap
           and voyage.stages[day][at] == :open
@@ -39,7 +39,7 @@ pub fn fresh_deeds(voyage: Voyage, day: Int) -> List<Deed> {
   for at, part in voyage.rig.parts {
     if part.kind == :cap { continue }
     if voyage.stages[day][at] != :open {
-      openings.push(:unfold(at))
+      openings.push(:open(at))
     } else if voyage.stages[day - 1][at] == :open {
       drops.push(:drop(at))
     }
@@ -55,7 +55,7 @@ pub fn movable_changes(voyage: Voyage, day: Int) -> List<Change> {
 }
 
 pub fn deed_moving(change: Change) -> Deed {
-  if change.stage == :open { :open(change.part) } else { :drop(change.part) }
+  if change.stage == :open { :move_opening(change.part) } else { :drop(change.part) }
 }
 
 // Such as "Soap Dish Island on day 248. Does the errand."

@@ -5,10 +5,10 @@ test "a part can be dropped only if it's open that day and the day before, and a
   voyage = sailed(first_rig.with_part(Part { kind: :cap }))
   new: List<Deed> = [:add(:sail), :add(:anchor), :add(:weight)]
   expect fresh_deeds(voyage, 0).is_empty() and fresh_deeds(voyage, 304).is_empty()
-  expect [1, 23].all(day => fresh_deeds(voyage, day) == [Deed.unfold(1)] + new + [Deed.drop(0)])
-  expect fresh_deeds(voyage, 24) == [Deed.unfold(0), Deed.unfold(1)] + new
-  expect fresh_deeds(voyage, 34) == [Deed.unfold(0)] + new
-  expect [35, 303].all(day => fresh_deeds(voyage, day) == [Deed.unfold(0)] + new + [Deed.drop(1)])
+  expect [1, 23].all(day => fresh_deeds(voyage, day) == [Deed.open(1)] + new + [Deed.drop(0)])
+  expect fresh_deeds(voyage, 24) == [Deed.open(0), Deed.open(1)] + new
+  expect fresh_deeds(voyage, 34) == [Deed.open(0)] + new
+  expect [35, 303].all(day => fresh_deeds(voyage, day) == [Deed.open(0)] + new + [Deed.drop(1)])
 }
 
 test "the parts that aren't open come first, in the rig's order, but not a cap that has dropped" {
@@ -19,7 +19,7 @@ test "the parts that aren't open come first, in the rig's order, but not a cap t
     Part { kind: :anchor, fold: 20 },
   ]
   expect fresh_deeds(sailed(Rig { parts }), 10)[..3]
-    == [Deed.unfold(0), Deed.unfold(3), Deed.add(:sail)]
+    == [Deed.open(0), Deed.open(3), Deed.add(:sail)]
 }
 
 test "a promise counts the errand's sights, and on the open sea has no errand" {

@@ -5,9 +5,16 @@ import ./rig { Kind, Rig, longest_tie }
 import ./rigging { Timing, retied }
 import ./voyage { Voyage, have_same_gear, same_gear_gives_same_course, share_a_course }
 
-// A part is named by its position. `open` and `drop` move any day that it has for that already, and
-// no other. `unfold` opens a part that isn't open and keeps its holding tie, so its drop moves too.
-pub type Deed = add(Kind) | unfold(part: Int) | open(part: Int) | drop(part: Int)
+// A part is named by its position.
+pub type Deed =
+  // "Open a new sail", which stays on for good.
+  | add(Kind)
+  // "Open Sail A", for a part that isn't open. It keeps its holding tie, so its drop moves too.
+  | open(part: Int)
+  // The buttons at the knot where a part opens. Its drop keeps its day.
+  | move_opening(part: Int)
+  // "Drop Sail A", and the buttons at the knot where a part drops. Its opening keeps its day.
+  | drop(part: Int)
 
 pub data Order { deed: Deed, day: Size }
 
@@ -38,7 +45,7 @@ pub fn obey(voyage: Voyage, order: Order) -> Voyage {
   // No order brings back gear that has dropped.
   claim if succeeds { not revives_gear(voyage, order) }
 
-  if order.deed is :unfold(part)
+  if order.deed is :open(part)
       and day_reaching(voyage, part, :dropped) is some(drops)
       and drops <= order.day {
     fail Refusal.already_dropped(part, drops)
@@ -46,13 +53,13 @@ pub fn obey(voyage: Voyage, order: Order) -> Voyage {
 
   wanted = amended(voyage, order)
   prove wanted == stated_timings(voyage, order)
-  if order.deed is :open(part) | :drop(part)
+  if order.deed is :move_opening(part) | :drop(part)
       and wanted[part] is Timing { opens: some(opens), drops: some(drops), .. } {
     if drops <= opens { fail Refusal.drops_too_soon(part) }
     if opens > 0 and drops - opens > longest_tie { fail Refusal.held_too_long(part, opens) }
   }
 
-  if order.deed is :unfold(part) | :drop(part)
+  if order.deed is :open(part) | :drop(part)
       and day_reaching(voyage, part, :dropped) is none
       and wanted[part].drops is not none {
     wetted = kept_dry_by(voyage.rig, part)
@@ -73,12 +80,12 @@ spec fn stated_timings(voyage: Voyage, order: Order) -> [Timing] {
   before = timings(voyage)
   match order.deed {
     :add(kind) => before + [Timing { kind, opens: order.day, drops: none }]
-    :unfold(part) => before.with_item_at(part, Timing {
+    :open(part) => before.with_item_at(part, Timing {
       ..before[part],
       opens: order.day,
       drops: if voyage.rig.parts[part].hold is some(days) { order.day + days } else { none },
     })
-    :open(part) => before.with_item_at(part, Timing { ..before[part], opens: order.day })
+    :move_opening(part) => before.with_item_at(part, Timing { ..before[part], opens: order.day })
     :drop(part) => before.with_item_at(part, Timing { ..before[part], drops: order.day })
   }
 }
@@ -86,14 +93,14 @@ spec fn stated_timings(voyage: Voyage, order: Order) -> [Timing] {
 // The day that's ordered, or the one that the change is moved from, if that's earlier.
 spec fn first_affected(voyage: Voyage, order: Order) -> Int {
   match order.deed {
-    :add(_) | :unfold(_) => order.day
-    :open(part) => min(order.day, day_reaching(voyage, part, :open) else order.day)
+    :add(_) | :open(_) => order.day
+    :move_opening(part) => min(order.day, day_reaching(voyage, part, :open) else order.day)
     :drop(part) => min(order.day, day_reaching(voyage, part, :dropped) else order.day)
   }
 }
 
 spec fn revives_gear(voyage: Voyage, order: Order) -> Bool {
-  order.deed is :unfold(part) and voyage.stages[order.day][part] == :dropped
+  order.deed is :open(part) and voyage.stages[order.day][part] == :dropped
 }
 
 spec fn gear_among(all: [Timing]) -> [Timing] { all.filter(timing => timing.kind != :cap) }
@@ -155,16 +162,16 @@ proof fn timings_give_the_gear(voyage: Voyage, day: Int) {
   }
 }
 
-// An order is never about a cap. It only unfolds a part that isn't open, at sea, only moves an
+// An order is never about a cap. It only opens a part that isn't open, at sea, only moves an
 // opening that's at sea, and never drops a part that never opens.
 pub fn can_be_asked(voyage: Voyage, order: Order) -> Bool {
   match order.deed {
     :add(kind) => kind != :cap
-    :unfold(at) => 0 < order.day < voyage.last_day()
+    :open(at) => 0 < order.day < voyage.last_day()
       and voyage.rig.parts.get(at) is some(part)
       and part.kind != :cap
       and voyage.stages[order.day][at] != :open
-    :open(part) => opening_of_gear(voyage, part) is some(day) and day > 0
+    :move_opening(part) => opening_of_gear(voyage, part) is some(day) and day > 0
     :drop(part) => opening_of_gear(voyage, part) is not none
   }
 }
@@ -197,11 +204,11 @@ fn amended(voyage: Voyage, order: Order) -> List<Timing> {
   var all = timings(voyage)
   match order.deed {
     :add(kind) => all.push(Timing { kind, opens: order.day, drops: none })
-    :unfold(part) => {
+    :open(part) => {
       all[part].opens = order.day
       all[part].drops = voyage.rig.parts[part].hold.map(days => order.day + days)
     }
-    :open(part) => all[part].opens = order.day
+    :move_opening(part) => all[part].opens = order.day
     :drop(part) => all[part].drops = order.day
   }
 

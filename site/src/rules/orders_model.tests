@@ -28,8 +28,8 @@ fn gear_of(rig: Rig) -> List<Gear> {
 fn wanted_of(rig: Rig, order: Order) -> List<Gear> {
   var gear = gear_of(rig)
   for edit one in gear {
-    if order.deed is :open(part) and one.was == part { one.opens = order.day }
-    if order.deed is :unfold(part) and one.was == part {
+    if order.deed is :move_opening(part) and one.was == part { one.opens = order.day }
+    if order.deed is :open(part) and one.was == part {
       (one.opens, one.is_dry) = (order.day, false)
       if rig.parts[part].hold is some(days) { one.drops = order.day + days }
     }
@@ -94,7 +94,7 @@ fn fewest_caps(rig: Rig, gear: [Gear]) -> Int {
 }
 
 fn stated_refusal(rig: Rig, order: Order) -> Refusal? {
-  if order.deed is :unfold(part) and stage_on(rig, part, order.day) == :dropped {
+  if order.deed is :open(part) and stage_on(rig, part, order.day) == :dropped {
     return Refusal.already_dropped(part, dropping_day(rig, part) else panic("it has dropped"))
   }
 
@@ -105,7 +105,7 @@ fn stated_refusal(rig: Rig, order: Order) -> Refusal? {
     if opens > 0 and drops > opens + 60 { return Refusal.held_too_long(at, opens) }
   }
 
-  if order.deed is :unfold(part) | :drop(part) {
+  if order.deed is :open(part) | :drop(part) {
     hold = if order.deed is :drop(_) { some(Days(1)) } else { rig.parts[part].hold }
     retied = rig.with_replaced(part, Part { kind: :sail, hold })
     wetted = gear
@@ -189,13 +189,13 @@ fn expect_obedience(rig: Rig, start: Start, order: Order) -> Rig {
   expect stated_refusal(rig, order) is none and caps == fewest_caps(rig, wanted)
   expect got.map(one => Gear { ..one, was: none }) == wanted.map(one => Gear { ..one, was: none })
 
-  if order.deed is :unfold(part) {
+  if order.deed is :open(part) {
     now = got[wanted.find_where(one => one.was == part) else panic("it stays")].was
     expect now.map(at => outcome.rig.parts[at].hold) == some(rig.parts[part].hold)
   }
 
   var first = min(order.day, voyage.last_day())
-  if order.deed is :open(part) { first = min(first, opening_day(rig, part) else first) }
+  if order.deed is :move_opening(part) { first = min(first, opening_day(rig, part) else first) }
   if order.deed is :drop(part) { first = min(first, dropping_day(rig, part) else first) }
   expect outcome.track[..=first] == voyage.track[..=first]
 
@@ -214,7 +214,7 @@ fn some_order(rig: Rig, edit rng: random.Rng) -> Order {
   for one in movable {
     at = one.was else continue
     deeds.push(:drop(at))
-    if one.opens != 0 { deeds.push(:open(at)) }
+    if one.opens != 0 { deeds.push(:move_opening(at)) }
   }
 
   days = [0] + movable.filter_map(one => one.opens) + movable.filter_map(one => one.drops)
@@ -242,7 +242,7 @@ test "a run of orders agrees with the model, from any rig" (
 }
 
 // Opens a part that isn't open, on a day at sea that's often a tie's length from some other change.
-fn some_unfolding(voyage: Voyage, edit rng: random.Rng) -> Order? {
+fn some_opening(voyage: Voyage, edit rng: random.Rng) -> Order? {
   gear = gear_of(voyage.rig)
   at = try (try gear.get(rng.below(max(1, gear.size)))).was
   changes = [0] + gear.filter_map(one => one.opens) + gear.filter_map(one => one.drops)
@@ -254,7 +254,7 @@ fn some_unfolding(voyage: Voyage, edit rng: random.Rng) -> Order? {
   }
 
   if not (0 < day < voyage.last_day()) or stage_on(voyage.rig, at, day) == :open { return none }
-  Order { deed: :unfold(at), day }
+  Order { deed: :open(at), day }
 }
 
 test "a run of orders that open the rig's own parts agrees with the model" (
@@ -267,7 +267,7 @@ test "a run of orders that open the rig's own parts agrees with the model" (
   var rig = rig_of(fittings), rng = random.new(seed)
   while rig.parts.size > 1 + size % 6 { rig = rig.without(rng.below(rig.parts.size)) }
   for _ in 0..12 {
-    order = some_unfolding(Voyage(rig, start), edit rng) else continue
+    order = some_opening(Voyage(rig, start), edit rng) else continue
     rig = expect_obedience(rig, start, order)
   }
 }

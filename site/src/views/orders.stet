@@ -66,7 +66,7 @@ fn move_key(change: Change) -> (Int, Stage) { (place_among_gear(change.part), ch
 // A Drop button is keyed by its part's position, so when a cap comes off, it and the focus can pass
 // to another part. README.md lists that as a known fault.
 fn button_key(deed: Deed) -> Text {
-  if deed is :unfold(part) { "{Deed.unfold(place_among_gear(part))}" } else { "{deed}" }
+  if deed is :open(part) { "{Deed.open(place_among_gear(part))}" } else { "{deed}" }
 }
 
 // This waits out a double tap, which zooms, and never scrolls the chart away (see style.css).
@@ -100,7 +100,7 @@ view FreshOrder(deed: Deed, day: Size) {
   <OrderButton order={@order} on.mount={presses.ignore_repeats(element)} on.press={give(@order)}>
     match deed {
       :add(kind) => "Open a new {kind.name}"
-      :unfold(part) | :open(part) => "Open {plan.rig.name_of(part)}"
+      :open(part) | :move_opening(part) => "Open {plan.rig.name_of(part)}"
       :drop(part) => "Drop {plan.rig.name_of(part)}"
     }
   </OrderButton>

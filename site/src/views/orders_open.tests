@@ -26,7 +26,7 @@ test "an anchor that the rig has is opened on day 10, just as it promised" {
     == ["Open Anchor B", "Open a new sail", "Open a new anchor", "Open a new weight", "Drop Sail A"]
   expect promise(tab, "Open Anchor B") == "Towel Bay on day 231. Doesn't do the errand."
 
-  on_its_way = obey(first_voyage(), Order { deed: :unfold(1), day: 10 }).track[222]
+  on_its_way = obey(first_voyage(), Order { deed: :open(1), day: 10 }).track[222]
   expect chart_color(tab, "#course", on_its_way).a == 0
   tab.hover(order_button("Open Anchor B"))
   expect 0 < chart_color(tab, "#course", on_its_way).a < 128
