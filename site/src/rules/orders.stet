@@ -2,7 +2,8 @@
 import ./drift { open_count }
 import ./journal { day_reaching }
 import ./rig { Kind, Rig, longest_tie }
-import ./rigging { Timing, retied }
+import ./rigging { retied }
+import ./timing { Timing, timings }
 import ./voyage { Voyage, have_same_gear, same_gear_gives_same_course, share_a_course }
 
 // A part is named by its position.
@@ -179,23 +180,6 @@ pub fn can_be_asked(voyage: Voyage, order: Order) -> Bool {
 fn opening_of_gear(voyage: Voyage, part: Int) -> Int? {
   if (try voyage.rig.parts.get(part)).kind == :cap { return none }
   day_reaching(voyage, part, :open)
-}
-
-// Each part's days, even those that come after the landing.
-fn timings(voyage: Voyage) -> List<Timing> {
-  claim result.map(timing => timing.kind) == voyage.rig.parts.map(part => part.kind)
-  claim every at, timing in result {
-    every day, stages in voyage.stages {
-      (stages[at] != :folded) == (timing.opens is some(opens) and opens <= day)
-        and (stages[at] == :dropped) == (timing.drops is some(drops) and drops <= day)
-    }
-  }
-
-  List.filled_by(voyage.rig.parts.size, at => Timing {
-    kind: voyage.rig.parts[at].kind,
-    opens: day_reaching(voyage, at, :open),
-    drops: day_reaching(voyage, at, :dropped),
-  })
 }
 
 fn without_caps(all: [Timing]) -> List<Timing> { all.filter(timing => timing.kind != :cap) }

@@ -1,9 +1,7 @@
 // Works out the ties, covers and caps that make each part open and drop on the days that are
 // wanted.
-import ./rig { Days, Kind, Part, Rig, longest_tie, most_parts }
-
-// A part opens on day 0 if it has no fold, and a day is none if it never comes.
-pub data Timing { kind: Kind, opens: Int?, drops: Int? }
+import ./rig { Days, Part, Rig, longest_tie, most_parts }
+import ./timing { Timing }
 
 // What's wanted of a part, and how it's tied now, unless it's new. A cap's days may give way.
 data Wish { timing: Timing, present: Part? }
@@ -28,15 +26,15 @@ pub fn retied(rig: Rig, timings: [Timing]) -> Rig? {
 }
 
 // The day that a part's outermost tie has to go.
-fn Timing.first_tie_goes(self) -> Int? {
-  if @opens == 0 { @drops } else { @opens }
+fn first_tie_goes(wanted: Timing) -> Int? {
+  if wanted.opens == 0 { wanted.drops } else { wanted.opens }
 }
 
 // No rig can do with fewer caps than this, which puts off each one for as long as it can. Keeping
 // ties dry for good may take one more.
 fn caps_for_waits(gear: [Timing]) -> Int {
   var drops: List<Int> = [0] + gear.filter_map(timing => timing.drops), caps = 0
-  for due in gear.filter_map(timing => timing.first_tie_goes()).sorted() {
+  for due in gear.filter_map(first_tie_goes).sorted() {
     latest = drops.filter(day => day < due).max() else panic("no tie goes before day 1")
     more = (due - latest - 1) / longest_tie
     drops.push(latest + more * longest_tie)
@@ -174,7 +172,7 @@ fn Need.one_tie_earlier(self) -> Need {
 }
 
 fn Wish.need(self) -> Need {
-  if @timing.first_tie_goes() is some(day) { return Need.between(day, day).one_tie_earlier() }
+  if first_tie_goes(@timing) is some(day) { return Need.between(day, day).one_tie_earlier() }
   if @timing.opens is none or @present?.hold is not none { :never_drops } else { :any_time }
 }
 

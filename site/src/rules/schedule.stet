@@ -1,27 +1,13 @@
-// When each part opens and drops, as figures and in words.
-import ./journal { Change, changes_on, day_reaching }
+// When each part opens and drops, in words.
+import ./journal { Change, changes_on }
+import ./timing { timing_of, wet_from }
 import ./voyage { Voyage }
-
-// A day is none if the tie never dissolves, however long the duck stays at sea.
-pub data Schedule { exposed: Int?, opens: Int?, drops: Int? }
-
-pub fn schedule(voyage: Voyage, part: Int) -> Schedule {
-  Schedule {
-    exposed: if voyage.rig.parts[part].cover is some(cover) {
-      day_reaching(voyage, cover, :dropped)
-    } else {
-      0
-    },
-    opens: day_reaching(voyage, part, :open),
-    drops: day_reaching(voyage, part, :dropped),
-  }
-}
 
 // Such as "Opens on day 34, and stays on."
 pub fn schedule_in_words(voyage: Voyage, part: Int) -> Text {
-  days = schedule(voyage, part)
+  days = timing_of(voyage, part)
   opens = days.opens else return "Never opens."
-  opening = match (voyage.rig.parts[part].kind, opens) {
+  opening = match (days.kind, opens) {
     (:cap, _) => "Worn at launch"
     (_, 0) => "Open at launch"
     else => "Opens on day {opens}"
@@ -48,9 +34,9 @@ pub fn knot_in_words(voyage: Voyage, day: Int) -> Text? {
 
 // Why one of a part's ties will never dissolve on this voyage, if that's so.
 pub fn warning(voyage: Voyage, part: Int) -> Text? {
-  (fitted, days) = (voyage.rig.parts[part], schedule(voyage, part))
+  (fitted, days) = (voyage.rig.parts[part], timing_of(voyage, part))
   if fitted.fold is none and fitted.hold is none { return none }
-  if fitted.cover is some(cover) and days.exposed is none {
+  if fitted.cover is some(cover) and wet_from(voyage, part) is none {
     return "Its ties stay dry, because {voyage.rig.name_of(cover)} never drops."
   }
 

@@ -1,6 +1,7 @@
 import ./model { dropping_day, exposure_day, opening_day }
 import ./rig { Part, Rig }
 import ./samples { Fittings, rig_of, sailed, slowest_rig }
+import ./timing { Timing }
 import ./voyage { Start }
 
 test "a part's days are counted from the launch" {
@@ -8,7 +9,8 @@ test "a part's days are counted from the launch" {
     parts: [Part { kind: :sail, hold: 12 }, Part { kind: :anchor, fold: 5, hold: 7, cover: 0 }],
   })
 
-  expect schedule(voyage, 1) == Schedule { exposed: 12, opens: 17, drops: 24 }
+  expect wet_from(voyage, 1) == 12
+  expect timing_of(voyage, 1) == Timing { kind: :anchor, opens: 17, drops: 24 }
   expect schedule_in_words(voyage, 0) == "Open at launch, drops on day 12."
   expect schedule_in_words(voyage, 1) == "Opens on day 17, drops on day 24."
   expect warning(voyage, 0) is none and warning(voyage, 1) is none
@@ -36,8 +38,9 @@ test "each part's days are the sums of the ties over it" (fittings: Fittings, st
   rig = rig_of(fittings)
   voyage = Voyage(rig, start)
   for at in 0..6 {
-    expect schedule(voyage, at) == Schedule {
-      exposed: exposure_day(rig, at),
+    expect wet_from(voyage, at) == exposure_day(rig, at)
+    expect timing_of(voyage, at) == Timing {
+      kind: rig.parts[at].kind,
       opens: opening_day(rig, at),
       drops: dropping_day(rig, at),
     }
