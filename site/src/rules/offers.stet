@@ -1,7 +1,8 @@
 // The orders that a day offers, and what each says beforehand.
 import ./errands { Goal }
 import ./journal { Change, changes_on }
-import ./orders { Deed, Order, Refusal, can_be_asked, obey }
+import ./orders { Deed, Order, obey }
+import ./refusals { Refusal }
 import ./rig { Kind, Rig, longest_tie }
 import ./voyage { Voyage }
 

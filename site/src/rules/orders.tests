@@ -1,6 +1,6 @@
 import ./model { dropping_day, opening_day }
 import ./places { Beach }
-import ./rig { Part }
+import ./rig { Part, Rig }
 import ./samples { first_rig, first_voyage, full_rig, pumice_rig, sailed }
 
 fn after(rig: Rig, deed: Deed, day: Size) -> Voyage { obey(sailed(rig), Order { deed, day }) }

@@ -1,7 +1,8 @@
 // A plain version of README.md's rules for orders, which goes by days alone and tries them all.
 import random
 import ./model { dropping_day, exposure_day, opening_day, stage_on }
-import ./orders { Deed, Order, Refusal, obey }
+import ./orders { Deed, Order, obey }
+import ./refusals { Refusal }
 import ./rig { Days, Kind, Part, Rig }
 import ./samples { Fittings, rig_of }
 import ./voyage { Start, Voyage }
