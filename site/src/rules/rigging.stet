@@ -1,5 +1,20 @@
 // Works out the ties, covers and caps that make each part open and drop on the days that are
 // wanted.
+//
+// A tie lasts from 1 to 60 days, so one that has to go on day 100 needs a cover that drops on a day
+// from 40 to 99. Once every part's cover is chosen, the ties follow by subtraction. So this is a
+// search for covers:
+//
+// 1. Each part has a Wish, which is the days that are wanted for it, and how it's tied now.
+// 2. `retied` begins with the fewest caps that might do, and adds one at a time. If the rig has
+//    more than that, it tries each choice of the caps to keep.
+// 3. `improve` takes the parts in order, and tries each cover for each. One such choice is a Link,
+//    and those that have been made so far are a Stack.
+// 4. The parts under a cover have a Need, which is the days on which that cover may drop. Gear has
+//    its own day, which meets the need or doesn't. A cap can be given any day, so it passes the
+//    need on to its own cover, a tie earlier. A Stack with a need that can't be met is abandoned.
+// 5. Of the whole Stacks, the one that's worth most wins, by leaving the most parts the covers that
+//    they had. `Stack.rig` then works out its ties.
 import ./rig { Days, Part, Rig, longest_tie, most_parts }
 import ./timing { Timing }
 
@@ -44,15 +59,17 @@ fn caps_for_waits(gear: [Timing]) -> Int {
   caps
 }
 
-// Each way to choose `size` of the parts, leaving out only caps.
+// Each way to choose `size` of the parts, leaving out only caps. A number's bits say which parts
+// are aboard, with the first part as the lowest, so counting upward goes through every choice. It
+// also comes first to those that keep the earlier caps, and of two that are as good the first
+// stands.
 fn selections(wishes: [Wish], size: Int) -> List<List<Int>> {
   places = List.filled_by(wishes.size, at => at)
-  List
-    .filled_by(1 << wishes.size, bits => places.filter(at => (bits >> at) & 1 == 1))
-    .filter(
-      aboard => aboard.size == size
-        and places.all(at => aboard.has(at) or wishes[at].timing.kind == :cap)
-    )
+  every_choice =
+    List.filled_by(1 << wishes.size, bits => places.filter(at => (bits >> at) & 1 == 1))
+  every_choice.filter(aboard => {
+    aboard.size == size and places.all(at => aboard.has(at) or wishes[at].timing.kind == :cap)
+  })
 }
 
 // When a cover has to drop, for the sake of the parts under it.
@@ -86,6 +103,8 @@ data Stack { wishes: List<Wish>, links: List<Link> = [] }
 // Tries each cover for each of the remaining parts, and keeps the stack that changes the least.
 fn improve(edit stack: Stack, aboard: [Int], edit best: Stack?) {
   remaining = aboard[stack.links.size..]
+
+  // Even if all the remaining parts kept their covers, this stack would be no better.
   if best is some(rival)
       and stack.worth() + remaining.sum(at => stack.wishes[at].worth()) <= rival.worth() {
     return
