@@ -27,8 +27,5 @@ li span { display: flex; font-size: 16px; color: var(--red-ink) }
 .advice .praise { display: grid; place-items: center; border-radius: 9px; background: #dcedc8; color: #1c5c33; font-weight: 600; text-align: center }
 .solved .hint, :not(.solved) > .praise { visibility: hidden }
 
+/* The height is the one at which the page takes one column: see THE LAYOUT in style.css. */
 @media (max-width: 1180px), (height < 520px) { .caption { display: none } }
-@media (max-width: 900px), (height < 520px) {
-  nav { order: 3; width: 100%; justify-content: space-between; gap: 4px; margin: 0 0 8px }
-  nav button { padding: 0 8px }
-}

@@ -1,3 +1,4 @@
+/* If its height changes, so must --helm-height and the 335px in style.css. */
 .helm { display: grid; gap: 7px; padding: 9px 12px 12px; border-top: 1px solid var(--rule); background: #f3ead0 }
 .forecast { margin: 0; font: italic 16px/1.2 var(--font-heading); text-align: center }
 .buttons { display: flex; gap: 6px }

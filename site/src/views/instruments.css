@@ -5,7 +5,8 @@ header { display: flex; flex-wrap: wrap; align-items: center; gap: 6px 8px }
 .today b { display: block; font: 700 20px/1.1 var(--font-heading); color: var(--ink) }
 .changes { flex: 1; margin: 0; font-size: 12.5px; font-weight: 700; line-height: 1.15; color: var(--red-ink) }
 
-/* In a narrow strip the changes have a line of their own, which is kept so that the timeline stays still. */
+/* In a narrow strip the changes have a line of their own, which is kept so that the timeline stays still.
+   The height is the one at which the page takes one column: see THE LAYOUT in style.css. */
 @media (601px <= width <= 1180px), (width > 1180px) and (height < 520px) {
   .today { flex: 1; min-width: auto }
   .changes { flex-basis: 100%; order: 1; min-height: 1.15em }

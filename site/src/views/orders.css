@@ -11,13 +11,5 @@ h3 { flex: 1; margin: 0 2px; font-size: 16px; line-height: 1.15 }
 .move input { width: 100%; min-width: 0; height: auto; margin: 0; padding-inline: 4px; text-align: center }
 .move input + :global(.order) { grid-column: 2 / -1 }
 
-/* In one column, the chart and the helm lie over the top and the foot of the window. */
-.orders { scroll-margin-block: 8px }
-@media (max-width: 900px), (height < 520px) { .orders { scroll-margin-bottom: 96px } }
-@media (max-width: 900px) and (min-height: max(150vw, 64vw + 335px)) {
-  .orders, .orders :global(:is(button, input)) { scroll-margin-block: calc(min(100vw, 680px) * 760 / 1200 + 48px) 96px }
-}
-
-/* The timeline is below the orders only in one column. */
+/* The ties are always below the orders. For .over-timeline and the scroll margins, see THE LAYOUT in style.css. */
 .over-ties { height: var(--height); overflow: hidden }
-@media (max-width: 900px), (height < 520px) { .over-timeline { height: var(--height); overflow: hidden } }

@@ -69,15 +69,18 @@ fn button_key(deed: Deed) -> Text {
   if deed is :open(part) { "{Deed.open(place_among_gear(part))}" } else { "{deed}" }
 }
 
-// This waits out a double tap, which zooms, and never scrolls the chart away (see style.css).
+// This waits out a double tap, which zooms, and never scrolls the chart away.
 pub action come_into_view() {
   restart if running
 
   await sleep(350ms)
-  has_two_columns = Window.matches_media("(min-width: 901px) and (min-height: 520px)")
-  if has_two_columns or Window.matches_media("(min-height: max(150vw, 64vw + 335px))") {
-    Window.scroll_into_view("orders")
-  }
+  if not scrolling_hides_chart() { Window.scroll_into_view("orders") }
+}
+
+// That depends on the layout, which style.css chooses.
+fn scrolling_hides_chart() -> Bool {
+  style = window.get_computed_style(document.document_element)
+  style.get_property_value("--scrolling-hides-chart").trim() == "yes"
 }
 
 // On a phone, a finger on the chart covers a week or two.

@@ -1,9 +1,12 @@
 // The list of orders as a whole. Each kind of order has a file of its own beside this one.
-import test_tabs { css, role }
+import test_tabs { css, role, wait }
 import ../browsing {
-  first_schedules, open_page, open_phone, open_rig, order_button, schedules, today,
+  click_at, first_schedules, in_frame, open_page, open_phone, open_rig, order_button, schedules,
+  today,
 }
+import ../rules/marks { marks }
 import ../rules/rig { Kind, Part, Rig }
+import ../rules/samples { first_voyage }
 
 with test_tabs
 
@@ -66,4 +69,23 @@ test "random clicking and typing at a crowded knot breaks nothing" {
   tab.type("Day of the voyage", "61")
   expect tab.count(css(".move")) == 3
   tab.run_random_steps(40)
+}
+
+test "picking a day on the chart scrolls to the orders, unless that would scroll the chart away" {
+  set_time_limit(2m)
+  (width, height, scrolls) = each(
+    (1000, 520, true),
+    (1000, 519, false),
+    (900, 700, false),
+    (360, 566, true),
+    (360, 565, false),
+  )
+  tab = open_page(size: (width, height))
+  click_at(tab, css(".chart"), in_frame(tab, marks(first_voyage())[0].tag))
+
+  // This is read after the click, since a test scrolls to what it points at.
+  top = tab.bounding_box(css(".orders")).y
+  wait(1s)
+  expect today(tab) == "Day 24"
+  expect (tab.bounding_box(css(".orders")).y < top - 1.0) == scrolls
 }

@@ -1,3 +1,4 @@
+/* --chart-table-shape in style.css is worked out from this width. */
 .porthole { position: relative; flex: none; width: 32%; min-width: 230px; align-self: stretch; background: #5a6bb3 }
 .gauge { position: absolute; right: 6px; display: flex; align-items: center; gap: 3px; margin: 0; padding: 2px 8px 2px 4px; border-radius: 20px; font-size: 12px; font-weight: 600; line-height: 1.3; color: var(--ink); background: #ffffffd9; font-variant-numeric: tabular-nums }
 .wind { top: 4% }

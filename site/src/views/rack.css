@@ -1,3 +1,4 @@
+/* In one column, THE LAYOUT in style.css makes this a row. */
 .rack { display: flex; flex-direction: column; gap: 16px; padding: 6px 10px }
 
 /* The edge is striped like an airmail envelope's. */
@@ -22,9 +23,3 @@ h3 { margin: 9px 76px 3px 5px; font: 700 19px/1.15 var(--font-heading); color: v
   .rack .postcard { animation: arrive 0.45s ease-out }
 }
 @keyframes arrive { from { opacity: 0; translate: 0 -40px; scale: 1.06 } }
-
-@media (max-width: 900px), (height < 520px) {
-  .rack { flex-direction: row; align-items: start; margin: -8px -12px; padding: 14px; overflow-x: auto }
-  .rack .postcard { flex: none; width: 250px }
-  .message { font-size: 14.5px }
-}
