@@ -21,10 +21,9 @@ var latest: Press? = none
 // Whether the latest press of all is a second half that mustn't do anything.
 pub var is_stray = false
 
-// A button calls this as it's mounted, if a double press on it is to count as a single one.
-pub fn ignore_repeats(button: browser.Element) { _ = button.toggle_attribute(no_repeats, true) }
-
-const no_repeats = "data-no-repeats"
+// A button calls this as it's mounted, if a double press on it is to count as a single one. It uses
+// `dataset`, since a page that sets attributes by name has to ship all of Stet's look.
+pub fn ignore_repeats(button: HTMLElement) { button.dataset.unrepeatable = true }
 
 // This runs for as long as the next press could be a second half.
 action linger() {
@@ -65,7 +64,7 @@ fn is_second_half(at: Point, slip: F64) -> Bool {
 // Whether a second half may work this control, as it does "A day later".
 fn may_repeat(control: browser.Element) -> Bool {
   first = @latest else return false
-  control.is_same_node(first.control) and not control.has_attribute(no_repeats)
+  control.is_same_node(first.control) and not control.has_attribute("data-unrepeatable")
 }
 
 fn note_choice(event: Event) {
