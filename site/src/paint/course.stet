@@ -6,6 +6,7 @@ import ../rules/errands { Goal }
 import ../rules/geometry { Point, distance, heading, point }
 import ../rules/marks { Mark, knot_radius, perch }
 import ../rules/places { Beach, Sight, sight_range }
+import ../rules/tag { tag_outline }
 import ../rules/voyage { Voyage }
 import ./duck { paint_rigged_duck }
 import ./strokes {
@@ -184,7 +185,7 @@ fn paint_tag(pen: Pen, at: Point, words: Str, is_last: Bool, is_today: Bool) {
   }
 
   placed(pen, at, () => {
-    shape(pen, "M-25-12H25A12 12 0 0 1 25 12H-25A12 12 0 0 1-25-12Z", fill: ground, edge: ink)
+    shape(pen, tag_outline, fill: ground, edge: ink)
     label(pen, words, point(0.0, 1.0), "700 15px", color: letters)
   })
 }

@@ -3,9 +3,8 @@ import browser
 import math { pi }
 import random
 import ../rules/drift { Grip }
-import ../rules/geometry { Point, point }
+import ../rules/geometry { Point, chart_height, chart_width, point }
 import ../rules/ocean { Layer, flow }
-import ./land { chart_height, chart_width }
 import ./strokes { Pen, layer_color, stroke, trace_line }
 
 // Each dart runs along a path of this many days' drift, and then starts again.

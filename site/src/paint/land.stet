@@ -3,7 +3,7 @@
 import browser
 import math { tau }
 import ../rules/coast { islands, mainland }
-import ../rules/geometry { Point, heading, point }
+import ../rules/geometry { Point, chart_height, chart_width, heading, point }
 import ../rules/names { Name, names }
 import ../rules/places { Sight }
 import ./scenery { Scenery, paint_scenery }
@@ -11,10 +11,6 @@ import ./sights { paint_sight }
 import ./strokes {
   Pen, circle, fill, ink, label, line, paper, placed, red_ink, shape, stroke, trace_line,
 }
-
-// The chart's size in leagues, which are also the units that it's drawn in.
-pub const chart_width = 1200.0
-pub const chart_height = 760.0
 
 const sand = "#efdfb4"
 const brown_ink = "#8a7147"

@@ -3,6 +3,10 @@
 import math { tau }
 import vectors { Vec2 }
 
+// The chart's size in leagues, which are also the units that it's drawn in. style.css has its shape.
+pub const chart_width = 1200.0
+pub const chart_height = 760.0
+
 pub type Point = Vec2<F64>
 
 pub fn point(x: F64, y: F64) -> Point { Vec2 { x, y } }

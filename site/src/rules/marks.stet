@@ -3,23 +3,50 @@
 import math { tau }
 import ./coast { island_patches }
 import ./drift { Deployed }
-import ./geometry { Point, bearing, distance, heading, point }
+import ./geometry { Point, bearing, chart_height, chart_width, distance, heading, point }
 import ./journal { Entry, journal }
 import ./names { names }
 import ./patch { Patch }
+import ./tag { tag_patch, tag_room }
 import ./voyage { Voyage }
 
-// In leagues. A tag that would be farther from its knot than this looks for a spot on the grid.
-const farthest_tag = 162
+// A tag's middle stays between these corners, which leaves all of it a little inside the chart.
+const top_left = tag_room / 2.0 + point(7.0, 1.5)
+const bottom_right = point(chart_width, chart_height) - top_left
 
-// Spots for a tag all over the chart, so far apart that one tag can spoil only four.
-const grid: List<Point> =
-  List.filled_by(14 * 25, i => point(80.0 + 80.0 * F64(i % 14), 30.0 + 29.0 * F64(i / 14)))
+// A tag is tried on rings round its knot, from the nearest out. These are their heights above the
+// knot, in leagues. They're about a tag's height apart, so that each has room that the last lacked.
+const nearest_ring = 32
+const ring_gap = 26
+const farthest_ring = nearest_ring + 5 * ring_gap
+
+// A tag is wider than it's high, so to be as clear of its knot, it has to go farther out sideways.
+const ring_stretch = 1.6
+
+// The places on a ring, in turns clockwise from the duck's left. The two sides come first, since
+// they're farthest from the course, then the four slants, and last straight behind and ahead.
+const ring_turns = [0.0, 0.5, 0.125, 0.625, 0.875, 0.375, 0.75, 0.25]
+
+// Spots all over the chart, for a tag that fits on no ring. They're a little more than a tag apart,
+// so that one tag can spoil only four.
+const grid = spots_from(point(80.0, 30.0), tag_room + point(4.0, 2.0))
+
+fn spots_from(first: Point, step: Point) -> List<Point> {
+  columns = ((bottom_right.x - first.x) / step.x).ceil().to_int_clamped()
+  rows = ((bottom_right.y - first.y) / step.y).ceil().to_int_clamped()
+  List.filled_by(
+    columns * rows,
+    i => first + point(step.x * F64(i % columns), step.y * F64(i / columns)),
+  )
+}
 
 // At the end of its voyage the duck perches on the last mark, this far from its middle.
 pub const perch = point(0.0, -16.0)
 
 pub const knot_radius = 8.0
+
+// The cross or the question mark at the end, with its white rim.
+const end_mark_radius = 13.0
 
 pub type Sign = knot | cross | query
 
@@ -106,9 +133,6 @@ pub fn marks(voyage: Voyage) -> List<Mark> {
   found
 }
 
-// A tag is painted 74 leagues by 24, and this has a little air round it.
-fn tag_patch(middle: Point) -> Patch { Patch { middle, width: 76.0, height: 27.0 } }
-
 // The tag's line, which is a patch with no height.
 fn line_patch(from: Point, to: Point) -> Patch {
   Patch {
@@ -134,7 +158,7 @@ pub fn duck_patch(keel: Point, gear: Deployed) -> Patch {
 // The knots, and the larger mark at the end.
 fn knot_patches(voyage: Voyage, entries: [Entry]) -> List<Patch> {
   entries.filter(entry => entry.event is not :launch | :sighting(_)).map(entry => {
-    size = if entry.event == :transformation { 2.0 * knot_radius } else { 26.0 }
+    size = 2.0 * (if entry.event == :transformation { knot_radius } else { end_mark_radius })
     Patch { middle: voyage.track[entry.day], width: size, height: size }
   })
 }
@@ -146,12 +170,12 @@ fn free_spot(voyage: Voyage, day: Int, knots: [Patch], earlier: [Mark]) -> Point
   claim is_free(result, voyage, day, knots, earlier)
 
   at = voyage.track[day]
-  sideways = bearing(at - voyage.track[day - 1]) - tau / 4.0
+  left = bearing(at - voyage.track[day - 1]) - tau / 4.0
   for may_hide_a_line in [false, true] {
-    for reach in 32..=farthest_tag by 26 {
-      for turn in [0.0, 0.5, 0.125, 0.625, 0.875, 0.375, 0.75, 0.25] {
-        way = heading(sideways + turn * tau)
-        spot = at + point(way.x * 1.6, way.y) * F64(reach)
+    for reach in nearest_ring..=farthest_ring by ring_gap {
+      for turn in ring_turns {
+        way = heading(left + turn * tau)
+        spot = at + point(way.x * ring_stretch, way.y) * F64(reach)
         if is_free(spot, voyage, day, knots, earlier)
             and not names.any(name => line_patch(at, spot).touches(name.patch))
             and (may_hide_a_line or not hides_a_line(at, spot, voyage, earlier)) {
@@ -179,8 +203,8 @@ fn hides_a_line(knot: Point, spot: Point, voyage: Voyage, earlier: [Mark]) -> Bo
 
 fn is_free(spot: Point, voyage: Voyage, day: Int, knots: [Patch], earlier: [Mark]) -> Bool {
   (tag, last) = (tag_patch(spot), voyage.last_day())
-  45.0 < spot.x < 1155.0
-    and 15.0 < spot.y < 745.0
+  top_left.x < spot.x < bottom_right.x
+    and top_left.y < spot.y < bottom_right.y
     and (day == last or not tag.touches(duck_patch(voyage.track[day], voyage.gear_on(day))))
     and earlier.all(other => not tag.touches(tag_patch(other.tag)))
     and knots.all(knot => not tag.touches(knot))

@@ -1,6 +1,7 @@
 // Which day a click on the chart means.
-import ./geometry { Point, distance, distance_to_line, point }
+import ./geometry { Point, distance, distance_to_line }
 import ./marks { Mark, knot_radius }
+import ./tag { is_on_tag }
 import ./voyage { Voyage }
 
 // The course is drawn as far as the time `drawn`, and a click counts within `reach` leagues of it.
@@ -24,10 +25,8 @@ pub fn day_picked(voyage: Voyage, marks: [Mark], drawn: F64, click: Point, reach
   nearest_day(voyage.track[..=last], click)
 }
 
-// A tag is a bar with round ends.
 fn is_struck(mark: Mark, click: Point) -> Bool {
-  (mark.sign == :knot and distance(mark.at, click) <= knot_radius)
-    or distance_to_line(click, mark.tag - point(25.0, 0.0), mark.tag + point(25.0, 0.0)) <= 13.0
+  (mark.sign == :knot and distance(mark.at, click) <= knot_radius) or is_on_tag(mark.tag, click)
 }
 
 fn nearest_day(track: [Point], click: Point) -> Int {

@@ -1,3 +1,4 @@
+import ./geometry { point }
 import ./marks { marks }
 import ./ocean { plughole }
 import ./samples { Fittings, first_voyage, rig_of }

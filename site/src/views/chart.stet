@@ -4,9 +4,9 @@ import page
 import extra/zoomable { Zoom, Zoomable }
 import ../paint/course { paint_course, paint_goal, paint_preview }
 import ../paint/currents { darts, paint_currents }
-import ../paint/land { chart_height, chart_width, paint_land }
+import ../paint/land { paint_land }
 import ../paint/strokes { Pen }
-import ../rules/geometry { point }
+import ../rules/geometry { chart_height, chart_width, point }
 import ../rules/ocean { Layer }
 import ../rules/picking { day_picked }
 import ../state/ambience
