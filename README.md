@@ -199,14 +199,19 @@ a scrolling page has no test.
 
 ## Known faults
 
-- A second Enter on a Drop button drops another part, if the first took a cap off.
-- Rarely, a tag lies under the zoom buttons.
-- A tie's slider that's dragged away and back counts as a step of Undo, and clears Redo.
-- In one column, Tab can put the focus behind the helm or the chart.
-- With dark high-contrast colors forced, the timeline's bars and key are blank, and the chart is hard to read.
-- On a touch screen just over 900 pixels wide, the edge of the Deep button is cut off.
-
-REVIEWS.md says how to see the first five, among others that have since been fixed.
+- **A second Enter on a Drop button drops another part, if the first took a cap off.** On the open sea with a
+  bare duck, order a new anchor on day 70, and then a new weight and a new anchor on day 20. On day 30, press
+  Enter twice on "Drop Weight C". The second anchor drops too.
+- **Rarely, a tag lies under the zoom buttons.** In a window of 1366 by 768, start from Towel Bay in winter
+  with a sail folded 8, a weight folded 21 and an anchor folded 55. The buttons cover "Day 103".
+- **A slider that's dragged away and back counts as a step of Undo.** Add a weight and undo that. Then drag Sail
+  A's slider off 24 and back before letting go. Undo is on, and Redo is off.
+- **In one column, Tab can put the focus behind the helm or the chart.** At 390 by 800, tab through errand 1
+  until the focus leaves Anchor B's days. It goes behind the Launch button's bar.
+- **With dark high-contrast colors forced, the timeline's bars and key are blank, and the chart is hard to read.**
+  Turn on a dark contrast theme, or emulate forced colors and dark mode in Chromium's developer tools.
+- **On a touch screen just over 900 pixels wide, the edge of the Deep button is cut off.** Emulate one of 901
+  by 700, and look under the chart.
 
 ## The code
 
