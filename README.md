@@ -1,26 +1,34 @@
 # The Bath Duck's Voyage
 
-A toy duck can't steer, but the wind, the surface water and the deep water all go different ways. Rig
-it with sails, cloth anchors and weights on ties that dissolve, so that it changes currents at the
-right moments, and send it across the Great Basin. It writes home.
+This page is a puzzle about a toy duck that can't steer. The wind, the surface water and the deep water all go
+different ways, so you rig the duck with sails, cloth anchors and weights, on ties that dissolve. It changes
+currents as they go, and sends postcards home. There are seven errands, an open sea, and an album with room
+for fourteen beaches, all saved in your browser.
 
-    stet run --watch    # serves it at http://127.0.0.1:8080
-    stet test           # needs Node 22.15 or later, and Chromium
-    stet prove
-    stet release        # writes the site to site/dist
+## Starting it
 
-It's written in Stet, whose pages are experimental. It has been tried only in Chromium.
+You need Stet, and Node 22.15 or later. Run this in the project's folder, and open http://127.0.0.1:8080.
 
-## Using it
+    stet run --watch
 
-- **Rig the duck.** A sail catches the wind, an anchor grips the surface, and a weight sinks an anchor
-  to the deep. A part can be *folded* by a tie and *held* by a tie, and another part can *cover* them.
-  A shower cap only covers ties. The dotted course on the chart follows every change.
-- **Click the course, and give an order** for that day. The page works out the ties and covers.
-- **Drag along the timeline** to see the duck, the season and the currents on any day.
-- **Launch.** A postcard comes for the launch, each transformation, each sight and the landing.
-- There are seven errands, an open sea, and an album with room for fourteen beaches. They're saved in
-  the browser, and Share copies a link to the voyage on the desk.
+`stet test` runs the tests, which need Chromium, and `stet prove` proves the claims. `stet release` writes the
+site to site/dist. Stet's pages are experimental, and this one has been tried only in Chromium.
+
+## Sail a first duck
+
+A sail catches the wind, an anchor grips the surface, and a weight sinks an anchor to the deep. One tie can keep
+a part *folded*, another can keep it *held* on the duck, and another part can *cover* those ties.
+
+1. A first visit opens errand 1, "Fetch the soap", which asks you to land at Soap Dish Island. Sail A is held for
+   24 days, and covers Anchor B, which is folded for 10. The page says "On course for Sponge Atoll, day 304."
+2. Type 44 for Sail A's days held, and press Enter. Anchor B now says "Opens on day 54, and stays on." The dotted
+   course swings to the flag, and the page says "On course for Soap Dish Island, day 223."
+3. Press "Launch the duck". The first postcard is "Off from Tap Point". Then come "Sail away!" on day 44,
+   "Anchor out!" on day 54, "Passing the Whale Road" on day 181, and "Greetings from Soap Dish Island".
+4. The page says "Washed up at Soap Dish Island on day 223." The errand is stamped "Errand done".
+
+You can also click the course and give an *order* for that day, such as "Open a new sail", and the page works
+out the ties. Drag along the timeline to see any day, and press Share to copy a link to the voyage.
 
 ## The rules that it keeps
 

@@ -1,5 +1,7 @@
 import test_tabs { BrowserTab, css }
-import ../browsing { chart_color, forecast, open_page, sail_to_the_end, today }
+import ../browsing {
+  chart_color, forecast, open_page, postcard_titles, sail_to_the_end, schedules, today,
+}
 import ../rules/geometry { point }
 
 with test_tabs
@@ -7,6 +9,28 @@ with test_tabs
 const praise = "That's the course! Launch the duck, and wait for the post."
 
 fn ticked(tab: BrowserTab) -> List<Text> { tab.texts(css("li.met")) }
+
+test "README.md's first duck goes from errand 1's first rig to the stamp, in the words shown" {
+  set_time_limit(2m)
+  tab = open_page()
+  expect tab.texts(css("h2")) == ["Fetch the soap"]
+  expect forecast(tab) == "On course for Sponge Atoll, day 304."
+  tab.type("Sail A: days held", "44")
+  tab.press("enter")
+  expect schedules(tab)[1] == "Opens on day 54, and stays on."
+  expect forecast(tab) == "On course for Soap Dish Island, day 223."
+  sail_to_the_end(tab)
+  expect postcard_titles(tab).reversed() == [
+    "Off from Tap Point",
+    "Sail away!",
+    "Anchor out!",
+    "Passing the Whale Road",
+    "Greetings from Soap Dish Island",
+  ]
+  expect tab.texts(css(".postmark b"))[1..4] == ["Day 181", "Day 54", "Day 44"]
+  expect forecast(tab) == "Washed up at Soap Dish Island on day 223."
+  expect tab.texts(css(".stamp")) == ["Errand done"]
+}
 
 test "an errand is done by sailing it, and not by planning it or by missing" {
   tab = open_page()
