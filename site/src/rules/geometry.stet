@@ -3,7 +3,8 @@
 import math { tau }
 import vectors { Vec2 }
 
-// The chart's size in leagues, which are also the units that it's drawn in. style.css has its shape.
+// The chart's size in leagues, which are also the units that it's drawn in. style.css has its
+// shape.
 pub const chart_width = 1200.0
 pub const chart_height = 760.0
 

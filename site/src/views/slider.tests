@@ -32,6 +32,20 @@ test "Undo takes back a whole drag, and then a removal, and Redo repeats them" {
   expect schedules(tab) == ["Open at launch, drops on day 24."]
 }
 
+test "Undo or Redo in the middle of a drag ends its step, so the rest of the drag is another" {
+  (key, undone) = each(("ctrl+z", "24"), ("ctrl+shift+z", "60"))
+  (tab, slider) = (open_page(), "Sail A: slide days held")
+  box = tab.bounding_box(slider)
+  tab.point_at(slider, box.width * 0.99, box.height / 2.0)
+  tab.pointer_down()
+  tab.press(key)
+  tab.point_at(slider, box.width * 0.01, box.height / 2.0)
+  tab.pointer_up()
+  expect tab.value(slider) == "1"
+  tab.press("ctrl+z")
+  expect tab.value(slider) == undone
+}
+
 // Where a point is in a control, given as a share of its width, once that's between the phone's
 // chart and its helm.
 fn reach_for(tab: BrowserTab, control: Str, share: F64) -> Point {
