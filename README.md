@@ -139,15 +139,15 @@ works out. That it starts from what you chose, and then shows and saves the answ
 
 - **Ties.** Rules 1, 2 and 3 hold for every part on every day, and nothing folds itself up again.
 - **Drift.** Each day the duck moves by the weighted average above, until it meets land or three years are up. Each
-  further sail or anchor adds to its layer's hold, and caps never change the course. The wind, the currents and finding
-  where it meets land are only tested.
+  further sail adds to the wind's hold and each anchor to the water's, and caps never change the course. The wind, the
+  currents and finding where the duck meets land are only tested.
 - **Postcards.** There's one for the launch, each transformation, each sight that's passed and the end, in order, and
   no other. A transformation's card says whether each part that changed opened or dropped, and a landing's names the
   beach. Measuring a distance, the parts' names, the other words and the rack are only tested.
 - **The chart.** Each transformation and the end has a mark at the duck's position, painted over the duck and the
   course, with a tag that gives its day. At sea, no tag is painted early. That a tag is clear of names, islands,
-  other tags and the duck, as the rule above says, is checked on every call. The check itself, and that it always finds
-  room, are only tested.
+  other tags and the duck in its three places is checked on every call. The check itself, that it always finds room,
+  and that tags stay on the chart and off the marks are only tested.
 - **Picking a day.** A click never picks a day beyond the drawn course, and the search for the nearest day is right.
   What a click hits is only tested.
 - **Orders.** A day has just the Open, new-part and Drop buttons that it should, and no Open button brings dropped gear
